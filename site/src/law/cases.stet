@@ -1,0 +1,99 @@
+// Decisions, and the library that holds them.
+import time { Date }
+import ./courts { Court, binds }
+import ./topics { Fact, Issue, Point }
+
+pub type Side = tenant | landlord
+
+// One point of one case. Courts cite and overrule these, and never a whole case.
+pub data Citation { case: Text, point: Point }
+
+// What a case decided on one point.
+pub data Holding {
+  key point: Point,
+  favors: Side,
+  rule: Text,
+  relies_on: List<Citation> = [],
+  // The court cited earlier cases, but also gave reasons that don't depend on them.
+  adds_reasons: Bool = false,
+}
+
+pub data Case {
+  key id: Text,
+  name: Text,
+  court: Court,
+  decided: Date,
+  story: Text = "",
+  facts: List<Fact> = [],
+  holdings: List<Holding>,
+  overrules: List<Citation> = [],
+  // Points that this court refused to follow, though it left them standing.
+  doubts: List<Citation> = [],
+}
+
+// Whether the holding has nothing under it but the cases that it cites.
+pub fn Holding.is_borrowed(self) -> Bool { not @adds_reasons and not @relies_on.is_empty() }
+
+pub fn Case.cite(self, point: Point) -> Citation { Citation { case: @id, point } }
+
+pub fn Case.holding(self, point: Point) -> Holding? {
+  @holdings.first_where(holding => holding.point == point)
+}
+
+pub fn Case.rules_on(self, issue: Issue) -> Bool {
+  @holdings.any(holding => holding.point.issue == issue)
+}
+
+// Such as "[2014] SC".
+pub fn Case.reference(self) -> Text { "[{@decided.year}] {@court.code}" }
+
+pub type Mistake = id_taken | point_decided_twice | no_earlier_holding | no_power_to_overrule
+
+pub type Library { pub readonly cases: Map<Text, Case> = Map() }
+  claim every id, case in @cases { case.id == id }
+  // A case only cites what an earlier one really decided, so no chain of citations is a circle.
+  claim every _, case in @cases { cites_only_earlier(@cases, case) }
+  // Nothing is overruled by a lower court, or by one in another line of appeal.
+  claim every _, case in @cases { overrules_only_bound(@cases, case) }
+
+pub fn Library.new() -> Library { Library {} }
+
+// A case has to be added after those that it cites.
+pub fn Library.add(edit self, case: Case) {
+  claim if fails { identical(self, old self) } else { @cases.get(case.id) == case }
+  claim every id, other in old @cases { @cases.get(id) == other }
+
+  if @cases.has(case.id) { fail Mistake.id_taken }
+  if Set.of(case.holdings.map(holding => holding.point)).size < case.holdings.size {
+    fail Mistake.point_decided_twice
+  }
+
+  if not cites_only_earlier(@cases, case) { fail Mistake.no_earlier_holding }
+  if not overrules_only_bound(@cases, case) { fail Mistake.no_power_to_overrule }
+  @cases[case.id] = case
+}
+
+// Returns the case that a citation in this library names.
+pub fn Library.case(self, id: Str) -> read Case {
+  @cases.get(id) else panic("the library has every case that it cites")
+}
+
+fn cites_only_earlier(cases: Map<Text, Case>, case: Case) -> Bool {
+  case.holdings.all(holding => are_earlier(cases, holding.relies_on, case.decided))
+    and are_earlier(cases, case.overrules, case.decided)
+    and are_earlier(cases, case.doubts, case.decided)
+}
+
+fn are_earlier(cases: Map<Text, Case>, citations: [Citation], date: Date) -> Bool {
+  citations.all(
+    cited => cases.get(cited.case) is some(earlier)
+      and earlier.decided < date
+      and earlier.holding(cited.point) is not none
+  )
+}
+
+fn overrules_only_bound(cases: Map<Text, Case>, case: Case) -> Bool {
+  case.overrules.all(
+    cited => cases.get(cited.case) is some(earlier) and binds(case.court, earlier.court)
+  )
+}
