@@ -1,4 +1,5 @@
-import ./samples { cite, holds, library_of, sample }
+import ./samples { holds, library_of, sample }
+import ./shorthand { cite }
 
 fn first() -> Case { sample("first", :north, 2000, [holds(:damp)]) }
 

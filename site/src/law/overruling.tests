@@ -1,4 +1,5 @@
-import ./samples { cite, day, holds, library_of, sample }
+import ./samples { holds, library_of, sample }
+import ./shorthand { cite, day }
 
 // "root" decides two points, of which "top" overrules one in 2010. The rest rely on "root".
 fn family() -> Library {

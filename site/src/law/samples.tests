@@ -1,12 +1,8 @@
 // Short ways to write the cases that the tests need.
-import time { Date }
 import ./cases { Case, Citation, Holding, Library, Side }
 import ./courts { Court }
+import ./shorthand { day }
 import ./topics { Fact, Point }
-
-pub fn day(text: Str) -> Date { Date.parse(text) else panic("not a date") }
-
-pub fn cite(case: Str, point: Point) -> Citation { Citation { case, point } }
 
 pub fn holds(
   point: Point,

@@ -1,0 +1,32 @@
+import ../law/courts { binds }
+import ../law/overruling { chains }
+
+test "every case is within the reports' span, and has a fact to compare on each of its issues" {
+  for _, case in library.cases {
+    expect first_day < case.decided <= last_day
+    for holding in case.holdings {
+      expect holding.point.issue.facts().any(fact => case.facts.has(fact))
+    }
+  }
+}
+
+// The page could otherwise offer a ruling that a higher court has contradicted without naming it.
+test "on no day does a standing ruling contradict another that binds its court" {
+  cases = library.cases.values()
+  for date in cases.map(case => case.decided) {
+    standing = cases
+      .filter(case => case.decided <= date)
+      .flat_map(
+        case => case.holdings
+          .filter(holding => chains(library, case.cite(holding.point), date).is_empty())
+          .map(holding => (case.court, holding.point, holding.favors))
+      )
+    for (upper, point, side) in standing {
+      expect standing.all(
+        ((lower, other_point, other_side)) => not binds(upper, lower)
+          or other_point != point
+          or other_side == side
+      )
+    }
+  }
+}
