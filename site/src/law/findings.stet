@@ -1,0 +1,95 @@
+// Sorts the cases on an issue into binding, persuasive and undermined, for one court on one day.
+import time { Date }
+import ./cases { Case, Holding, Library, Side }
+import ./courts { Court, binds }
+import ./overruling { Chain, chains, has_fallen }
+import ./topics { Issue, Point }
+
+pub data Question { issue: Issue, court: Court, date: Date }
+
+pub table Standing | title: Str {
+  binding          | "Binding"
+  persuasive       | "Persuasive"
+  undermined       | "Undermined"
+}
+
+// A holding, and what had become of it by the day in question.
+pub data Ruling { key point: Point, favors: Side, rule: Text, chains: List<Chain> }
+
+// A case as it bears on a question. It has only the rulings that are on the question's issue.
+pub data Finding { case: Case, standing: Standing, rulings: List<Ruling> }
+
+pub fn Ruling.stands(self) -> Bool { @chains.is_empty() }
+
+// A point that has fallen helps nobody. A case with two that stand can favor both sides.
+pub fn Finding.favors(self, side: Side) -> Bool {
+  @rulings.any(ruling => ruling.stands() and ruling.favors == side)
+}
+
+pub fn ruling(library: Library, case: Case, holding: Holding, date: Date) -> Ruling {
+  claim result.point == holding.point and result.favors == holding.favors
+  claim result.stands() == not has_fallen(library, case.cite(holding.point), date)
+
+  Ruling {
+    point: holding.point,
+    favors: holding.favors,
+    rule: holding.rule,
+    chains: chains(library, case.cite(holding.point), date),
+  }
+}
+
+pub fn assess(library: Library, case: Case, question: Question) -> Finding {
+  claim describes(library, result, case, question)
+
+  rulings = case.holdings
+    .filter(holding => holding.point.issue == question.issue)
+    .map(holding => ruling(library, case, holding, question.date))
+  standing: Standing = if not rulings.any(ruling => ruling.stands()) {
+    :undermined
+  } else if binds(case.court, question.court) {
+    :binding
+  } else {
+    :persuasive
+  }
+
+  Finding { case, standing, rulings }
+}
+
+// Assesses every case that had been decided on the issue by the day in question.
+pub fn find(library: Library, question: Question) -> List<Finding> {
+  claim result.map(finding => finding.case) == on_point(library, question)
+  claim every finding in result { describes(library, finding, finding.case, question) }
+
+  library.cases.values()
+    .filter(case => case.decided <= question.date and case.rules_on(question.issue))
+    .map(case => assess(library, case, question))
+}
+
+// The rest of this file is only for the prover.
+
+pub spec fn on_point(library: Library, question: Question) -> [Case] {
+  library.cases.values().filter(
+    case => case.decided <= question.date
+      and case.holdings.any(holding => holding.point.issue == question.issue)
+  )
+}
+
+// The case has a point on this issue that went `side`'s way, and that still stands.
+pub spec fn stands_for(library: Library, case: Case, question: Question, side: Side) -> Bool {
+  any holding in case.holdings {
+    holding.point.issue == question.issue
+      and holding.favors == side
+      and not has_fallen(library, case.cite(holding.point), question.date)
+  }
+}
+
+// A case is undermined only when all its points on the issue have fallen.
+pub spec fn describes(library: Library, finding: Finding, case: Case, question: Question) -> Bool {
+  helps = stands_for(library, case, question, :tenant)
+  hurts = stands_for(library, case, question, :landlord)
+  finding.case == case
+    and finding.favors(:tenant) == helps
+    and finding.favors(:landlord) == hurts
+    and (finding.standing == :undermined) == not (helps or hurts)
+    and (finding.standing == :binding) == ((helps or hurts) and binds(case.court, question.court))
+}
