@@ -1,0 +1,148 @@
+// Narrows the cases to those that the student wants, and keeps sight of those that she doesn't.
+import time { Date }
+import ./cases { Case, Library }
+import ./courts { binds }
+import ./findings { Finding, Question, Standing, describes, find, on_point, stands_for }
+import ./topics { Fact }
+
+pub data Filters {
+  facts: List<Fact> = [],
+  needs_every_fact: Bool = false,
+  only_favorable: Bool = false,
+}
+
+pub data Results {
+  // Every case on the issue, and then those that pass the filters. Both have the strongest first.
+  found: List<Finding>,
+  shown: List<Finding>,
+  // These two are about everything that was found, whatever the filters hide.
+  binding_against: List<Finding>,
+  strongest_against: Finding?,
+}
+
+pub fn shared_facts(case: Case, facts: [Fact]) -> Int { facts.count(fact => case.facts.has(fact)) }
+
+// A binding case outweighs any other. Then comes the higher court, the closer facts and the later
+// day.
+pub fn strength(finding: Finding, facts: [Fact]) -> (Bool, Int, Int, Date) {
+  case = finding.case
+  (finding.standing == :binding, Int(case.court.level), shared_facts(case, facts), case.decided)
+}
+
+pub fn Filters.keep(self, finding: Finding) -> Bool {
+  claim if @facts.is_empty() and not @only_favorable { result }
+
+  shared = shared_facts(finding.case, @facts)
+  is_similar = shared == @facts.size or (shared > 0 and not @needs_every_fact)
+  is_similar and (looks_favorable(finding) or not @only_favorable)
+}
+
+// An undermined case that a tenant once won stays in view, since it's the one she might cite.
+fn looks_favorable(finding: Finding) -> Bool {
+  if finding.standing != :undermined { return finding.favors(:tenant) }
+  finding.rulings.any(ruling => ruling.favors == :tenant)
+}
+
+pub fn search(library: Library, question: Question, filters: Filters) -> Results {
+  // What goes the other way is the same whichever cases the filters hide.
+  claim result.binding_against.size == count_against(library, question)
+  claim is_strongest_against(library, question, filters.facts, result.strongest_against)
+
+  // Sorting loses no case, and only a filter hides one.
+  claim is_permutation(result.found.map(finding => finding.case), on_point(library, question))
+  claim every finding in result.found { describes(library, finding, finding.case, question) }
+  claim result.shown == result.found.filter(finding => filters.keep(finding))
+
+  found = strongest_first(find(library, question), filters.facts)
+  Results {
+    shown: found.filter(finding => filters.keep(finding)),
+    binding_against: binding_against(library, question),
+    strongest_against: strongest_against(library, question, filters.facts),
+    found,
+  }
+}
+
+fn strongest_first(found: [Finding], facts: [Fact]) -> List<Finding> {
+  claim is_permutation(result, found)
+
+  found.sorted_by(finding => strength(finding, facts)).reversed()
+}
+
+fn binding_against(library: Library, question: Question) -> List<Finding> {
+  claim result.size == count_against(library, question)
+
+  found = find(library, question)
+  prove found.count(finding => finding.standing == :binding and finding.favors(:landlord))
+    == found.count(finding => binds_against(library, finding.case, question))
+  proof counts_by_case(library, found, question)
+  found.filter(finding => finding.standing == :binding and finding.favors(:landlord))
+}
+
+fn strongest_against(library: Library, question: Question, facts: [Fact]) -> Finding? {
+  claim is_strongest_against(library, question, facts, result)
+
+  // A case that merely persuades is never shown as her worst threat while one that binds exists.
+  claim every case in on_point(library, question) {
+    if binds_against(library, case, question) {
+      result is some(strongest) and binds(strongest.case.court, question.court)
+    }
+  }
+
+  find(library, question)
+    .filter(finding => finding.favors(:landlord))
+    .max_by(finding => strength(finding, facts))
+}
+
+pub fn Results.shown_as(self, standing: Standing) -> List<Finding> {
+  @shown.filter(finding => finding.standing == standing)
+}
+
+pub fn Results.count_of(self, standing: Standing) -> Int {
+  @found.count(finding => finding.standing == standing)
+}
+
+pub fn Results.finding(self, id: Str) -> Finding? {
+  @found.first_where(finding => finding.case.id == id)
+}
+
+// The rest of this file is only for the prover.
+
+spec fn count_against(library: Library, question: Question) -> Int {
+  on_point(library, question).count(case => binds_against(library, case, question))
+}
+
+spec fn binds_against(library: Library, case: Case, question: Question) -> Bool {
+  binds(case.court, question.court) and stands_for(library, case, question, :landlord)
+}
+
+proof fn counts_by_case(library: Library, found: [Finding], question: Question) {
+  claim found.count(finding => binds_against(library, finding.case, question))
+    == found.map(finding => finding.case).count(case => binds_against(library, case, question))
+
+  if found.size > 0 { counts_by_case(library, found[1..], question) }
+}
+
+// If any case stands against her, one of them is put forward, and no other outweighs it.
+spec fn is_strongest_against(
+  library: Library,
+  question: Question,
+  facts: [Fact],
+  chosen: Finding?,
+) -> Bool {
+  cases = on_point(library, question)
+  strongest = chosen
+    else return every case in cases { not stands_for(library, case, question, :landlord) }
+
+  cases.has(strongest.case)
+    and stands_for(library, strongest.case, question, :landlord)
+    and every case in cases {
+      if stands_for(library, case, question, :landlord) {
+        weight(case, question, facts) <= weight(strongest.case, question, facts)
+      }
+    }
+}
+
+spec fn weight(case: Case, question: Question, facts: [Fact]) -> (Bool, Int, Int, Date) {
+  shared = facts.count(fact => case.facts.has(fact))
+  (binds(case.court, question.court), Int(case.court.level), shared, case.decided)
+}
