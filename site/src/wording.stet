@@ -1,0 +1,34 @@
+// Phrases that more than one part of the page uses.
+import time { Date }
+import ./law/cases { Side }
+import ./law/overruling { Chain }
+import ./reports/reports { library }
+
+const months: List<Text> = [
+  "January", "February", "March", "April", "May", "June", "July", "August", "September", "October",
+  "November", "December",
+]
+
+pub fn long_date(date: Date) -> Text { "{date.day} {months[date.month - 1]} {date.year}" }
+
+pub table for_side(side: Side) -> Str {
+  :tenant   => "for the tenant"
+  :landlord => "for the landlord"
+}
+
+// One line of a chain of citations. The name of `case` goes between the two pieces of text.
+pub data Step { before: Text, case: Text, after: Text }
+
+pub fn steps(chain: Chain) -> List<Step> {
+  var told = List<Step>()
+  for link in chain.links[1..] {
+    before = if told.is_empty() { "Relied on" } else { "which relied on" }
+    told.push(Step { before, case: link.case, after: "({library.case(link.case).decided.year})," })
+  }
+
+  point = chain.links[chain.links.size - 1].point.title.lower_ascii()
+  verb = if told.is_empty() { "Overruled" } else { "which was overruled" }
+  date = long_date(library.case(chain.overruled_by).decided)
+  told.push(Step { before: "{verb} on {point} by", case: chain.overruled_by, after: "on {date}." })
+  told
+}
