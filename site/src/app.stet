@@ -1,20 +1,37 @@
 import time { Date }
+import ./address
 import ./law/courts { Court }
 import ./law/findings { Question }
 import ./law/search { Filters, search }
 import ./law/topics { Issue }
 import ./reports/reports { library }
+import ./views/filters { FilterBar }
 import ./views/piles { Piles }
 import ./views/question { QuestionForm }
 
-// The question is kept in the address, so that a reload or a shared link shows the same cases.
+// The question and the filters are kept in the address, for a reload or a shared link.
 view Page(
   edit issue: Issue = :repairs,
   edit court: Court = :saltmarket,
   edit date: Date = reports.last_day,
+  edit facts: Text = "",
+  edit every_fact: Bool = false,
+  edit favorable: Bool = false,
 ) at "/" {
   live question = Question { issue: @issue, court: @court, date: @date }
-  live results = search(library, @question, Filters {})
+  live filters = Filters {
+    facts: address.read_facts(@facts, @issue),
+    needs_every_fact: @every_fact,
+    only_favorable: @favorable,
+  }
+
+  live results = search(library, @question, @filters)
+
+  fn set_filters(chosen: Filters) {
+    @facts = address.write_facts(chosen.facts)
+    @every_fact = chosen.needs_every_fact
+    @favorable = chosen.only_favorable
+  }
 
   <title>"{@issue.title} · Cases That Still Stand"</title>
   <div class="page">
@@ -24,7 +41,13 @@ view Page(
     </header>
     <main>
       <QuestionForm issue={edit @issue} court={edit @court} date={edit @date}/>
-      <Piles results={@results} court={@court}/>
+      <FilterBar
+        issue={@issue}
+        filters={@filters}
+        results={@results}
+        on.change={set_filters(value)}
+      />
+      <Piles results={@results} court={@court} facts={@filters.facts}/>
     </main>
   </div>
 }

@@ -16,6 +16,11 @@ pub table for_side(side: Side) -> Str {
   :landlord => "for the landlord"
 }
 
+pub fn count_against(count: Int) -> Text {
+  if count == 0 { return "No binding case goes the other way" }
+  "{count.with_noun("binding case goes", "binding cases go")} the other way"
+}
+
 // One line of a chain of citations. The name of `case` goes between the two pieces of text.
 pub data Step { before: Text, case: Text, after: Text }
 

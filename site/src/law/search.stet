@@ -101,6 +101,10 @@ pub fn Results.count_of(self, standing: Standing) -> Int {
   @found.count(finding => finding.standing == standing)
 }
 
+pub fn Results.hidden_against(self) -> Int {
+  @binding_against.count(finding => not @shown.has(finding))
+}
+
 pub fn Results.finding(self, id: Str) -> Finding? {
   @found.first_where(finding => finding.case.id == id)
 }

@@ -10,6 +10,9 @@ h2 { font-size: 1.35rem }
 .pile-undermined .case { background: none }
 h3 { font-size: 1.15rem; font-style: italic; line-height: 1.2 }
 
+.shared { display: flex; flex-wrap: wrap; gap: 0.25rem }
+.shared li { margin: 0; padding: 0.1rem 0.5rem; border-radius: 1rem; background: var(--wash); font-size: 0.78rem }
+
 .nothing { padding: 1rem; border: 1px dashed var(--rule); border-radius: 10px; color: var(--faint) }
 
 @media (width < 46rem) {

@@ -1,20 +1,31 @@
 import ../law/courts { Court }
 import ../law/findings { Finding, Standing }
 import ../law/search { Results }
+import ../law/topics { Fact }
 import ../wording { long_date }
 import ./ruling { RulingNote }
 
-pub view Piles(results: Results, court: Court) {
+pub view Piles(results: Results, court: Court, facts: [Fact]) {
   <div class="piles">
     for standing in Standing.all {
       shown = results.shown_as(standing)
+      total = results.count_of(standing)
       <section class="pile pile-{standing.name}" aria-label={standing.title}>
         <header>
-          <h2>{standing.title} " " <span class="tally">"{shown.size}"</span></h2>
+          <h2>
+            {standing.title} " "
+            <span class="tally">
+              if shown.size < total { "{shown.size} of {total}" } else { "{total}" }
+            </span>
+          </h2>
           <small>{meaning(standing, court)}</small>
         </header>
-        for finding in shown key finding.case.id { <CaseCard finding={finding}/> }
-        if shown.is_empty() { <p class="nothing">"None on this date."</p> }
+        for finding in shown key finding.case.id { <CaseCard finding={finding} facts={facts}/> }
+        if shown.is_empty() {
+          <p class="nothing">
+            if total == 0 { "None on this date." } else { "None that your filters allow." }
+          </p>
+        }
       </section>
     }
   </div>
@@ -28,8 +39,9 @@ fn meaning(standing: Standing, court: Court) -> Text {
   }
 }
 
-view CaseCard(finding: Finding) {
+view CaseCard(finding: Finding, facts: [Fact]) {
   case = finding.case
+  shared = facts.filter(fact => case.facts.has(fact))
 
   <article class="case panel" data-case={case.id}>
     <header>
@@ -38,6 +50,11 @@ view CaseCard(finding: Finding) {
     </header>
     for ruling in finding.rulings {
       <RulingNote ruling={ruling} standing={finding.standing}/>
+    }
+    if not shared.is_empty() {
+      <ul class="shared bare" aria-label="Facts like hers">
+        for fact in shared { <li>{fact.title}</li> }
+      </ul>
     }
   </article>
 }
