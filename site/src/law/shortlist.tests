@@ -1,0 +1,63 @@
+import ./findings { Question }
+import ./samples { holds, library_of, sample }
+import ./search { Filters, search }
+import ./shorthand { cite, day }
+
+fn results(date: Str, filters: Filters = Filters {}) -> Results {
+  against = holds(:spending, favors: :landlord)
+  library = library_of([
+    sample("doomed", :north, 2000, [holds(:notice), against]),
+    sample("clean", :north, 2001, [holds(:damp)]),
+    sample("mixed", :north, 2002, [holds(:damp), against]),
+    sample("distant", :south, 2003, [holds(:damp)], facts: [:mold]),
+    sample("local", :kilnhurst, 2004, [holds(:damp)]),
+    sample("enemy", :supreme, 2010, [against], overrules: [cite("doomed", :notice)]),
+  ])
+
+  search(library, Question { issue: :repairs, court: :kilnhurst, date: day(date) }, filters)
+}
+
+fn shortlist_of(ids: [Str], date: Str) -> Shortlist {
+  var list = Shortlist()
+  for id in ids {
+    list.add(results(date).finding(id) else panic("no such case"))
+  }
+
+  list
+}
+
+test "it takes three different cases, each of which helps" {
+  tried: List<Str> = ["enemy", "doomed", "local", "local", "mixed", "clean", "distant"]
+  expect shortlist_of(tried, "2020-01-01").ids == ["local", "mixed", "clean"]
+}
+
+test "a case can be moved to any place" {
+  var list = shortlist_of(["local", "mixed", "clean"], "2020-01-01")
+  list.move("local", 2)
+  expect list.ids == ["mixed", "clean", "local"]
+  list.move("clean", 0)
+  expect list.ids == ["clean", "mixed", "local"]
+}
+
+test "filling keeps her own choices, and prefers binding cases with nothing against her" {
+  var list = shortlist_of(["local"], "2020-01-01")
+  list.fill(results("2020-01-01"))
+  expect list.ids == ["local", "clean", "mixed"]
+}
+
+test "filling keeps to the filters" {
+  var list = Shortlist()
+  list.fill(results("2020-01-01", filters: Filters { facts: [:mold] }))
+  expect list.ids == ["distant"]
+}
+
+test "a case stops counting when its point for the tenant falls, though it still binds" {
+  list = shortlist_of(["doomed", "clean", "local"], "2005-01-01")
+  expect list.ids.map(id => support(results("2003-01-01"), id)) == [:binding, :binding, :undecided]
+  expect list.ids.map(id => support(results("2020-01-01"), id)) == [:lost, :binding, :persuasive]
+  expect list.count_supporting(results("2020-01-01")) == 2
+}
+
+expect json.try_decode<Shortlist>(`{"ids": ["a", "b"]}`) is not none
+expect json.try_decode<Shortlist>(`{"ids": ["a", "a"]}`) is none
+expect json.try_decode<Shortlist>(`{"ids": ["a", "b", "c", "d"]}`) is none
