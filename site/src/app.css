@@ -1,4 +1,14 @@
-.page { max-width: 92rem; margin: 0 auto; padding: 0 1.75rem 3rem }
+.page {
+  display: grid;
+  grid-template-columns: minmax(0, 1fr) 21.5rem;
+  gap: 1.1rem 1.6rem;
+  align-items: start;
+  max-width: 96rem;
+  margin: 0 auto;
+  padding: 0 1.75rem 3rem;
+}
+
+.page > :global(aside) { position: sticky; top: 1rem; max-height: calc(100dvh - 2rem); overflow-y: auto }
 
 .masthead {
   display: flex;
@@ -6,7 +16,7 @@
   align-items: baseline;
   gap: 0.1rem 1rem;
   padding: 1rem 0 0.7rem;
-  margin-bottom: 1.1rem;
+  grid-column: 1 / -1;
   border-bottom: 3px double var(--ink);
 
   h1 { font-size: 1.7rem; font-weight: 700; letter-spacing: -0.01em }
@@ -14,6 +24,11 @@
 }
 
 main { display: flex; flex-direction: column; gap: 1.25rem; min-width: 0 }
+
+@media (width < 70rem) {
+  .page { grid-template-columns: minmax(0, 1fr) }
+  .page > :global(aside) { position: static; max-height: none }
+}
 
 @media (width < 40rem) {
   .page { padding-inline: 0.9rem }

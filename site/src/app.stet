@@ -1,10 +1,12 @@
 import time { Date }
+import widgets/toasts
 import ./address
 import ./law/courts { Court }
 import ./law/findings { Question }
 import ./law/search { Filters, search }
 import ./law/topics { Issue }
 import ./reports/reports { library }
+import ./views/brief { Brief }
 import ./views/filters { FilterBar }
 import ./views/piles { Piles }
 import ./views/question { QuestionForm }
@@ -47,7 +49,9 @@ view Page(
         results={@results}
         on.change={set_filters(value)}
       />
-      <Piles results={@results} court={@court} facts={@filters.facts}/>
+      <Piles question={@question} results={@results} facts={@filters.facts}/>
     </main>
+    <Brief issue={@issue} results={@results}/>
+    <toasts.ToastList/>
   </div>
 }

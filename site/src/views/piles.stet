@@ -1,11 +1,12 @@
 import ../law/courts { Court }
-import ../law/findings { Finding, Standing }
+import ../law/findings { Finding, Question, Standing }
 import ../law/search { Results }
-import ../law/topics { Fact }
+import ../law/topics { Fact, Issue }
 import ../wording { long_date }
+import ./brief { ShortlistButton }
 import ./ruling { RulingNote }
 
-pub view Piles(results: Results, court: Court, facts: [Fact]) {
+pub view Piles(question: Question, results: Results, facts: [Fact]) {
   <div class="piles">
     for standing in Standing.all {
       shown = results.shown_as(standing)
@@ -18,9 +19,11 @@ pub view Piles(results: Results, court: Court, facts: [Fact]) {
               if shown.size < total { "{shown.size} of {total}" } else { "{total}" }
             </span>
           </h2>
-          <small>{meaning(standing, court)}</small>
+          <small>{meaning(standing, question.court)}</small>
         </header>
-        for finding in shown key finding.case.id { <CaseCard finding={finding} facts={facts}/> }
+        for finding in shown key finding.case.id {
+          <CaseCard issue={question.issue} finding={finding} facts={facts}/>
+        }
         if shown.is_empty() {
           <p class="nothing">
             if total == 0 { "None on this date." } else { "None that your filters allow." }
@@ -39,7 +42,7 @@ fn meaning(standing: Standing, court: Court) -> Text {
   }
 }
 
-view CaseCard(finding: Finding, facts: [Fact]) {
+view CaseCard(issue: Issue, finding: Finding, facts: [Fact]) {
   case = finding.case
   shared = facts.filter(fact => case.facts.has(fact))
 
@@ -56,5 +59,6 @@ view CaseCard(finding: Finding, facts: [Fact]) {
         for fact in shared { <li>{fact.title}</li> }
       </ul>
     }
+    <ShortlistButton issue={issue} finding={finding}/>
   </article>
 }

@@ -1,0 +1,37 @@
+// What the student should know about a case that she has shortlisted.
+import ./law/findings { Finding }
+import ./law/search { Results }
+import ./law/shortlist { support }
+import ./reports/reports { library }
+
+// A saved id may name a case that these reports don't have.
+pub fn name_of(id: Str) -> Text { library.cases.get(id)?.name else "Unknown case" }
+
+pub fn worth(results: Results, id: Str) -> Text {
+  finding = results.finding(id) else {
+    return if library.cases.has(id) {
+      "Not yet decided on this date"
+    } else {
+      "Not in these reports"
+    }
+  }
+
+  if support(results, id) == :lost { return "No longer supports her" }
+
+  helpful = finding.rulings.filter(ruling => ruling.stands() and ruling.favors == :tenant)
+  "{finding.standing.title} on {helpful.map(ruling => ruling.point.title.lower_ascii()).join(" and ")}"
+}
+
+pub fn cautions(finding: Finding) -> List<Text> {
+  var warnings = List<Text>()
+  for ruling in finding.rulings {
+    point = ruling.point.title.lower_ascii()
+    if not ruling.stands() {
+      warnings.push("Don’t cite it on {point}, where it has fallen.")
+    } else if ruling.favors == :landlord {
+      warnings.push("It’s against her on {point}.")
+    }
+  }
+
+  warnings
+}

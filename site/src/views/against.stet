@@ -1,0 +1,29 @@
+import ../law/search { Results }
+import ../wording { count_against, long_date }
+import ./ruling { RulingNote }
+
+pub view CaseAgainst(results: Results) {
+  <section class="against panel" aria-label="Strongest case against her">
+    <p class="eyebrow">"Strongest case against her"</p>
+    if results.strongest_against is some(strongest) {
+      case = strongest.case
+      <header>
+        <h3>{case.name}</h3>
+        <small>
+          "{strongest.standing.title} · {case.court.short_title} · {long_date(case.decided)}"
+        </small>
+      </header>
+      for ruling in strongest.rulings if ruling.stands() and ruling.favors == :landlord {
+        <RulingNote ruling={ruling} standing={strongest.standing}/>
+      }
+    } else {
+      <p class="none">"No case that stands on this date goes against her."</p>
+    }
+    <footer>
+      <b>{count_against(results.binding_against.size)}</b>
+      <ul class="bare">
+        for finding in results.binding_against key finding.case.id { <li>{finding.case.name}</li> }
+      </ul>
+    </footer>
+  </section>
+}

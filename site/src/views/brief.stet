@@ -1,0 +1,98 @@
+// The shortlist, with the strongest case against her beside it.
+import icons { Icon }
+import extra/sortable { Sortable }
+import widgets/toasts
+import ../advice
+import ../law/findings { Finding }
+import ../law/search { Results }
+import ../law/shortlist { places, support }
+import ../law/topics { Issue }
+import ../shortlists
+import ./against { CaseAgainst }
+
+pub view Brief(issue: Issue, results: Results) {
+  live list = shortlists.of(issue)
+
+  <aside id="brief" class="brief" aria-label="Shortlist and the case against" tabindex="-1">
+    <section class="shortlist panel">
+      <header>
+        <h2>"Shortlist"</h2>
+        <small class="progress">"{@list.count_supporting(results)} of {places} in support"</small>
+      </header>
+      if not @list.ids.is_empty() {
+        <Sortable
+          items={@list.ids}
+          id={id => id}
+          name={id => advice.name_of(id)}
+          label="Shortlist"
+          on.move={shortlists.move(issue, value.id, value.to.index)}
+        >
+          view row(id) {
+            <Pick id={id} results={results} on.remove={shortlists.remove(issue, id)}/>
+          }
+        </Sortable>
+      }
+      for place in @list.ids.size..places {
+        <p class="vacancy"><b>"{place + 1}"</b>"A case for your tenant"</p>
+      }
+      <footer>
+        if not @list.is_full() {
+          <button
+            class="primary"
+            disabled={@list.candidates(results).is_empty()}
+            on.click={shortlists.fill(issue, results)}
+          >
+            "Suggest cases"
+          </button>
+        }
+      </footer>
+    </section>
+    <CaseAgainst results={results}/>
+  </aside>
+}
+
+view Pick(id: Str, results: Results, on.remove) {
+  <div class="pick gives-{support(results, id).name}">
+    <div>
+      <h3>{advice.name_of(id)}</h3>
+      <p class="worth">{advice.worth(results, id)}</p>
+      if results.finding(id) is some(finding) {
+        for caution in advice.cautions(finding) { <p class="caution">{caution}</p> }
+      }
+    </div>
+    <button
+      class="ghost icon small"
+      aria-label="Remove {advice.name_of(id)}"
+      on.click={on.remove()}
+    >
+      <Icon name={icons.x}/>
+    </button>
+  </div>
+}
+
+// Draws nothing for a case that doesn't help her, unless it's on the list already.
+pub view ShortlistButton(issue: Issue, finding: Finding) {
+  live is_listed = shortlists.of(issue).ids.has(finding.case.id)
+
+  fn toggle() {
+    if @is_listed {
+      shortlists.remove(issue, finding.case.id)
+    } else if shortlists.of(issue).is_full() {
+      toasts.show("Your shortlist has its three cases. Remove one to make room.")
+    } else {
+      shortlists.add(issue, finding)
+    }
+  }
+
+  if @is_listed or finding.favors(:tenant) {
+    <button
+      class="toggle small"
+      aria-label="Shortlist {finding.case.name}"
+      aria-pressed={@is_listed}
+      on.click={toggle()}
+    >
+      <Icon name={if @is_listed { icons.check } else { icons.plus }}/>
+      if @is_listed { "Shortlisted" } else { "Shortlist" }
+    </button>
+  }
+}

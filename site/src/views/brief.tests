@@ -1,0 +1,100 @@
+import test_tabs { BrowserTab, css, open_tab }
+import ../readback { parties }
+
+with test_tabs
+
+fn listed(tab: BrowserTab) -> Text { parties(tab, ".pick h3") }
+
+test "she lists three cases, and is told when there's no room for a fourth" {
+  tab = open_tab("/")
+  expect tab.texts(css(".progress")) == ["0 of 3 in support"] and tab.count(css(".vacancy")) == 3
+  for name in [
+    "Marsh v Tolliver",
+    "Castellan Rents v Moss",
+    "Yilmaz v Ashby",
+    "Quayle v Lindqvist",
+  ] {
+    tab.click("Shortlist {name}")
+  }
+
+  expect tab.is_visible("Your shortlist has its three cases. Remove one to make room.")
+  expect listed(tab) == "Marsh Castellan Yilmaz"
+  expect tab.texts(css(".progress")) == ["3 of 3 in support"]
+  expect tab.texts(css(".worth"))
+    == ["Binding on damp", "Binding on withholding", "Persuasive on notice and damp"]
+  expect tab.texts(css(".caution"))
+    == ["Don’t cite it on spending, where it has fallen.", "It’s against her on spending."]
+
+  tab.click("Remove Marsh v Tolliver")
+  tab.click("Shortlist Yilmaz v Ashby")
+  expect listed(tab) == "Castellan"
+}
+
+test "only a case that helps her can be listed" {
+  tab = open_tab("/")
+  expect parties(tab, ".case:has(.toggle) h3")
+    == "Okafor Castellan Marsh Harlow Adeyemi Yilmaz Quayle"
+}
+
+test "a listed case is judged again when the date or the court changes" {
+  tab = open_tab("/?date=2008-01-01")
+  tab.click("Shortlist Novak v Stroud Property")
+  tab.click("Shortlist Harlow v Brandt Estates")
+  expect tab.texts(css(".worth")) == ["Persuasive on spending", "Binding on withholding"]
+  tab.type("Date", "2009-06-18")
+  expect tab.texts(css(".worth")) == ["No longer supports her", "Binding on withholding"]
+  expect tab.texts(css(".progress")) == ["1 of 3 in support"]
+  tab.type("Date", "2000-01-01")
+  tab.type("Court", "Fenwick Housing Tribunal")
+  expect tab.texts(css(".worth")) == ["Not yet decided on this date", "Persuasive on withholding"]
+}
+
+test "each issue keeps its own list, in her order, after a reload and in another tab" {
+  (tab, other) = (open_tab("/"), open_tab("/"))
+  tab.click("Suggest cases")
+  expect listed(tab) == "Okafor Marsh Harlow"
+  tab.type("Issue", "a deposit that was kept")
+  expect listed(tab) == ""
+  other.click("Remove Marsh v Tolliver")
+  tab.click("Suggest cases")
+  tab.reload()
+  expect listed(tab) == "Varga Abara Kaur"
+  tab.type("Issue", "rent withheld over disrepair")
+  expect listed(tab) == "Okafor Harlow" and listed(other) == "Okafor Harlow"
+}
+
+test "a case can be dragged to another place" {
+  tab = open_tab("/")
+  tab.click("Suggest cases")
+  tab.drag(
+    css(".worth", text: "Binding on notice"),
+    css(".caution", text: "Don’t cite it on notice, where it has fallen."),
+  )
+  expect listed(tab) == "Marsh Harlow Okafor"
+}
+
+test "a saved case that the reports don't have can be removed" {
+  tab = open_tab("/")
+  tab.store(:local, "shortlists", `{"by_issue": [["repairs", {"ids": ["gone"]}]]}`)
+  expect tab.texts(css(".worth")) == ["Not in these reports"]
+  tab.click("Remove Unknown case")
+  expect listed(tab) == ""
+}
+
+test "the strongest case against her stays, whatever the filters hide" {
+  tab = open_tab("/?favorable=true&facts=children")
+  expect tab.count(css("[data-case=greyfriars]")) == 0
+  expect tab.texts(css(".against h3")) == ["Greyfriars Trust v Bell"]
+  expect tab.texts(css(".against small")) == ["Binding · Supreme Court · 18 June 2009"]
+  expect tab.texts(css(".against footer b")) == ["2 binding cases go the other way"]
+  expect parties(tab, ".against li") == "Greyfriars Castellan"
+}
+
+test "the case against her shows only the point that hurts, and may merely persuade" {
+  tab = open_tab("/?date=1990-01-01&court=tansy")
+  expect tab.texts(css(".against small")) == ["Persuasive · Northern Appeal · 14 March 1989"]
+  expect tab.texts(css(".against .point")) == ["Notice, for the landlord"]
+  tab.type("Date", "1988-01-01")
+  expect tab.is_visible("No case that stands on this date goes against her.")
+  expect tab.is_disabled("Suggest cases")
+}
