@@ -10,6 +10,7 @@ import ./views/brief { Brief }
 import ./views/filters { FilterBar }
 import ./views/piles { Piles }
 import ./views/question { QuestionForm }
+import ./views/report { Report }
 
 // The question and the filters are kept in the address, for a reload or a shared link.
 view Page(
@@ -52,6 +53,7 @@ view Page(
       <Piles question={@question} results={@results} facts={@filters.facts}/>
     </main>
     <Brief issue={@issue} results={@results}/>
+    <Report question={@question} results={@results}/>
     <toasts.ToastList/>
   </div>
 }

@@ -1,6 +1,7 @@
 // Phrases that more than one part of the page uses.
 import time { Date }
 import ./law/cases { Side }
+import ./law/courts { Court, binds }
 import ./law/overruling { Chain }
 import ./reports/reports { library }
 
@@ -20,6 +21,20 @@ pub fn count_against(count: Int) -> Text {
   if count == 0 { return "No binding case goes the other way" }
   "{count.with_noun("binding case goes", "binding cases go")} the other way"
 }
+
+// Says whether a decision of `court` binds `forum`, and if it doesn't, why not.
+pub fn reach(court: Court, forum: Court) -> Text {
+  if binds(court, forum) { return "Where it still stands, it binds the {forum.title}." }
+  if court.level == :tribunal {
+    return "It can only persuade, since a tribunal binds no court, not even itself."
+  }
+
+  place = if binds(forum, court) { "a higher court" } else { "in another line of appeal" }
+  "It can only persuade the {forum.title}, which is {place}."
+}
+
+expect reach(:north, :supreme) == "It can only persuade the Supreme Court, which is a higher court."
+expect reach(:tansy, :tansy).contains("a tribunal binds no court")
 
 // One line of a chain of citations. The name of `case` goes between the two pieces of text.
 pub data Step { before: Text, case: Text, after: Text }

@@ -4,6 +4,7 @@ import ./cases { Case, Holding, Library, Side }
 import ./courts { Court, binds }
 import ./overruling { Chain, chains, has_fallen }
 import ./topics { Issue, Point }
+import ./treatments { treatments }
 
 pub data Question { issue: Issue, court: Court, date: Date }
 
@@ -14,7 +15,13 @@ pub table Standing | title: Str {
 }
 
 // A holding, and what had become of it by the day in question.
-pub data Ruling { key point: Point, favors: Side, rule: Text, chains: List<Chain> }
+pub data Ruling {
+  key point: Point,
+  favors: Side,
+  rule: Text,
+  chains: List<Chain>,
+  doubted_by: List<Text>,
+}
 
 // A case as it bears on a question. It has only the rulings that are on the question's issue.
 pub data Finding { case: Case, standing: Standing, rulings: List<Ruling> }
@@ -26,15 +33,17 @@ pub fn Finding.favors(self, side: Side) -> Bool {
   @rulings.any(ruling => ruling.stands() and ruling.favors == side)
 }
 
-pub fn ruling(library: Library, case: Case, holding: Holding, date: Date) -> Ruling {
+pub fn assess_point(library: Library, case: Case, holding: Holding, date: Date) -> Ruling {
   claim result.point == holding.point and result.favors == holding.favors
   claim result.stands() == not has_fallen(library, case.cite(holding.point), date)
 
+  cited = case.cite(holding.point)
   Ruling {
     point: holding.point,
     favors: holding.favors,
     rule: holding.rule,
-    chains: chains(library, case.cite(holding.point), date),
+    chains: chains(library, cited, date),
+    doubted_by: treatments(library, cited, date).filter(it => it.kind == :doubted).map(it => it.by),
   }
 }
 
@@ -43,7 +52,7 @@ pub fn assess(library: Library, case: Case, question: Question) -> Finding {
 
   rulings = case.holdings
     .filter(holding => holding.point.issue == question.issue)
-    .map(holding => ruling(library, case, holding, question.date))
+    .map(holding => assess_point(library, case, holding, question.date))
   standing: Standing = if not rulings.any(ruling => ruling.stands()) {
     :undermined
   } else if binds(case.court, question.court) {

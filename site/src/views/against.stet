@@ -1,5 +1,6 @@
 import ../law/search { Results }
 import ../wording { count_against, long_date }
+import ./reading { CaseLink }
 import ./ruling { RulingNote }
 
 pub view CaseAgainst(results: Results) {
@@ -8,7 +9,7 @@ pub view CaseAgainst(results: Results) {
     if results.strongest_against is some(strongest) {
       case = strongest.case
       <header>
-        <h3>{case.name}</h3>
+        <h3><CaseLink id={case.id}/></h3>
         <small>
           "{strongest.standing.title} · {case.court.short_title} · {long_date(case.decided)}"
         </small>
@@ -22,7 +23,9 @@ pub view CaseAgainst(results: Results) {
     <footer>
       <b>{count_against(results.binding_against.size)}</b>
       <ul class="bare">
-        for finding in results.binding_against key finding.case.id { <li>{finding.case.name}</li> }
+        for finding in results.binding_against key finding.case.id {
+          <li><CaseLink id={finding.case.id}/></li>
+        }
       </ul>
     </footer>
   </section>

@@ -7,8 +7,10 @@ import ../law/findings { Finding }
 import ../law/search { Results }
 import ../law/shortlist { places, support }
 import ../law/topics { Issue }
+import ../reports/reports { library }
 import ../shortlists
 import ./against { CaseAgainst }
+import ./reading { CaseLink }
 
 pub view Brief(issue: Issue, results: Results) {
   live list = shortlists.of(issue)
@@ -54,7 +56,9 @@ pub view Brief(issue: Issue, results: Results) {
 view Pick(id: Str, results: Results, on.remove) {
   <div class="pick gives-{support(results, id).name}">
     <div>
-      <h3>{advice.name_of(id)}</h3>
+      <h3>
+        if library.cases.has(id) { <CaseLink id={id}/> } else { {advice.name_of(id)} }
+      </h3>
       <p class="worth">{advice.worth(results, id)}</p>
       if results.finding(id) is some(finding) {
         for caution in advice.cautions(finding) { <p class="caution">{caution}</p> }

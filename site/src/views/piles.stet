@@ -4,6 +4,7 @@ import ../law/search { Results }
 import ../law/topics { Fact, Issue }
 import ../wording { long_date }
 import ./brief { ShortlistButton }
+import ./reading { CaseLink }
 import ./ruling { RulingNote }
 
 pub view Piles(question: Question, results: Results, facts: [Fact]) {
@@ -48,7 +49,7 @@ view CaseCard(issue: Issue, finding: Finding, facts: [Fact]) {
 
   <article class="case panel" data-case={case.id}>
     <header>
-      <h3>{case.name}</h3>
+      <h3><CaseLink id={case.id}/></h3>
       <small>"{case.court.short_title} · {long_date(case.decided)}"</small>
     </header>
     for ruling in finding.rulings {

@@ -4,6 +4,7 @@
 .rule { font: 1.03rem/1.3 var(--font-heading) }
 .has-fallen .rule { color: var(--faint) }
 s { text-decoration-color: color-mix(in srgb, var(--fallen) 55%, transparent) }
+.doubt { color: var(--faint); font-size: 0.82rem; line-height: 1.35 }
 .flag { margin-top: 0.2rem; color: var(--fallen); font-size: 0.82rem; font-weight: 600 }
 
 .chain {

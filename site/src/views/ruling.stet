@@ -1,8 +1,8 @@
 import ../law/findings { Ruling, Standing }
 import ../law/overruling { Chain }
-import ../reports/reports { library }
 import ../wording { for_side, steps }
 import ./mark { Mark }
+import ./reading { CaseLink }
 
 // `standing` is what the ruling is worth if it hasn't fallen.
 pub view RulingNote(ruling: Ruling, standing: Standing) {
@@ -18,13 +18,18 @@ pub view RulingNote(ruling: Ruling, standing: Standing) {
       <p class="flag">"Rests only on overruled law"</p>
     }
     for i, chain in ruling.chains key i { <ChainOfCitations chain={chain}/> }
+    if ruling.stands() {
+      for id in ruling.doubted_by {
+        <p class="doubt">"Doubted by " <CaseLink id={id}/> ", but not overruled."</p>
+      }
+    }
   </div>
 }
 
 view ChainOfCitations(chain: Chain) {
   <ol class="chain bare" aria-label="Chain of citations">
     for i, step in steps(chain) key i {
-      <li>"{step.before} " <cite>{library.case(step.case).name}</cite> " {step.after}"</li>
+      <li>"{step.before} " <CaseLink id={step.case}/> " {step.after}"</li>
     }
   </ol>
 }

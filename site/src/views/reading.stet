@@ -1,0 +1,20 @@
+// Which case is open for reading, and the links that open one.
+import ../reports/reports { library }
+
+// The cases that she has followed links through, with the one that's showing last.
+var trail = List<Text>()
+
+pub live current = @trail.last()
+pub live previous = if @trail.size > 1 { some(@trail[@trail.size - 2]) } else { none }
+
+pub fn open(id: Str) {
+  if @current != id { @trail.push(id) }
+}
+
+pub fn go_back() { _ = @trail.pop() }
+
+pub fn close() { @trail = [] }
+
+pub view CaseLink(id: Str) {
+  <button class="case-link plain" on.click={open(id)}>{library.case(id).name}</button>
+}

@@ -1,0 +1,93 @@
+// One case in full: its story, and the fate of each of its points on every issue.
+import icons { Icon }
+import widgets/dialog
+import ../law/cases { Case, Holding }
+import ../law/courts { binds }
+import ../law/findings { Question, assess_point }
+import ../law/overruling { chains }
+import ../law/search { Results }
+import ../law/treatments { treatments }
+import ../reports/reports { library }
+import ../wording { long_date, reach }
+import ./brief { ShortlistButton }
+import ./reading { CaseLink }
+import ./ruling { RulingNote }
+
+pub view Report(question: Question, results: Results) {
+  if reading.current is some(id) {
+    case = library.case(id)
+    <dialog.Sheet class="report" side={:right} aria-label={case.name} on.close={reading.close()}>
+      <article key={id}>
+        <nav>
+          if reading.previous is some(previous) {
+            <button class="ghost small" on.click={reading.go_back()}>
+              <Icon name={icons.arrow_left}/>
+              "Back to {library.case(previous).name}"
+            </button>
+          }
+          <button class="ghost icon close" aria-label="Close" autofocus on.click={reading.close()}>
+            <Icon name={icons.x}/>
+          </button>
+        </nav>
+        <Summary case={case}/>
+        if case.decided > question.date {
+          <p class="reach">"It hadn’t been decided on {long_date(question.date)}."</p>
+        } else {
+          <p class="reach">{reach(case.court, question.court)}</p>
+          if results.finding(id) is some(finding) {
+            <ShortlistButton issue={question.issue} finding={finding}/>
+          }
+          for holding in case.holdings {
+            <PointHistory case={case} holding={holding} question={question}/>
+          }
+        }
+      </article>
+    </dialog.Sheet>
+  }
+}
+
+view Summary(case: Case) {
+  <header>
+    <h2>{case.name}</h2>
+    <small>"{case.court.title} · {long_date(case.decided)}"</small>
+  </header>
+  <p class="story">{case.story}</p>
+  <small class="facts">{case.facts.map(fact => fact.title).join(" · ")}</small>
+}
+
+view PointHistory(case: Case, holding: Holding, question: Question) {
+  later = treatments(library, case.cite(holding.point), question.date)
+
+  <section class="history" data-point={holding.point.name}>
+    <h3 class="eyebrow">"{holding.point.issue.title}: {holding.point.question}"</h3>
+    <RulingNote
+      ruling={assess_point(library, case, holding, question.date)}
+      standing={if binds(case.court, question.court) { :binding } else { :persuasive }}
+    />
+    <dl>
+      <dt>"Rests on"</dt>
+      <dd class="grounds">
+        if not holding.is_borrowed() { <p>"Its own reasoning"</p> }
+        for cited in holding.relies_on key cited {
+          <p>
+            <CaseLink id={cited.case}/>
+            " on {cited.point.title.lower_ascii()}"
+            if not chains(library, cited, question.date).is_empty() {
+              <b class="is-overruled">", which has fallen"</b>
+            }
+          </p>
+        }
+      </dd>
+      <dt>"Cited since"</dt>
+      <dd class="later">
+        for treatment in later key treatment.by {
+          <p>
+            <b class="is-{treatment.kind.name}">{treatment.kind.title}</b>
+            " by " <CaseLink id={treatment.by}/> " {library.case(treatment.by).reference()}"
+          </p>
+        }
+        if later.is_empty() { <p>"Not by {long_date(question.date)}"</p> }
+      </dd>
+    </dl>
+  </section>
+}

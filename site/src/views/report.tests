@@ -1,0 +1,56 @@
+import test_tabs { css, open_tab }
+
+with test_tabs
+
+test "a report shows each point's history as far as the chosen day" {
+  tab = open_tab("/?date=2012-01-01")
+  tab.click(css("[data-case=harlow] h3 button"))
+  expect tab.texts(css(".reach"))
+    == ["Where it still stands, it binds the Saltmarket Housing Tribunal."]
+  expect tab.texts(css("[data-point=withholding] .later p"))
+    == ["Followed by Quayle v Lindqvist [2003] SHT", "Doubted by Wexcombe v Tran [2011] SCA"]
+  expect tab.texts(css("[data-point=notice] .later p"))
+    == ["Followed by Ashgrove v Lim [1995] NCA", "Followed by Dunmore Holdings v Reyes [1999] KHT"]
+  expect tab.texts(css(".grounds")) == ["Its own reasoning", "Its own reasoning"]
+}
+
+test "a case that's undermined on this issue shows the point that stands on another" {
+  tab = open_tab("/")
+  tab.click(css("[data-case=pike] h3 button"))
+  expect tab.count(css("[data-point=damp] s")) == 1 and tab.count(css("[data-point=wear] s")) == 0
+  expect tab.texts(css("[data-point=wear] .later p")) == ["Not by 31 December 2026"]
+  expect tab.texts(css(".reach"))
+    == ["It can only persuade the Saltmarket Housing Tribunal, which is in another line of appeal."]
+}
+
+test "a report says which of a point's supports have fallen" {
+  tab = open_tab("/?issue=deposit")
+  tab.click(css("[data-case=brightwater] h3 button"))
+  expect tab.texts(css(".grounds p"))
+    == ["Abara v Finch on wear", "Delacroix v Hume on penalty, which has fallen"]
+}
+
+test "she follows a chain from case to case, and comes back" {
+  tab = open_tab("/")
+  tab.click(css("[data-case=novak] h3 button"))
+  tab.click(css("dialog .chain button", text: "Marsh v Tolliver"))
+  expect tab.texts(css("dialog h2")) == ["Marsh v Tolliver"]
+  tab.click(css("dialog .toggle"))
+  tab.click("Back to Novak v Stroud Property")
+  expect tab.texts(css("dialog h2")) == ["Novak v Stroud Property"]
+  tab.press("escape")
+  expect tab.count(css("dialog")) == 0 and tab.texts(css(".pick h3")) == ["Marsh v Tolliver"]
+
+  tab.type("Date", "1990-01-01")
+  tab.click(css(".pick h3 button"))
+  expect tab.texts(css(".reach")) == ["It hadn’t been decided on 1 January 1990."]
+  expect tab.count(css(".history")) == 0 and tab.count(css("dialog nav button")) == 1
+}
+
+test "a card says who has doubted a point, from the day that they did" {
+  tab = open_tab("/?date=2011-01-24")
+  expect tab.texts(css(".doubt")) == []
+  tab.type("Date", "2011-01-25")
+  expect tab.texts(css("[data-case=harlow] .doubt"))
+    == ["Doubted by Wexcombe v Tran, but not overruled."]
+}
