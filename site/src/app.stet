@@ -1,5 +1,6 @@
 import time { Date }
 import widgets/toasts
+import widgets/tooltips
 import ./address
 import ./law/courts { Court }
 import ./law/findings { Question }
@@ -8,6 +9,7 @@ import ./law/topics { Issue }
 import ./reports/reports { library }
 import ./views/brief { Brief }
 import ./views/filters { FilterBar }
+import ./views/map { CitationMap }
 import ./views/piles { Piles }
 import ./views/question { QuestionForm }
 import ./views/report { Report }
@@ -44,6 +46,7 @@ view Page(
     </header>
     <main>
       <QuestionForm issue={edit @issue} court={edit @court} date={edit @date}/>
+      <CitationMap issue={@issue} court={edit @court} date={@date} results={@results}/>
       <FilterBar
         issue={@issue}
         filters={@filters}
@@ -55,5 +58,6 @@ view Page(
     <Brief issue={@issue} results={@results}/>
     <Report question={@question} results={@results}/>
     <toasts.ToastList/>
+    <tooltips.Tooltips/>
   </div>
 }

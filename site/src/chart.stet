@@ -1,0 +1,62 @@
+// Lays out the map of citations. Time runs across it, and each court has a lane.
+import time { Date }
+import ./law/cases { Case }
+import ./law/findings { Finding }
+import ./law/overruling { chains }
+import ./reports/reports { first_day, last_day, library }
+
+// How far across the map a date is, in percent. One outside the reports is at the nearer edge.
+pub fn across(date: Date) -> F64 {
+  span = last_day.day_number() - first_day.day_number()
+  days: Int = date.day_number() - first_day.day_number()
+  100.0 * F64(days.clamp(0, span)) / F64(span)
+}
+
+// How far down the map a case is, in lanes.
+pub fn down(case: Case) -> F64 { F64(Int(case.court)) + 0.5 }
+
+pub type Tie = relies | relies_on_fallen | overrules
+
+// A citation, from the later case to the earlier.
+pub data Thread { tie: Tie, from: Text, to: Text }
+
+pub fn threads(found: [Finding], date: Date) -> List<Thread> {
+  var drawn = Set<Thread>()
+  for finding in found {
+    for ruling in finding.rulings {
+      holding = finding.case.holding(ruling.point) else panic("a ruling comes from a holding")
+      for cited in holding.relies_on {
+        tie: Tie = if chains(library, cited, date).is_empty() { :relies } else { :relies_on_fallen }
+        drawn.add(Thread { tie, from: finding.case.id, to: cited.case })
+      }
+
+      for chain in ruling.chains {
+        overruled = chain.links[chain.links.size - 1]
+        drawn.add(Thread { tie: :overrules, from: chain.overruled_by, to: overruled.case })
+      }
+    }
+  }
+
+  drawn.keys()
+}
+
+// The cases from other issues that a thread leads to.
+pub fn guests(found: [Finding], drawn: [Thread]) -> List<Text> {
+  ends = Set.of(drawn.flat_map(thread => [thread.from, thread.to]))
+  ends.keys().filter(id => not found.any(finding => finding.case.id == id))
+}
+
+pub fn Thread.touches(self, id: Str) -> Bool { @from == id or @to == id }
+
+// A thread within one lane bows downward, to pass under the cases between its ends.
+pub fn Thread.path(self) -> Text {
+  (later, earlier) = (library.case(@from), library.case(@to))
+  (left, right) = (across(earlier.decided), across(later.decided))
+  middle = (left + right) / 2.0
+  bow = if later.court == earlier.court { 0.55 } else { 0.0 }
+  start = point(left, down(earlier))
+  bends = "{point(middle, down(earlier) + bow)} {point(middle, down(later) + bow)}"
+  "M{start} C{bends} {point(right, down(later))}"
+}
+
+fn point(x: F64, y: F64) -> Text { "{x.to_fixed(2)},{y.to_fixed(2)}" }
