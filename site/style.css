@@ -15,7 +15,7 @@
   --tenant: light-dark(#0b6e63, #5cc7b8);
   --landlord: light-dark(#985700, #e8ad55);
   --fallen: light-dark(#b3202e, #ff8a8f);
-  --wash: light-dark(#27406b14, #9db8ea1c);
+  --wash: light-dark(#3f72c41c, #9db8ea1c);
 }
 
 body { background: var(--paper); color: var(--ink) }

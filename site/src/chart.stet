@@ -3,7 +3,9 @@ import time { Date }
 import ./law/cases { Case }
 import ./law/findings { Finding }
 import ./law/overruling { chains }
+import ./law/topics { Issue }
 import ./reports/reports { first_day, last_day, library }
+import ./routing { Spot }
 
 // How far across the map a date is, in percent. One outside the reports is at the nearer edge.
 pub fn across(date: Date) -> F64 {
@@ -48,15 +50,10 @@ pub fn guests(found: [Finding], drawn: [Thread]) -> List<Text> {
 
 pub fn Thread.touches(self, id: Str) -> Bool { @from == id or @to == id }
 
-// A thread within one lane bows downward, to pass under the cases between its ends.
-pub fn Thread.path(self) -> Text {
-  (later, earlier) = (library.case(@from), library.case(@to))
-  (left, right) = (across(earlier.decided), across(later.decided))
-  middle = (left + right) / 2.0
-  bow = if later.court == earlier.court { 0.55 } else { 0.0 }
-  start = point(left, down(earlier))
-  bends = "{point(middle, down(earlier) + bow)} {point(middle, down(later) + bow)}"
-  "M{start} C{bends} {point(right, down(later))}"
+// It avoids the issue's later cases too, so that it stays put as the date moves.
+pub fn Thread.path(self, issue: Issue) -> Text {
+  obstacles = library.cases.values().filter(case => case.rules_on(issue)).map(spot)
+  routing.route(spot(library.case(@to)), spot(library.case(@from)), obstacles).path()
 }
 
-fn point(x: F64, y: F64) -> Text { "{x.to_fixed(2)},{y.to_fixed(2)}" }
+fn spot(case: Case) -> Spot { Spot { x: across(case.decided), y: down(case) } }

@@ -1,4 +1,4 @@
-.map { --gutter: 10.5rem; --lane: 2.55rem; --margin: 1rem; overflow: hidden }
+.map { --gutter: 10.5rem; --lane: 2.75rem; --margin: 1rem; overflow: hidden }
 .chart { position: relative }
 .plot { position: absolute; inset: 0 var(--margin) 0 var(--gutter) }
 

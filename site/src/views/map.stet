@@ -20,7 +20,7 @@ pub view CitationMap(issue: Issue, edit court: Court, date: Date, results: Resul
       <Lanes court={edit @court}/>
       <div class="plot">
         <Future issue={issue} date={date}/>
-        <Threads threads={@threads} pointed_at={@pointed_at}/>
+        <Threads issue={issue} threads={@threads} pointed_at={@pointed_at}/>
         for finding in results.found key finding.case.id {
           <Node
             case={finding.case}
@@ -85,7 +85,7 @@ view Future(issue: Issue, date: Date) {
   }
 }
 
-view Threads(threads: [Thread], pointed_at: Text?) {
+view Threads(issue: Issue, threads: [Thread], pointed_at: Text?) {
   <svg
     class="threads"
     viewBox="0 0 100 {Court.all.size}"
@@ -97,7 +97,7 @@ view Threads(threads: [Thread], pointed_at: Text?) {
         class="tie-{thread.tie.name}"
         class.is-lit={pointed_at is some(id) and thread.touches(id)}
         data-ends="{thread.from}>{thread.to}"
-        d={thread.path()}
+        d={thread.path(issue)}
       />
     }
   </svg>
