@@ -13,6 +13,7 @@ import ./views/map { CitationMap }
 import ./views/piles { Piles }
 import ./views/question { QuestionForm }
 import ./views/report { Report }
+import ./views/timeline { Timeline }
 
 // The question and the filters are kept in the address, for a reload or a shared link.
 view Page(
@@ -46,7 +47,9 @@ view Page(
     </header>
     <main>
       <QuestionForm issue={edit @issue} court={edit @court} date={edit @date}/>
-      <CitationMap issue={@issue} court={edit @court} date={@date} results={@results}/>
+      <CitationMap issue={@issue} court={edit @court} date={@date} results={@results}>
+        <Timeline issue={@issue} date={edit @date} results={@results}/>
+      </CitationMap>
       <FilterBar
         issue={@issue}
         filters={@filters}

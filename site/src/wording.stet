@@ -12,6 +12,11 @@ const months: List<Text> = [
 
 pub fn long_date(date: Date) -> Text { "{date.day} {months[date.month - 1]} {date.year}" }
 
+pub fn listed(items: [Text]) -> Text {
+  if items.size < 2 { return items.join("") }
+  "{items[..items.size - 1].join(", ")} and {items[items.size - 1]}"
+}
+
 pub table for_side(side: Side) -> Str {
   :tenant   => "for the tenant"
   :landlord => "for the landlord"

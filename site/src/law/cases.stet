@@ -44,6 +44,9 @@ pub fn Case.rules_on(self, issue: Issue) -> Bool {
   @holdings.any(holding => holding.point.issue == issue)
 }
 
+// The first word of its name, which is how lawyers speak of it.
+pub fn Case.party(self) -> Text { @name.cut(' ').0 }
+
 // Such as "[2014] SC".
 pub fn Case.reference(self) -> Text { "[{@decided.year}] {@court.code}" }
 

@@ -30,3 +30,14 @@ test "on no day does a standing ruling contradict another that binds its court" 
     }
   }
 }
+
+// The timeline stops only at an issue's own cases, so it would skip any other overruling.
+test "a point only falls through a case on its own issue" {
+  for _, case in library.cases {
+    for holding in case.holdings {
+      for chain in chains(library, case.cite(holding.point), last_day) {
+        expect library.case(chain.overruled_by).rules_on(holding.point.issue)
+      }
+    }
+  }
+}

@@ -73,9 +73,6 @@ path { fill: none; stroke: var(--faint); stroke-width: 1; opacity: 0.45; vector-
   margin-left: -1px;
 }
 
-.axis { position: relative; height: 1.4rem; margin: 0 var(--margin) 0 var(--gutter); color: var(--faint); font-size: 0.75rem }
-.axis span { position: absolute; top: 0.25rem; translate: -50% 0 }
-
 .legend { display: flex; flex-wrap: wrap; gap: 0.15rem 0.95rem; padding: 0.55rem 1rem; color: var(--faint); font-size: 0.78rem }
 .legend li { display: flex; align-items: center; gap: 0.28rem; margin: 0 }
 .legend i { width: 1.1rem }
@@ -95,7 +92,7 @@ path { fill: none; stroke: var(--faint); stroke-width: 1; opacity: 0.45; vector-
   .level-appeal { --indent: 0.95rem }
   .level-tribunal { --indent: 1.8rem }
   .lane button { padding: 0.3rem; font-size: 0.72rem }
-  .long, .axis span:nth-child(even) { display: none }
+  .long { display: none }
   .code { display: inline }
   .name { font-size: 0.68rem }
 }

@@ -10,7 +10,14 @@ import ../reports/reports { library }
 import ./mark { Mark }
 import ./reading
 
-pub view CitationMap(issue: Issue, edit court: Court, date: Date, results: Results) {
+// `children` go under the lanes, and can line up with them by --gutter and --margin.
+pub view CitationMap(
+  issue: Issue,
+  edit court: Court,
+  date: Date,
+  results: Results,
+  children: view(),
+) {
   var pointed_at: Text? = none
   live threads = chart.threads(results.found, date)
 
@@ -43,11 +50,7 @@ pub view CitationMap(issue: Issue, edit court: Court, date: Date, results: Resul
         }
       </div>
     </div>
-    <div class="axis" aria-hidden="true">
-      for year in 1990..=2025 by 5 {
-        <span style.left="{across(Date { year, month: 1, day: 1 })}%">"{year}"</span>
-      }
-    </div>
+    children()
   </section>
 }
 
@@ -118,7 +121,7 @@ view Node(case: Case, label: Str, is_faded: Bool = false, children: view(), on.p
     on.focus={on.point(case.id)}
     on.blur={on.point(none)}
   >
-    <span class="name">{case.name.cut(' ').0}</span>
+    <span class="name">{case.party()}</span>
     children()
   </button>
 }
