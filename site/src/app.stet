@@ -7,6 +7,7 @@ import ./law/findings { Question }
 import ./law/search { Filters, search }
 import ./law/topics { Issue }
 import ./reports/reports { library }
+import ./views/answers { Answers }
 import ./views/brief { Brief }
 import ./views/filters { FilterBar }
 import ./views/map { CitationMap }
@@ -50,6 +51,7 @@ view Page(
       <CitationMap issue={@issue} court={edit @court} date={@date} results={@results}>
         <Timeline issue={@issue} date={edit @date} results={@results}/>
       </CitationMap>
+      <Answers question={@question} results={@results}/>
       <FilterBar
         issue={@issue}
         filters={@filters}

@@ -33,6 +33,14 @@ pub fn Finding.favors(self, side: Side) -> Bool {
   @rulings.any(ruling => ruling.stands() and ruling.favors == side)
 }
 
+// Whom the case favors on one point, if it has a ruling there that stands.
+pub fn Finding.side_on(self, point: Point) -> Side? {
+  claim (result is none)
+    == not @rulings.any(ruling => ruling.point == point and ruling.chains.is_empty())
+
+  @rulings.first_where(ruling => ruling.point == point and ruling.stands())?.favors
+}
+
 pub fn assess_point(library: Library, case: Case, holding: Holding, date: Date) -> Ruling {
   claim result.point == holding.point and result.favors == holding.favors
   claim result.stands() == not has_fallen(library, case.cite(holding.point), date)

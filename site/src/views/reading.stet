@@ -15,6 +15,10 @@ pub fn go_back() { _ = @trail.pop() }
 
 pub fn close() { @trail = [] }
 
-pub view CaseLink(id: Str) {
-  <button class="case-link plain" on.click={open(id)}>{library.case(id).name}</button>
+pub view CaseLink(id: Str, is_short: Bool = false) {
+  case = library.case(id)
+
+  <button class="case-link plain" on.click={open(id)}>
+    if is_short { {case.party()} } else { {case.name} }
+  </button>
 }

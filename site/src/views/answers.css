@@ -1,0 +1,20 @@
+.answers { display: grid; grid-template-columns: repeat(4, minmax(0, 1fr)); gap: 0.8rem 1rem; margin: 0 }
+
+.answers > div {
+  --tone: var(--faint);
+  display: grid;
+  align-content: space-between;
+  gap: 0.1rem;
+  padding-left: 0.7rem;
+  border-left: 3px solid var(--tone);
+}
+
+.answers > .for-tenant { --tone: var(--tenant) }
+.answers > .for-landlord { --tone: var(--landlord) }
+dt { color: var(--ink); font-size: 0.87rem; font-weight: 400; line-height: 1.3 }
+dd { margin: 0; color: var(--faint); font: 0.98rem/1.3 var(--font-heading) }
+b { margin-right: 0.25rem; color: var(--tone); font-size: 1.2rem }
+
+@media (width < 46rem) {
+  .answers { grid-template-columns: repeat(2, minmax(0, 1fr)) }
+}

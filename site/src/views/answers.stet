@@ -1,0 +1,36 @@
+import ../law/answers { Answer, answer }
+import ../law/findings { Question }
+import ../law/search { Results }
+import ./reading { CaseLink }
+
+// This goes by every case that was found, so no filter changes it.
+pub view Answers(question: Question, results: Results) {
+  <dl class="answers" aria-label="The law in the {question.court.title}">
+    for point in question.issue.points() {
+      given = answer(results.found, point)
+      <div
+        class.for-tenant={given is :settled(:tenant, _)}
+        class.for-landlord={given is :settled(:landlord, _)}
+      >
+        <dt>{point.question}</dt>
+        <dd>
+          <b>{verdict(given)}</b>
+          " "
+          match given {
+            :settled(_, by) | :leaning(_, by) => <CaseLink id={by} is_short/>
+            :split => <span>"Other courts differ"</span>
+            :unheard => <span>"No ruling stands"</span>
+          }
+        </dd>
+      </div>
+    }
+  </dl>
+}
+
+table verdict(given: Answer) -> Str {
+  :settled(:tenant, _)   => "Yes"
+  :settled(:landlord, _) => "No"
+  :leaning(:tenant, _)   => "Open, leans yes"
+  :leaning(:landlord, _) => "Open, leans no"
+  :split or :unheard     => "Open"
+}
