@@ -60,7 +60,7 @@ view Page(
       />
       <Piles question={@question} results={@results} facts={@filters.facts}/>
     </main>
-    <Brief issue={@issue} results={@results}/>
+    <Brief question={@question} results={@results}/>
     <Report question={@question} results={@results}/>
     <toasts.ToastList/>
     <tooltips.Tooltips/>

@@ -3,17 +3,21 @@ import icons { Icon }
 import extra/sortable { Sortable }
 import widgets/toasts
 import ../advice
-import ../law/findings { Finding }
+import ../law/findings { Finding, Question }
 import ../law/search { Results }
 import ../law/shortlist { places, support }
 import ../law/topics { Issue }
+import ../memo
 import ../reports/reports { library }
 import ../shortlists
 import ./against { CaseAgainst }
+import ./memo_dialog { MemoDialog }
 import ./reading { CaseLink }
 
-pub view Brief(issue: Issue, results: Results) {
-  live list = shortlists.of(issue)
+pub view Brief(question: Question, results: Results) {
+  var is_writing_memo = false
+  live list = shortlists.of(question.issue)
+  issue = question.issue
 
   <aside id="brief" class="brief" aria-label="Shortlist and the case against" tabindex="-1">
     <section class="shortlist panel">
@@ -47,9 +51,17 @@ pub view Brief(issue: Issue, results: Results) {
             "Suggest cases"
           </button>
         }
+        if not @list.ids.is_empty() {
+          <button class.primary={@list.is_full()} on.click={@is_writing_memo = true}>
+            "Write memo"
+          </button>
+        }
       </footer>
     </section>
     <CaseAgainst results={results}/>
+    if @is_writing_memo {
+      <MemoDialog text={memo.write(question, results, @list)} on.close={@is_writing_memo = false}/>
+    }
   </aside>
 }
 

@@ -1,0 +1,15 @@
+.memo { width: min(44rem, 100vw - 1.5rem); max-width: none; background: var(--paper); color: var(--ink) }
+h2 { font-size: 1.5rem }
+
+pre {
+  max-height: 62dvh;
+  margin: 0.8rem 0;
+  padding: 1.1rem 1.3rem;
+  border: 1px solid var(--rule);
+  background: var(--sheet);
+  font: 1.03rem/1.35 var(--font-heading);
+  white-space: pre-wrap;
+  overflow-y: auto;
+}
+
+footer { display: flex; justify-content: end; gap: 0.5rem }
