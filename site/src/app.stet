@@ -9,7 +9,9 @@ import ./law/topics { Issue }
 import ./reports/reports { library }
 import ./views/answers { Answers }
 import ./views/brief { Brief }
+import ./views/dock { Dock }
 import ./views/filters { FilterBar }
+import ./views/guide { Guide }
 import ./views/map { CitationMap }
 import ./views/piles { Piles }
 import ./views/question { QuestionForm }
@@ -44,7 +46,8 @@ view Page(
   <div class="page">
     <header class="masthead">
       <h1>"Cases That Still Stand"</h1>
-      <p>"Tenancy law in Aldermere, an invented country"</p>
+      <p>"Find three cases for your tenant in the invented law of Aldermere"</p>
+      <Guide/>
     </header>
     <main>
       <QuestionForm issue={edit @issue} court={edit @court} date={edit @date}/>
@@ -59,6 +62,7 @@ view Page(
         on.change={set_filters(value)}
       />
       <Piles question={@question} results={@results} facts={@filters.facts}/>
+      <Dock issue={@issue} results={@results}/>
     </main>
     <Brief question={@question} results={@results}/>
     <Report question={@question} results={@results}/>

@@ -1,4 +1,4 @@
-import test_tabs { css, open_tab }
+import test_tabs { css, open_tab, wait }
 import ./readback { pile }
 
 with test_tabs
@@ -61,4 +61,28 @@ test "the question survives a reload" {
 test "before the first case, each pile says that it's empty" {
   tab = open_tab("/?date=1900-01-01")
   expect tab.texts(css(".nothing")) == List.filled(3, "None on this date.")
+}
+
+test "the guide opens and closes" {
+  tab = open_tab("/")
+  tab.click("How precedent works here")
+  expect tab.is_visible("Cases fall point by point.")
+  tab.click("Got it")
+  expect not tab.is_visible("Cases fall point by point.")
+}
+
+test "on a phone everything fits, and the case against her stays on the screen" {
+  tab = open_tab("/?favorable=true")
+  tab.resize(360, 740)
+  tab.click("Shortlist Marsh v Tolliver")
+  expect not tab.overflows_horizontally(css("html"))
+  expect tab.texts(css(".dock span")) == [
+    "Shortlist 1 of 3 in support",
+    "Strongest against: Greyfriars 2 binding cases go the other way",
+  ]
+  dock = tab.bounding_box(css(".dock"))
+  expect 0.0 < dock.y and dock.y + dock.height <= 740.0
+  tab.click(css(".dock"))
+  wait(1s)
+  expect 0.0 < tab.bounding_box(css(".against h3")).y < 740.0
 }

@@ -1,0 +1,28 @@
+.dock { display: none }
+
+@media (width < 70rem) {
+  .dock {
+    position: sticky;
+    z-index: 2;
+    bottom: 0.5rem;
+    display: flex;
+    align-items: center;
+    justify-content: space-between;
+    gap: 0.8rem;
+    width: 100%;
+    padding: 0.5rem 0.8rem;
+    border: 1px solid var(--ink);
+    border-radius: 10px;
+    background: var(--sheet);
+    box-shadow: 0 4px 18px #0003;
+    font-size: 0.82rem;
+    line-height: 1.3;
+    cursor: pointer;
+  }
+}
+
+b { display: block }
+.for { flex: none }
+.for b { color: var(--tenant) }
+.versus { text-align: right }
+.versus b { color: var(--landlord) }

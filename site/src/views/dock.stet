@@ -1,0 +1,21 @@
+import ../law/search { Results }
+import ../law/shortlist { places }
+import ../law/topics { Issue }
+import ../shortlists
+import ../wording { count_against }
+
+// On a narrow screen the shortlist is below the piles, so this keeps the gist of it in view.
+pub view Dock(issue: Issue, results: Results) {
+  <button class="dock plain" on.click={Window.focus("brief")}>
+    <span class="for">
+      <b>"Shortlist"</b>
+      "{shortlists.of(issue).count_supporting(results)} of {places} in support"
+    </span>
+    <span class="versus">
+      if results.strongest_against is some(strongest) {
+        <b>"Strongest against: " <i>{strongest.case.party()}</i></b>
+      }
+      {count_against(results.binding_against.size)}
+    </span>
+  </button>
+}
