@@ -19,13 +19,13 @@ pub fn worth(results: Results, id: Str) -> Text {
   if support(results, id) == :lost { return "No longer supports her" }
 
   helpful = finding.rulings.filter(ruling => ruling.stands() and ruling.favors == :tenant)
-  "{finding.standing.title} on {helpful.map(ruling => ruling.point.title.lower_ascii()).join(" and ")}"
+  "{finding.standing.title} on {helpful.map(ruling => ruling.point.term()).join(" and ")}"
 }
 
 pub fn cautions(finding: Finding) -> List<Text> {
   var warnings = List<Text>()
   for ruling in finding.rulings {
-    point = ruling.point.title.lower_ascii()
+    point = ruling.point.term()
     if not ruling.stands() {
       warnings.push("Don’t cite it on {point}, where it has fallen.")
     } else if ruling.favors == :landlord {

@@ -1,6 +1,6 @@
 // The days on which an issue's law changed, and what happened on each.
 import time { Date }
-import ./law/cases { Case }
+import ./law/cases { Case, Side }
 import ./law/findings { Finding }
 import ./law/topics { Issue }
 import ./reports/reports { first_day, last_day, library }
@@ -37,13 +37,11 @@ pub fn news(issue: Issue, found: [Finding]) -> Text {
     else return "No court has ruled on this issue yet."
 
   case = latest.case
-  rulings = latest.rulings.map(it => "{for_side(it.favors)} on {it.point.title.lower_ascii()}")
+  rulings = Side.all.filter_map(side => wins(latest, side))
   var told = "{long_date(case.decided)}: {case.party()} rules {listed(rulings)}."
   for cited in case.overrules {
     if cited.point.issue != issue { continue }
-    told.add(
-      " It overrules {library.case(cited.case).party()} on {cited.point.title.lower_ascii()}."
-    )
+    told.add(" It overrules {library.case(cited.case).party()} on {cited.point.term()}.")
   }
 
   toppled = found.filter(finding => fell_by_chain(finding, case)).sorted_by(it => it.case.decided)
@@ -53,6 +51,11 @@ pub fn news(issue: Issue, found: [Finding]) -> Text {
   }
 
   told
+}
+
+fn wins(finding: Finding, side: Side) -> Text? {
+  points = finding.rulings.filter(it => it.favors == side).map(it => it.point.term())
+  if points.is_empty() { none } else { "{for_side(side)} on {listed(points)}" }
 }
 
 fn fell_by_chain(finding: Finding, overruler: Case) -> Bool {

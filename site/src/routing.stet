@@ -9,8 +9,6 @@ pub data Curve { start: Spot, end: Spot, bow: F64 }
 // These are tried in order, so a thread bends no more than it has to.
 const bows: List<F64> = [0.0, 0.3, -0.3, 0.6, -0.6, 0.9, -0.9, 1.3, -1.3]
 
-// Half the width and half the height of the space that a case needs.
-const room = Spot { x: 3.0, y: 0.36 }
 const samples = 40
 
 // If no curve is clear of everything, this gives the one that brushes the least.
@@ -37,12 +35,17 @@ fn Curve.brushes(self, obstacles: [Spot]) -> Int {
   var count = 0
   for sample in 0..=samples {
     spot = @at(F64(sample) / F64(samples))
-    count += obstacles.count(
-      it => (it.x - spot.x).abs() < room.x and (it.y - spot.y).abs() < room.y
-    )
+    count += obstacles.sum(obstacle => intrusion(spot, obstacle))
   }
 
   count
+}
+
+// Crossing a case's name is untidy, but crossing its marks would mislead.
+fn intrusion(spot: Spot, obstacle: Spot) -> Int {
+  below = spot.y - obstacle.y
+  if (spot.x - obstacle.x).abs() > 3.0 { return 0 }
+  if below.abs() < 0.33 { 4 } else if -0.6 < below < 0.0 { 1 } else { 0 }
 }
 
 fn Curve.at(self, t: F64) -> Spot {

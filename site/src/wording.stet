@@ -51,7 +51,7 @@ pub fn steps(chain: Chain) -> List<Step> {
     told.push(Step { before, case: link.case, after: "({library.case(link.case).decided.year})," })
   }
 
-  point = chain.links[chain.links.size - 1].point.title.lower_ascii()
+  point = chain.links[chain.links.size - 1].point.term()
   verb = if told.is_empty() { "Overruled" } else { "which was overruled" }
   date = long_date(library.case(chain.overruled_by).decided)
   told.push(Step { before: "{verb} on {point} by", case: chain.overruled_by, after: "on {date}." })

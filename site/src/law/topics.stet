@@ -41,6 +41,9 @@ pub table Fact     | title: Str {
   sale_planned     | "Landlord says it’s for sale"
 }
 
+// The point's name as it's used within a sentence.
+pub fn Point.term(self) -> Text { @title.lower_ascii() }
+
 pub fn Issue.points(self) -> List<Point> { Point.all.filter(point => point.issue == self) }
 
 // The facts by which cases on this issue can be compared.

@@ -73,7 +73,7 @@ path { fill: none; stroke: var(--faint); stroke-width: 1; opacity: 0.45; vector-
   margin-left: -1px;
 }
 
-.legend { display: flex; flex-wrap: wrap; gap: 0.15rem 0.95rem; padding: 0.55rem 1rem; color: var(--faint); font-size: 0.78rem }
+.legend { display: flex; flex-wrap: wrap; gap: 0.15rem 0.85rem; padding: 0.55rem 1rem; color: var(--faint); font-size: 0.78rem }
 .legend li { display: flex; align-items: center; gap: 0.28rem; margin: 0 }
 .legend i { width: 1.1rem }
 .key-relies { border-top: 1px solid var(--faint) }

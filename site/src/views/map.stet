@@ -137,7 +137,7 @@ view Legend() {
     </li>
     <li><Mark side={:tenant} standing={:undermined}/>"Fallen point"</li>
     <li><i class="key-relies"></i>"Relies on"</li>
-    <li><i class="key-fallen"></i>"Relies on a fallen point"</li>
+    <li><i class="key-fallen"></i>"Lost support"</li>
     <li><i class="key-overrules"></i>"Overrules"</li>
     <li><i class="key-binds"></i>"Binds your court"</li>
   </ul>

@@ -71,7 +71,7 @@ view PointHistory(case: Case, holding: Holding, question: Question) {
         for cited in holding.relies_on key cited {
           <p>
             <CaseLink id={cited.case}/>
-            " on {cited.point.title.lower_ascii()}"
+            " on {cited.point.term()}"
             if not chains(library, cited, question.date).is_empty() {
               <b class="is-overruled">", which has fallen"</b>
             }

@@ -15,6 +15,8 @@ test "she steps between decisions, and is told what each one did" {
   expect tab.texts(css(".news")) == ["12 January 2016: Juniper rules for the tenant on wear."]
   tab.click("Skip to latest")
   expect tab.value("Date") == "2026-12-31" and tab.is_disabled("Later decision")
+  expect tab.texts(css(".news"))
+    == ["26 June 2023: Crane rules for the landlord on penalty and cleaning."]
 }
 
 test "the slider stops at the end of a month, and follows a typed date" {
