@@ -37,6 +37,12 @@ pub fn Holding.is_borrowed(self) -> Bool { not @adds_reasons and not @relies_on.
 pub fn Case.cite(self, point: Point) -> Citation { Citation { case: @id, point } }
 
 pub fn Case.holding(self, point: Point) -> Holding? {
+  claim if result is some(found) {
+    found.point == point and @holdings.has(found)
+  } else {
+    every holding in @holdings { holding.point != point }
+  }
+
   @holdings.first_where(holding => holding.point == point)
 }
 

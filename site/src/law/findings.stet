@@ -1,8 +1,8 @@
 // Sorts the cases on an issue into binding, persuasive and undermined, for one court on one day.
 import time { Date }
-import ./cases { Case, Holding, Library, Side }
+import ./cases { Case, Citation, Holding, Library, Side }
 import ./courts { Court, binds }
-import ./overruling { Chain, chains, has_fallen }
+import ./overruling { Chain, chains, explains, has_fallen }
 import ./topics { Issue, Point }
 import ./treatments { treatments }
 
@@ -43,7 +43,7 @@ pub fn Finding.side_on(self, point: Point) -> Side? {
 
 pub fn assess_point(library: Library, case: Case, holding: Holding, date: Date) -> Ruling {
   claim result.point == holding.point and result.favors == holding.favors
-  claim result.stands() == not has_fallen(library, case.cite(holding.point), date)
+  claim is_flagged_rightly(library, case, result, date)
 
   cited = case.cite(holding.point)
   Ruling {
@@ -100,11 +100,23 @@ pub spec fn stands_for(library: Library, case: Case, question: Question, side: S
   }
 }
 
+// The ruling has chains just if its point has fallen, and each of them is a true account of why.
+pub spec fn is_flagged_rightly(library: Library, case: Case, ruling: Ruling, date: Date) -> Bool {
+  cited = Citation { case: case.id, point: ruling.point }
+  ruling.chains.is_empty() == not has_fallen(library, cited, date)
+    and every chain in ruling.chains { explains(library, chain, cited, date) }
+}
+
 // A case is undermined only when all its points on the issue have fallen.
 pub spec fn describes(library: Library, finding: Finding, case: Case, question: Question) -> Bool {
   helps = stands_for(library, case, question, :tenant)
   hurts = stands_for(library, case, question, :landlord)
   finding.case == case
+    and finding.rulings.map(ruling => (ruling.point, ruling.favors))
+      == case.holdings
+        .filter(holding => holding.point.issue == question.issue)
+        .map(holding => (holding.point, holding.favors))
+    and every ruling in finding.rulings { is_flagged_rightly(library, case, ruling, question.date) }
     and finding.favors(:tenant) == helps
     and finding.favors(:landlord) == hurts
     and (finding.standing == :undermined) == not (helps or hurts)
