@@ -86,3 +86,24 @@ test "on a phone everything fits, and the case against her stays on the screen" 
   wait(1s)
   expect 0.0 < tab.bounding_box(css(".against h3")).y < 740.0
 }
+
+test "a mangled link falls back on the first screen" {
+  tab = open_tab("/?issue=tax&court=moon&date=2009-02-30&facts=,,&favorable=7")
+  expect tab.texts(css(".tally")) == ["5", "5", "5"]
+}
+
+test "a date that's left blank goes back to the one that the page is showing" {
+  tab = open_tab("/?date=1990-01-01")
+  tab.type("Date", "")
+  tab.focus("Issue")
+  expect tab.value("Date") == "1990-01-01" and pile(tab, "binding") == "Harlow"
+}
+
+test "whatever she does, the count and the strongest case against her are on the page" {
+  set_time_limit(2m)
+  tab = open_tab("/")
+  always(
+    () => tab.count(css(".other-way")) == 1 and tab.count(css(".shortlist + .against")) == 1,
+    () => tab.run_random_steps(120),
+  )
+}
