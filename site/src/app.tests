@@ -72,9 +72,11 @@ test "the guide opens and closes" {
 }
 
 test "on a phone everything fits, and the case against her stays on the screen" {
-  tab = open_tab("/?favorable=true")
+  tab = open_tab("/?favorable=true&date=2008-01-01")
   tab.resize(360, 740)
   tab.click("Shortlist Marsh v Tolliver")
+  tab.click("Shortlist Ibsen v Calloway")
+  tab.click("Skip to latest")
   expect not tab.overflows_horizontally(css("html"))
   expect tab.texts(css(".dock span")) == [
     "Shortlist 1 of 3 in support",
@@ -106,4 +108,28 @@ test "whatever she does, the count and the strongest case against her are on the
     () => tab.count(css(".other-way")) == 1 and tab.count(css(".shortlist + .against")) == 1,
     () => tab.run_random_steps(120),
   )
+}
+
+test "each pile says what it means, and a card gives its court, its date and a mark for each point" {
+  tab = open_tab("/")
+  expect tab.texts(css(".pile > header small")) == [
+    "Saltmarket must follow these",
+    "Saltmarket may follow these",
+    "Nothing left standing on this issue",
+  ]
+  expect tab.texts(css("[data-case=harlow] small")) == ["Northern Appeal · 14 March 1989"]
+  expect tab.count(css("[data-case=harlow] .for-tenant.is-binding")) == 1
+  expect tab.count(css("[data-case=harlow] .for-landlord.is-undermined")) == 1
+}
+
+test "a case with two fallen supports shows both chains" {
+  tab = open_tab("/?issue=deposit")
+  overruled = "which was overruled on penalty by Holloway Estates v Dacosta on 9 May 2018."
+  expect tab.texts(css("[data-case=whitlock] .chain li")) == [
+    "Relied on Delacroix v Hume (1997),",
+    overruled,
+    "Relied on Rook v Pemberton (2000),",
+    "which relied on Delacroix v Hume (1997),",
+    overruled,
+  ]
 }

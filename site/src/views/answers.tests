@@ -21,3 +21,10 @@ test "a point that no case settles is open" {
   ]
   expect answers_at("/?date=1988-01-01") == List.filled(4, "Open No ruling stands")
 }
+
+test "an answer has the color of the side that it favors" {
+  tab = open_tab("/")
+  expect tab.texts(css(".answers .for-tenant b")) == ["Yes", "Yes", "Yes"]
+  expect tab.texts(css(".answers .for-landlord dt"))
+    == ["May she spend the rent that she holds back?"]
+}

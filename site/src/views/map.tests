@@ -17,6 +17,7 @@ test "the map draws the citations that had been made by the day" {
   expect ties(tab, "overrules", []) and ties(tab, "relies_on_fallen", [])
 
   tab.type("Date", "2009-06-18")
+  expect tab.count(css(".node")) == 9 and tab.count(css(".to-come")) == 6
   expect ties(tab, "relies", ["dunmore>harlow", "quayle>harlow", "sandoval>pike"])
   expect ties(tab, "overrules", ["greyfriars>marsh"])
   expect ties(tab, "relies_on_fallen", ["ibsen>marsh", "novak>ibsen"])

@@ -11,6 +11,7 @@ test "a report shows each point's history as far as the chosen day" {
     == ["Followed by Quayle v Lindqvist [2003] SHT", "Doubted by Wexcombe v Tran [2011] SCA"]
   expect tab.texts(css("[data-point=notice] .later p"))
     == ["Followed by Ashgrove v Lim [1995] NCA", "Followed by Dunmore Holdings v Reyes [1999] KHT"]
+  expect tab.count(css("dialog .mark.is-binding")) == 2
   expect tab.texts(css(".grounds")) == ["Its own reasoning", "Its own reasoning"]
 }
 
