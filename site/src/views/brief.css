@@ -28,3 +28,7 @@ footer button { flex: 1 }
 .toggle { justify-self: start; border: 1px solid var(--rule); background: none; color: var(--tenant) }
 .toggle:hover { border-color: var(--tenant) }
 .toggle[aria-pressed=true] { border-color: var(--tenant); background: var(--tenant); color: var(--sheet) }
+
+@media (46rem <= width < 70rem) {
+  .brief { grid-template-columns: 1fr 1fr; align-items: start }
+}

@@ -33,7 +33,7 @@ pub view Report(question: Question, results: Results) {
         if case.decided > question.date {
           <p class="reach">"It hadn’t been decided on {long_date(question.date)}."</p>
         } else {
-          <p class="reach">{reach(case.court, question.court)}</p>
+          <p class="reach">{force(case, question)}</p>
           if results.finding(id) is some(finding) {
             <ShortlistButton issue={question.issue} finding={finding}/>
           }
@@ -43,6 +43,14 @@ pub view Report(question: Question, results: Results) {
         }
       </article>
     </dialog.Sheet>
+  }
+}
+
+fn force(case: Case, question: Question) -> Text {
+  if case.holdings.any(holding => assess_point(library, case, holding, question.date).stands()) {
+    reach(case.court, question.court)
+  } else {
+    "Nothing in it still stands, so it neither binds nor persuades."
   }
 }
 
@@ -86,7 +94,7 @@ view PointHistory(case: Case, holding: Holding, question: Question) {
             " by " <CaseLink id={treatment.by}/> " {library.case(treatment.by).reference()}"
           </p>
         }
-        if later.is_empty() { <p>"Not by {long_date(question.date)}"</p> }
+        if later.is_empty() { <p>"Never, up to {long_date(question.date)}"</p> }
       </dd>
     </dl>
   </section>

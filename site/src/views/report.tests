@@ -19,7 +19,7 @@ test "a case that's undermined on this issue shows the point that stands on anot
   tab = open_tab("/")
   tab.click(css("[data-case=pike] h3 button"))
   expect tab.count(css("[data-point=damp] s")) == 1 and tab.count(css("[data-point=wear] s")) == 0
-  expect tab.texts(css("[data-point=wear] .later p")) == ["Not by 31 December 2026"]
+  expect tab.texts(css("[data-point=wear] .later p")) == ["Never, up to 31 December 2026"]
   expect tab.texts(css(".reach"))
     == ["It can only persuade the Saltmarket Housing Tribunal, which is in another line of appeal."]
 }
@@ -34,6 +34,8 @@ test "a report says which of a point's supports have fallen" {
 test "she follows a chain from case to case, and comes back" {
   tab = open_tab("/")
   tab.click(css("[data-case=novak] h3 button"))
+  expect tab.texts(css(".reach"))
+    == ["Nothing in it still stands, so it neither binds nor persuades."]
   tab.click(css("dialog .chain button", text: "Marsh v Tolliver"))
   expect tab.texts(css("dialog h2")) == ["Marsh v Tolliver"]
   tab.click(css("dialog .toggle"))
