@@ -8,7 +8,12 @@
   padding: 0 1.75rem 3rem;
 }
 
-.page > :global(aside) { position: sticky; top: 1rem; max-height: calc(100dvh - 2rem); overflow-y: auto }
+.page > :global(aside) {
+  position: sticky;
+  top: 1rem;
+  max-height: calc(100dvh - 2rem);
+  overflow-y: auto;
+}
 
 .masthead {
   display: flex;

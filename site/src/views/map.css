@@ -3,7 +3,16 @@
 .plot { position: absolute; inset: 0 var(--margin) 0 var(--gutter) }
 
 /* The lanes are headed by the court hierarchy, drawn as a tree. */
-.lane { position: relative; display: flex; align-items: center; height: var(--lane); padding-left: var(--indent); border-top: 1px solid color-mix(in srgb, var(--rule) 55%, transparent); transition: background-color 0.25s }
+.lane {
+  position: relative;
+  display: flex;
+  align-items: center;
+  height: var(--lane);
+  padding-left: var(--indent);
+  border-top: 1px solid color-mix(in srgb, var(--rule) 55%, transparent);
+  transition: background-color 0.25s;
+}
+
 .lane:last-child { border-bottom: 1px solid var(--rule) }
 .lane.binds { background: var(--wash) }
 .level-supreme { --indent: 0.5rem }
@@ -23,15 +32,44 @@
 .level-tribunal + .lane.level-tribunal::before { height: var(--lane) }
 .level-tribunal + .lane.level-appeal::before { height: calc(3 * var(--lane)) }
 
-.lane button { padding: 0.15rem 0.5rem; border-radius: 1rem; font-size: 0.87rem; white-space: nowrap; cursor: pointer }
+.lane button {
+  padding: 0.15rem 0.5rem;
+  border-radius: 1rem;
+  font-size: 0.87rem;
+  white-space: nowrap;
+  cursor: pointer;
+}
+
 .lane.binds button { font-weight: 600 }
 .lane button:hover { background: var(--rule) }
 .lane button[aria-pressed=true] { background: var(--ink); color: var(--sheet) }
 .code { display: none }
 
-.threads { position: absolute; inset: 0; width: 100%; height: 100%; overflow: visible; pointer-events: none }
-path { fill: none; stroke: var(--faint); stroke-width: 1; opacity: 0.45; vector-effect: non-scaling-stroke; transition: opacity 0.2s }
-.tie-relies_on_fallen { stroke: var(--fallen); stroke-dasharray: 4 3; stroke-width: 1.2; opacity: 0.75 }
+.threads {
+  position: absolute;
+  inset: 0;
+  width: 100%;
+  height: 100%;
+  overflow: visible;
+  pointer-events: none;
+}
+
+path {
+  fill: none;
+  stroke: var(--faint);
+  stroke-width: 1;
+  opacity: 0.45;
+  vector-effect: non-scaling-stroke;
+  transition: opacity 0.2s;
+}
+
+.tie-relies_on_fallen {
+  stroke: var(--fallen);
+  stroke-dasharray: 4 3;
+  stroke-width: 1.2;
+  opacity: 0.75;
+}
+
 .tie-overrules { stroke: var(--fallen); stroke-width: 2; opacity: 0.85 }
 .threads:has(.is-lit) path { opacity: 0.1 }
 .threads path.is-lit.is-lit { stroke-width: 2.2; opacity: 1 }
@@ -62,7 +100,16 @@ path { fill: none; stroke: var(--faint); stroke-width: 1; opacity: 0.45; vector-
 }
 
 .guest { width: 0.6rem; height: 0.6rem; margin: 0.17rem; background: var(--faint) }
-.to-come { position: absolute; width: 6px; height: 6px; border-radius: 50%; background: var(--faint); opacity: 0.5; translate: -50% -50% }
+
+.to-come {
+  position: absolute;
+  width: 6px;
+  height: 6px;
+  border-radius: 50%;
+  background: var(--faint);
+  opacity: 0.5;
+  translate: -50% -50%;
+}
 
 .future {
   position: absolute;
@@ -73,7 +120,15 @@ path { fill: none; stroke: var(--faint); stroke-width: 1; opacity: 0.45; vector-
   margin-left: -1px;
 }
 
-.legend { display: flex; flex-wrap: wrap; gap: 0.15rem 0.85rem; padding: 0.55rem 1rem; color: var(--faint); font-size: 0.78rem }
+.legend {
+  display: flex;
+  flex-wrap: wrap;
+  gap: 0.15rem 0.85rem;
+  padding: 0.55rem 1rem;
+  color: var(--faint);
+  font-size: 0.78rem;
+}
+
 .legend li { display: flex; align-items: center; gap: 0.28rem; margin: 0 }
 .legend i { width: 1.1rem }
 .key-relies { border-top: 1px solid var(--faint) }

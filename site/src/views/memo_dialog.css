@@ -1,4 +1,10 @@
-.memo { width: min(44rem, 100vw - 1.5rem); max-width: none; background: var(--paper); color: var(--ink) }
+.memo {
+  width: min(44rem, 100vw - 1.5rem);
+  max-width: none;
+  background: var(--paper);
+  color: var(--ink);
+}
+
 h2 { font-size: 1.5rem }
 
 pre {

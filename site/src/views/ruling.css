@@ -28,5 +28,9 @@ s { text-decoration-color: color-mix(in srgb, var(--fallen) 55%, transparent) }
   border-radius: 50%;
 }
 
-.chain li::after { inset: calc(0.35em + 8px) auto -0.35em 3.5px; border-left: 1px solid var(--fallen) }
+.chain li::after {
+  inset: calc(0.35em + 8px) auto -0.35em 3.5px;
+  border-left: 1px solid var(--fallen);
+}
+
 .chain li:last-child::before { background: var(--fallen) }

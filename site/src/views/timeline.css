@@ -1,5 +1,18 @@
-.ruler { --thumb: 1.1rem; position: relative; height: 1.9rem; margin: 0 var(--margin) 0 var(--gutter) }
-.ruler span { position: absolute; top: 0.65rem; color: var(--faint); font-size: 0.75rem; translate: -50% 0; pointer-events: none }
+.ruler {
+  --thumb: 1.1rem;
+  position: relative;
+  height: 1.9rem;
+  margin: 0 var(--margin) 0 var(--gutter);
+}
+
+.ruler span {
+  position: absolute;
+  top: 0.65rem;
+  color: var(--faint);
+  font-size: 0.75rem;
+  translate: -50% 0;
+  pointer-events: none;
+}
 
 /* The slider overhangs by half its thumb, so that the thumb lines up with the map's date line. */
 input {
@@ -37,7 +50,14 @@ input::-moz-range-thumb {
   background: var(--sheet);
 }
 
-.controls { display: flex; align-items: center; gap: 0.3rem 0.6rem; min-height: 3.1rem; padding: 0 1rem 0.5rem 0.4rem }
+.controls {
+  display: flex;
+  align-items: center;
+  gap: 0.3rem 0.6rem;
+  min-height: 3.1rem;
+  padding: 0 1rem 0.5rem 0.4rem;
+}
+
 .buttons { display: flex; flex: none; gap: 0.1rem }
 .play { width: 5.7rem }
 .news { flex: 1; font: 1.03rem/1.25 var(--font-heading) }
