@@ -60,16 +60,25 @@ pub type Mistake = id_taken | point_decided_twice | no_earlier_holding | no_powe
 
 pub type Library { pub readonly cases: Map<Text, Case> = Map() }
   claim every id, case in @cases { case.id == id }
+  // No case goes both ways on one point.
+  claim every _, case in @cases { decides_each_point_once(case) }
   // A case only cites what an earlier one really decided, so no chain of citations is a circle.
-  claim every _, case in @cases { cites_only_earlier(@cases, case) }
+  claim every _, case in @cases { cites_real_points(@cases, case) }
   // Nothing is overruled by a lower court, or by one in another line of appeal.
-  claim every _, case in @cases { overrules_only_bound(@cases, case) }
+  claim every _, case in @cases { keeps_within_its_power(@cases, case) }
 
 pub fn Library.new() -> Library { Library {} }
 
 // A case has to be added after those that it cites.
 pub fn Library.add(edit self, case: Case) {
+  // A case is refused only if it would break one of the library's rules.
+  claim succeeds
+    == (not old @cases.has(case.id)
+      and decides_each_point_once(case)
+      and cites_real_points(old @cases, case)
+      and keeps_within_its_power(old @cases, case))
   claim if fails { identical(self, old self) } else { @cases.get(case.id) == case }
+  claim if succeeds { @cases.values() == old @cases.values() + [case] }
   claim every id, other in old @cases { @cases.get(id) == other }
 
   if @cases.has(case.id) { fail Mistake.id_taken }
@@ -84,6 +93,8 @@ pub fn Library.add(edit self, case: Case) {
 
 // Returns the case that a citation in this library names.
 pub fn Library.case(self, id: Str) -> read Case {
+  claim result.id == id
+
   @cases.get(id) else panic("the library has every case that it cites")
 }
 
@@ -105,4 +116,32 @@ fn overrules_only_bound(cases: Map<Text, Case>, case: Case) -> Bool {
   case.overrules.all(
     cited => cases.get(cited.case) is some(earlier) and binds(case.court, earlier.court)
   )
+}
+
+// The rest of this file is only for the prover. It says the library's rules again without the
+// checks above, so that a slip in one of those can't change the rule too.
+
+pub spec fn decides_each_point_once(case: Case) -> Bool {
+  every later in 0..case.holdings.size {
+    every earlier in 0..later { case.holdings[earlier].point != case.holdings[later].point }
+  }
+}
+
+spec fn cites_real_points(cases: Map<Text, Case>, case: Case) -> Bool {
+  every holding in case.holdings {
+    every cited in holding.relies_on { was_decided_before(cases, cited, case.decided) }
+  }
+    and every cited in case.overrules { was_decided_before(cases, cited, case.decided) }
+    and every cited in case.doubts { was_decided_before(cases, cited, case.decided) }
+}
+
+spec fn was_decided_before(cases: Map<Text, Case>, cited: Citation, date: Date) -> Bool {
+  earlier = cases.get(cited.case) else return false
+  earlier.decided < date and any holding in earlier.holdings { holding.point == cited.point }
+}
+
+spec fn keeps_within_its_power(cases: Map<Text, Case>, case: Case) -> Bool {
+  every cited in case.overrules {
+    cases.get(cited.case) is some(overruled) and binds(case.court, overruled.court)
+  }
 }
