@@ -1,7 +1,9 @@
 // What the chosen court would say on each point of an issue.
-import ./cases { Side }
-import ./findings { Finding }
-import ./search { strength }
+import ./cases { Case, Citation, Library, Side, decides_each_point_once }
+import ./courts { binds }
+import ./findings { Finding, Question, describes, on_point }
+import ./overruling { has_fallen }
+import ./search { Filters, search, strength }
 import ./topics { Point }
 
 pub type Answer =
@@ -22,6 +24,29 @@ pub fn answer(found: [Finding], point: Point) -> Answer {
     finding.standing == :binding and finding.side_on(point) is not none
   }
 
+  // The case that's named is the strongest that was heard on the point, and went the way it says.
+  claim if result is :settled(side, by) | :leaning(side, by) {
+    any named in found {
+      named.case.id == by and named.side_on(point) == side and every other in found {
+        other.side_on(point) is none or strength(other, []) <= strength(named, [])
+      }
+    }
+  }
+
+  claim if result is :leaning(side, _) {
+    every finding in found {
+      finding.side_on(point) is none or finding.side_on(point) == side
+    }
+  }
+
+  claim if result is :split {
+    every side: Side {
+      any finding in found { finding.side_on(point) == side }
+    }
+  }
+
+  claim (result is :unheard) == every finding in found { finding.side_on(point) is none }
+
   heard = found.filter(finding => finding.side_on(point) is not none)
   leading = heard.max_by(finding => strength(finding, [])) else return :unheard
   side = leading.side_on(point) else panic("it was heard on this point")
@@ -31,4 +56,123 @@ pub fn answer(found: [Finding], point: Point) -> Answer {
   } else {
     :split
   }
+}
+
+// The rest of this file is only for the prover.
+
+// What each answer means in the library's own terms, whatever the filters are.
+pub proof fn answers_follow_the_law(
+  library: Library,
+  question: Question,
+  filters: Filters,
+  point: Point,
+) {
+  require point.issue == question.issue
+
+  spec found = search(library, question, filters).found
+  spec given = answer(found, point)
+  spec cases = on_point(library, question)
+
+  // Yes or No is the word of the leading case that binds the court and stands on this very point.
+  claim if given is :settled(side, by) {
+    any case in cases {
+      case.id == by
+        and binds(case.court, question.court)
+        and stands_on(library, case, question, point, side)
+        and leads(library, case, question, point)
+    }
+  }
+
+  // She's never told that a point is open when such a case has settled it.
+  claim every case in cases {
+    if binds(case.court, question.court) and is_heard(library, case, question, point) {
+      given is :settled(_, _)
+    }
+  }
+
+  // An open point leans one way only if every ruling that stands goes that way.
+  claim if given is :leaning(side, by) {
+    any case in cases {
+      case.id == by and stands_on(library, case, question, point, side)
+    }
+      and every case in cases {
+        if is_heard(library, case, question, point) {
+          stands_on(library, case, question, point, side)
+        }
+      }
+  }
+
+  claim if given is :split {
+    every side: Side {
+      any case in cases { stands_on(library, case, question, point, side) }
+    }
+  }
+
+  claim (given is :unheard) == every case in cases { not is_heard(library, case, question, point) }
+
+  prove every finding in found {
+    every side: Side {
+      (finding.side_on(point) == side) == stands_on(library, finding.case, question, point, side)
+    }
+  } by {
+    sides_are_true(library, finding, question, point, :tenant)
+    sides_are_true(library, finding, question, point, :landlord)
+  }
+
+  prove every finding in found {
+    (finding.side_on(point) is not none) == is_heard(library, finding.case, question, point)
+  }
+
+  prove every finding in found {
+    if finding.side_on(point) is not none {
+      (finding.standing == :binding) == binds(finding.case.court, question.court)
+    }
+  }
+
+  prove every named in found {
+    if named.side_on(point) is not none and every other in found {
+      other.side_on(point) is none or strength(other, []) <= strength(named, [])
+    } {
+      leads(library, named.case, question, point)
+    }
+  }
+}
+
+// No case that binds on the point is from a higher court or, at the same level, from a later day.
+spec fn leads(library: Library, case: Case, question: Question, point: Point) -> Bool {
+  every other in on_point(library, question) {
+    if binds(other.court, question.court) and is_heard(library, other, question, point) {
+      binds(case.court, question.court)
+        and (Int(other.court.level), other.decided) <= (Int(case.court.level), case.decided)
+    }
+  }
+}
+
+spec fn is_heard(library: Library, case: Case, question: Question, point: Point) -> Bool {
+  stands_on(library, case, question, point, :tenant)
+    or stands_on(library, case, question, point, :landlord)
+}
+
+// The case decided this very point for `side`, and that ruling hasn't fallen.
+spec fn stands_on(
+  library: Library,
+  case: Case,
+  question: Question,
+  point: Point,
+  side: Side,
+) -> Bool {
+  any holding in case.holdings { holding.point == point and holding.favors == side }
+    and not has_fallen(library, Citation { case: case.id, point }, question.date)
+}
+
+proof fn sides_are_true(
+  library: Library,
+  finding: Finding,
+  question: Question,
+  point: Point,
+  side: Side,
+) {
+  require point.issue == question.issue and describes(library, finding, finding.case, question)
+  require decides_each_point_once(finding.case)
+  claim (finding.side_on(point) == side) == stands_on(library, finding.case, question, point, side)
 }

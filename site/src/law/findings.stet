@@ -37,12 +37,17 @@ pub fn Finding.favors(self, side: Side) -> Bool {
 pub fn Finding.side_on(self, point: Point) -> Side? {
   claim (result is none)
     == not @rulings.any(ruling => ruling.point == point and ruling.chains.is_empty())
+  claim if result is some(side) {
+    any ruling in @rulings {
+      ruling.point == point and ruling.chains.is_empty() and ruling.favors == side
+    }
+  }
 
   @rulings.first_where(ruling => ruling.point == point and ruling.stands())?.favors
 }
 
 pub fn assess_point(library: Library, case: Case, holding: Holding, date: Date) -> Ruling {
-  claim result.point == holding.point and result.favors == holding.favors
+  claim (result.point, result.favors, result.rule) == (holding.point, holding.favors, holding.rule)
   claim is_flagged_rightly(library, case, result, date)
 
   cited = case.cite(holding.point)
@@ -112,13 +117,24 @@ pub spec fn describes(library: Library, finding: Finding, case: Case, question: 
   helps = stands_for(library, case, question, :tenant)
   hurts = stands_for(library, case, question, :landlord)
   finding.case == case
-    and finding.rulings.map(ruling => (ruling.point, ruling.favors))
+    and finding.rulings.map(ruling => (ruling.point, ruling.favors, ruling.rule))
       == case.holdings
         .filter(holding => holding.point.issue == question.issue)
-        .map(holding => (holding.point, holding.favors))
+        .map(holding => (holding.point, holding.favors, holding.rule))
     and every ruling in finding.rulings { is_flagged_rightly(library, case, ruling, question.date) }
     and finding.favors(:tenant) == helps
     and finding.favors(:landlord) == hurts
     and (finding.standing == :undermined) == not (helps or hurts)
     and (finding.standing == :binding) == ((helps or hurts) and binds(case.court, question.court))
+}
+
+// There's a true finding for each case on the issue, and for no other.
+pub spec fn is_complete(library: Library, found: [Finding], question: Question) -> Bool {
+  cases = on_point(library, question)
+  every finding in found {
+    cases.has(finding.case) and describes(library, finding, finding.case, question)
+  }
+    and every case in cases {
+      any finding in found { finding.case == case }
+    }
 }

@@ -2,7 +2,9 @@
 import time { Date }
 import ./cases { Case, Library }
 import ./courts { binds }
-import ./findings { Finding, Question, Standing, describes, find, on_point, stands_for }
+import ./findings {
+  Finding, Question, Standing, describes, find, is_complete, on_point, stands_for,
+}
 import ./topics { Fact }
 
 pub data Filters {
@@ -50,7 +52,7 @@ pub fn search(library: Library, question: Question, filters: Filters) -> Results
 
   // Sorting loses no case, and only a filter hides one.
   claim is_permutation(result.found.map(finding => finding.case), on_point(library, question))
-  claim every finding in result.found { describes(library, finding, finding.case, question) }
+  claim is_complete(library, result.found, question)
   claim result.shown == result.found.filter(finding => filters.keep(finding))
 
   found = strongest_first(find(library, question), filters.facts)
