@@ -48,7 +48,12 @@ fn looks_favorable(finding: Finding) -> Bool {
 pub fn search(library: Library, question: Question, filters: Filters) -> Results {
   // What goes the other way is the same whichever cases the filters hide.
   claim result.binding_against.size == count_against(library, question)
+  claim cases_of(result.binding_against) == cases_against(library, question)
   claim is_strongest_against(library, question, filters.facts, result.strongest_against)
+
+  // Those cases come with the very standing and rulings that they have in the piles.
+  claim every finding in result.binding_against { result.found.has(finding) }
+  claim if result.strongest_against is some(strongest) { result.found.has(strongest) }
 
   // Sorting loses no case, and only a filter hides one.
   claim is_permutation(result.found.map(finding => finding.case), on_point(library, question))
@@ -72,16 +77,21 @@ fn strongest_first(found: [Finding], facts: [Fact]) -> List<Finding> {
 
 fn binding_against(library: Library, question: Question) -> List<Finding> {
   claim result.size == count_against(library, question)
+  claim cases_of(result) == cases_against(library, question)
+  claim every finding in result { find(library, question).has(finding) }
 
   found = find(library, question)
-  prove found.count(finding => finding.standing == :binding and finding.favors(:landlord))
-    == found.count(finding => binds_against(library, finding.case, question))
-  proof counts_by_case(library, found, question)
+  proof picks_by_case(
+    found,
+    finding => finding.standing == :binding and finding.favors(:landlord),
+    case => binds_against(library, case, question),
+  )
   found.filter(finding => finding.standing == :binding and finding.favors(:landlord))
 }
 
 fn strongest_against(library: Library, question: Question, facts: [Fact]) -> Finding? {
   claim is_strongest_against(library, question, facts, result)
+  claim if result is some(strongest) { find(library, question).has(strongest) }
 
   // A case that merely persuades is never shown as her worst threat while one that binds exists.
   claim every case in on_point(library, question) {
@@ -117,15 +127,23 @@ spec fn count_against(library: Library, question: Question) -> Int {
   on_point(library, question).count(case => binds_against(library, case, question))
 }
 
+spec fn cases_against(library: Library, question: Question) -> [Case] {
+  on_point(library, question).filter(case => binds_against(library, case, question))
+}
+
 spec fn binds_against(library: Library, case: Case, question: Question) -> Bool {
   binds(case.court, question.court) and stands_for(library, case, question, :landlord)
 }
 
-proof fn counts_by_case(library: Library, found: [Finding], question: Question) {
-  claim found.count(finding => binds_against(library, finding.case, question))
-    == found.map(finding => finding.case).count(case => binds_against(library, case, question))
+spec fn cases_of(found: [Finding]) -> [Case] { found.map(finding => finding.case) }
 
-  if found.size > 0 { counts_by_case(library, found[1..], question) }
+// Two tests that agree, one of a finding and one of its case, pick out the same cases.
+proof fn picks_by_case(found: [Finding], keeps: fn(Finding) -> Bool, picks: fn(Case) -> Bool) {
+  require every finding in found { keeps(finding) == picks(finding.case) }
+  claim cases_of(found.filter(keeps)) == cases_of(found).filter(picks)
+  claim found.count(keeps) == cases_of(found).count(picks)
+
+  if found.size > 0 { picks_by_case(found[1..], keeps, picks) }
 }
 
 // If any case stands against her, one of them is put forward, and no other outweighs it.
