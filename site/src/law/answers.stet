@@ -13,6 +13,8 @@ pub type Answer =
   | unheard
 
 pub fn answer(found: [Finding], point: Point) -> Answer {
+  claim never panics
+
   // A point is called settled only on the word of a binding case that still stands on that point.
   claim if result is :settled(side, by) {
     any finding in found {

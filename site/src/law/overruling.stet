@@ -25,6 +25,7 @@ pub fn overruled_by(library: Library, cited: Citation, date: Date) -> Text? {
 pub fn chains(library: Library, cited: Citation, date: Date) -> List<Chain> {
   claim result.is_empty() == not has_fallen(library, cited, date)
   claim every chain in result { explains(library, chain, cited, date) }
+  decreases age(library, cited)
 
   if overruled_by(library, cited, date) is some(id) {
     return [Chain { links: [cited], overruled_by: id }]

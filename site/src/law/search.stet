@@ -60,6 +60,10 @@ pub fn search(library: Library, question: Question, filters: Filters) -> Results
   claim is_complete(library, result.found, question)
   claim result.shown == result.found.filter(finding => filters.keep(finding))
 
+  // The claims above say nothing of a search that crashes or hangs, so these rule that out.
+  claim never panics except ["deep recursion"]
+  claim terminates
+
   found = strongest_first(find(library, question), filters.facts)
   Results {
     shown: found.filter(finding => filters.keep(finding)),
@@ -123,6 +127,111 @@ pub fn Results.finding(self, id: Str) -> Finding? {
 
 // The rest of this file is only for the prover.
 
+// A pile has each case of its standing that passes the filters, once, and no other. Its tally also
+// counts those that don't pass.
+pub proof fn piles_are_right(
+  library: Library,
+  question: Question,
+  filters: Filters,
+  standing: Standing,
+) {
+  require search(library, question, filters) returns _
+
+  spec results = search(library, question, filters)
+  spec pile = results.shown_as(standing)
+  spec due =
+    on_point(library, question).filter(case => standing_of(library, case, question) == standing)
+  claim results.count_of(standing) == due.size
+  claim is_permutation(cases_of(pile), due.filter(case => passes(library, case, question, filters)))
+  claim every finding in pile { describes(library, finding, finding.case, question) }
+
+  // With no filters, no case is left out.
+  claim if filters.facts.is_empty() and not filters.only_favorable {
+    is_permutation(cases_of(pile), due)
+  }
+
+  found = results.found
+  cases = on_point(library, question)
+  prove every finding in found {
+    filters.keep(finding) == passes(library, finding.case, question, filters)
+  } by {
+    keeps_what_passes(library, finding, question, filters)
+  }
+
+  picks_in_any_order(
+    found,
+    cases,
+    finding => finding.standing == standing,
+    case => standing_of(library, case, question) == standing,
+  )
+  alike = found.filter(finding => finding.standing == standing)
+  picks_in_any_order(
+    alike,
+    due,
+    finding => filters.keep(finding),
+    case => passes(library, case, question, filters),
+  )
+  filters_commute(found, finding => filters.keep(finding), finding => finding.standing == standing)
+  prove identical(pile, alike.filter(finding => filters.keep(finding)))
+  prove every finding in pile { found.has(finding) }
+}
+
+// The binding cases against her that are counted as hidden are just those that the filters hide.
+pub proof fn hidden_cases_are_counted(library: Library, question: Question, filters: Filters) {
+  spec results = search(library, question, filters)
+  claim results.hidden_against()
+    == cases_against(library, question).count(case => not passes(library, case, question, filters))
+
+  prove every finding in results.binding_against {
+    results.shown.has(finding) == passes(library, finding.case, question, filters)
+  } by {
+    prove results.found.has(finding)
+    keeps_what_passes(library, finding, question, filters)
+    prove results.shown.has(finding) == filters.keep(finding)
+  }
+
+  picks_by_case(
+    results.binding_against,
+    finding => not results.shown.has(finding),
+    case => not passes(library, case, question, filters),
+  )
+}
+
+pub spec fn standing_of(library: Library, case: Case, question: Question) -> Standing {
+  stands =
+    stands_for(library, case, question, :tenant) or stands_for(library, case, question, :landlord)
+  if not stands { return :undermined }
+  if binds(case.court, question.court) { :binding } else { :persuasive }
+}
+
+spec fn passes(library: Library, case: Case, question: Question, filters: Filters) -> Bool {
+  is_like_hers = if filters.needs_every_fact {
+    every fact in filters.facts { case.facts.has(fact) }
+  } else {
+    filters.facts.is_empty() or any fact in filters.facts { case.facts.has(fact) }
+  }
+
+  is_a_win = if standing_of(library, case, question) == :undermined {
+    any holding in case.holdings {
+      holding.point.issue == question.issue and holding.favors == :tenant
+    }
+  } else {
+    stands_for(library, case, question, :tenant)
+  }
+
+  is_like_hers and (is_a_win or not filters.only_favorable)
+}
+
+proof fn keeps_what_passes(
+  library: Library,
+  finding: Finding,
+  question: Question,
+  filters: Filters,
+) {
+  require describes(library, finding, finding.case, question)
+  claim filters.keep(finding) == passes(library, finding.case, question, filters)
+}
+
 spec fn count_against(library: Library, question: Question) -> Int {
   on_point(library, question).count(case => binds_against(library, case, question))
 }
@@ -144,6 +253,29 @@ proof fn picks_by_case(found: [Finding], keeps: fn(Finding) -> Bool, picks: fn(C
   claim found.count(keeps) == cases_of(found).count(picks)
 
   if found.size > 0 { picks_by_case(found[1..], keeps, picks) }
+}
+
+proof fn picks_in_any_order(
+  found: [Finding],
+  cases: [Case],
+  keeps: fn(Finding) -> Bool,
+  picks: fn(Case) -> Bool,
+) {
+  require is_permutation(cases_of(found), cases)
+  require every finding in found { keeps(finding) == picks(finding.case) }
+  claim is_permutation(cases_of(found.filter(keeps)), cases.filter(picks))
+  claim found.count(keeps) == cases.filter(picks).size
+
+  picks_by_case(found, keeps, picks)
+  permutation_filter(cases_of(found), cases, picks)
+}
+
+proof fn filters_commute(
+  found: [Finding],
+  first: fn(Finding) -> Bool,
+  second: fn(Finding) -> Bool,
+) {
+  claim identical(found.filter(first).filter(second), found.filter(second).filter(first))
 }
 
 // If any case stands against her, one of them is put forward, and no other outweighs it.
