@@ -197,7 +197,7 @@ pub proof fn hidden_cases_are_counted(library: Library, question: Question, filt
   )
 }
 
-pub spec fn standing_of(library: Library, case: Case, question: Question) -> Standing {
+spec fn standing_of(library: Library, case: Case, question: Question) -> Standing {
   stands =
     stands_for(library, case, question, :tenant) or stands_for(library, case, question, :landlord)
   if not stands { return :undermined }

@@ -1,9 +1,14 @@
 // The three cases that the student means to cite.
 import json { Json }
-import ./findings { Finding }
-import ./search { Results }
+import ./cases { Library }
+import ./courts { binds }
+import ./findings { Finding, Question, describes, is_complete, on_point, stands_for }
+import ./search { Filters, Results, search }
 
 pub const places = 3
+
+// The claims below go by `places`, so this holds it to the number in the brief.
+claim places == 3
 
 pub type Shortlist { pub readonly ids: List<Text> = [] }
   claim @ids.size <= places
@@ -32,12 +37,15 @@ pub fn Shortlist.add(edit self, finding: Finding) {
 pub fn Shortlist.remove(edit self, id: Str) {
   claim not @ids.has(id)
   claim every other in old @ids { other == id or @ids.has(other) }
+  claim @ids == old @ids.filter(other => other != id)
 
   if @ids.find(id) is some(place) { _ = @ids.remove(place) }
 }
 
 pub fn Shortlist.move(edit self, id: Str, to: Size) {
   claim is_permutation(@ids, old @ids)
+  claim if old @ids.has(id) { @ids[min(to, @ids.size - 1)] == id }
+  claim @ids.filter(other => other != id) == old @ids.filter(other => other != id)
 
   from = @ids.find(id) else return
   moved = @ids.remove(from)
@@ -47,12 +55,29 @@ pub fn Shortlist.move(edit self, id: Str, to: Size) {
 // The cases that pass the filters and would help, best first. Among those that bind, and among
 // those that don't, a case that also has a point against her comes last.
 pub fn Shortlist.candidates(self, results: Results) -> List<Finding> {
+  claim is_permutation(
+    result,
+    results.shown.filter(finding => finding.favors(:tenant) and not @ids.has(finding.case.id)),
+  )
+
   results.shown
     .filter(finding => finding.favors(:tenant) and not @ids.has(finding.case.id))
     .sorted_by(finding => (finding.standing != :binding, finding.favors(:landlord)))
 }
 
 pub fn Shortlist.fill(edit self, results: Results) {
+  // Her own choices keep their places, and whatever is added passes the filters and helps her.
+  claim old @ids.size <= @ids.size and @ids[..old @ids.size] == old @ids
+  claim every id in @ids {
+    old @ids.has(id)
+      or any finding in results.shown { finding.case.id == id and finding.favors(:tenant) }
+  }
+
+  // A place is only left empty if there's no such case to put in it.
+  claim @ids.size == places or every finding in results.shown {
+    if finding.favors(:tenant) { @ids.has(finding.case.id) }
+  }
+
   for finding in @candidates(results) { @add(finding) }
 }
 
@@ -72,4 +97,64 @@ pub fn support(results: Results, id: Str) -> Support {
 
 pub fn Shortlist.count_supporting(self, results: Results) -> Int {
   @ids.count(id => support(results, id) is :binding | :persuasive)
+}
+
+// The rest of this file is only for the prover.
+
+// A listed case is given the worth that it has in the library, whatever the filters hide.
+pub proof fn support_is_right(library: Library, question: Question, filters: Filters, id: Text) {
+  require search(library, question, filters) returns _
+
+  spec given = support(search(library, question, filters), id)
+  claim (given is :binding | :persuasive) == supports_her(library, question, id)
+  claim (given is :binding)
+    == (supports_her(library, question, id)
+      and library.cases.get(id) is some(case)
+      and binds(case.court, question.court))
+  claim (given is :undecided) == not is_decided(library, question, id)
+
+  finds_by_id(library, question, search(library, question, filters), id)
+}
+
+// "2 of 3 in support" counts just the cases that she can cite on that day.
+pub proof fn support_is_counted(
+  library: Library,
+  question: Question,
+  filters: Filters,
+  list: Shortlist,
+) {
+  require search(library, question, filters) returns _
+
+  spec results = search(library, question, filters)
+  claim list.count_supporting(results) == list.ids.count(id => supports_her(library, question, id))
+
+  prove every id in list.ids {
+    (support(results, id) is :binding | :persuasive) == supports_her(library, question, id)
+  } by {
+    support_is_right(library, question, filters, id)
+  }
+}
+
+spec fn supports_her(library: Library, question: Question, id: Text) -> Bool {
+  case = library.cases.get(id) else return false
+  case.decided <= question.date and stands_for(library, case, question, :tenant)
+}
+
+spec fn is_decided(library: Library, question: Question, id: Text) -> Bool {
+  case = library.cases.get(id) else return false
+  case.decided <= question.date
+    and any holding in case.holdings { holding.point.issue == question.issue }
+}
+
+proof fn finds_by_id(library: Library, question: Question, results: Results, id: Text) {
+  require is_complete(library, results.found, question)
+  claim (results.finding(id) is not none) == is_decided(library, question, id)
+  claim if results.finding(id) is some(finding) {
+    library.cases.get(id) is some(case) and describes(library, finding, case, question)
+  }
+
+  prove every case in on_point(library, question) { library.cases.get(case.id) == case }
+  prove if is_decided(library, question, id) and library.cases.get(id) is some(case) {
+    on_point(library, question).has(case)
+  }
 }

@@ -37,6 +37,8 @@ test "a case can be moved to any place" {
   expect list.ids == ["mixed", "clean", "local"]
   list.move("clean", 0)
   expect list.ids == ["clean", "mixed", "local"]
+  list.move("distant", 0)
+  expect list.ids == ["clean", "mixed", "local"]
 }
 
 test "filling keeps her own choices, and prefers binding cases with nothing against her" {
