@@ -8,10 +8,22 @@ pub data Chain { links: List<Citation>, overruled_by: Text }
 // Returns the first case that had overruled this very point by `date`.
 pub fn overruled_by(library: Library, cited: Citation, date: Date) -> Text? {
   claim (result is not none) == is_overruled(library, cited, date)
-  claim if result is some(id) { overrules(library, id, cited, date) }
+  claim if result is some(id) {
+    overrules(library, id, cited, date) and is_first_to_overrule(library, id, cited)
+  }
 
   var first: (Date, Text)? = none
   for id, case in library.cases {
+    invariant if first is some((earliest, by)) {
+      overrules(library, by, cited, date) and library.cases.get(by)?.decided == earliest
+    }
+
+    invariant every done, other in library.cases {
+      if not _rest.has(done) and other.decided <= date and other.overrules.has(cited) {
+        first is some((earliest, _)) and earliest <= other.decided
+      }
+    }
+
     if case.decided > date or not case.overrules.has(cited) { continue }
     if first is some((earliest, _)) and earliest <= case.decided { continue }
     first = (case.decided, id)
@@ -25,6 +37,7 @@ pub fn overruled_by(library: Library, cited: Citation, date: Date) -> Text? {
 pub fn chains(library: Library, cited: Citation, date: Date) -> List<Chain> {
   claim result.is_empty() == not has_fallen(library, cited, date)
   claim every chain in result { explains(library, chain, cited, date) }
+  claim covers_every_support(library, result, cited, date)
   decreases age(library, cited)
 
   if overruled_by(library, cited, date) is some(id) {
@@ -32,10 +45,35 @@ pub fn chains(library: Library, cited: Citation, date: Date) -> List<Chain> {
   }
 
   var found = List<Chain>()
-  for support in sole_supports(library, cited) {
+  supports = sole_supports(library, cited)
+  for at, support in supports {
+    invariant found.is_empty() == (at == 0)
+    invariant every done in supports[..at] { has_fallen(library, done, date) }
+    invariant every done in supports[..at] {
+      any chain in found { runs_through(chain, done) }
+    }
+
+    invariant every chain in found {
+      if has_fallen(library, cited, date) { explains(library, chain, cited, date) }
+    }
+
     below = chains(library, support, date)
     if below.is_empty() { return [] }
-    for chain in below { found.push(Chain { ..chain, links: [cited] + chain.links }) }
+    for place, chain in below {
+      invariant found.is_empty() == (at == 0 and place == 0)
+      invariant every done in supports[..at] {
+        any other in found { runs_through(other, done) }
+      }
+
+      invariant place == 0 or any other in found { runs_through(other, support) }
+      invariant every other in found {
+        if has_fallen(library, cited, date) { explains(library, other, cited, date) }
+      }
+
+      longer = Chain { ..chain, links: [cited] + chain.links }
+      proof extends(library, chain, longer, cited, support, date)
+      found.push(longer)
+    }
   }
 
   found
@@ -52,6 +90,13 @@ fn sole_supports(library: Library, cited: Citation) -> List<Citation> {
 
 spec fn overrules(library: Library, id: Text, cited: Citation, date: Date) -> Bool {
   library.cases.get(id) is some(case) and case.decided <= date and case.overrules.has(cited)
+}
+
+spec fn is_first_to_overrule(library: Library, id: Text, cited: Citation) -> Bool {
+  first = library.cases.get(id) else return false
+  every _, case in library.cases {
+    if case.overrules.has(cited) { first.decided <= case.decided }
+  }
 }
 
 pub spec fn is_overruled(library: Library, cited: Citation, date: Date) -> Bool {
@@ -81,13 +126,52 @@ spec fn rests_on(library: Library, upper: Citation, lower: Citation) -> Bool {
     and holding.relies_on.has(lower)
 }
 
-// The chain leads from `cited`, by citations that were really made, to a real overruling.
+// The chain leads from `cited`, by citations that were really made, to a real overruling. It never
+// passes through a point that stands, and it stops at the first that a court has named.
 pub spec fn explains(library: Library, chain: Chain, cited: Citation, date: Date) -> Bool {
   links = chain.links
   links.size > 0
     and links[0] == cited
     and overrules(library, chain.overruled_by, links[links.size - 1], date)
+    and is_first_to_overrule(library, chain.overruled_by, links[links.size - 1])
     and every i in 1..links.size { rests_on(library, links[i - 1], links[i]) }
+    and every link in links { has_fallen(library, link, date) }
+    and every i in 0..links.size - 1 { not is_overruled(library, links[i], date) }
+}
+
+// A point that fell with its supports has a chain through each of them.
+pub spec fn covers_every_support(
+  library: Library,
+  found: [Chain],
+  cited: Citation,
+  date: Date,
+) -> Bool {
+  if is_overruled(library, cited, date) or not has_fallen(library, cited, date) { return true }
+  every support: Citation {
+    if rests_on(library, cited, support) {
+      any chain in found { runs_through(chain, support) }
+    }
+  }
+}
+
+spec fn runs_through(chain: Chain, support: Citation) -> Bool {
+  chain.links.size > 1 and chain.links[1] == support
+}
+
+// A chain for a support becomes one for the point that rests on it, by putting that point first.
+proof fn extends(
+  library: Library,
+  chain: Chain,
+  longer: Chain,
+  cited: Citation,
+  support: Citation,
+  date: Date,
+) {
+  require explains(library, chain, support, date) and rests_on(library, cited, support)
+  require not is_overruled(library, cited, date)
+  require longer.links == [cited] + chain.links and longer.overruled_by == chain.overruled_by
+  claim runs_through(longer, support)
+  claim if has_fallen(library, cited, date) { explains(library, longer, cited, date) }
 }
 
 // Whatever was done to a case's other points, one that it reasoned for itself stands until the day
