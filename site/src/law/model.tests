@@ -1,11 +1,12 @@
 // Compares the search with a plain model, on invented histories of case law.
 import ./cases { Case, Citation, Holding, Side }
 import ./courts { Court, binds }
-import ./findings { Question }
+import ./findings { Question, Standing }
+import ./plain { binding_opponents, judge, opponents }
 import ./samples { holds, library_of, sample }
 import ./search { Filters, search }
 import ./shorthand { day }
-import ./topics { Point }
+import ./topics { Fact, Point }
 
 type Year = Int where 2000 <= it <= 2013
 
@@ -16,6 +17,7 @@ type DraftCase {
   court: Court,
   holdings: (DraftHolding, DraftHolding?, DraftHolding?),
   overrules: u8?,
+  facts: List<Fact>,
 }
 
 fn history(drafts: [DraftCase]) -> List<Case> {
@@ -28,7 +30,14 @@ fn history(drafts: [DraftCase]) -> List<Case> {
       ((point, holding)) => holding.map(it => write_holding(it, point, citable))
     )
     overrules = choose(reachable, [draft.overrules])
-    case = sample("case {index}", draft.court, 2001 + index, holdings, overrules: overrules)
+    case = sample(
+      "case {index}",
+      draft.court,
+      2001 + index,
+      holdings,
+      overrules: overrules,
+      facts: draft.facts,
+    )
     for holding in holdings { earlier.push((case.cite(holding.point), case.court)) }
     written.push(case)
   }
@@ -46,53 +55,30 @@ fn choose(citations: [Citation], numbers: [u8?]) -> List<Citation> {
   numbers.filter_map(number => number.map(n => citations[Int(n) % citations.size]))
 }
 
-// Strikes out what was overruled, and then whatever rested on that alone, from the oldest case on.
-fn struck_out(decided: [Case]) -> Set<Citation> {
-  var struck = Set.of(decided.flat_map(case => case.overrules))
-  for case in decided {
-    for holding in case.holdings {
-      if holding.adds_reasons or holding.relies_on.is_empty() { continue }
-      if holding.relies_on.all(cited => struck.has(cited)) {
-        struck.add(Citation { case: case.id, point: holding.point })
-      }
-    }
-  }
-
-  struck
-}
-
 test "the search agrees with the model" (
   drafts: List<DraftCase>,
   court: Court,
   year: Year,
   filters: Filters,
 ) {
-  (written, date) = (history(drafts), day("{year}-06-15"))
-  results = search(library_of(written), Question { issue: :repairs, court, date }, filters)
+  written = history(drafts)
+  question = Question { issue: :repairs, court, date: day("{year}-06-15") }
+  results = search(library_of(written), question, filters)
+  judged = judge(written, question, filters)
 
-  decided = written.filter(case => case.decided.year <= year)
-  struck = struck_out(decided)
-  var against = 0
-  for case in decided {
-    left = case.holdings.filter(
-      holding => holding.point != :wear
-        and not struck.has(Citation { case: case.id, point: holding.point })
-    )
-    is_binding = not left.is_empty() and binds(case.court, court)
-    expected = if left.is_empty() {
-      "undermined"
-    } else if is_binding {
-      "binding"
-    } else {
-      "persuasive"
-    }
-
-    expect results.finding(case.id)?.standing.name == expected
-    if is_binding and left.any(holding => holding.favors == :landlord) { against += 1 }
+  expect results.found.map(it => (it.case.id, it.standing))
+    == judged.map(it => (it.case.id, it.standing))
+  expect results.found.size == written.count(case => case.decided.year <= year)
+  for it in judged { expect results.finding(it.case.id)?.standing == it.standing }
+  for standing in Standing.all {
+    expect results.shown_as(standing).map(it => it.case.id)
+      == judged.filter(it => it.standing == standing and it.is_shown).map(it => it.case.id)
   }
 
-  expect results.found.size == decided.size
-  expect results.binding_against.size == against
+  against = binding_opponents(judged)
+  expect results.binding_against.map(it => it.case.id) == against.map(it => it.case.id)
+  expect results.hidden_against() == against.count(it => not it.is_shown)
+  expect results.strongest_against?.case.id == opponents(judged).first()?.case.id
 }
 
 test "nothing decided later changes a day's results" (

@@ -1,0 +1,98 @@
+// A plain model of the law, for other tests to compare with. It mustn't call the code that it
+// checks, so it only imports types.
+import ./cases { Case, Citation, Holding, Side }
+import ./courts { Court }
+import ./findings { Question, Standing }
+import ./search { Filters }
+
+// `left` and `fallen` are the case's holdings on the issue.
+pub data Judged {
+  case: Case,
+  standing: Standing,
+  left: List<Holding>,
+  fallen: List<Holding>,
+  is_shown: Bool,
+}
+
+pub fn Judged.won_by(self, side: Side) -> List<Holding> {
+  @left.filter(holding => holding.favors == side)
+}
+
+// Returns the cases that had been decided on the issue, with the strongest first.
+pub fn judge(cases: [Case], question: Question, filters: Filters) -> List<Judged> {
+  decided = cases.filter(case => case.decided <= question.date).sorted_by(case => case.decided)
+  struck = struck_out(decided)
+  var judged = List<Judged>()
+  for case in decided {
+    var left = List<Holding>(), fallen = List<Holding>()
+    for holding in case.holdings {
+      if holding.point.issue != question.issue { continue }
+      is_struck = struck.has(Citation { case: case.id, point: holding.point })
+      if is_struck { fallen.push(holding) } else { left.push(holding) }
+    }
+
+    if left.is_empty() and fallen.is_empty() { continue }
+    standing: Standing = if left.is_empty() {
+      :undermined
+    } else if must_follow(question.court).has(case.court) {
+      :binding
+    } else {
+      :persuasive
+    }
+
+    is_shown = is_wanted(case, if left.is_empty() { fallen } else { left }, filters)
+    judged.push(Judged { case, standing, left, fallen, is_shown })
+  }
+
+  judged.sorted_by(it => (
+    it.standing == :binding,
+    height(it.case.court),
+    filters.facts.count(fact => it.case.facts.has(fact)),
+    it.case.decided,
+  )).reversed()
+}
+
+// The cases with a standing point for the landlord, in the order that they're given.
+pub fn opponents(judged: [Judged]) -> List<Judged> {
+  judged.filter(it => not it.won_by(:landlord).is_empty())
+}
+
+// Those of them that bind, from the oldest.
+pub fn binding_opponents(judged: [Judged]) -> List<Judged> {
+  opponents(judged).filter(it => it.standing == :binding).sorted_by(it => it.case.decided)
+}
+
+// Strikes out what was overruled, and then whatever rested on that alone, from the oldest case on.
+fn struck_out(decided: [Case]) -> Set<Citation> {
+  var struck = Set.of(decided.flat_map(case => case.overrules))
+  for case in decided {
+    for holding in case.holdings {
+      if holding.adds_reasons or holding.relies_on.is_empty() { continue }
+      if holding.relies_on.all(cited => struck.has(cited)) {
+        struck.add(Citation { case: case.id, point: holding.point })
+      }
+    }
+  }
+
+  struck
+}
+
+fn is_wanted(case: Case, holdings: [Holding], filters: Filters) -> Bool {
+  if filters.only_favorable and holdings.all(holding => holding.favors == :landlord) { return false }
+  if filters.facts.all(fact => case.facts.has(fact)) { return true }
+  not filters.needs_every_fact and filters.facts.any(fact => case.facts.has(fact))
+}
+
+fn must_follow(forum: Court) -> List<Court> {
+  match forum {
+    :supreme => [:supreme]
+    :north | :saltmarket | :kilnhurst => [:supreme, :north]
+    :south | :fenwick | :tansy => [:supreme, :south]
+  }
+}
+
+table height(court: Court) -> Int {
+  :supreme         => 2
+  :north or :south => 1
+  else             => 0
+}
