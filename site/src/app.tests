@@ -1,5 +1,6 @@
 import test_tabs { css, open_tab, wait }
 import ./readback { pile }
+import ./screen { turning_days }
 
 with test_tabs
 
@@ -132,4 +133,24 @@ test "a case with two fallen supports shows both chains" {
     "which relied on Delacroix v Hume (1997),",
     overruled,
   ]
+}
+
+// Each other court is bound by just the same cases as one of these three.
+test "the page agrees with the model on the day of every decision, and on the day before" {
+  set_time_limit(3m)
+  (issue, court) = (each(Issue.all), each(Court.supreme, Court.kilnhurst, Court.south))
+  tab = open_tab("/?issue={issue.name}&court={court.name}&favorable=true")
+  tab.resize(360, 740)
+  for date in turning_days(issue) {
+    tab.type("Date", "{date}")
+    question = Question { issue, court, date }
+    judged = screen.judge_reports(question, Filters { only_favorable: true })
+    expect screen.mistakes(
+      tab,
+      screen.against_her(judged)
+        + screen.dock(judged)
+        + screen.piles(judged)
+        + screen.answers(judged, question),
+    ) == []
+  }
 }

@@ -5,12 +5,14 @@ import ./courts { Court }
 import ./findings { Question, Standing }
 import ./search { Filters }
 
-// `left` and `fallen` are the case's holdings on the issue.
+// `left` and `fallen` are the case's holdings on the issue. `toppled` are those of the fallen that no
+// court has named.
 pub data Judged {
   case: Case,
   standing: Standing,
   left: List<Holding>,
   fallen: List<Holding>,
+  toppled: List<Holding>,
   is_shown: Bool,
 }
 
@@ -41,7 +43,8 @@ pub fn judge(cases: [Case], question: Question, filters: Filters) -> List<Judged
     }
 
     is_shown = is_wanted(case, if left.is_empty() { fallen } else { left }, filters)
-    judged.push(Judged { case, standing, left, fallen, is_shown })
+    toppled = fallen.filter(holding => decided.all(later => not later.overrules.has(Citation { case: case.id, point: holding.point })))
+    judged.push(Judged { case, standing, left, fallen, toppled, is_shown })
   }
 
   judged.sorted_by(it => (

@@ -1,0 +1,119 @@
+// Compares the figures and lists that she relies on with what the plain model says they should be.
+import test_tabs { BrowserTab, css }
+import time { Date }
+import ./law/cases { Holding, Side }
+import ./law/findings { Question, Standing }
+import ./law/plain { Judged, binding_opponents, judge, opponents }
+import ./law/search { Filters }
+import ./law/topics { Issue }
+import ./reports/reports { library }
+
+// The texts that have to show for a selector, in order.
+pub data Part { selector: Text, texts: List<Text> }
+
+// Returns a line for each part that's wrong, missing or hidden.
+pub fn mistakes(tab: BrowserTab, parts: [Part]) -> List<Text> {
+  var found = List<Text>()
+  for part in parts {
+    shown = tab.texts(css(part.selector))
+    if shown != part.texts {
+      found.push("{part.selector} has [{shown.join(" | ")}] for [{part.texts.join(" | ")}]")
+    }
+  }
+
+  found
+}
+
+pub fn judge_reports(question: Question, filters: Filters) -> List<Judged> {
+  judge(library.cases.values(), question, filters)
+}
+
+// The count beside the filters, and the panel beside the shortlist.
+pub fn against_her(judged: [Judged]) -> List<Part> {
+  binding = binding_opponents(judged)
+  hidden = binding.count(it => not it.is_shown)
+  note = if hidden == 0 { "" } else { " ({hidden} hidden by your filters)" }
+  strongest = first_opponent(judged)
+  [
+    part(".other-way", ["{other_way(judged)}{note}"]),
+    part(".against footer b", [other_way(judged)]),
+    part(".against li", binding.map(it => it.case.name)),
+    part(".shortlist + .against h3", strongest.map(it => it.case.name)),
+    part(".against .rule", strongest.flat_map(it => rules(it.won_by(:landlord)))),
+    part(".against:has(.is-binding) h3", strongest.filter(it => it.standing == :binding).map(it => it.case.name)),
+  ]
+}
+
+// This only shows on a narrow screen.
+pub fn dock(judged: [Judged]) -> List<Part> {
+  named = first_opponent(judged).map(it => "Strongest against: {it.case.party()} ").join("")
+  [part(".dock .versus", ["{named}{other_way(judged)}"])]
+}
+
+pub fn piles(judged: [Judged]) -> List<Part> {
+  var parts = List<Part>()
+  for standing in Standing.all {
+    all = judged.filter(it => it.standing == standing)
+    shown = all.filter(it => it.is_shown)
+    tally = if shown.size == all.size { "{all.size}" } else { "{shown.size} of {all.size}" }
+    pile = ".pile-{standing.name}"
+    parts.push(part("{pile} .tally", [tally]))
+    parts.push(part("{pile} h3", shown.map(it => it.case.name)))
+    parts.push(part("{pile} .rule s", shown.flat_map(it => rules(it.fallen))))
+    parts.push(part("{pile} .rule:not(:has(s))", shown.flat_map(it => rules(it.left))))
+    parts.push(part("{pile} .ruling:has(.chain) .rule", shown.flat_map(it => rules(it.fallen))))
+    parts.push(part("{pile} .ruling:has(.flag) .rule", shown.flat_map(it => rules(it.toppled))))
+  }
+
+  parts
+}
+
+pub fn answers(judged: [Judged], question: Question) -> List<Part> {
+  var given = List<Text>()
+  for point in question.issue.points() {
+    heard = judged
+      .filter(it => it.left.any(holding => holding.point == point))
+      .sorted_by(it => (it.standing == :binding, Int(it.case.court.level), it.case.decided))
+    leading = heard.last() else {
+      given.push("Open No ruling stands")
+      continue
+    }
+
+    wins = heard.map(it => it.won_by(:tenant).any(holding => holding.point == point))
+    is_yes = wins[wins.size - 1]
+    given.push(if leading.standing == :binding {
+      "{if is_yes { "Yes" } else { "No" }} {leading.case.party()}"
+    } else if wins.has(not is_yes) {
+      "Open Other courts differ"
+    } else {
+      "Open, leans {if is_yes { "yes" } else { "no" }} {leading.case.party()}"
+    })
+  }
+
+  [part(".answers dd", given)]
+}
+
+pub fn other_way(judged: [Judged]) -> Text {
+  match binding_opponents(judged).size {
+    0 => "No binding case goes the other way"
+    1 => "1 binding case goes the other way"
+    count => "{count} binding cases go the other way"
+  }
+}
+
+// Has the strongest case against her, or nothing.
+fn first_opponent(judged: [Judged]) -> List<Judged> {
+  all = opponents(judged)
+  all[..min(all.size, 1)]
+}
+
+fn rules(holdings: [Holding]) -> List<Text> { holdings.map(holding => holding.rule) }
+
+fn part(selector: Str, texts: List<Text>) -> Part { Part { selector, texts } }
+
+// The day of each decision on the issue, and the day before it.
+pub fn turning_days(issue: Issue) -> List<Date> {
+  library.cases.values()
+    .filter(case => case.holdings.any(holding => holding.point.issue == issue))
+    .flat_map(case => [case.decided.plus_days(-1) else panic("it's a real day"), case.decided])
+}
