@@ -1,4 +1,7 @@
-import test_tabs { css, open_tab, wait }
+import test_tabs { BrowserTab, css, open_tab, wait }
+import ./law/plain { Judged }
+import ./law/shorthand { day }
+import ./law/topics { Fact }
 import ./readback { pile }
 import ./screen { turning_days }
 
@@ -102,13 +105,32 @@ test "a date that's left blank goes back to the one that the page is showing" {
   expect tab.value("Date") == "1990-01-01" and pile(tab, "binding") == "Harlow"
 }
 
-test "whatever she does, the count and the strongest case against her are on the page" {
+test "whatever she does, the count and the strongest case against her are on the page, and right" {
   set_time_limit(2m)
   tab = open_tab("/")
   always(
-    () => tab.count(css(".other-way")) == 1 and tab.count(css(".shortlist + .against")) == 1,
+    () => tab.count(css(".other-way")) == 1
+      and tab.count(css(".shortlist + .against")) == 1
+      and screen.mistakes(tab, screen.against_her(judge_what_she_asked(tab))).is_empty(),
     () => tab.run_random_steps(120),
   )
+}
+
+// Reads the controls. The date comes from the address, since its field may have been left blank.
+fn judge_what_she_asked(tab: BrowserTab) -> List<Judged> {
+  issue = Issue.from_name(tab.value("Issue")) else panic("an issue is always chosen")
+  court = Court.from_name(tab.value("Court")) else panic("a court is always chosen")
+  ticked = tab.texts(css(".fact[aria-pressed=true]"))
+  switched = tab.texts(css(".filters label:has(:checked)"))
+  filters = Filters {
+    facts: Fact.all.filter(fact => ticked.has(fact.title)),
+    needs_every_fact: switched.has("Match every fact"),
+    only_favorable: switched.has("Only wins for tenants"),
+  }
+
+  written = tab.address().cut_text("date=").1
+  date = if written is some(rest) { day(rest.cut('&').0) } else { reports.last_day }
+  screen.judge_reports(Question { issue, court, date }, filters)
 }
 
 test "each pile says what it means, and a card gives its court, its date and a mark for each point" {
