@@ -2,7 +2,7 @@ import test_tabs { BrowserTab, css, open_tab, wait }
 import ./law/plain { Judged }
 import ./law/shorthand { day }
 import ./law/topics { Fact }
-import ./readback { pile }
+import ./readback { pile, saved_shortlist }
 import ./screen { turning_days }
 
 with test_tabs
@@ -163,6 +163,8 @@ test "the page agrees with the model on the day of every decision, and on the da
   (issue, court) = (each(Issue.all), each(Court.supreme, Court.kilnhurst, Court.south))
   tab = open_tab("/?issue={issue.name}&court={court.name}&favorable=true")
   tab.resize(360, 740)
+  ids = screen.risky_cases(issue)
+  tab.store(:local, "shortlists", saved_shortlist(issue, ids))
   for date in turning_days(issue) {
     tab.type("Date", "{date}")
     question = Question { issue, court, date }
@@ -172,6 +174,7 @@ test "the page agrees with the model on the day of every decision, and on the da
       screen.against_her(judged)
         + screen.dock(judged)
         + screen.piles(judged)
+        + screen.shortlist(judged, ids)
         + screen.answers(judged, question),
     ) == []
   }

@@ -40,7 +40,10 @@ pub fn against_her(judged: [Judged]) -> List<Part> {
     part(".against li", binding.map(it => it.case.name)),
     part(".shortlist + .against h3", strongest.map(it => it.case.name)),
     part(".against .rule", strongest.flat_map(it => rules(it.won_by(:landlord)))),
-    part(".against:has(.is-binding) h3", strongest.filter(it => it.standing == :binding).map(it => it.case.name)),
+    part(
+      ".against:has(.is-binding) h3",
+      strongest.filter(it => it.standing == :binding).map(it => it.case.name),
+    ),
   ]
 }
 
@@ -81,16 +84,69 @@ pub fn answers(judged: [Judged], question: Question) -> List<Part> {
 
     wins = heard.map(it => it.won_by(:tenant).any(holding => holding.point == point))
     is_yes = wins[wins.size - 1]
-    given.push(if leading.standing == :binding {
-      "{if is_yes { "Yes" } else { "No" }} {leading.case.party()}"
-    } else if wins.has(not is_yes) {
-      "Open Other courts differ"
-    } else {
-      "Open, leans {if is_yes { "yes" } else { "no" }} {leading.case.party()}"
-    })
+    given.push(
+      if leading.standing == :binding {
+        "{if is_yes { "Yes" } else { "No" }} {leading.case.party()}"
+      } else if wins.has(not is_yes) {
+        "Open Other courts differ"
+      } else {
+        "Open, leans {if is_yes { "yes" } else { "no" }} {leading.case.party()}"
+      }
+    )
   }
 
   [part(".answers dd", given)]
+}
+
+// `ids` are the cases on her list, which may not have been decided yet.
+pub fn shortlist(judged: [Judged], ids: [Text]) -> List<Part> {
+  listed = ids.filter_map(id => judged.first_where(it => it.case.id == id))
+  helpful = listed.filter(it => not it.won_by(:tenant).is_empty())
+  progress = "{helpful.size} of 3 in support"
+  [
+    part(".progress", [progress]),
+    part(".dock .for", ["Shortlist {progress}"]),
+    part(".worth", ids.map(id => worth(judged, id))),
+    part(".caution", listed.flat_map(it => cautions(it))),
+    part(
+      ".gives-binding h3",
+      helpful.filter(it => it.standing == :binding).map(it => it.case.name),
+    ),
+    part(
+      ".gives-persuasive h3",
+      helpful.filter(it => it.standing != :binding).map(it => it.case.name),
+    ),
+  ]
+}
+
+fn worth(judged: [Judged], id: Str) -> Text {
+  found = judged.first_where(it => it.case.id == id) else return "Not yet decided on this date"
+  points = found.won_by(:tenant).map(holding => holding.point.term()).join(" and ")
+  if points.is_empty() { return "No longer supports her" }
+  if found.standing == :binding { "Binding on {points}" } else { "Persuasive on {points}" }
+}
+
+fn cautions(listed: Judged) -> List<Text> {
+  var warnings = List<Text>()
+  for holding in listed.case.holdings {
+    point = holding.point.term()
+    if listed.fallen.has(holding) {
+      warnings.push("Don’t cite it on {point}, where it has fallen.")
+    }
+
+    if listed.won_by(:landlord).has(holding) { warnings.push("It’s against her on {point}.") }
+  }
+
+  warnings
+}
+
+// For each issue, cases that fall in whole or in part, or that cut both ways.
+pub fn risky_cases(issue: Issue) -> List<Text> {
+  match issue {
+    :repairs => ["novak", "castellan", "harlow"]
+    :deposit => ["delacroix", "whitlock", "pike"]
+    :eviction => ["sable", "haddad", "ingram"]
+  }
 }
 
 pub fn other_way(judged: [Judged]) -> Text {

@@ -5,8 +5,8 @@ import ./courts { Court }
 import ./findings { Question, Standing }
 import ./search { Filters }
 
-// `left` and `fallen` are the case's holdings on the issue. `toppled` are those of the fallen that no
-// court has named.
+// `left` and `fallen` are the case's holdings on the issue. `toppled` are those of the fallen that
+// no court has named.
 pub data Judged {
   case: Case,
   standing: Standing,
@@ -43,16 +43,24 @@ pub fn judge(cases: [Case], question: Question, filters: Filters) -> List<Judged
     }
 
     is_shown = is_wanted(case, if left.is_empty() { fallen } else { left }, filters)
-    toppled = fallen.filter(holding => decided.all(later => not later.overrules.has(Citation { case: case.id, point: holding.point })))
+    toppled = fallen.filter(holding => decided.all(later => not later.overrules.has(Citation {
+      case: case.id,
+      point: holding.point,
+    })))
+
     judged.push(Judged { case, standing, left, fallen, toppled, is_shown })
   }
 
-  judged.sorted_by(it => (
-    it.standing == :binding,
-    height(it.case.court),
-    filters.facts.count(fact => it.case.facts.has(fact)),
-    it.case.decided,
-  )).reversed()
+  judged
+    .sorted_by(
+      it => (
+        it.standing == :binding,
+        height(it.case.court),
+        filters.facts.count(fact => it.case.facts.has(fact)),
+        it.case.decided,
+      )
+    )
+    .reversed()
 }
 
 // The cases with a standing point for the landlord, in the order that they're given.
@@ -81,7 +89,10 @@ fn struck_out(decided: [Case]) -> Set<Citation> {
 }
 
 fn is_wanted(case: Case, holdings: [Holding], filters: Filters) -> Bool {
-  if filters.only_favorable and holdings.all(holding => holding.favors == :landlord) { return false }
+  if filters.only_favorable and holdings.all(holding => holding.favors == :landlord) {
+    return false
+  }
+
   if filters.facts.all(fact => case.facts.has(fact)) { return true }
   not filters.needs_every_fact and filters.facts.any(fact => case.facts.has(fact))
 }

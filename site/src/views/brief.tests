@@ -1,5 +1,5 @@
-import test_tabs { BrowserTab, css, open_tab }
-import ../readback { parties }
+import test_tabs { BrowserTab, css, open_blank_tab, open_tab }
+import ../readback { parties, saved_shortlist }
 
 with test_tabs
 
@@ -97,4 +97,48 @@ test "the case against her shows only the point that hurts, and may merely persu
   tab.type("Date", "1988-01-01")
   expect tab.is_visible("No case that stands on this date goes against her.")
   expect tab.is_disabled("Suggest cases")
+}
+
+test "a tab that missed another's additions can't list a fourth case, or one twice" {
+  (saved, clicked, expected) = each(
+    (["marsh", "harlow", "okafor"], "Yilmaz v Ashby", "Marsh Harlow Okafor"),
+    (["marsh", "harlow"], "Marsh v Tolliver", "Marsh Harlow"),
+    (["marsh", "harlow"], "Yilmaz v Ashby", "Marsh Harlow Yilmaz"),
+  )
+  tab = open_tab("/")
+  tab.store(
+    :local,
+    "shortlists",
+    saved_shortlist(:repairs, saved.map(id => Text(id))),
+    is_heard: false,
+  )
+  expect listed(tab) == ""
+  tab.click("Shortlist {clicked}")
+  expect listed(tab) == expected
+  expect listed(open_tab("/")) == expected
+}
+
+test "a saved list that breaks the rules isn't shown, and she can start another" {
+  tab = open_blank_tab()
+  broken: List<Text> = each(["marsh", "marsh"], ["marsh", "harlow", "okafor", "yilmaz"])
+  tab.store(:local, "shortlists", saved_shortlist(:repairs, broken))
+  tab.visit("/")
+  expect listed(tab) == "" and tab.texts(css(".progress")) == ["0 of 3 in support"]
+  tab.click("Shortlist Quayle v Lindqvist")
+  expect listed(tab) == "Quayle"
+}
+
+test "on a laptop, the case against her stays in view by a full shortlist as she scrolls" {
+  tab = open_tab("/")
+  tab.resize(1280, 680)
+  for name in ["Marsh v Tolliver", "Harlow v Brandt Estates", "Castellan Rents v Moss"] {
+    tab.click("Shortlist {name}")
+  }
+
+  tab.hover(css("[data-case=dunmore] h3"))
+  expect tab.bounding_box(css(".map")).y < -100.0
+  for selector in [".progress", ".against h3", ".against footer b"] {
+    box = tab.bounding_box(css(selector))
+    expect 0.0 <= box.y and box.y + box.height <= 680.0
+  }
 }
