@@ -1,4 +1,10 @@
+import json
 import test_tabs { css, open_tab }
+import ./law/courts { Court }
+import ./law/plain { Judged, binding_opponents, opponents }
+import ./law/search { Filters, search }
+import ./law/topics { Issue }
+import ./screen
 
 with test_tabs
 
@@ -48,4 +54,48 @@ test "a memo for a day before her cases says so, and can be downloaded" {
   expect tab.has_text(css("pre"), "No case that stands goes against her.")
   tab.click("Download")
   expect tab.downloads().size == 1
+  tab.click("Copy")
+  expect tab.copied() == tab.downloads()[0].text()
+}
+
+test "every memo names each binding case against her, and quotes only rulings that stand" {
+  (issue, court) = (each(Issue.all), each(Court.all))
+  ids = screen.risky_cases(issue)
+  list = json.decode<Shortlist>("\{\"ids\": {json.encode(ids)}\}")
+
+  // No case has all of an issue's facts, so these hide everything.
+  filters = Filters { facts: issue.facts(), needs_every_fact: true, only_favorable: true }
+  for date in screen.turning_days(issue) {
+    question = Question { issue, court, date }
+    results = search(library, question, filters)
+    expect results.shown.is_empty()
+
+    judged = screen.judge_reports(question, filters)
+    text = write(question, results, list)
+    (hers, theirs) = text.cut_text("\n\nAGAINST THE TENANT\n\n")
+    listed = ids.filter_map(id => judged.first_where(it => it.case.id == id))
+    quoted = hers.lines().filter(line => line.starts_with("“")).map(line => Text(line))
+    expect quoted == listed.flat_map(it => quotes(it, :tenant))
+    expect theirs == expected_against(judged)
+  }
+}
+
+fn expected_against(judged: [Judged]) -> Text {
+  strongest = opponents(judged).first() else return "No case that stands goes against her."
+  var text = "{screen.other_way(judged)}.\n\nStrongest: {entry(strongest)}"
+  for other in binding_opponents(judged) {
+    if other != strongest { text.add("\n\nAlso: {entry(other)}") }
+  }
+
+  text
+}
+
+fn entry(judged: Judged) -> Text {
+  case = judged.case
+  "{case.name} [{case.decided.year}] {case.court.code}, {judged.standing.name}\n"
+    + quotes(judged, :landlord).join("\n")
+}
+
+fn quotes(judged: Judged, side: Side) -> List<Text> {
+  judged.won_by(side).map(holding => "“{holding.rule}”")
 }

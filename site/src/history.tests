@@ -1,0 +1,29 @@
+import ./law/findings { Question, find }
+import ./law/search { Filters }
+import ./screen
+
+fn toppled_points(issue: Issue, date: Date) -> List<(Text, Text)> {
+  screen.judge_reports(Question { issue, court: :supreme, date }, Filters {})
+    .flat_map(it => it.toppled.map(holding => (it.case.party(), holding.point.term())))
+}
+
+// The news goes by the chains, which would mislead if the reports gained a second overruling within
+// one chain, or two decisions on one day.
+test "each decision's news names it, and the cases that lost their footing on that very day" {
+  issue = each(Issue.all)
+  for _, case in library.cases {
+    if not case.rules_on(issue) { continue }
+    date = case.decided
+    told = news(issue, find(library, Question { issue, court: :supreme, date }))
+    expect told.starts_with("{long_date(date)}: {case.party()} rules ")
+
+    before = toppled_points(issue, date.plus_days(-1) else panic("it's a real day"))
+    lost = toppled_points(issue, date).filter(point => not before.has(point))
+    sentences = told.split_text(". ").list()
+    footing = sentences.first_where(sentence => sentence.ends_with(" footing.")) else ""
+    for _, other in library.cases {
+      party = other.party()
+      expect footing.contains(party) == lost.any(((loser, _)) => loser == party)
+    }
+  }
+}
