@@ -187,7 +187,6 @@ pub proof fn hidden_cases_are_counted(library: Library, question: Question, filt
   } by {
     prove results.found.has(finding)
     keeps_what_passes(library, finding, question, filters)
-    prove results.shown.has(finding) == filters.keep(finding)
   }
 
   picks_by_case(
@@ -267,6 +266,8 @@ proof fn picks_in_any_order(
   claim found.count(keeps) == cases.filter(picks).size
 
   picks_by_case(found, keeps, picks)
+
+  // That's for the findings' own order, and a filter treats any other order alike.
   permutation_filter(cases_of(found), cases, picks)
 }
 
