@@ -58,6 +58,32 @@ test "a memo for a day before her cases says so, and can be downloaded" {
   expect tab.copied() == tab.downloads()[0].text()
 }
 
+test "a memo is about the issue and the court that she has chosen, and has that issue's list" {
+  tab = open_tab("/?court=tansy")
+  tab.click("Shortlist Marsh v Tolliver")
+  tab.type("Issue", "a deposit that was kept")
+  tab.click("Shortlist Kaur v Brightwater")
+  tab.click("Write memo")
+  tab.click("Copy")
+  expect tab.copied() == """
+    MEMO: a deposit that was kept
+    Before the Tansy Vale Housing Tribunal, on the law of 31 December 2026
+
+    SHORTLIST
+
+    1. Kaur v Brightwater [2008] SCA
+    Binding on cleaning.
+    “A fee that is charged whether or not there was any loss is void.”
+
+    AGAINST THE TENANT
+
+    1 binding case goes the other way.
+
+    Strongest: Holloway Estates v Dacosta [2018] SC, binding
+    “A penalty is owed only if the deposit was kept in bad faith.”
+    """
+}
+
 test "every memo names each binding case against her, and quotes only rulings that stand" {
   (issue, court) = (each(Issue.all), each(Court.all))
   ids = screen.risky_cases(issue)

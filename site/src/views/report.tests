@@ -57,3 +57,10 @@ test "a card says who has doubted a point, from the day that they did" {
   expect tab.texts(css("[data-case=harlow] .doubt"))
     == ["Doubted by Wexcombe v Tran, but not overruled."]
 }
+
+test "a report has its rulings from the day of the decision, marked by their force in her court" {
+  tab = open_tab("/?date=1989-03-14&court=fenwick")
+  tab.click(css("[data-case=harlow] h3 button"))
+  expect tab.count(css(".history")) == 2
+  expect tab.count(css("dialog .mark.is-persuasive")) == 2
+}
