@@ -36,34 +36,67 @@ It's written in Stet, whose pages are experimental, and it has only been tried i
 These are proved of the code in site/src/law/, for any library of cases and any question.
 
 - **Courts bind downward.** A court binds those below it in its own line of appeal, and binds itself
-  unless it's a tribunal. The library holds no overruling of a court that isn't bound, and no
-  citation of a point that hadn't been decided.
+  unless it's a tribunal.
+- **The library takes every sound case, and no other.** It refuses one just if its id is taken, it
+  decides a point twice, it cites a point that hadn't been decided, or it overrules a court that it
+  doesn't bind.
 - **An overruling affects only the points that it names, and only from its own date.** A point has
   fallen just if it has been overruled by that day, or has no reasons of its own and relies only on
   points that have fallen. It then stays fallen.
 - **Every fallen point has a chain of citations, and no other point does.** Each link is a citation
-  that was really made, and the last is a point that had been overruled by that day.
-- **Every case decided on the issue by that day is found, and given the right standing.** With no
-  filters, none is left out.
-- **Filters never change the count of binding cases that go the other way.** It's the number of
-  cases that bind the court and have a standing point for the landlord on the issue.
+  that was really made, of a point that has fallen. The chain stops at the first point that had been
+  overruled by that day, and names the earliest case to do so. A point that fell with its supports
+  has a chain through each of them.
+- **Every case decided on the issue by that day is in the right pile, once, unless a filter hides
+  it.** The filters keep just the cases that share any or all of the ticked facts, or that are wins
+  as described above. With no filters, none is left out. A pile's total includes the hidden cases.
+- **Filters never change which binding cases go the other way, or their count.** They're the cases
+  that bind the court and have a standing point for the landlord on the issue. The number that's
+  called hidden is the number of those that the filters hide.
 - **If any case stands against her, the strongest is put forward,** whatever the filters hide. It's
-  a binding one if there is one.
-- **A point is answered Yes or No only by a binding case that stands on that point.**
+  a binding one if there is one. It comes with its true standing and rulings, as do those counted.
+- **A point is answered Yes or No just if a binding case stands on that point.** The answer is that
+  of the highest such court's latest case. An open point leans only if all of its standing rulings
+  agree.
 - **A shortlist has at most three cases, and none twice.** A case is only added while it has a
-  standing point for the tenant, and only counted as support while it still has one.
+  standing point for the tenant. It's counted as support just while it has one on the chosen day,
+  and as binding support just if its court binds hers. Suggesting keeps her own choices, and fills
+  what places it can with cases that help her and pass the filters.
+- **A point's later history has only what courts had said by that day,** and names every case that
+  had overruled or doubted it.
+- **A search always ends, and doesn't panic,** unless it runs out of memory, or a chain is long
+  enough to fill the stack.
+
+### Where the proofs stop
+
+They end at the values that site/src/law/ returns. Nothing is proved of the views, the wording, the
+memo or the map, nor that the page passes on the question that she asked. Nor is it proved that the
+41 cases were typed in as they were meant, though the build stops if the library refuses one.
 
 ## What's only tested
 
-- All that the page draws, including the count, the chains, the map, the timeline and the memo. Page
-  tests read them back and compare them with answers worked out by hand.
-- Which cases a fact or the outcome filter keeps, their order in a pile, and which are suggested.
-- That a point with several fallen supports shows a chain for each, and names its first overruling.
-- The lists of later citations and doubts, and which way an open point leans.
-- That a decision never changes the results for an earlier day. Generated histories check this, and
-  also compare the sorting and the count with a plain model.
+A plain model of the law, in site/src/law/plain.tests, shares no logic with the search.
+
+- **What the page says.** The count, the strongest case, the piles, the struck and flagged rulings,
+  the answers and the shortlist's advice are read back and compared with the model. That's done on
+  the day of every decision and the day before, in three courts, with only wins showing. The count
+  and the strongest case are also compared after each step of one random session.
+- **The memo.** Its cases against her and the rulings that it quotes are compared with the model on
+  those days, in every court. Its other wording is compared with memos written by hand.
+- The wording of the chains, a case's report, the map and the timeline, against answers worked out
+  by hand. The model checks which cases the timeline says have lost their footing.
+- The order of a pile, and which of the helpful cases are suggested first.
+- That the history lists each case that followed a point, and that a card names those that doubted
+  it.
+- That a decision never changes the results for an earlier day, on generated histories.
 - That no standing ruling in the reports ever contradicts another that binds its court.
-- Saving, the address, and the layout on a phone.
+- Saving, including from a tab that missed another's changes, and the address.
+- That the case against her stays in view on a phone, and beside a full shortlist on a laptop.
+
+## What's checked as it runs
+
+A saved shortlist is checked as it's read. If one has more than three cases or a repeat, the page
+starts with every issue's list empty.
 
 ## The code
 
