@@ -128,6 +128,20 @@ test "a saved list that breaks the rules isn't shown, and she can start another"
   expect listed(tab) == "Quayle"
 }
 
+test "a damaged list for one issue doesn't cost her another's" {
+  tab = open_blank_tab()
+  tab.store(
+    :local,
+    "shortlists",
+    `{"by_issue": [["repairs", {"ids": ["marsh", "marsh"]}], ["deposit", {"ids": ["varga"]}]]}`,
+  )
+  tab.visit("/?issue=deposit")
+  expect listed(tab) == "Varga"
+  tab.click("Shortlist Abara v Finch")
+  tab.reload()
+  expect listed(tab) == "Varga Abara"
+}
+
 test "on a laptop, the case against her stays in view by a full shortlist as she scrolls" {
   tab = open_tab("/")
   tab.resize(1280, 680)
