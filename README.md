@@ -90,13 +90,15 @@ A plain model of the law, in site/src/law/plain.tests, shares no logic with the 
   it.
 - That a decision never changes the results for an earlier day, on generated histories.
 - That no standing ruling in the reports ever contradicts another that binds its court.
-- Saving, including from a tab that missed another's changes, and the address.
+- Saving, including beside a damaged list or from a tab that missed another's changes, and the
+  address.
 - That the case against her stays in view on a phone, and beside a full shortlist on a laptop.
 
 ## What's checked as it runs
 
-A saved shortlist is checked as it's read. If one has more than three cases or a repeat, the page
-starts with every issue's list empty.
+Each issue's saved shortlist is checked as it's read. One that's damaged, or has more than three
+cases or a repeat, starts empty, and the others are kept. If the saved text isn't a list of entries
+at all, they all start empty.
 
 ## The code
 

@@ -9,7 +9,23 @@ import ./law/topics { Issue }
 data Saved { by_issue: Map<Issue, Shortlist> = Map() }
 Saved is Json
 
-live saved = storage.slot("shortlists", Saved {})
+// Saved, with its entries not yet read.
+data Unread { by_issue: List<json.RawJson> }
+Unread is Json
+
+// Each issue's entry is read by itself, so that a damaged one doesn't cost her the others.
+fn read_saved(text: Str) -> Saved? {
+  unread = try json.try_decode<Unread>(text)
+  var sound = Saved {}
+  for entry in unread.by_issue {
+    alone = json.try_decode<Saved>("\{\"by_issue\": [{entry.text()}]\}") else continue
+    for issue, list in alone.by_issue { sound.by_issue[issue] = list }
+  }
+
+  sound
+}
+
+live saved = storage.slot("shortlists", Saved {}, from_text: read_saved)
 
 pub fn of(issue: Issue) -> Shortlist { @saved.value.by_issue.get(issue) else Shortlist() }
 

@@ -1,6 +1,5 @@
-import test_tabs { BrowserTab, css, open_blank_tab }
-
-with test_tabs
+import test_tabs { open_blank_tab }
+import ./readback { parties }
 
 // What a saved entry may turn into, by damage or in another version of the page.
 type Damage = repeated_case | fourth_case | wrong_type | unknown_issue | not_a_pair
@@ -11,14 +10,14 @@ type Places = Int where 0 <= it <= 3
 
 fn helpful_cases(issue: Issue) -> List<Text> {
   match issue {
-    :repairs => ["Marsh", "Okafor", "Harlow", "Yilmaz"]
-    :deposit => ["Varga", "Abara", "Pike", "Ferris"]
-    :eviction => ["Sable", "Nwosu", "Redfern", "Eastlake"]
+    :repairs => ["marsh", "okafor", "harlow", "yilmaz"]
+    :deposit => ["varga", "abara", "pike", "ferris"]
+    :eviction => ["sable", "nwosu", "redfern", "eastlake"]
   }
 }
 
 fn written(issue: Issue, entry: Entry) -> Text? {
-  ids = helpful_cases(issue).map(party => party.lower_ascii())
+  ids = helpful_cases(issue)
   match entry {
     :absent => none
     :sound(size) => pair(issue.name, json.encode(ids[..size]))
@@ -32,34 +31,40 @@ fn written(issue: Issue, entry: Entry) -> Text? {
 
 fn pair(issue: Str, ids: Str) -> Text { "[\"{issue}\", \{\"ids\": {ids}\}]" }
 
-test "every sound list is shown, and outlasts a save, whatever was saved beside it" (
+fn stored(entries: [(Issue, Entry)]) -> Text {
+  "\{\"by_issue\": [{entries.filter_map(((issue, entry)) => written(issue, entry)).join(", ")}]\}"
+}
+
+test "every sound list is read, and no other, whatever was saved beside it" (
   repairs: Entry,
   deposit: Entry,
   eviction: Entry,
-  edited: Issue,
 ) {
   entries = [(Issue.repairs, repairs), (Issue.deposit, deposit), (Issue.eviction, eviction)]
-  text = entries.filter_map(((issue, entry)) => written(issue, entry)).join(", ")
-  tab = open_blank_tab()
-  tab.store(:local, "shortlists", "\{\"by_issue\": [{text}]\}")
-  for (issue, entry) in entries { expect shown(tab, issue) == kept(issue, entry) }
-
-  tab.visit("/?issue={edited.name}")
-  if tab.is_visible("Suggest cases") { tab.click("Suggest cases") }
+  found = read_saved(stored(entries)) else panic("the text is a list of entries")
   for (issue, entry) in entries {
-    if issue == edited {
-      expect shown(tab, issue).size == 3
+    ids = found.by_issue.get(issue)?.ids
+    if entry is :sound(size) {
+      expect ids == helpful_cases(issue)[..size]
     } else {
-      expect shown(tab, issue) == kept(issue, entry)
+      expect ids is none
     }
   }
 }
 
-fn kept(issue: Issue, entry: Entry) -> List<Text> {
-  if entry is :sound(size) { helpful_cases(issue)[..size] } else { [] }
-}
-
-fn shown(tab: BrowserTab, issue: Issue) -> List<Text> {
-  tab.visit("/?issue={issue.name}")
-  tab.texts(css(".pick h3")).map(name => Text(name.cut(' ').0))
+test "sound lists outlast a save after any kind of damage, and a copy of the damage is kept"
+    with test_tabs {
+  damage = each(Damage.all)
+  text = stored([(:repairs, :sound(2)), (:deposit, :damaged(damage)), (:eviction, :sound(1))])
+  tab = open_blank_tab()
+  tab.store(:local, "shortlists", text)
+  tab.visit("/?issue=deposit")
+  tab.click("Shortlist Juniper v Oakes")
+  expect tab.stored(:local, "shortlists.replaced") == text
+  for (issue, expected) in [
+    ("repairs", "Marsh Okafor"), ("deposit", "Juniper"), ("eviction", "Sable"),
+  ] {
+    tab.visit("/?issue={issue}")
+    expect parties(tab, ".pick h3") == expected
+  }
 }
