@@ -1,5 +1,7 @@
 import ./law/findings { Question, find }
+import ./law/samples { holds, sample }
 import ./law/search { Filters }
+import ./law/shorthand { cite, day }
 import ./screen
 
 fn toppled_points(issue: Issue, date: Date) -> List<(Text, Text)> {
@@ -26,4 +28,26 @@ test "each decision's news names it, and the cases that lost their footing on th
       expect footing.contains(party) == lost.any(((loser, _)) => loser == party)
     }
   }
+}
+
+// The news on repairs for `date`, if the reports also had the cases in `added`.
+fn news_with(added: [Case], date: Date) -> Text {
+  var longer = copy library
+  for case in added { longer.add(case) }
+  news(:repairs, find(longer, Question { issue: :repairs, court: :supreme, date }))
+}
+
+test "a case doesn't lose its footing again when a fallen link in its chain is overruled" {
+  late = sample("Late", :supreme, 2026, [holds(:damp)], overrules: [cite("ibsen", :spending)])
+  expect news_with([late], late.decided)
+    == "15 June 2026: Late rules for the tenant on damp. It overrules Ibsen on spending."
+}
+
+test "two decisions on one day are both told" {
+  first = sample("First", :north, 2026, [holds(:damp)])
+  second =
+    sample("Second", :supreme, 2026, [holds(:damp)], overrules: [cite("harlow", :withholding)])
+  expect news_with([first, second], day("2026-07-01"))
+    == "15 June 2026: First rules for the tenant on damp. Second rules for the tenant on damp. "
+      + "It overrules Harlow on withholding. Quayle and Castellan lose their footing."
 }
