@@ -84,7 +84,8 @@ A plain model of the law, in site/src/law/plain.tests, shares no logic with the 
 - **The memo.** Its cases against her and the rulings that it quotes are compared with the model on
   those days, in every court. Its other wording is compared with memos written by hand.
 - The wording of the chains, a case's report, the map and the timeline, against answers worked out
-  by hand. The model checks which cases the timeline says have lost their footing.
+  by hand. The model checks which decisions the timeline tells of, and which cases it says have lost
+  their footing, in the reports and in generated sequels to them.
 - The order of a pile, and which of the helpful cases are suggested first.
 - That the history lists each case that followed a point, and that a card names those that doubted
   it.

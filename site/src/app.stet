@@ -52,7 +52,7 @@ view Page(
     <main>
       <QuestionForm issue={edit @issue} court={edit @court} date={edit @date}/>
       <CitationMap issue={@issue} court={edit @court} date={@date} results={@results}>
-        <Timeline issue={@issue} date={edit @date} results={@results}/>
+        <Timeline issue={@issue} date={edit @date}/>
       </CitationMap>
       <Answers question={@question} results={@results}/>
       <FilterBar

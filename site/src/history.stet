@@ -1,7 +1,7 @@
 // The days on which an issue's law changed, and what happened on each.
 import time { Date }
-import ./law/cases { Case, Side }
-import ./law/findings { Finding }
+import ./law/cases { Case, Library, Side }
+import ./law/overruling { chains }
 import ./law/topics { Issue }
 import ./reports/reports { first_day, last_day, library }
 import ./wording { for_side, listed, long_date }
@@ -31,37 +31,45 @@ pub fn end_of_month(month: Int) -> Date {
   first_day.plus_months(month + 1)?.plus_days(-1) else panic("the slider stays within the reports")
 }
 
-// Tells of the latest decision among those found, and of the points that fell because of it.
-pub fn news(issue: Issue, found: [Finding]) -> Text {
-  latest = found.max_by(finding => finding.case.decided)
-    else return "No court has ruled on this issue yet."
+// Tells of the issue's latest decisions up to `date`, and of the points that fell with them.
+pub fn news(reported: Library, issue: Issue, date: Date) -> Text {
+  cases = reported.cases.values().filter(case => case.decided <= date and case.rules_on(issue))
+  day = cases.map(case => case.decided).max() else return "No court has ruled on this issue yet."
 
-  case = latest.case
-  rulings = Side.all.filter_map(side => wins(latest, side))
-  var told = "{long_date(case.decided)}: {case.party()} rules {listed(rulings)}."
-  for cited in case.overrules {
-    if cited.point.issue != issue { continue }
-    told.add(" It overrules {library.case(cited.case).party()} on {cited.point.term()}.")
+  var told = "{long_date(day)}:"
+  for case in cases {
+    if case.decided != day { continue }
+    rulings = Side.all.filter_map(side => wins(case, issue, side))
+    told.add(" {case.party()} rules {listed(rulings)}.")
+    for cited in case.overrules {
+      if cited.point.issue != issue { continue }
+      told.add(" It overrules {reported.case(cited.case).party()} on {cited.point.term()}.")
+    }
   }
 
-  toppled = found.filter(finding => fell_by_chain(finding, case)).sorted_by(it => it.case.decided)
+  toppled = cases.filter(case => loses_footing(reported, case, issue, day))
   if not toppled.is_empty() {
     verb = if toppled.size == 1 { "loses its" } else { "lose their" }
-    told.add(" {listed(toppled.map(it => it.case.party()))} {verb} footing.")
+    told.add(" {listed(toppled.map(case => case.party()))} {verb} footing.")
   }
 
   told
 }
 
-fn wins(finding: Finding, side: Side) -> Text? {
-  points = finding.rulings.filter(it => it.favors == side).map(it => it.point.term())
+fn wins(case: Case, issue: Issue, side: Side) -> Text? {
+  points = case.holdings
+    .filter(holding => holding.point.issue == issue and holding.favors == side)
+    .map(holding => holding.point.term())
   if points.is_empty() { none } else { "{for_side(side)} on {listed(points)}" }
 }
 
-fn fell_by_chain(finding: Finding, overruler: Case) -> Bool {
-  finding.rulings.any(
-    ruling => ruling.chains.any(
-      chain => chain.links.size > 1 and chain.overruled_by == overruler.id
-    )
+// Whether a point that stood the day before falls on `day`, without a court naming it.
+fn loses_footing(reported: Library, case: Case, issue: Issue, day: Date) -> Bool {
+  if case.decided >= day { return false }
+  eve = day.plus_days(-1) else panic("the case was decided on an earlier day")
+  case.holdings.any(
+    holding => holding.point.issue == issue
+      and chains(reported, case.cite(holding.point), eve).is_empty()
+      and chains(reported, case.cite(holding.point), day).any(chain => chain.links.size > 1)
   )
 }

@@ -1,5 +1,5 @@
-import ./law/cases { Holding, Library }
-import ./law/findings { Question, find }
+import ./law/cases { Holding }
+import ./law/findings { Question }
 import ./law/samples { holds, sample }
 import ./law/plain { Judged, judge }
 import ./law/search { Filters }
@@ -11,10 +11,6 @@ fn reports_with(added: [Case]) -> Library {
   longer
 }
 
-fn news_on(reports: Library, issue: Issue, date: Date) -> Text {
-  news(issue, find(reports, Question { issue, court: :supreme, date }))
-}
-
 fn judged_on(reports: Library, issue: Issue, date: Date) -> List<Judged> {
   judge(reports.cases.values(), Question { issue, court: :supreme, date }, Filters {})
 }
@@ -23,7 +19,7 @@ fn judged_on(reports: Library, issue: Issue, date: Date) -> List<Judged> {
 fn expect_true_news(reports: Library, issue: Issue, date: Date) {
   before = judged_on(reports, issue, date.plus_days(-1) else panic("it's a real day"))
   after = judged_on(reports, issue, date)
-  told = news_on(reports, issue, date)
+  told = news(reports, issue, date)
   expect told.starts_with("{long_date(date)}: ")
 
   sentences = told.split_text(". ").list()
@@ -66,7 +62,7 @@ test "the news stays true whatever is decided next" (sequels: (Sequel, Sequel, S
 
 test "a case doesn't lose its footing again when a fallen link in its chain is overruled" {
   late = sample("Late", :supreme, 2026, [holds(:damp)], overrules: [cite("ibsen", :spending)])
-  expect news_on(reports_with([late]), :repairs, late.decided)
+  expect news(reports_with([late]), :repairs, late.decided)
     == "15 June 2026: Late rules for the tenant on damp. It overrules Ibsen on spending."
 }
 
@@ -74,7 +70,7 @@ test "two decisions on one day are both told" {
   first = sample("First", :north, 2026, [holds(:damp)])
   second =
     sample("Second", :supreme, 2026, [holds(:damp)], overrules: [cite("harlow", :withholding)])
-  expect news_on(reports_with([first, second]), :repairs, day("2026-07-01"))
+  expect news(reports_with([first, second]), :repairs, day("2026-07-01"))
     == "15 June 2026: First rules for the tenant on damp. Second rules for the tenant on damp. "
       + "It overrules Harlow on withholding. Quayle and Castellan lose their footing."
 }

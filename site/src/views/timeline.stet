@@ -3,14 +3,13 @@ import icons { Icon }
 import time { Date }
 import ../chart { across }
 import ../history
-import ../law/search { Results }
 import ../law/topics { Issue }
-import ../reports/reports { first_day, last_day }
+import ../reports/reports { first_day, last_day, library }
 import ../wording { long_date }
 
 const pause_on_each = 2200ms
 
-pub view Timeline(issue: Issue, edit date: Date, results: Results) {
+pub view Timeline(issue: Issue, edit date: Date) {
   var is_playing = false
   live earlier = history.day_before(issue, @date)
   live later = history.day_after(issue, @date)
@@ -78,7 +77,7 @@ pub view Timeline(issue: Issue, edit date: Date, results: Results) {
       </button>
     </div>
     <p class="news" role="status">
-      {history.news(issue, results.found)}
+      {history.news(library, issue, @date)}
       if @date > last_day { " The reports end on {long_date(last_day)}." }
     </p>
     if @date < last_day {
