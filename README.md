@@ -94,6 +94,7 @@ A plain model of the law, in site/src/law/plain.tests, shares no logic with the 
 - Saving, including beside a damaged list or from a tab that missed another's changes, and the
   address.
 - That the case against her stays in view on a phone, and beside a full shortlist on a laptop.
+- That the bar at the foot of a narrow window never covers the control that she has tabbed to.
 
 ## What's checked as it runs
 

@@ -1,6 +1,9 @@
 .dock { display: none }
 
 @media (width < 70rem) {
+  /* The browser then scrolls a focused control clear of the dock, even at its tallest. */
+  :global(html) { scroll-padding-bottom: 7rem }
+
   .dock {
     position: sticky;
     z-index: 2;
