@@ -49,6 +49,21 @@ test "a listed case is judged again when the date or the court changes" {
   expect tab.texts(css(".worth")) == ["Not yet decided on this date", "Persuasive on withholding"]
 }
 
+test "she's warned of a listed case that her court is bound not to follow" {
+  warning = "On cleaning, her court must follow Crane instead, which is against her."
+  tab = open_tab("/?issue=deposit")
+  tab.click("Shortlist Kaur v Brightwater")
+  expect tab.texts(css(".worth")) == ["Persuasive on cleaning"]
+  expect tab.texts(css(".caution")) == [warning]
+  tab.click("Write memo")
+  expect tab.has_text(css("pre"), warning)
+  tab.click("Close")
+
+  // Crane doesn't bind the Supreme Court, which is free to prefer Kaur.
+  tab.type("Court", "Supreme Court")
+  expect tab.texts(css(".caution")) == []
+}
+
 test "each issue keeps its own list, in her order, after a reload and in another tab" {
   (tab, other) = (open_tab("/"), open_tab("/"))
   tab.click("Suggest cases")
