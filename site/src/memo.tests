@@ -106,6 +106,22 @@ test "every memo names each binding case against her, and quotes only rulings th
   }
 }
 
+test "whichever case she lists, its memo has each warning that's due, and no other" {
+  (issue, court) = (each(Issue.all), each(Court.all))
+  for date in screen.turning_days(issue) {
+    question = Question { issue, court, date }
+    results = search(library, question, Filters { only_favorable: true })
+    judged = screen.judge_reports(question, Filters {})
+    for listed in judged {
+      list = json.decode<Shortlist>("\{\"ids\": [{json.encode(listed.case.id)}]\}")
+      hers = write(question, results, list).cut_text("AGAINST THE TENANT").0
+      warnings =
+        hers.lines().filter(line => line.contains("against her") or line.contains("fallen"))
+      expect warnings.map(line => Text(line)) == screen.cautions(judged, listed)
+    }
+  }
+}
+
 fn expected_against(judged: [Judged]) -> Text {
   strongest = opponents(judged).first() else return "No case that stands goes against her."
   var text = "{screen.other_way(judged)}.\n\nStrongest: {entry(strongest)}"

@@ -107,7 +107,7 @@ pub fn shortlist(judged: [Judged], ids: [Text]) -> List<Part> {
     part(".progress", [progress]),
     part(".dock .for", ["Shortlist {progress}"]),
     part(".worth", ids.map(id => worth(judged, id))),
-    part(".caution", listed.flat_map(it => cautions(it))),
+    part(".caution", listed.flat_map(it => cautions(judged, it))),
     part(
       ".gives-binding h3",
       helpful.filter(it => it.standing == :binding).map(it => it.case.name),
@@ -126,7 +126,7 @@ fn worth(judged: [Judged], id: Str) -> Text {
   if found.standing == :binding { "Binding on {points}" } else { "Persuasive on {points}" }
 }
 
-fn cautions(listed: Judged) -> List<Text> {
+pub fn cautions(judged: [Judged], listed: Judged) -> List<Text> {
   var warnings = List<Text>()
   for holding in listed.case.holdings {
     point = holding.point.term()
@@ -135,6 +135,16 @@ fn cautions(listed: Judged) -> List<Text> {
     }
 
     if listed.won_by(:landlord).has(holding) { warnings.push("It’s against her on {point}.") }
+    if not listed.won_by(:tenant).has(holding) { continue }
+
+    overriding = binding_opponents(judged)
+      .filter(it => it.won_by(:landlord).any(other => other.point == holding.point))
+      .max_by(it => (Int(it.case.court.level), it.case.decided))
+    if overriding is some(by) {
+      warnings.push(
+        "On {point}, her court must follow {by.case.party()} instead, which is against her."
+      )
+    }
   }
 
   warnings
