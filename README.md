@@ -28,6 +28,8 @@ It's written in Stet, whose pages are experimental, and it has only been tried i
 - **Does overruling an overruling bring the first case back?** No.
 - **What's the strongest case against her?** One that binds, then the highest court, then the most
   ticked facts, then the latest. So facts can break a tie, but never rule a case out.
+- **What if a persuasive case is for her, but a binding one goes the other way on that point?** It
+  stays persuasive, and the shortlist and the memo warn her which case binds her court.
 - **What does "Only wins for tenants" keep?** Cases with a standing point for her, even if another
   is against her, and undermined cases that a tenant once won, since she might cite those by mistake.
 
@@ -81,8 +83,8 @@ A plain model of the law, in site/src/law/plain.tests, shares no logic with the 
   the answers and the shortlist's advice are read back and compared with the model. That's done on
   the day of every decision and the day before, in three courts, with only wins showing. The count
   and the strongest case are also compared after each step of one random session.
-- **The memo.** Its cases against her and the rulings that it quotes are compared with the model on
-  those days, in every court. Its other wording is compared with memos written by hand.
+- **The memo.** Its cases against her, its warnings and the rulings that it quotes are compared with
+  the model on those days, in every court. Its other wording is compared with memos written by hand.
 - The wording of the chains, a case's report, the map and the timeline, against answers worked out
   by hand. The model checks which decisions the timeline tells of, and which cases it says have lost
   their footing, in the reports and in generated sequels to them.

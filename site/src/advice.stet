@@ -1,4 +1,5 @@
 // What the student should know about a case that she has shortlisted.
+import ./law/answers { answer }
 import ./law/findings { Finding }
 import ./law/search { Results }
 import ./law/shortlist { support }
@@ -22,7 +23,7 @@ pub fn worth(results: Results, id: Str) -> Text {
   "{finding.standing.title} on {helpful.map(ruling => ruling.point.term()).join(" and ")}"
 }
 
-pub fn cautions(finding: Finding) -> List<Text> {
+pub fn cautions(results: Results, finding: Finding) -> List<Text> {
   var warnings = List<Text>()
   for ruling in finding.rulings {
     point = ruling.point.term()
@@ -30,6 +31,8 @@ pub fn cautions(finding: Finding) -> List<Text> {
       warnings.push("Don’t cite it on {point}, where it has fallen.")
     } else if ruling.favors == :landlord {
       warnings.push("It’s against her on {point}.")
+    } else if answer(results.found, ruling.point) is :settled(:landlord, by) {
+      warnings.push("{library.case(by).party()} binds her court the other way on {point}.")
     }
   }
 

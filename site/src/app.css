@@ -13,6 +13,7 @@
   top: 1rem;
   max-height: calc(100dvh - 2rem);
   overflow-y: auto;
+  scroll-padding-bottom: 2rem;
 }
 
 .masthead {

@@ -137,7 +137,7 @@ test "each pile says what it means, and a card gives its court, its date and a m
   tab = open_tab("/")
   expect tab.texts(css(".pile > header small")) == [
     "Saltmarket must follow these",
-    "Saltmarket may follow these",
+    "Saltmarket isn’t bound by these",
     "Nothing left standing on this issue",
   ]
   expect tab.texts(css("[data-case=harlow] small")) == ["Northern Appeal · 14 March 1989"]

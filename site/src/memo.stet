@@ -18,7 +18,7 @@ pub fn write(question: Question, results: Results, list: Shortlist) -> Text {
 fn pick(results: Results, id: Str) -> Text {
   worth = "{advice.worth(results, id)}."
   finding = results.finding(id) else return "{advice.name_of(id)}\n{worth}"
-  lines = [title(finding), worth] + rules(finding, :tenant) + advice.cautions(finding)
+  lines = [title(finding), worth] + rules(finding, :tenant) + advice.cautions(results, finding)
   (lines + finding.rulings.flat_map(ruling => falls(ruling))).join("\n")
 }
 

@@ -115,8 +115,8 @@ test "whichever case she lists, its memo has each warning that's due, and no oth
     for listed in judged {
       list = json.decode<Shortlist>("\{\"ids\": [{json.encode(listed.case.id)}]\}")
       hers = write(question, results, list).cut_text("AGAINST THE TENANT").0
-      warnings =
-        hers.lines().filter(line => line.contains("against her") or line.contains("fallen"))
+      warnings = hers.lines()
+        .filter(line => ["against her", "fallen", "other way"].any(words => line.contains(words)))
       expect warnings.map(line => Text(line)) == screen.cautions(judged, listed)
     }
   }

@@ -141,9 +141,7 @@ pub fn cautions(judged: [Judged], listed: Judged) -> List<Text> {
       .filter(it => it.won_by(:landlord).any(other => other.point == holding.point))
       .max_by(it => (Int(it.case.court.level), it.case.decided))
     if overriding is some(by) {
-      warnings.push(
-        "On {point}, her court must follow {by.case.party()} instead, which is against her."
-      )
+      warnings.push("{by.case.party()} binds her court the other way on {point}.")
     }
   }
 

@@ -73,7 +73,7 @@ view Pick(id: Str, results: Results, on.remove) {
       </h3>
       <p class="worth">{advice.worth(results, id)}</p>
       if results.finding(id) is some(finding) {
-        for caution in advice.cautions(finding) { <p class="caution">{caution}</p> }
+        for caution in advice.cautions(results, finding) { <p class="caution">{caution}</p> }
       }
     </div>
     <button

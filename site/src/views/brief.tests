@@ -50,7 +50,7 @@ test "a listed case is judged again when the date or the court changes" {
 }
 
 test "she's warned of a listed case that her court is bound not to follow" {
-  warning = "On cleaning, her court must follow Crane instead, which is against her."
+  warning = "Crane binds her court the other way on cleaning."
   tab = open_tab("/?issue=deposit")
   tab.click("Shortlist Kaur v Brightwater")
   expect tab.texts(css(".worth")) == ["Persuasive on cleaning"]
@@ -158,7 +158,8 @@ test "a damaged list for one issue doesn't cost her another's" {
 }
 
 test "on a laptop, the case against her stays in view by a full shortlist as she scrolls" {
-  tab = open_tab("/")
+  // In Fenwick, each of the three has a warning that a binding case overrides it.
+  tab = open_tab(each("/", "/?court=fenwick&date=2018-01-01"))
   tab.resize(1280, 680)
   for name in ["Marsh v Tolliver", "Harlow v Brandt Estates", "Castellan Rents v Moss"] {
     tab.click("Shortlist {name}")
@@ -170,4 +171,7 @@ test "on a laptop, the case against her stays in view by a full shortlist as she
     box = tab.bounding_box(css(selector))
     expect 0.0 <= box.y and box.y + box.height <= 680.0
   }
+
+  expect not tab.bounding_box(css(".against h3"))
+    .overlaps(tab.bounding_box(css(".against footer b")))
 }

@@ -38,7 +38,7 @@ pub view Piles(question: Question, results: Results, facts: [Fact]) {
 fn meaning(standing: Standing, court: Court) -> Text {
   match standing {
     :binding => "{court.short_title} must follow these"
-    :persuasive => "{court.short_title} may follow these"
+    :persuasive => "{court.short_title} isn’t bound by these"
     :undermined => "Nothing left standing on this issue"
   }
 }
