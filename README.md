@@ -48,7 +48,7 @@ These are proved of the code in site/src/law/, for any library of cases and any 
 - **Every fallen point has a chain of citations, and no other point does.** Each link is a citation
   that was really made, of a point that has fallen. The chain stops at the first point that had been
   overruled by that day, and names the earliest case to do so. A point that fell with its supports
-  has a chain through each of them.
+  has a chain for every way down through them.
 - **Every case decided on the issue by that day is in the right pile, once, unless a filter hides
   it.** The filters keep just the cases that share any or all of the ticked facts, or that are wins
   as described above. With no filters, none is left out. A pile's total includes the hidden cases.

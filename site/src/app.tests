@@ -2,7 +2,7 @@ import test_tabs { BrowserTab, css, open_tab, wait }
 import ./law/plain { Judged }
 import ./law/shorthand { day }
 import ./law/topics { Fact }
-import ./readback { pile, saved_shortlist }
+import ./readback { parties, pile, saved_shortlist }
 import ./screen { turning_days }
 
 with test_tabs
@@ -155,6 +155,12 @@ test "a case with two fallen supports shows both chains" {
     "which relied on Delacroix v Hume (1997),",
     overruled,
   ]
+}
+
+test "a case shows both chains when they only part below its one support" {
+  tab = open_tab("/?issue=deposit")
+  expect parties(tab, "[data-case=mbeki] .chain button")
+    == "Whitlock Delacroix Holloway Whitlock Rook Delacroix Holloway"
 }
 
 // Each other court is bound by just the same cases as one of these three.

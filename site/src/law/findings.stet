@@ -2,7 +2,7 @@
 import time { Date }
 import ./cases { Case, Citation, Holding, Library, Side }
 import ./courts { Court, binds }
-import ./overruling { Chain, chains, covers_every_support, explains, has_fallen }
+import ./overruling { Chain, chains, covers_every_support, covers_every_way, explains, has_fallen }
 import ./topics { Issue, Point }
 import ./treatments { treatments }
 
@@ -111,6 +111,7 @@ pub spec fn is_flagged_rightly(library: Library, case: Case, ruling: Ruling, dat
   ruling.chains.is_empty() == not has_fallen(library, cited, date)
     and every chain in ruling.chains { explains(library, chain, cited, date) }
     and covers_every_support(library, ruling.chains, cited, date)
+    and covers_every_way(library, ruling.chains, cited, date)
 }
 
 // A case is undermined only when all its points on the issue have fallen.

@@ -38,6 +38,7 @@ pub fn chains(library: Library, cited: Citation, date: Date) -> List<Chain> {
   claim result.is_empty() == not has_fallen(library, cited, date)
   claim every chain in result { explains(library, chain, cited, date) }
   claim covers_every_support(library, result, cited, date)
+  claim covers_every_way(library, result, cited, date)
   decreases age(library, cited)
 
   if overruled_by(library, cited, date) is some(id) {
@@ -57,6 +58,12 @@ pub fn chains(library: Library, cited: Citation, date: Date) -> List<Chain> {
       if has_fallen(library, cited, date) { explains(library, chain, cited, date) }
     }
 
+    invariant every links: List<Citation> {
+      if is_way_down(library, links, cited, date) and supports[..at].has(links[1]) {
+        any chain in found { chain.links == links }
+      }
+    }
+
     below = chains(library, support, date)
     if below.is_empty() { return [] }
     for place, chain in below {
@@ -68,6 +75,16 @@ pub fn chains(library: Library, cited: Citation, date: Date) -> List<Chain> {
       invariant place == 0 or any other in found { runs_through(other, support) }
       invariant every other in found {
         if has_fallen(library, cited, date) { explains(library, other, cited, date) }
+      }
+
+      invariant every links: List<Citation> {
+        if is_way_down(library, links, cited, date) and supports[..at].has(links[1]) {
+          any other in found { other.links == links }
+        }
+      }
+
+      invariant every done in below[..place] {
+        any other in found { other.links == [cited] + done.links }
       }
 
       longer = Chain { ..chain, links: [cited] + chain.links }
@@ -150,6 +167,32 @@ pub spec fn covers_every_support(
   every support: Citation {
     if rests_on(library, cited, support) {
       any chain in found { runs_through(chain, support) }
+    }
+  }
+}
+
+// The links lead from `cited`, each resting on the next, to the first that a court has named.
+spec fn is_way_down(library: Library, links: [Citation], cited: Citation, date: Date) -> Bool {
+  decreases links.size
+
+  if links.is_empty() or links[0] != cited { return false }
+  if is_overruled(library, cited, date) { return links.size == 1 }
+  links.size > 1
+    and rests_on(library, cited, links[1])
+    and is_way_down(library, links[1..], links[1], date)
+}
+
+// No way from a fallen point down to an overruling is left out, however far down it branches.
+pub spec fn covers_every_way(
+  library: Library,
+  found: [Chain],
+  cited: Citation,
+  date: Date,
+) -> Bool {
+  if not has_fallen(library, cited, date) { return true }
+  every links: List<Citation> {
+    if is_way_down(library, links, cited, date) {
+      any chain in found { chain.links == links }
     }
   }
 }
