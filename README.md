@@ -19,6 +19,17 @@ It's written in Stet, whose pages are experimental, and it has only been tried i
     stet test           # runs the tests, some of them in Chromium
     stet release        # writes the site to site/dist, to be served at the top of a site
 
+## Open questions for the owner
+
+- **Should a case count as support when her court is bound the other way on its only point for
+  her?** It does, with a warning, and Suggest may pick it, as it picks Kaur on deposits in
+  Saltmarket. It could be left out of "3 of 3 in support", or suggested last.
+- **Should the shortlist and the memo say that a point has been doubted?** Only the cards, the case
+  against her and a case's report do.
+- **Should a ruling fall when its only support is overruled by a court that doesn't bind it?** It
+  does, so a Court of Appeal could bring down a Supreme Court ruling. It could be flagged and still
+  bind. None of the 41 cases falls that way.
+
 ## Where the brief was silent
 
 - **Is a case undermined if only one of its points has fallen?** No. It stays binding or persuasive
@@ -75,6 +86,9 @@ They end at the values that site/src/law/ returns. Nothing is proved of the view
 memo or the map, nor that the page passes on the question that she asked. Nor is it proved that the
 41 cases were typed in as they were meant, though the build stops if the library refuses one.
 
+Nothing limits the number of chains. No point in the reports has more than two, but a run of 25
+cases that each rest on the two before would give the last 75,025.
+
 ## What's only tested
 
 A plain model of the law, in site/src/law/plain.tests, shares no logic with the search.
@@ -92,7 +106,8 @@ A plain model of the law, in site/src/law/plain.tests, shares no logic with the 
 - That the history lists each case that followed a point, and that a card names those that doubted
   it.
 - That a decision never changes the results for an earlier day, on generated histories.
-- That no standing ruling in the reports ever contradicts another that binds its court.
+- That no standing ruling in the reports ever contradicts another that binds its court, and that a
+  point only falls through a case on its own issue, since the timeline would skip any other.
 - Saving, including beside a damaged list or from a tab that missed another's changes, and the
   address.
 - That the case against her stays in view on a phone, and beside a full shortlist on a laptop.
