@@ -1,7 +1,7 @@
 import ./law/cases { Holding }
 import ./law/findings { Question }
-import ./law/samples { holds, sample }
 import ./law/plain { Judged, judge }
+import ./law/samples { holds, sample }
 import ./law/search { Filters }
 import ./law/shorthand { cite, day }
 

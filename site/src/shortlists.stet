@@ -9,7 +9,7 @@ import ./law/topics { Issue }
 data Saved { by_issue: Map<Issue, Shortlist> = Map() }
 Saved is Json
 
-// Saved, with its entries not yet read.
+// The same text as Saved, with each entry left as JSON.
 data Unread { by_issue: List<json.RawJson> }
 Unread is Json
 
