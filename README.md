@@ -19,28 +19,42 @@ It's written in Stet, whose pages are experimental, and it has only been tried i
     stet test           # runs the tests, some of them in Chromium
     stet release        # writes the site to site/dist, to be served at the top of a site
 
-## Open questions for the owner
+## Support and doubts
 
-- **Should a case count as support when her court is bound the other way on its only point for
-  her?** It does, with a warning, and Suggest may pick it, as it picks Kaur on deposits in
-  Saltmarket. It could be left out of "3 of 3 in support", or suggested last.
-- **Should the shortlist and the memo say that a point has been doubted?** Only the cards, the case
-  against her and a case's report do.
-- **Should a ruling fall when its only support is overruled by a court that doesn't bind it?** It
-  does, so a Court of Appeal could bring down a Supreme Court ruling. It could be flagged and still
-  bind. None of the 41 cases falls that way.
+- **A case supports her just if it has a standing point for the tenant that the page doesn't answer
+  No,** for the chosen court and date. An open point gives support, whichever way it leans. "N of 3
+  in support" counts only such cases, and "Binding on" and "Persuasive on" name only such points.
+- **A listed case whose standing points for her are all answered No reads "Her court can’t follow
+  it".** A warning names the binding case, and the memo still quotes the ruling. She may add such a
+  case by hand, to keep the point for an appeal. No change of court or date takes a case off her
+  list.
+- **Suggest adds only cases that support her,** and leaves a place empty if there's none. The
+  shortlist then tells her to clear her filters if they hide an unlisted case that supports her, and
+  otherwise that there are no more.
+- **The shortlist and the memo tell of each doubt** of a listed case's standing points for the
+  tenant. So does the memo for each ruling that it quotes against her. A doubt appears from its own
+  date, and changes no pile, count or suggestion.
+- **Filters never change whether a listed case counts as support, or the warnings under it.**
+- **On a laptop, the strongest case against her and the count that goes the other way stay in view**
+  beside a full shortlist, however many warnings it has.
 
 ## Where the brief was silent
+
+The owner has accepted these readings.
 
 - **Is a case undermined if only one of its points has fallen?** No. It stays binding or persuasive
   while any point on the chosen issue stands, and the fallen one is struck through.
 - **Does a case that rests only on overruled law still bind, if no court has named it?** No. It's
   undermined, whichever side it favored, so it leaves the count of binding cases against her too.
+- **Does it matter which court overruled that support?** No. A ruling falls with its only support,
+  whichever court overruled that. So a lower court could bring down a higher court's ruling in this
+  way, though none of today's cases falls so.
 - **Does overruling an overruling bring the first case back?** No.
 - **What's the strongest case against her?** One that binds, then the highest court, then the most
   ticked facts, then the latest. So facts can break a tie, but never rule a case out.
 - **What if a persuasive case is for her, but a binding one goes the other way on that point?** It
-  stays persuasive, and the shortlist and the memo warn her which case binds her court.
+  stays in the persuasive pile, but that point gives her no support. The shortlist and the memo warn
+  her which case binds her court.
 - **What does "Only wins for tenants" keep?** Cases with a standing point for her, even if another
   is against her, and undermined cases that a tenant once won, since she might cite those by mistake.
 
