@@ -50,3 +50,15 @@ test "the first overruling is the one named, and overruling that doesn't revive 
   expect routes(cite("top", :damp), "2020-01-01") == ["top by again"]
   expect routes(cite("root", :damp), "2020-01-01") == ["root by top"]
 }
+
+test "a ruling falls with its only support, even if a lower court overruled that" {
+  damp = cite("root", :damp)
+  library = library_of([
+    sample("root", :kilnhurst, 2000, [holds(:damp)]),
+    sample("high", :supreme, 2001, [holds(:damp, relies_on: [damp])]),
+    sample("lower", :north, 2002, [holds(:notice)], overrules: [damp]),
+  ])
+
+  expect chains(library, cite("high", :damp), day("2002-06-15")).map(chain => chain.overruled_by)
+    == ["lower"]
+}

@@ -41,3 +41,14 @@ test "a point only falls through a case on its own issue" {
     }
   }
 }
+
+// The rules would allow it, and the README says that it doesn't happen.
+test "no ruling is brought down by a court that doesn't bind its own" {
+  for _, case in library.cases {
+    for holding in case.holdings {
+      for chain in chains(library, case.cite(holding.point), last_day) {
+        expect binds(library.case(chain.overruled_by).court, case.court)
+      }
+    }
+  }
+}
