@@ -50,7 +50,9 @@ pub fn answer(found: [Finding], point: Point) -> Answer {
   claim (result is :unheard) == every finding in found { finding.side_on(point) is none }
 
   heard = found.filter(finding => finding.side_on(point) is not none)
-  leading = heard.max_by(finding => strength(finding, [])) else return :unheard
+
+  // The id breaks a tie, which would otherwise go by the order that the ticked facts gave `found`.
+  leading = heard.max_by(finding => (strength(finding, []), finding.case.id)) else return :unheard
   side = leading.side_on(point) else panic("it was heard on this point")
   if leading.standing == :binding { return :settled(side, leading.case.id) }
   if heard.all(finding => finding.side_on(point) == side) {
