@@ -2,7 +2,7 @@
 import ./law/answers { answer }
 import ./law/findings { Finding }
 import ./law/search { Results }
-import ./law/shortlist { support }
+import ./law/shortlist { support, supporting_points }
 import ./reports/reports { library }
 
 // A saved id may name a case that these reports don't have.
@@ -17,10 +17,12 @@ pub fn worth(results: Results, id: Str) -> Text {
     }
   }
 
-  if support(results, id) == :lost { return "No longer supports her" }
+  given = support(results, id)
+  if given == :lost { return "No longer supports her" }
+  if given == :blocked { return "Her court can’t follow it" }
 
-  helpful = finding.rulings.filter(ruling => ruling.stands() and ruling.favors == :tenant)
-  "{finding.standing.title} on {helpful.map(ruling => ruling.point.term()).join(" and ")}"
+  points = supporting_points(results, finding).map(point => point.term())
+  "{finding.standing.title} on {points.join(" and ")}"
 }
 
 pub fn cautions(results: Results, finding: Finding) -> List<Text> {

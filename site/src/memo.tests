@@ -106,7 +106,7 @@ test "every memo names each binding case against her, and quotes only rulings th
   }
 }
 
-test "whichever case she lists, its memo has each warning that's due, and no other" {
+test "whichever case she lists, its memo gives its worth and each warning that's due, and no other" {
   (issue, court) = (each(Issue.all), each(Court.all))
   for date in screen.turning_days(issue) {
     question = Question { issue, court, date }
@@ -115,6 +115,7 @@ test "whichever case she lists, its memo has each warning that's due, and no oth
     for listed in judged {
       list = json.decode<Shortlist>("\{\"ids\": [{json.encode(listed.case.id)}]\}")
       hers = write(question, results, list).cut_text("AGAINST THE TENANT").0
+      expect hers.lines().has("{screen.worth(judged, listed.case.id)}.")
       warnings = hers.lines()
         .filter(line => ["against her", "fallen", "other way"].any(words => line.contains(words)))
       expect warnings.map(line => Text(line)) == screen.cautions(judged, listed)

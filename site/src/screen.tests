@@ -3,7 +3,7 @@ import test_tabs { BrowserTab, css }
 import time { Date }
 import ./law/cases { Holding, Side }
 import ./law/findings { Question, Standing }
-import ./law/plain { Judged, binding_opponents, judge, opponents }
+import ./law/plain { Judged, binding_opponents, blocker, judge, opponents }
 import ./law/search { Filters }
 import ./law/topics { Issue }
 import ./reports/reports { library }
@@ -101,7 +101,7 @@ pub fn answers(judged: [Judged], question: Question) -> List<Part> {
 // `ids` are the cases on her list, which may not have been decided yet.
 pub fn shortlist(judged: [Judged], ids: [Text]) -> List<Part> {
   listed = ids.filter_map(id => judged.first_where(it => it.case.id == id))
-  helpful = listed.filter(it => not it.won_by(:tenant).is_empty())
+  helpful = listed.filter(it => not it.usable(judged).is_empty())
   progress = "{helpful.size} of 3 in support"
   [
     part(".progress", [progress]),
@@ -119,10 +119,11 @@ pub fn shortlist(judged: [Judged], ids: [Text]) -> List<Part> {
   ]
 }
 
-fn worth(judged: [Judged], id: Str) -> Text {
+pub fn worth(judged: [Judged], id: Str) -> Text {
   found = judged.first_where(it => it.case.id == id) else return "Not yet decided on this date"
-  points = found.won_by(:tenant).map(holding => holding.point.term()).join(" and ")
-  if points.is_empty() { return "No longer supports her" }
+  if found.won_by(:tenant).is_empty() { return "No longer supports her" }
+  points = found.usable(judged).map(point => point.term()).join(" and ")
+  if points.is_empty() { return "Her court can’t follow it" }
   if found.standing == :binding { "Binding on {points}" } else { "Persuasive on {points}" }
 }
 
@@ -137,11 +138,8 @@ pub fn cautions(judged: [Judged], listed: Judged) -> List<Text> {
     if listed.won_by(:landlord).has(holding) { warnings.push("It’s against her on {point}.") }
     if not listed.won_by(:tenant).has(holding) { continue }
 
-    overriding = binding_opponents(judged)
-      .filter(it => it.won_by(:landlord).any(other => other.point == holding.point))
-      .max_by(it => (Int(it.case.court.level), it.case.decided))
-    if overriding is some(by) {
-      warnings.push("{by.case.party()} binds her court the other way on {point}.")
+    if blocker(judged, holding.point) is some(by) {
+      warnings.push("{by.party()} binds her court the other way on {point}.")
     }
   }
 

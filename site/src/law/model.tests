@@ -2,10 +2,11 @@
 import ./cases { Case, Citation, Holding, Side }
 import ./courts { Court, binds }
 import ./findings { Question, Standing }
-import ./plain { binding_opponents, judge, opponents }
+import ./plain { binding_opponents, judge, opponents, suggestions }
 import ./samples { holds, library_of, sample }
 import ./search { Filters, search }
 import ./shorthand { day }
+import ./shortlist { Shortlist, Support, support, supporting_points }
 import ./topics { Fact, Point }
 
 type Year = Int where 2000 <= it <= 2013
@@ -79,6 +80,39 @@ test "the search agrees with the model" (
   expect results.binding_against.map(it => it.case.id) == against.map(it => it.case.id)
   expect results.hidden_against() == against.count(it => not it.is_shown)
   expect results.strongest_against?.case.id == opponents(judged).first()?.case.id
+}
+
+test "support and suggestions agree with the model" (
+  drafts: List<DraftCase>,
+  court: Court,
+  year: Year,
+  filters: Filters,
+) {
+  written = history(drafts)
+  question = Question { issue: :repairs, court, date: day("{year}-06-15") }
+  results = search(library_of(written), question, filters)
+  judged = judge(written, question, filters)
+  for it in judged {
+    finding = results.finding(it.case.id) else panic("it was decided on the issue")
+    expect supporting_points(results, finding) == it.usable(judged)
+
+    due: Support = if it.won_by(:tenant).is_empty() {
+      :lost
+    } else if it.usable(judged).is_empty() {
+      :blocked
+    } else if it.standing == :binding {
+      :binding
+    } else {
+      :persuasive
+    }
+
+    expect support(results, it.case.id) == due
+  }
+
+  var list = Shortlist()
+  list.fill(results)
+  expect list.ids + list.candidates(results).map(it => it.case.id) == suggestions(judged, [])
+  expect list.count_supporting(results) == list.ids.size
 }
 
 test "nothing decided later changes a day's results" (

@@ -4,6 +4,7 @@ import ./cases { Case, Citation, Holding, Side }
 import ./courts { Court }
 import ./findings { Question, Standing }
 import ./search { Filters }
+import ./topics { Point }
 
 // `left` and `fallen` are the case's holdings on the issue. `toppled` are those of the fallen that
 // no court has named.
@@ -71,6 +72,37 @@ pub fn opponents(judged: [Judged]) -> List<Judged> {
 // Those of them that bind, from the oldest.
 pub fn binding_opponents(judged: [Judged]) -> List<Judged> {
   opponents(judged).filter(it => it.standing == :binding).sorted_by(it => it.case.decided)
+}
+
+// The case on whose word a point is answered No: the highest and latest that binds on it, if that
+// went the landlord's way.
+pub fn blocker(judged: [Judged], point: Point) -> Case? {
+  leading = try judged
+    .filter(it => it.standing == :binding and it.left.any(holding => holding.point == point))
+    .max_by(it => (height(it.case.court), it.case.decided, it.case.id))
+  if leading.won_by(:landlord).any(holding => holding.point == point) { leading.case } else { none }
+}
+
+// The points on which one of the judged cases supports her.
+pub fn Judged.usable(self, judged: [Judged]) -> List<Point> {
+  @won_by(:tenant).map(holding => holding.point).filter(point => blocker(judged, point) is none)
+}
+
+// What Suggest may add to `ids`, best first.
+pub fn suggestions(judged: [Judged], ids: [Text]) -> List<Text> {
+  var best = List<Text>()
+  for standing in [Standing.binding, Standing.persuasive] {
+    for cuts_both_ways in [false, true] {
+      for it in judged {
+        if not it.is_shown or ids.has(it.case.id) or it.usable(judged).is_empty() { continue }
+        if it.standing == standing and it.won_by(:landlord).is_empty() != cuts_both_ways {
+          best.push(it.case.id)
+        }
+      }
+    }
+  }
+
+  best
 }
 
 // Strikes out what was overruled, and then whatever rested on that alone, from the oldest case on.

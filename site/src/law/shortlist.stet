@@ -1,9 +1,11 @@
 // The three cases that the student means to cite.
 import json { Json }
+import ./answers { answer }
 import ./cases { Library }
 import ./courts { binds }
 import ./findings { Finding, Question, describes, is_complete, on_point, stands_for }
 import ./search { Filters, Results, search }
+import ./topics { Point }
 
 pub const places = 3
 
@@ -24,7 +26,8 @@ pub fn Shortlist.new() -> Shortlist { Shortlist {} }
 
 pub fn Shortlist.is_full(self) -> Bool { @ids.size == places }
 
-// Takes a case only if it has a point for the tenant that still stands.
+// Takes a case only if it has a point for the tenant that still stands. Her court needn't be free
+// to follow it, since she may want to keep the point for an appeal.
 pub fn Shortlist.add(edit self, finding: Finding) {
   spec is_taken =
     finding.favors(:tenant) and old @ids.size < places and not old @ids.has(finding.case.id)
@@ -52,37 +55,57 @@ pub fn Shortlist.move(edit self, id: Str, to: Size) {
   @ids.insert(min(to, @ids.size), moved)
 }
 
-// The cases that pass the filters and would help, best first. Among those that bind, and among
+// The points that the case won for the tenant, that still stand, and that aren't answered No.
+pub fn supporting_points(results: Results, finding: Finding) -> List<Point> {
+  finding.rulings
+    .filter(
+      ruling => ruling.stands()
+        and ruling.favors == :tenant
+        and answer(results.found, ruling.point) is not :settled(:landlord, _)
+    )
+    .map(ruling => ruling.point)
+}
+
+fn is_support(results: Results, finding: Finding) -> Bool {
+  not supporting_points(results, finding).is_empty()
+}
+
+// The cases that pass the filters and support her, best first. Among those that bind, and among
 // those that don't, a case that also has a point against her comes last.
 pub fn Shortlist.candidates(self, results: Results) -> List<Finding> {
   claim is_permutation(
     result,
-    results.shown.filter(finding => finding.favors(:tenant) and not @ids.has(finding.case.id)),
+    results.shown.filter(finding => is_support(results, finding) and not @ids.has(finding.case.id)),
   )
 
   results.shown
-    .filter(finding => finding.favors(:tenant) and not @ids.has(finding.case.id))
+    .filter(finding => is_support(results, finding) and not @ids.has(finding.case.id))
     .sorted_by(finding => (finding.standing != :binding, finding.favors(:landlord)))
 }
 
 pub fn Shortlist.fill(edit self, results: Results) {
-  // Her own choices keep their places, and whatever is added passes the filters and helps her.
+  // Her own choices keep their places, and whatever is added passes the filters and supports her.
   claim old @ids.size <= @ids.size and @ids[..old @ids.size] == old @ids
   claim every id in @ids {
     old @ids.has(id)
-      or any finding in results.shown { finding.case.id == id and finding.favors(:tenant) }
+      or any finding in results.shown { finding.case.id == id and is_support(results, finding) }
   }
 
   // A place is only left empty if there's no such case to put in it.
   claim @ids.size == places or every finding in results.shown {
-    if finding.favors(:tenant) { @ids.has(finding.case.id) }
+    if is_support(results, finding) { @ids.has(finding.case.id) }
   }
 
   for finding in @candidates(results) { @add(finding) }
 }
 
 // A case stays on the list when the court or the date changes, so its worth is worked out afresh.
-pub type Support = binding | persuasive | lost | undecided
+pub type Support =
+  | binding
+  | persuasive
+  | blocked  // It has standing points for the tenant, but each of them is answered No.
+  | lost
+  | undecided
 
 pub fn support(results: Results, id: Str) -> Support {
   // A case that has no standing point for the tenant is never passed off as support.
@@ -92,6 +115,7 @@ pub fn support(results: Results, id: Str) -> Support {
 
   finding = results.finding(id) else return :undecided
   if not finding.favors(:tenant) { return :lost }
+  if not is_support(results, finding) { return :blocked }
   if finding.standing == :binding { :binding } else { :persuasive }
 }
 

@@ -60,6 +60,18 @@ test "a case stops counting when its point for the tenant falls, though it still
   expect list.count_supporting(results("2020-01-01")) == 2
 }
 
+test "a case that binds gives no support once a higher one settles its point against her" {
+  library = library_of([
+    sample("hers", :north, 2000, [holds(:damp)]),
+    sample("top", :supreme, 2010, [holds(:damp, favors: :landlord)]),
+  ])
+
+  question = Question { issue: :repairs, court: :kilnhurst, date: day("2010-06-15") }
+  settled = search(library, question, Filters {})
+  expect settled.finding("hers")?.standing == :binding and support(settled, "hers") == :blocked
+  expect Shortlist().candidates(settled) == []
+}
+
 expect json.try_decode<Shortlist>(`{"ids": ["a", "b"]}`) is not none
 expect json.try_decode<Shortlist>(`{"ids": ["a", "a"]}`) is none
 expect json.try_decode<Shortlist>(`{"ids": ["a", "b", "c", "d"]}`) is none

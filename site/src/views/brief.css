@@ -38,7 +38,7 @@ footer button { flex: 1 }
 .worth, .caution { font-size: 0.82rem; line-height: 1.35 }
 .worth { color: var(--tenant); font-weight: 600 }
 .caution { color: var(--faint) }
-.gives-lost .worth, .gives-undecided .worth { color: var(--fallen) }
+.gives-blocked .worth, .gives-lost .worth, .gives-undecided .worth { color: var(--fallen) }
 
 .toggle {
   justify-self: start;

@@ -53,7 +53,7 @@ test "she's warned of a listed case that her court is bound not to follow" {
   warning = "Crane binds her court the other way on cleaning."
   tab = open_tab("/?issue=deposit")
   tab.click("Shortlist Kaur v Brightwater")
-  expect tab.texts(css(".worth")) == ["Persuasive on cleaning"]
+  expect tab.texts(css(".worth")) == ["Her court can’t follow it"]
   expect tab.texts(css(".caution")) == [warning]
   tab.click("Write memo")
   expect tab.has_text(css("pre"), warning)
@@ -61,6 +61,7 @@ test "she's warned of a listed case that her court is bound not to follow" {
 
   // Crane doesn't bind the Supreme Court, which is free to prefer Kaur.
   tab.type("Court", "Supreme Court")
+  expect tab.texts(css(".worth")) == ["Persuasive on cleaning"]
   expect tab.texts(css(".caution")) == []
 }
 
@@ -73,7 +74,7 @@ test "each issue keeps its own list, in her order, after a reload and in another
   other.click("Remove Marsh v Tolliver")
   tab.click("Suggest cases")
   tab.reload()
-  expect listed(tab) == "Varga Abara Kaur"
+  expect listed(tab) == "Varga Abara Delacroix"
   tab.type("Issue", "rent withheld over disrepair")
   expect listed(tab) == "Okafor Harlow" and listed(other) == "Okafor Harlow"
 }

@@ -1,0 +1,106 @@
+// Follows the student through the owner's own examples.
+import test_tabs { BrowserTab, css, open_tab }
+import ./readback { parties }
+
+with test_tabs
+
+fn suggested_at(address: Str) -> BrowserTab {
+  tab = open_tab(address)
+  tab.click("Suggest cases")
+  tab
+}
+
+// Every line of the listed cases, in order.
+fn picks(tab: BrowserTab) -> List<Text> { tab.texts(css(".pick h3, .pick p")) }
+
+fn progress(tab: BrowserTab) -> Text { tab.texts(css(".progress")).join("") }
+
+fn memo(tab: BrowserTab) -> Text {
+  tab.click("Write memo")
+  tab.click("Copy")
+  tab.click("Close")
+  tab.copied() else panic("it was copied")
+}
+
+test "Kaur isn't suggested in Saltmarket, but she may list it, and it counts in Fenwick" {
+  tab = suggested_at("/?issue=deposit&facts=cleaning_clause")
+  crane = "Crane binds her court the other way on cleaning."
+  ferris: List<Text> = ["Ferris v Nakamura", "Persuasive on inventory", crane]
+  expect picks(tab) == ferris and progress(tab) == "1 of 3 in support"
+  expect tab.is_disabled("Suggest cases")
+
+  tab.click("Shortlist Kaur v Brightwater")
+  expect picks(tab) == ferris + ["Kaur v Brightwater", "Her court can’t follow it", crane]
+  expect progress(tab) == "1 of 3 in support"
+  expect parties(tab, ".gives-blocked h3") == "Kaur"
+  expect memo(tab) == """
+    MEMO: a deposit that was kept
+    Before the Saltmarket Housing Tribunal, on the law of 31 December 2026
+
+    SHORTLIST
+
+    1. Ferris v Nakamura [2021] THT
+    Persuasive on inventory.
+    “Photographs taken after a tenant moved in are not an inventory.”
+    “Calling a fee “professional cleaning” does not save it.”
+    Crane binds her court the other way on cleaning.
+
+    2. Kaur v Brightwater [2008] SCA
+    Her court can’t follow it.
+    “A fee that is charged whether or not there was any loss is void.”
+    Crane binds her court the other way on cleaning.
+
+    AGAINST THE TENANT
+
+    3 binding cases go the other way.
+
+    Strongest: Holloway Estates v Dacosta [2018] SC, binding
+    “A penalty is owed only if the deposit was kept in bad faith.”
+
+    Also: Thackeray Lets v Osei [1993] NCA, binding
+    “A tenant who signs for a fixed cleaning fee must pay it.”
+
+    Also: Crane Wharf v Ellery [2023] NCA, binding
+    “Holding a deposit during an honest dispute is not bad faith.”
+    “In the north, an agreed cleaning fee is still enforced.”
+    """
+
+  tab.type("Court", "Fenwick Housing Tribunal")
+  expect progress(tab) == "2 of 3 in support"
+  expect picks(tab) == [
+    "Ferris v Nakamura",
+    "Persuasive on inventory and cleaning",
+    "Kaur v Brightwater",
+    "Binding on cleaning",
+  ]
+}
+
+test "Suggest passes over Harlow in Fenwick, and fills the list without it" {
+  tab = suggested_at("/?court=fenwick&facts=mold.children")
+  expect tab.count(css("[data-case=harlow]")) == 1
+  expect parties(tab, ".pick h3") == "Adeyemi Marsh Yilmaz" and progress(tab) == "3 of 3 in support"
+}
+
+test "Harlow stops counting in Fenwick on the day of Wexcombe, and stays listed" {
+  tab = suggested_at("/?court=fenwick&date=2011-01-24&facts=no_heating")
+  (harlow, notice) = ("Harlow v Brandt Estates", "It’s against her on notice.")
+  expect picks(tab) == [harlow, "Persuasive on withholding", notice]
+  expect progress(tab) == "1 of 3 in support"
+
+  tab.type("Date", "2011-01-25")
+  wexcombe = "Wexcombe binds her court the other way on withholding."
+  expect picks(tab) == [harlow, "Her court can’t follow it", wexcombe, notice]
+  expect progress(tab) == "0 of 3 in support"
+  tab.resize(390, 740)
+  expect tab.texts(css(".dock .for")) == ["Shortlist 0 of 3 in support"]
+
+  tab.type("Court", "Saltmarket Housing Tribunal")
+  expect picks(tab) == [harlow, "Binding on withholding", notice]
+  expect progress(tab) == "1 of 3 in support"
+}
+
+test "an open point gives support, even where other courts differ" {
+  tab = suggested_at("/?court=supreme&issue=deposit&facts=cleaning_clause")
+  expect tab.texts(css(".answers dd")).last() == "Open Other courts differ"
+  expect parties(tab, ".pick h3") == "Kaur Ferris" and progress(tab) == "2 of 3 in support"
+}
