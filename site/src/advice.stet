@@ -1,12 +1,17 @@
-// What the student should know about a case that she has shortlisted.
+// What the student should know about a case that she has shortlisted, or a place that's empty.
 import ./law/answers { answer }
 import ./law/findings { Finding }
 import ./law/search { Results }
-import ./law/shortlist { support, supporting_points }
+import ./law/shortlist { Shortfall, support, supporting_points }
 import ./reports/reports { library }
 
 // A saved id may name a case that these reports don't have.
 pub fn name_of(id: Str) -> Text { library.cases.get(id)?.name else "Unknown case" }
+
+pub table explain(shortfall: Shortfall) -> Str {
+  :hidden_by_filters => "Clear your filters to find more cases."
+  :no_more_cases     => "No more cases support her in this court on this date."
+}
 
 pub fn worth(results: Results, id: Str) -> Text {
   finding = results.finding(id) else {

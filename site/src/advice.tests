@@ -1,8 +1,18 @@
 // Follows the student through the owner's own examples.
 import test_tabs { BrowserTab, css, open_tab }
+import ./law/courts { Court }
+import ./law/findings { Question }
+import ./law/plain { suggestions }
+import ./law/search { Filters, search }
+import ./law/shortlist { Shortlist }
+import ./law/topics { Issue }
 import ./readback { parties }
+import ./screen
 
 with test_tabs
+
+const clear_filters = "Clear your filters to find more cases."
+const no_more = "No more cases support her in this court on this date."
 
 fn suggested_at(address: Str) -> BrowserTab {
   tab = open_tab(address)
@@ -27,7 +37,7 @@ test "Kaur isn't suggested in Saltmarket, but she may list it, and it counts in 
   crane = "Crane binds her court the other way on cleaning."
   ferris: List<Text> = ["Ferris v Nakamura", "Persuasive on inventory", crane]
   expect picks(tab) == ferris and progress(tab) == "1 of 3 in support"
-  expect tab.is_disabled("Suggest cases")
+  expect tab.is_disabled("Suggest cases") and tab.texts(css(".shortfall")) == [clear_filters]
 
   tab.click("Shortlist Kaur v Brightwater")
   expect picks(tab) == ferris + ["Kaur v Brightwater", "Her court can’t follow it", crane]
@@ -79,6 +89,7 @@ test "Suggest passes over Harlow in Fenwick, and fills the list without it" {
   tab = suggested_at("/?court=fenwick&facts=mold.children")
   expect tab.count(css("[data-case=harlow]")) == 1
   expect parties(tab, ".pick h3") == "Adeyemi Marsh Yilmaz" and progress(tab) == "3 of 3 in support"
+  expect tab.count(css(".shortfall")) == 0
 }
 
 test "Harlow stops counting in Fenwick on the day of Wexcombe, and stays listed" {
@@ -103,4 +114,51 @@ test "an open point gives support, even where other courts differ" {
   tab = suggested_at("/?court=supreme&issue=deposit&facts=cleaning_clause")
   expect tab.texts(css(".answers dd")).last() == "Open Other courts differ"
   expect parties(tab, ".pick h3") == "Kaur Ferris" and progress(tab) == "2 of 3 in support"
+}
+
+test "she's told when no more cases support her, even if her filters hide others" {
+  tab = open_tab("/?court=fenwick&date=2017-03-06")
+  expect tab.count(css(".shortfall")) == 0
+  tab.click("Suggest cases")
+  said: List<Text> = ["Okafor v Meridian Homes", "Binding on notice"]
+  expect picks(tab) == said and tab.texts(css(".shortfall")) == [no_more]
+
+  tab.type("Date", "2017-03-07")
+  expect picks(tab) == said and tab.texts(css(".shortfall")) == [no_more]
+
+  hidden = css("[data-case=castellan], [data-case=marsh], [data-case=quayle]")
+  expect tab.count(hidden) == 3
+  tab.click("No heating")
+  expect tab.count(hidden) == 0 and tab.texts(css(".shortfall")) == [no_more]
+}
+
+test "a hidden case that she has listed already is no reason to clear her filters" {
+  tab = suggested_at("/?court=fenwick&date=2017-03-06")
+  tab.click("Damp or mold")
+  expect tab.texts(css(".shortfall")) == [no_more]
+  tab.click("Remove Okafor v Meridian Homes")
+  expect tab.texts(css(".shortfall")) == [clear_filters]
+}
+
+test "on every turning day, Suggest and its reason for an empty place agree with the model" {
+  set_time_limit(2m)
+  (issue, court) = (each(Issue.all), each(Court.supreme, Court.kilnhurst, Court.south))
+  for date in screen.turning_days(issue) {
+    question = Question { issue, court, date }
+    for filters in [Filters {}] + issue.facts().map(fact => Filters { facts: [fact] }) {
+      results = search(library, question, filters)
+      judged = screen.judge_reports(question, filters)
+      var list = Shortlist()
+      expect told(list, results) == screen.shortfall(judged, list.ids)
+
+      list.fill(results)
+      best = suggestions(judged, [])
+      expect list.ids == best[..min(best.size, 3)]
+      expect told(list, results) == screen.shortfall(judged, list.ids)
+    }
+  }
+}
+
+fn told(list: Shortlist, results: Results) -> List<Text> {
+  [Text(explain(list.shortfall(results) else return []))]
 }

@@ -108,6 +108,7 @@ pub fn shortlist(judged: [Judged], ids: [Text]) -> List<Part> {
     part(".dock .for", ["Shortlist {progress}"]),
     part(".worth", ids.map(id => worth(judged, id))),
     part(".caution", listed.flat_map(it => cautions(judged, it))),
+    part(".shortfall", shortfall(judged, ids)),
     part(
       ".gives-binding h3",
       helpful.filter(it => it.standing == :binding).map(it => it.case.name),
@@ -117,6 +118,13 @@ pub fn shortlist(judged: [Judged], ids: [Text]) -> List<Part> {
       helpful.filter(it => it.standing != :binding).map(it => it.case.name),
     ),
   ]
+}
+
+pub fn shortfall(judged: [Judged], ids: [Text]) -> List<Text> {
+  unlisted = judged.filter(it => not ids.has(it.case.id) and not it.usable(judged).is_empty())
+  if ids.size == 3 or unlisted.any(it => it.is_shown) { return [] }
+  if unlisted.is_empty() { return ["No more cases support her in this court on this date."] }
+  ["Clear your filters to find more cases."]
 }
 
 pub fn worth(judged: [Judged], id: Str) -> Text {

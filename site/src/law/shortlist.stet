@@ -99,6 +99,19 @@ pub fn Shortlist.fill(edit self, results: Results) {
   for finding in @candidates(results) { @add(finding) }
 }
 
+// Why an empty place can't be filled.
+pub type Shortfall = hidden_by_filters | no_more_cases
+
+// Returns none if the list is full, or there's a case to suggest.
+pub fn Shortlist.shortfall(self, results: Results) -> Shortfall? {
+  if @is_full() or not @candidates(results).is_empty() { return none }
+  if results.found.any(finding => is_support(results, finding) and not @ids.has(finding.case.id)) {
+    :hidden_by_filters
+  } else {
+    :no_more_cases
+  }
+}
+
 // A case stays on the list when the court or the date changes, so its worth is worked out afresh.
 pub type Support =
   | binding

@@ -35,7 +35,7 @@ footer button { flex: 1 }
   padding-block: 0.2rem;
 }
 
-.worth, .caution { font-size: 0.82rem; line-height: 1.35 }
+.worth, .caution, .shortfall { font-size: 0.82rem; line-height: 1.35 }
 .worth { color: var(--tenant); font-weight: 600 }
 .caution { color: var(--faint) }
 .gives-blocked .worth, .gives-lost .worth, .gives-undecided .worth { color: var(--fallen) }

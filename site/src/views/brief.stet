@@ -41,6 +41,9 @@ pub view Brief(question: Question, results: Results) {
       for place in @list.ids.size..places {
         <p class="vacancy"><b>"{place + 1}"</b>"A case for your tenant"</p>
       }
+      if @list.shortfall(results) is some(shortfall) {
+        <p class="shortfall">{advice.explain(shortfall)}</p>
+      }
       <footer>
         if not @list.is_full() {
           <button
