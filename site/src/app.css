@@ -11,9 +11,9 @@
 .page > :global(aside) {
   position: sticky;
   top: 1rem;
-  max-height: calc(100dvh - 2rem);
+  /* This fits below the masthead too, before she has scrolled. */
+  max-height: calc(100dvh - 5.5rem);
   overflow-y: auto;
-  scroll-padding-bottom: 2rem;
 }
 
 .masthead {

@@ -19,9 +19,18 @@ footer b {
   background: var(--sheet);
 }
 
-/* The count stays in view when a long shortlist pushes the end of the panel out of the window. */
+/* Beside a long shortlist this panel gives way first, until it has room for one ruling. The case's
+   name and the count stay put, and the rest scrolls. */
 @media (width >= 70rem) {
-  footer b { position: sticky; bottom: 0 }
+  .against:has(header) {
+    flex-shrink: 10000;
+    min-height: 12.5rem;
+    overflow-y: auto;
+    scroll-padding-block: 3.5rem 2.5rem;
+  }
+
+  header { position: sticky; top: -0.8rem; background: var(--sheet) }
+  footer b { position: sticky; bottom: -0.8rem; padding-bottom: 0.3rem }
 }
 
 li { margin: 0; font: italic 0.98rem/1.4 var(--font-heading) }

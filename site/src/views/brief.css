@@ -1,7 +1,8 @@
 .brief { display: grid; gap: 0.8rem; align-content: start; outline: none }
 
 .shortlist {
-  display: grid;
+  display: flex;
+  flex-direction: column;
   gap: 0.45rem;
   padding: 0.8rem 1rem 1rem;
   border-top: 4px solid var(--tenant);
@@ -12,6 +13,8 @@ h2 { font-size: 1.35rem }
 h3 { font-size: 1.05rem; font-style: italic; line-height: 1.25 }
 footer { display: flex; gap: 0.5rem; margin-top: 0.25rem }
 footer button { flex: 1 }
+
+.picks { display: flex; flex-direction: column; gap: 0.45rem }
 
 .vacancy {
   display: flex;
@@ -53,6 +56,29 @@ footer button { flex: 1 }
   border-color: var(--tenant);
   background: var(--tenant);
   color: var(--sheet);
+}
+
+/* Her cases scroll within their panel, so that no number of warnings can push the next one away. */
+@media (width >= 70rem) {
+  .brief { display: flex; flex-direction: column }
+  .shortlist { min-height: 12rem }
+
+  /* The padding leaves room for a focus ring. */
+  .picks { overflow-y: auto; margin: -3px -3px -0.45rem; padding: 3px 3px 0 }
+  .picks > :global(*) { flex: none }
+
+  /* A laptop may hide its scroll bars, so a shadow sticks to the foot while there's more below. At
+     the end of the list, a blank strip covers it. */
+  .picks::after, .picks::before { content: ""; flex: none; height: 0.45rem }
+
+  .picks::after {
+    position: sticky;
+    bottom: 0;
+    margin-top: -0.45rem;
+    background: linear-gradient(transparent, color-mix(in srgb, var(--ink) 40%, transparent));
+  }
+
+  .picks::before { z-index: 1; order: 1; margin-top: -0.9rem; background: var(--sheet) }
 }
 
 @media (46rem <= width < 70rem) {

@@ -25,22 +25,24 @@ pub view Brief(question: Question, results: Results) {
         <h2>"Shortlist"</h2>
         <small class="progress">"{@list.count_supporting(results)} of {places} in support"</small>
       </header>
-      if not @list.ids.is_empty() {
-        <Sortable
-          items={@list.ids}
-          id={id => id}
-          name={id => advice.name_of(id)}
-          label="Shortlist"
-          on.move={shortlists.move(issue, value.id, value.to.index)}
-        >
-          view row(id) {
-            <Pick id={id} results={results} on.remove={shortlists.remove(issue, id)}/>
-          }
-        </Sortable>
-      }
-      for place in @list.ids.size..places {
-        <p class="vacancy"><b>"{place + 1}"</b>"A case for your tenant"</p>
-      }
+      <div class="picks">
+        if not @list.ids.is_empty() {
+          <Sortable
+            items={@list.ids}
+            id={id => id}
+            name={id => advice.name_of(id)}
+            label="Shortlist"
+            on.move={shortlists.move(issue, value.id, value.to.index)}
+          >
+            view row(id) {
+              <Pick id={id} results={results} on.remove={shortlists.remove(issue, id)}/>
+            }
+          </Sortable>
+        }
+        for place in @list.ids.size..places {
+          <p class="vacancy"><b>"{place + 1}"</b>"A case for your tenant"</p>
+        }
+      </div>
       if @list.shortfall(results) is some(shortfall) {
         <p class="shortfall">{advice.explain(shortfall)}</p>
       }

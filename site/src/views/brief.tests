@@ -1,4 +1,4 @@
-import test_tabs { BrowserTab, css, open_blank_tab, open_tab }
+import test_tabs { BrowserTab, css, open_blank_tab, open_tab, wait }
 import ../readback { parties, saved_shortlist }
 
 with test_tabs
@@ -175,4 +175,61 @@ test "on a laptop, the case against her stays in view by a full shortlist as she
 
   expect not tab.bounding_box(css(".against h3"))
     .overlaps(tab.bounding_box(css(".against footer b")))
+}
+
+// These lists have the most warnings, or face the longest case against her.
+test "no shortlist pushes the case against her out of a laptop's window, at the top or the foot" {
+  set_time_limit(2m)
+  (width, height) = each((1120, 560), (1366, 680))
+  (issue, question, ids) = each(
+    (Issue.repairs, "court=fenwick&date=2018-01-01", ["marsh", "harlow", "castellan"]),
+    (Issue.deposit, "facts=cleaning_clause", ["brightwater", "ferris", "delacroix"]),
+    (Issue.eviction, "date=2017-01-01", ["sable", "redfern", "haddad"]),
+  )
+  tab = open_tab("/?issue={issue.name}&{question}")
+  tab.resize(width, height)
+  tab.store(:local, "shortlists", saved_shortlist(issue, ids.map(id => Text(id))))
+  expect tab.count(css(".pick")) == 3 and tab.bounding_box(css(".masthead")).y == 0.0
+  expect out_of_view(tab, height) == []
+
+  // She can still reach the last warning, and the last of the cases against her.
+  tab.scroll_by(css(".picks"), 0, 1000)
+  wait(1s)
+  expect is_within(tab, "li:last-child .pick p:last-child", ".picks")
+  tab.focus(css(".against li:last-child button"))
+  expect is_within(tab, ".against li:last-child", ".against")
+  expect out_of_view(tab, height) == []
+
+  tab.scroll_by(css("h1"), 0, 10000)
+  wait(1s)
+  expect tab.bounding_box(css(".page")).y + tab.bounding_box(css(".page")).height < F64(height + 1)
+  expect out_of_view(tab, height) == []
+}
+
+// Lists the parts that should always show, but are off the screen, cut off or covered.
+fn out_of_view(tab: BrowserTab, height: Int) -> List<Text> {
+  var missing = List<Text>(), floor = 0.0
+  for (selector, panel) in [
+    (".progress", ".shortlist"),
+    (".shortlist footer", ".shortlist"),
+    (".against h3", ".against"),
+    (".against footer b", ".against"),
+  ] {
+    box = tab.bounding_box(css(selector))
+    is_on_screen = floor <= box.y and box.y + box.height <= F64(height)
+    if not (is_on_screen
+        and is_within(tab, selector, panel)
+        and is_within(tab, selector, ".brief")) {
+      missing.push(selector)
+    }
+
+    floor = box.y + box.height
+  }
+
+  missing
+}
+
+fn is_within(tab: BrowserTab, selector: Str, frame: Str) -> Bool {
+  (inner, outer) = (tab.bounding_box(css(selector)), tab.bounding_box(css(frame)))
+  outer.y <= inner.y and inner.y + inner.height <= outer.y + outer.height
 }
