@@ -1,6 +1,6 @@
 // What the student should know about a case that she has shortlisted, or a place that's empty.
 import ./law/answers { answer }
-import ./law/findings { Finding }
+import ./law/findings { Finding, Ruling }
 import ./law/search { Results }
 import ./law/shortlist { Shortfall, support, supporting_points }
 import ./reports/reports { library }
@@ -38,10 +38,20 @@ pub fn cautions(results: Results, finding: Finding) -> List<Text> {
       warnings.push("Don’t cite it on {point}, where it has fallen.")
     } else if ruling.favors == :landlord {
       warnings.push("It’s against her on {point}.")
-    } else if answer(results.found, ruling.point) is :settled(:landlord, by) {
-      warnings.push("{library.case(by).party()} binds her court the other way on {point}.")
+    } else {
+      if answer(results.found, ruling.point) is :settled(:landlord, by) {
+        warnings.push("{library.case(by).party()} binds her court the other way on {point}.")
+      }
+
+      warnings.append(doubts(ruling))
     }
   }
 
   warnings
+}
+
+// Only for a ruling that stands, since each line says that it wasn't overruled.
+pub fn doubts(ruling: Ruling) -> List<Text> {
+  point = ruling.point.term()
+  ruling.doubted_by.map(id => "Doubted on {point} by {library.case(id).name}, but not overruled.")
 }

@@ -35,12 +35,13 @@ fn memo(tab: BrowserTab) -> Text {
 test "Kaur isn't suggested in Saltmarket, but she may list it, and it counts in Fenwick" {
   tab = suggested_at("/?issue=deposit&facts=cleaning_clause")
   crane = "Crane binds her court the other way on cleaning."
+  doubt = "Doubted on cleaning by Crane Wharf v Ellery, but not overruled."
   ferris: List<Text> = ["Ferris v Nakamura", "Persuasive on inventory", crane]
   expect picks(tab) == ferris and progress(tab) == "1 of 3 in support"
   expect tab.is_disabled("Suggest cases") and tab.texts(css(".shortfall")) == [clear_filters]
 
   tab.click("Shortlist Kaur v Brightwater")
-  expect picks(tab) == ferris + ["Kaur v Brightwater", "Her court can’t follow it", crane]
+  expect picks(tab) == ferris + ["Kaur v Brightwater", "Her court can’t follow it", crane, doubt]
   expect progress(tab) == "1 of 3 in support"
   expect parties(tab, ".gives-blocked h3") == "Kaur"
   expect memo(tab) == """
@@ -59,6 +60,7 @@ test "Kaur isn't suggested in Saltmarket, but she may list it, and it counts in 
     Her court can’t follow it.
     “A fee that is charged whether or not there was any loss is void.”
     Crane binds her court the other way on cleaning.
+    Doubted on cleaning by Crane Wharf v Ellery, but not overruled.
 
     AGAINST THE TENANT
 
@@ -69,6 +71,7 @@ test "Kaur isn't suggested in Saltmarket, but she may list it, and it counts in 
 
     Also: Thackeray Lets v Osei [1993] NCA, binding
     “A tenant who signs for a fixed cleaning fee must pay it.”
+    Doubted on cleaning by Kaur v Brightwater, but not overruled.
 
     Also: Crane Wharf v Ellery [2023] NCA, binding
     “Holding a deposit during an honest dispute is not bad faith.”
@@ -82,6 +85,7 @@ test "Kaur isn't suggested in Saltmarket, but she may list it, and it counts in 
     "Persuasive on inventory and cleaning",
     "Kaur v Brightwater",
     "Binding on cleaning",
+    doubt,
   ]
 }
 
@@ -100,13 +104,14 @@ test "Harlow stops counting in Fenwick on the day of Wexcombe, and stays listed"
 
   tab.type("Date", "2011-01-25")
   wexcombe = "Wexcombe binds her court the other way on withholding."
-  expect picks(tab) == [harlow, "Her court can’t follow it", wexcombe, notice]
+  doubt = "Doubted on withholding by Wexcombe v Tran, but not overruled."
+  expect picks(tab) == [harlow, "Her court can’t follow it", wexcombe, doubt, notice]
   expect progress(tab) == "0 of 3 in support"
   tab.resize(390, 740)
   expect tab.texts(css(".dock .for")) == ["Shortlist 0 of 3 in support"]
 
   tab.type("Court", "Saltmarket Housing Tribunal")
-  expect picks(tab) == [harlow, "Binding on withholding", notice]
+  expect picks(tab) == [harlow, "Binding on withholding", doubt, notice]
   expect progress(tab) == "1 of 3 in support"
 }
 
@@ -122,9 +127,13 @@ test "she's told when no more cases support her, even if her filters hide others
   tab.click("Suggest cases")
   said: List<Text> = ["Okafor v Meridian Homes", "Binding on notice"]
   expect picks(tab) == said and tab.texts(css(".shortfall")) == [no_more]
+  wexcombe = "“A tenant must go on paying, and sue for the repair separately.”"
+  expect memo(tab).ends_with(wexcombe)
 
   tab.type("Date", "2017-03-07")
   expect picks(tab) == said and tab.texts(css(".shortfall")) == [no_more]
+  doubt = "Doubted on withholding by Castellan Rents v Moss, but not overruled."
+  expect memo(tab).ends_with("{wexcombe}\n{doubt}")
 
   hidden = css("[data-case=castellan], [data-case=marsh], [data-case=quayle]")
   expect tab.count(hidden) == 3
@@ -161,4 +170,17 @@ test "on every turning day, Suggest and its reason for an empty place agree with
 
 fn told(list: Shortlist, results: Results) -> List<Text> {
   [Text(explain(list.shortfall(results) else return []))]
+}
+
+// None of the reports' points has been doubted twice.
+test "there's a line for each doubt, but none under a point that's against her" {
+  question = Question { issue: :repairs, court: :saltmarket, date: reports.last_day }
+  results = search(library, question, Filters {})
+  var finding = results.finding("castellan") else panic("it's about repairs")
+  for edit ruling in finding.rulings { ruling.doubted_by = ["adeyemi", "lowell"] }
+  expect cautions(results, finding) == [
+    "Doubted on withholding by Adeyemi v Longacre, but not overruled.",
+    "Doubted on withholding by Lowell Court v Petrakis, but not overruled.",
+    "It’s against her on spending.",
+  ]
 }

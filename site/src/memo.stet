@@ -18,7 +18,8 @@ pub fn write(question: Question, results: Results, list: Shortlist) -> Text {
 fn pick(results: Results, id: Str) -> Text {
   worth = "{advice.worth(results, id)}."
   finding = results.finding(id) else return "{advice.name_of(id)}\n{worth}"
-  lines = [title(finding), worth] + rules(finding, :tenant) + advice.cautions(results, finding)
+  quotes = won_by(finding, :tenant).map(quote)
+  lines = [title(finding), worth] + quotes + advice.cautions(results, finding)
   (lines + finding.rulings.flat_map(ruling => falls(ruling))).join("\n")
 }
 
@@ -31,16 +32,17 @@ fn against(results: Results) -> List<Text> {
 
 fn opponent(finding: Finding) -> Text {
   heading = "{title(finding)}, {finding.standing.title.lower_ascii()}"
-  ([heading] + rules(finding, :landlord)).join("\n")
+  quoted = won_by(finding, :landlord)
+  ([heading] + quoted.map(quote) + quoted.flat_map(advice.doubts)).join("\n")
 }
 
 fn title(finding: Finding) -> Text { "{finding.case.name} {finding.case.reference()}" }
 
-fn rules(finding: Finding, side: Side) -> List<Text> {
-  finding.rulings
-    .filter(ruling => ruling.stands() and ruling.favors == side)
-    .map(ruling => "“{ruling.rule}”")
+fn won_by(finding: Finding, side: Side) -> List<Ruling> {
+  finding.rulings.filter(ruling => ruling.stands() and ruling.favors == side)
 }
+
+fn quote(ruling: Ruling) -> Text { "“{ruling.rule}”" }
 
 fn falls(ruling: Ruling) -> List<Text> {
   ruling.chains.map(

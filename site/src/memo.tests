@@ -25,6 +25,7 @@ test "a memo has her cases with their warnings, and those against her that the f
     1. Harlow v Brandt Estates [1989] NCA
     Binding on withholding.
     “Rent is the price of a fit home, and may be withheld while the home is unfit.”
+    Doubted on withholding by Wexcombe v Tran, but not overruled.
     Don’t cite it on notice, where it has fallen.
     Overruled on notice by Okafor v Meridian Homes on 30 September 2014.
 
@@ -74,6 +75,7 @@ test "a memo is about the issue and the court that she has chosen, and has that 
     1. Kaur v Brightwater [2008] SCA
     Binding on cleaning.
     “A fee that is charged whether or not there was any loss is void.”
+    Doubted on cleaning by Crane Wharf v Ellery, but not overruled.
 
     AGAINST THE TENANT
 
@@ -116,8 +118,8 @@ test "whichever case she lists, its memo gives its worth and each warning that's
       list = json.decode<Shortlist>("\{\"ids\": [{json.encode(listed.case.id)}]\}")
       hers = write(question, results, list).cut_text("AGAINST THE TENANT").0
       expect hers.lines().has("{screen.worth(judged, listed.case.id)}.")
-      warnings = hers.lines()
-        .filter(line => ["against her", "fallen", "other way"].any(words => line.contains(words)))
+      signs = ["against her", "fallen", "other way", "Doubted"]
+      warnings = hers.lines().filter(line => signs.any(words => line.contains(words)))
       expect warnings.map(line => Text(line)) == screen.cautions(judged, listed)
     }
   }
@@ -135,8 +137,9 @@ fn expected_against(judged: [Judged]) -> Text {
 
 fn entry(judged: Judged) -> Text {
   case = judged.case
+  doubts = judged.won_by(:landlord).flat_map(holding => screen.doubts(judged, holding))
   "{case.name} [{case.decided.year}] {case.court.code}, {judged.standing.name}\n"
-    + quotes(judged, :landlord).join("\n")
+    + (quotes(judged, :landlord) + doubts).join("\n")
 }
 
 fn quotes(judged: Judged, side: Side) -> List<Text> {

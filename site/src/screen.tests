@@ -123,7 +123,10 @@ pub fn shortlist(judged: [Judged], ids: [Text]) -> List<Part> {
 pub fn shortfall(judged: [Judged], ids: [Text]) -> List<Text> {
   unlisted = judged.filter(it => not ids.has(it.case.id) and not it.usable(judged).is_empty())
   if ids.size == 3 or unlisted.any(it => it.is_shown) { return [] }
-  if unlisted.is_empty() { return ["No more cases support her in this court on this date."] }
+  if unlisted.is_empty() {
+    return ["No more cases support her in this court on this date."]
+  }
+
   ["Clear your filters to find more cases."]
 }
 
@@ -149,9 +152,17 @@ pub fn cautions(judged: [Judged], listed: Judged) -> List<Text> {
     if blocker(judged, holding.point) is some(by) {
       warnings.push("{by.party()} binds her court the other way on {point}.")
     }
+
+    warnings.append(doubts(listed, holding))
   }
 
   warnings
+}
+
+pub fn doubts(judged: Judged, holding: Holding) -> List<Text> {
+  judged.doubts
+    .filter(((point, _)) => point == holding.point)
+    .map(((point, by)) => "Doubted on {point.term()} by {by.name}, but not overruled.")
 }
 
 // For each issue, cases that fall in whole or in part, or that cut both ways.

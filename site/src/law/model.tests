@@ -18,6 +18,7 @@ type DraftCase {
   court: Court,
   holdings: (DraftHolding, DraftHolding?, DraftHolding?),
   overrules: u8?,
+  doubts: u8?,
   facts: List<Fact>,
 }
 
@@ -37,6 +38,7 @@ fn history(drafts: [DraftCase]) -> List<Case> {
       2001 + index,
       holdings,
       overrules: overrules,
+      doubts: choose(citable, [draft.doubts]),
       facts: draft.facts,
     )
     for holding in holdings { earlier.push((case.cite(holding.point), case.court)) }
@@ -113,6 +115,22 @@ test "support and suggestions agree with the model" (
   list.fill(results)
   expect list.ids + list.candidates(results).map(it => it.case.id) == suggestions(judged, [])
   expect list.count_supporting(results) == list.ids.size
+}
+
+test "a doubt changes no pile, count or suggestion" (
+  drafts: List<DraftCase>,
+  court: Court,
+  filters: Filters,
+) {
+  question = Question { issue: :repairs, court, date: day("2020-01-01") }
+  written = history(drafts)
+  doubted = search(library_of(written), question, filters)
+  trusted = search(library_of(written.map(case => Case { ..case, doubts: [] })), question, filters)
+  expect doubted.found.map(it => (it.case.id, it.standing, support(doubted, it.case.id)))
+    == trusted.found.map(it => (it.case.id, it.standing, support(trusted, it.case.id)))
+  expect doubted.binding_against.size == trusted.binding_against.size
+  expect Shortlist().candidates(doubted).map(it => it.case.id)
+    == Shortlist().candidates(trusted).map(it => it.case.id)
 }
 
 test "nothing decided later changes a day's results" (

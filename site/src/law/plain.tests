@@ -7,13 +7,14 @@ import ./search { Filters }
 import ./topics { Point }
 
 // `left` and `fallen` are the case's holdings on the issue. `toppled` are those of the fallen that
-// no court has named.
+// no court has named. `doubts` has the points that were doubted, each with the case that did so.
 pub data Judged {
   case: Case,
   standing: Standing,
   left: List<Holding>,
   fallen: List<Holding>,
   toppled: List<Holding>,
+  doubts: List<(Point, Case)>,
   is_shown: Bool,
 }
 
@@ -49,7 +50,12 @@ pub fn judge(cases: [Case], question: Question, filters: Filters) -> List<Judged
       point: holding.point,
     })))
 
-    judged.push(Judged { case, standing, left, fallen, toppled, is_shown })
+    doubts = decided.flat_map(
+      later => later.doubts
+        .filter(cited => cited.case == case.id)
+        .map(cited => (cited.point, later))
+    )
+    judged.push(Judged { case, standing, left, fallen, toppled, doubts, is_shown })
   }
 
   judged

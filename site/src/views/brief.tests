@@ -51,10 +51,11 @@ test "a listed case is judged again when the date or the court changes" {
 
 test "she's warned of a listed case that her court is bound not to follow" {
   warning = "Crane binds her court the other way on cleaning."
+  doubt = "Doubted on cleaning by Crane Wharf v Ellery, but not overruled."
   tab = open_tab("/?issue=deposit")
   tab.click("Shortlist Kaur v Brightwater")
   expect tab.texts(css(".worth")) == ["Her court can’t follow it"]
-  expect tab.texts(css(".caution")) == [warning]
+  expect tab.texts(css(".caution")) == [warning, doubt]
   tab.click("Write memo")
   expect tab.has_text(css("pre"), warning)
   tab.click("Close")
@@ -62,7 +63,7 @@ test "she's warned of a listed case that her court is bound not to follow" {
   // Crane doesn't bind the Supreme Court, which is free to prefer Kaur.
   tab.type("Court", "Supreme Court")
   expect tab.texts(css(".worth")) == ["Persuasive on cleaning"]
-  expect tab.texts(css(".caution")) == []
+  expect tab.texts(css(".caution")) == [doubt]
 }
 
 test "each issue keeps its own list, in her order, after a reload and in another tab" {
