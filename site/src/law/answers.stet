@@ -1,4 +1,5 @@
 // What the chosen court would say on each point of an issue.
+import time { Date }
 import ./cases { Case, Citation, Library, Side, decides_each_point_once }
 import ./courts { binds }
 import ./findings { Finding, Question, describes, on_point }
@@ -29,9 +30,9 @@ pub fn answer(found: [Finding], point: Point) -> Answer {
   // The case that's named is the strongest that was heard on the point, and went the way it says.
   claim if result is :settled(side, by) | :leaning(side, by) {
     any named in found {
-      named.case.id == by and named.side_on(point) == side and every other in found {
-        other.side_on(point) is none or strength(other, []) <= strength(named, [])
-      }
+      named.case.id == by
+        and named.side_on(point) == side
+        and every other in found { other.side_on(point) is none or rank(other) <= rank(named) }
     }
   }
 
@@ -50,9 +51,7 @@ pub fn answer(found: [Finding], point: Point) -> Answer {
   claim (result is :unheard) == every finding in found { finding.side_on(point) is none }
 
   heard = found.filter(finding => finding.side_on(point) is not none)
-
-  // The id breaks a tie, which would otherwise go by the order that the ticked facts gave `found`.
-  leading = heard.max_by(finding => (strength(finding, []), finding.case.id)) else return :unheard
+  leading = heard.max_by(rank) else return :unheard
   side = leading.side_on(point) else panic("it was heard on this point")
   if leading.standing == :binding { return :settled(side, leading.case.id) }
   if heard.all(finding => finding.side_on(point) == side) {
@@ -60,6 +59,11 @@ pub fn answer(found: [Finding], point: Point) -> Answer {
   } else {
     :split
   }
+}
+
+// The id breaks a tie, which would otherwise go by the order that the ticked facts gave the cases.
+fn rank(finding: Finding) -> ((Bool, Int, Int, Date), Text) {
+  (strength(finding, []), finding.case.id)
 }
 
 // The rest of this file is only for the prover.
@@ -134,11 +138,66 @@ pub proof fn answers_follow_the_law(
   }
 
   prove every named in found {
-    if named.side_on(point) is not none and every other in found {
-      other.side_on(point) is none or strength(other, []) <= strength(named, [])
-    } {
+    if named.side_on(point) is not none
+        and every other in found { other.side_on(point) is none or rank(other) <= rank(named) } {
       leads(library, named.case, question, point)
     }
+  }
+}
+
+// No filter changes a Yes or a No, or the case that's named for it.
+pub proof fn settled_answers_ignore_filters(
+  library: Library,
+  question: Question,
+  filters: Filters,
+  others: Filters,
+  point: Point,
+) {
+  require point.issue == question.issue
+
+  spec given = answer(search(library, question, filters).found, point)
+  claim if given is :settled(_, _) {
+    answer(search(library, question, others).found, point) == given
+  }
+
+  answers_follow_the_law(library, question, filters, point)
+  answers_follow_the_law(library, question, others, point)
+  prove every case in on_point(library, question) { library.cases.get(case.id) == case }
+  if given is :settled(side, by) {
+    other = answer(search(library, question, others).found, point)
+    prove other is :settled(_, _)
+    if other is :settled(other_side, other_by) {
+      prove other_by == by
+      if library.cases.get(by) is some(case) {
+        prove stands_on(library, case, question, point, side)
+        prove stands_on(library, case, question, point, other_side)
+        prove decides_each_point_once(case)
+      }
+    }
+  }
+}
+
+// The page says No just if the law is settled against her.
+pub proof fn no_means_settled(
+  library: Library,
+  question: Question,
+  filters: Filters,
+  point: Point,
+) {
+  require point.issue == question.issue
+  claim (answer(search(library, question, filters).found, point) is :settled(:landlord, _))
+    == is_settled_against(library, question, point)
+
+  answers_follow_the_law(library, question, filters, point)
+  prove every case in on_point(library, question) { library.cases.get(case.id) == case }
+}
+
+// The leading case that binds her court on the point went the landlord's way.
+pub spec fn is_settled_against(library: Library, question: Question, point: Point) -> Bool {
+  any case in on_point(library, question) {
+    binds(case.court, question.court)
+      and stands_on(library, case, question, point, :landlord)
+      and leads(library, case, question, point)
   }
 }
 
@@ -147,7 +206,8 @@ spec fn leads(library: Library, case: Case, question: Question, point: Point) ->
   every other in on_point(library, question) {
     if binds(other.court, question.court) and is_heard(library, other, question, point) {
       binds(case.court, question.court)
-        and (Int(other.court.level), other.decided) <= (Int(case.court.level), case.decided)
+        and (Int(other.court.level), other.decided, other.id)
+          <= (Int(case.court.level), case.decided, case.id)
     }
   }
 }
@@ -158,7 +218,7 @@ spec fn is_heard(library: Library, case: Case, question: Question, point: Point)
 }
 
 // The case decided this very point for `side`, and that ruling hasn't fallen.
-spec fn stands_on(
+pub spec fn stands_on(
   library: Library,
   case: Case,
   question: Question,
@@ -167,6 +227,20 @@ spec fn stands_on(
 ) -> Bool {
   any holding in case.holdings { holding.point == point and holding.favors == side }
     and not has_fallen(library, Citation { case: case.id, point }, question.date)
+}
+
+// A finding has a standing ruling just where its case stands on a point of the issue.
+pub proof fn rulings_are_true(
+  library: Library,
+  finding: Finding,
+  question: Question,
+  point: Point,
+  side: Side,
+) {
+  require describes(library, finding, finding.case, question)
+  claim (any ruling in finding.rulings {
+    ruling.point == point and ruling.stands() and ruling.favors == side
+  }) == (point.issue == question.issue and stands_on(library, finding.case, question, point, side))
 }
 
 proof fn sides_are_true(

@@ -50,6 +50,19 @@ pub fn assess_point(library: Library, case: Case, holding: Holding, date: Date) 
   claim (result.point, result.favors, result.rule) == (holding.point, holding.favors, holding.rule)
   claim is_flagged_rightly(library, case, result, date)
 
+  // Each doubt had been voiced by that day, and a point that stands has all of them.
+  claim every id in result.doubted_by {
+    library.cases.get(id) is some(later)
+      and later.decided <= date
+      and later.doubts.has(case.cite(holding.point))
+  }
+
+  claim every id, later in library.cases {
+    if result.stands() and later.decided <= date and later.doubts.has(case.cite(holding.point)) {
+      result.doubted_by.has(id)
+    }
+  }
+
   cited = case.cite(holding.point)
   Ruling {
     point: holding.point,
@@ -81,6 +94,9 @@ pub fn assess(library: Library, case: Case, question: Question) -> Finding {
 pub fn find(library: Library, question: Question) -> List<Finding> {
   claim result.map(finding => finding.case) == on_point(library, question)
   claim every finding in result { describes(library, finding, finding.case, question) }
+  claim every finding in result {
+    every other in result { other.case.id != finding.case.id or other == finding }
+  }
 
   library.cases.values()
     .filter(case => case.decided <= question.date and case.rules_on(question.issue))

@@ -58,6 +58,7 @@ pub fn search(library: Library, question: Question, filters: Filters) -> Results
   // Sorting loses no case, and only a filter hides one.
   claim is_permutation(result.found.map(finding => finding.case), on_point(library, question))
   claim is_complete(library, result.found, question)
+  claim is_permutation(result.found, find(library, question))
   claim result.shown == result.found.filter(finding => filters.keep(finding))
 
   // The claims above say nothing of a search that crashes or hangs, so these rule that out.
@@ -174,6 +175,29 @@ pub proof fn piles_are_right(
   filters_commute(found, finding => filters.keep(finding), finding => finding.standing == standing)
   prove identical(pile, alike.filter(finding => filters.keep(finding)))
   prove every finding in pile { found.has(finding) }
+}
+
+// A listed case has the same rulings, chains and doubts under any filters.
+pub proof fn findings_ignore_filters(
+  library: Library,
+  question: Question,
+  filters: Filters,
+  others: Filters,
+  id: Text,
+) {
+  require search(library, question, filters) returns _
+  require search(library, question, others) returns _
+  claim search(library, question, filters).finding(id)
+    == search(library, question, others).finding(id)
+
+  (these, those) = (search(library, question, filters), search(library, question, others))
+  prove every finding in these.found {
+    find(library, question).has(finding) and those.found.has(finding)
+  }
+
+  prove every finding in those.found {
+    find(library, question).has(finding) and these.found.has(finding)
+  }
 }
 
 // The binding cases against her that are counted as hidden are just those that the filters hide.

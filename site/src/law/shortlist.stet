@@ -1,7 +1,9 @@
 // The three cases that the student means to cite.
 import json { Json }
-import ./answers { answer }
-import ./cases { Library }
+import ./answers {
+  answer, answers_follow_the_law, is_settled_against, no_means_settled, rulings_are_true, stands_on,
+}
+import ./cases { Case, Library }
 import ./courts { binds }
 import ./findings { Finding, Question, describes, is_complete, on_point, stands_for }
 import ./search { Filters, Results, search }
@@ -57,6 +59,14 @@ pub fn Shortlist.move(edit self, id: Str, to: Size) {
 
 // The points that the case won for the tenant, that still stand, and that aren't answered No.
 pub fn supporting_points(results: Results, finding: Finding) -> List<Point> {
+  claim every point: Point {
+    result.has(point)
+      == (answer(results.found, point) is not :settled(:landlord, _)
+        and any ruling in finding.rulings {
+          ruling.point == point and ruling.stands() and ruling.favors == :tenant
+        })
+  }
+
   finding.rulings
     .filter(
       ruling => ruling.stands()
@@ -148,9 +158,159 @@ pub proof fn support_is_right(library: Library, question: Question, filters: Fil
     == (supports_her(library, question, id)
       and library.cases.get(id) is some(case)
       and binds(case.court, question.court))
+  claim (given is :blocked)
+    == (is_for_tenant(library, question, id) and not supports_her(library, question, id))
   claim (given is :undecided) == not is_decided(library, question, id)
 
   finds_by_id(library, question, search(library, question, filters), id)
+  findings_give_support(library, question, filters)
+}
+
+// "Binding on" and "Persuasive on" name just the points on which the case supports her.
+pub proof fn points_are_right(
+  library: Library,
+  question: Question,
+  filters: Filters,
+  finding: Finding,
+  point: Point,
+) {
+  require search(library, question, filters) returns _
+  require search(library, question, filters).found.has(finding)
+  claim supporting_points(search(library, question, filters), finding).has(point)
+    == supports_on(library, finding.case, question, point)
+
+  rulings_are_true(library, finding, question, point, :tenant)
+  if point.issue == question.issue { no_means_settled(library, question, filters, point) }
+}
+
+// Suggest goes by `is_support`, and this says what that means in the library's own terms.
+pub proof fn findings_give_support(library: Library, question: Question, filters: Filters) {
+  require search(library, question, filters) returns _
+
+  spec results = search(library, question, filters)
+  claim every finding in results.found {
+    is_support(results, finding) == supports_her(library, question, finding.case.id)
+  }
+
+  prove every case in on_point(library, question) { library.cases.get(case.id) == case }
+  prove every finding in results.found {
+    every point: Point {
+      supporting_points(results, finding).has(point)
+        == supports_on(library, finding.case, question, point)
+    }
+  } by {
+    points_are_right(library, question, filters, finding, point)
+  }
+
+  prove every finding in results.found {
+    if is_support(results, finding) { supports_her(library, question, finding.case.id) }
+  } by {
+    if supporting_points(results, finding).first() is some(point) {
+      prove supports_on(library, finding.case, question, point)
+    }
+  }
+}
+
+// She's never led to rely on a case whose every point her court has to reject. If a binding case is
+// against her on the point, then one that's no weaker is for her.
+pub proof fn support_is_safe(
+  library: Library,
+  question: Question,
+  filters: Filters,
+  finding: Finding,
+  point: Point,
+) {
+  require search(library, question, filters) returns _
+
+  spec results = search(library, question, filters)
+  spec binding = on_point(library, question).filter(case => binds(case.court, question.court))
+  claim if supporting_points(results, finding).has(point) and point.issue == question.issue {
+    every enemy in binding {
+      if stands_on(library, enemy, question, point, :landlord) {
+        any friend in binding {
+          stands_on(library, friend, question, point, :tenant)
+            and (Int(enemy.court.level), enemy.decided) <= (Int(friend.court.level), friend.decided)
+        }
+      }
+    }
+  }
+
+  if point.issue == question.issue {
+    answers_follow_the_law(library, question, filters, point)
+    if answer(results.found, point) is :settled(:tenant, by) {
+      prove every enemy in binding {
+        if stands_on(library, enemy, question, point, :landlord) {
+          any friend in on_point(library, question) {
+            binds(friend.court, question.court)
+              and stands_on(library, friend, question, point, :tenant)
+              and (Int(enemy.court.level), enemy.decided)
+                <= (Int(friend.court.level), friend.decided)
+          }
+        }
+      }
+    }
+  }
+}
+
+// Whatever Suggest adds supports her.
+pub proof fn suggestions_support_her(
+  library: Library,
+  question: Question,
+  filters: Filters,
+  list: Shortlist,
+) {
+  require search(library, question, filters) returns _
+  claim every id in filled(list, search(library, question, filters)).ids {
+    list.ids.has(id) or supports_her(library, question, id)
+  }
+
+  findings_give_support(library, question, filters)
+}
+
+spec fn filled(list: Shortlist, results: Results) -> Shortlist {
+  var after = list
+  after.fill(results)
+  after
+}
+
+// She's told to clear her filters just if that would find her a case.
+pub proof fn shortfall_is_right(
+  library: Library,
+  question: Question,
+  filters: Filters,
+  list: Shortlist,
+) {
+  require search(library, question, filters) returns _
+
+  spec results = search(library, question, filters)
+  spec is_stuck = list.ids.size < 3 and every finding in results.shown {
+    list.ids.has(finding.case.id) or not supports_her(library, question, finding.case.id)
+  }
+
+  spec has_more = any case in on_point(library, question) {
+    not list.ids.has(case.id) and supports_her(library, question, case.id)
+  }
+
+  claim (list.shortfall(results) == :hidden_by_filters) == (is_stuck and has_more)
+  claim (list.shortfall(results) == :no_more_cases) == (is_stuck and not has_more)
+
+  findings_give_support(library, question, filters)
+  prove has_more == any finding in results.found {
+    is_support(results, finding) and not list.ids.has(finding.case.id)
+  }
+
+  prove every finding in list.candidates(results) {
+    results.shown.has(finding)
+      and is_support(results, finding)
+      and not list.ids.has(finding.case.id)
+  }
+
+  if list.candidates(results).first() is some(best) {
+    prove results.shown.has(best) and results.found.has(best)
+    prove not is_stuck
+  }
+
+  prove is_stuck == (not list.is_full() and list.candidates(results).is_empty())
 }
 
 // "2 of 3 in support" counts just the cases that she can cite on that day.
@@ -173,6 +333,17 @@ pub proof fn support_is_counted(
 }
 
 spec fn supports_her(library: Library, question: Question, id: Text) -> Bool {
+  case = library.cases.get(id) else return false
+  case.decided <= question.date and any point: Point { supports_on(library, case, question, point) }
+}
+
+spec fn supports_on(library: Library, case: Case, question: Question, point: Point) -> Bool {
+  point.issue == question.issue
+    and stands_on(library, case, question, point, :tenant)
+    and not is_settled_against(library, question, point)
+}
+
+spec fn is_for_tenant(library: Library, question: Question, id: Text) -> Bool {
   case = library.cases.get(id) else return false
   case.decided <= question.date and stands_for(library, case, question, :tenant)
 }
