@@ -36,7 +36,7 @@ It's written in Stet, whose pages are experimental, and it has only been tried i
   date, and changes no pile, count or suggestion.
 - **Filters never change whether a listed case counts as support, or the warnings under it.**
 - **On a laptop, the strongest case against her and the count that goes the other way stay in view**
-  beside a full shortlist, however many warnings it has.
+  beside a full shortlist, however many warnings it has. Each panel scrolls by itself if it must.
 
 ## Where the brief was silent
 
@@ -83,14 +83,23 @@ These are proved of the code in site/src/law/, for any library of cases and any 
 - **If any case stands against her, the strongest is put forward,** whatever the filters hide. It's
   a binding one if there is one. It comes with its true standing and rulings, as do those counted.
 - **A point is answered Yes or No just if a binding case stands on that point.** The answer is that
-  of the highest such court's latest case. An open point leans only if all of its standing rulings
-  agree.
+  of the highest such court's latest case, and the cases' ids break a tie on one day. An open point
+  leans only if all of its standing rulings agree.
 - **A shortlist has at most three cases, and none twice.** A case is only added while it has a
-  standing point for the tenant. It's counted as support just while it has one on the chosen day,
-  and as binding support just if its court binds hers. Suggesting keeps her own choices, and fills
-  what places it can with cases that help her and pass the filters.
+  standing point for the tenant.
+- **A case is counted as support just if it has a standing point for the tenant that isn't answered
+  No,** and as binding support just if its court also binds hers. Those are the points that it's
+  said to help on. If a binding case is against her on one of them, one that's no weaker is for her.
+  A case is marked as one that her court can't follow just if it has standing points for her, and
+  all are answered No.
+- **Suggesting keeps her own choices, and fills what places it can with cases that support her and
+  pass the filters.** It adds no others. An empty place that it can't fill is put down to the
+  filters just if they hide an unlisted case that supports her.
+- **Filters never change a listed case's support,** its rulings and their doubts, or any Yes or No
+  and the case that's named for it. Writing the warnings from those is only tested.
 - **A point's later history has only what courts had said by that day,** and names every case that
-  had overruled or doubted it.
+  had overruled or doubted it. So it is with the doubts that are worked out for a standing ruling.
+  Bringing those to the cards, the shortlist and the memo is only tested.
 - **A search always ends, and doesn't panic,** unless it runs out of memory, or a chain is long
   enough to fill the stack.
 
@@ -111,20 +120,27 @@ A plain model of the law, in site/src/law/plain.tests, shares no logic with the 
   the answers and the shortlist's advice are read back and compared with the model. That's done on
   the day of every decision and the day before, in three courts, with only wins showing. The count
   and the strongest case are also compared after each step of one random session.
-- **The memo.** Its cases against her, its warnings and the rulings that it quotes are compared with
-  the model on those days, in every court. Its other wording is compared with memos written by hand.
+- **The memo.** Its cases against her, what each listed case is worth, its warnings, its doubts and
+  the rulings that it quotes are compared with the model on those days, in every court. Its other
+  wording is compared with memos written by hand.
+- **Suggest's order, and the sentence about an empty place,** against the model on those days, in
+  three courts, with no filter and with each fact ticked. The owner's seven examples are followed on
+  the page, in site/src/advice.tests.
 - The wording of the chains, a case's report, the map and the timeline, against answers worked out
   by hand. The model checks which decisions the timeline tells of, and which cases it says have lost
   their footing, in the reports and in generated sequels to them.
-- The order of a pile, and which of the helpful cases are suggested first.
+- The order of a pile.
 - That the history lists each case that followed a point, and that a card names those that doubted
   it.
-- That a decision never changes the results for an earlier day, on generated histories.
+- That a decision never changes the results for an earlier day, and that a doubt changes no pile,
+  count or suggestion, on generated histories.
+- That no ruling in the reports is brought down by a court that doesn't bind its own.
 - That no standing ruling in the reports ever contradicts another that binds its court, and that a
   point only falls through a case on its own issue, since the timeline would skip any other.
 - Saving, including beside a damaged list or from a tab that missed another's changes, and the
   address.
-- That the case against her stays in view on a phone, and beside a full shortlist on a laptop.
+- That the case against her stays in view on a phone, and beside a full shortlist on a laptop, in
+  windows as small as 1120 by 560.
 - That the bar at the foot of a narrow window never covers the control that she has tabbed to.
 
 ## What's checked as it runs

@@ -202,6 +202,7 @@ pub spec fn is_settled_against(library: Library, question: Question, point: Poin
 }
 
 // No case that binds on the point is from a higher court or, at the same level, from a later day.
+// On the same day, the id decides.
 spec fn leads(library: Library, case: Case, question: Question, point: Point) -> Bool {
   every other in on_point(library, question) {
     if binds(other.court, question.court) and is_heard(library, other, question, point) {

@@ -211,8 +211,8 @@ pub proof fn findings_give_support(library: Library, question: Question, filters
   }
 }
 
-// She's never led to rely on a case whose every point her court has to reject. If a binding case is
-// against her on the point, then one that's no weaker is for her.
+// She's never led to rely on a point that her court has to reject. If a binding case is against her
+// on it, then one that's no weaker is for her.
 pub proof fn support_is_safe(
   library: Library,
   question: Question,

@@ -178,7 +178,7 @@ test "on a laptop, the case against her stays in view by a full shortlist as she
     .overlaps(tab.bounding_box(css(".against footer b")))
 }
 
-// These lists have the most warnings, or face the longest case against her.
+// Each issue has a list with many warnings. On evictions, the case against her has two rulings.
 test "no shortlist pushes the case against her out of a laptop's window, at the top or the foot" {
   set_time_limit(2m)
   (width, height) = each((1120, 560), (1366, 680))
