@@ -6,11 +6,12 @@ from the seven courts of Aldermere, an invented country, and none of it is legal
 1. Pick an issue, a court and a date. The cases sort into **binding**, **persuasive** and
    **undermined**, and the map shows who relied on whom. Drag the timeline, or press Replay, to
    watch points fall.
-2. Tick the facts that are like your tenant's. Open any case for its story and its later history.
+2. Mark the points that your tenant needs, and tick the facts that are like hers. Open any case for
+   its story and its later history.
 3. Shortlist three. The strongest case against her stays beside them, and goes into your memo.
 
-The question and the filters are in the address, so you can share a link. Each issue's shortlist is
-kept in your browser. There's no server.
+The question, the marks and the filters are in the address, so you can share a link. Each issue's
+shortlist is kept in your browser. There's no server.
 
 It's written in Stet, whose pages are experimental, and it has only been tried in Chromium.
 
@@ -38,6 +39,33 @@ It's written in Stet, whose pages are experimental, and it has only been tried i
 - **On a laptop, the strongest case against her and the count that goes the other way stay in view**
   beside a full shortlist, however many warnings it has. Each panel scrolls by itself if it must.
 
+## The points that she needs
+
+Each answer has a toggle, "She needs this". The marks of all three issues are in the address, as
+`needs=notice.damp`, and unknown names are ignored. They aren't filters: they hide no case, and
+"Clear filters" leaves them. These rules apply only while one of the chosen issue's points is marked.
+
+- **A case supports her only on needed points.** A listed case with standing points for her, none of
+  them needed, reads "Not on a point that she needs". If some are needed, and all of those are
+  answered No, it reads "Her court can’t follow it". Marks change no warning, and she may add the
+  same cases by hand.
+- **The shortlist has a line for each needed point.** It names the case that settled it against her,
+  or else the listed cases that support her on it, which *cover* it. Failing those, it's "not covered
+  yet" if any case supports her on it, even a hidden one, and otherwise "no case supports her".
+- **Suggest fills as many places as it can, so that the whole list covers the most needed points,**
+  and then the most with binding cases. Among equal choices it takes the one whose first case comes
+  earliest in its usual order, then its second, then its third. No other way of filling the empty
+  places from the shown cases would cover more.
+- **A case with a standing point for the landlord that she needs is the strongest against her,** ahead
+  of any other, even a binding one. If the strongest has no such point, it's shown with "Not on a
+  point that she needs", as is each such case against her in the memo.
+- **The memo begins with what she needs:** each point's question, answer and line, and then any facts
+  that she has ticked.
+- **Marks never change the piles, the answers, or which binding cases go the other way and their
+  count.**
+- **The strongest case against her and that count stay in view,** on a phone and a laptop, with all
+  four points marked.
+
 ## Where the brief was silent
 
 The owner has accepted these readings.
@@ -50,8 +78,9 @@ The owner has accepted these readings.
   whichever court overruled that. So a lower court could bring down a higher court's ruling in this
   way, though none of today's cases falls so.
 - **Does overruling an overruling bring the first case back?** No.
-- **What's the strongest case against her?** One that binds, then the highest court, then the most
-  ticked facts, then the latest. So facts can break a tie, but never rule a case out.
+- **What's the strongest case against her?** One on a point that she needs, then one that binds, then
+  the highest court, then the most ticked facts, then the latest. So facts can break a tie, but never
+  rule a case out.
 - **What if a persuasive case is for her, but a binding one goes the other way on that point?** It
   stays in the persuasive pile, but that point gives her no support. The shortlist and the memo warn
   her which case binds her court.
