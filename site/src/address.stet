@@ -1,5 +1,6 @@
-// How the ticked facts are written in the page's address, as in "?facts=mold.children".
-import ./law/topics { Fact, Issue }
+// How the ticked facts and the marked points are written in the page's address, as in
+// "?facts=mold.children&needs=notice.damp".
+import ./law/topics { Fact, Issue, Point }
 
 pub fn write_facts(facts: [Fact]) -> Text { facts.map(fact => fact.name).join(".") }
 
@@ -9,5 +10,17 @@ pub fn read_facts(text: Str, issue: Issue) -> List<Fact> {
   issue.facts().filter(fact => names.has(fact.name))
 }
 
+pub fn write_needs(points: [Point]) -> Text {
+  Point.all.filter(point => points.has(point)).map(point => point.name).join(".")
+}
+
+// This keeps every issue's points, so that her marks are still there when she switches back.
+pub fn read_needs(text: Str) -> List<Point> {
+  names = text.split('.').list()
+  Point.all.filter(point => names.has(point.name))
+}
+
 expect read_facts(write_facts([:children, :mold]), :repairs) == [:mold, :children]
 expect read_facts("mold.pet.mold..nonsense", :repairs) == [:mold]
+expect write_needs([:damp, :notice, :damp]) == "notice.damp"
+expect read_needs("sale.nonsense.motive.sale..damp") == [:damp, :motive, :sale]

@@ -117,7 +117,7 @@ test "Harlow stops counting in Fenwick on the day of Wexcombe, and stays listed"
 
 test "an open point gives support, even where other courts differ" {
   tab = suggested_at("/?court=supreme&issue=deposit&facts=cleaning_clause")
-  expect tab.texts(css(".answers dd")).last() == "Open Other courts differ"
+  expect tab.texts(css(".answers .answer")).last() == "Open Other courts differ"
   expect parties(tab, ".pick h3") == "Kaur Ferris" and progress(tab) == "2 of 3 in support"
 }
 

@@ -5,7 +5,7 @@ import ./address
 import ./law/courts { Court }
 import ./law/findings { Question }
 import ./law/search { Filters, search }
-import ./law/topics { Issue }
+import ./law/topics { Issue, Point }
 import ./reports/reports { library }
 import ./views/answers { Answers }
 import ./views/brief { Brief }
@@ -18,16 +18,23 @@ import ./views/question { QuestionForm }
 import ./views/report { Report }
 import ./views/timeline { Timeline }
 
-// The question and the filters are kept in the address, for a reload or a shared link.
+// The question, the marks and the filters are kept in the address, for a reload or a shared link.
 view Page(
   edit issue: Issue = :repairs,
   edit court: Court = :saltmarket,
   edit date: Date = reports.last_day,
+  edit needs: Text = "",
   edit facts: Text = "",
   edit every_fact: Bool = false,
   edit favorable: Bool = false,
 ) at "/" {
-  live question = Question { issue: @issue, court: @court, date: @date }
+  live question = Question {
+    issue: @issue,
+    court: @court,
+    date: @date,
+    marked: address.read_needs(@needs),
+  }
+
   live filters = Filters {
     facts: address.read_facts(@facts, @issue),
     needs_every_fact: @every_fact,
@@ -42,6 +49,12 @@ view Page(
     @favorable = chosen.only_favorable
   }
 
+  fn toggle_need(point: Point) {
+    marked = @question.marked
+    others = marked.filter(other => other != point)
+    @needs = address.write_needs(if marked.has(point) { others } else { others + [point] })
+  }
+
   <title>"{@issue.title} · Cases That Still Stand"</title>
   <div class="page">
     <header class="masthead">
@@ -54,7 +67,7 @@ view Page(
       <CitationMap issue={@issue} court={edit @court} date={@date} results={@results}>
         <Timeline issue={@issue} date={edit @date}/>
       </CitationMap>
-      <Answers question={@question} results={@results}/>
+      <Answers question={@question} results={@results} on.mark={toggle_need(value)}/>
       <FilterBar
         issue={@issue}
         filters={@filters}

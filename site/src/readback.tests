@@ -1,7 +1,7 @@
 // Reads the page as the page tests need to.
 import json
 import test_tabs { BrowserTab, css }
-import ./law/topics { Issue }
+import ./law/topics { Issue, Point }
 
 // Returns the first party's name in each case that `selector` matches, such as "Harlow Pike".
 pub fn parties(tab: BrowserTab, selector: Str) -> Text {
@@ -9,6 +9,17 @@ pub fn parties(tab: BrowserTab, selector: Str) -> Text {
 }
 
 pub fn pile(tab: BrowserTab, standing: Str) -> Text { parties(tab, ".pile-{standing} h3") }
+
+// Presses "She needs this" under each of the points.
+pub fn toggle_needs(tab: BrowserTab, points: [Point]) {
+  for point in points { tab.click("She needs this: {point.name}") }
+}
+
+// The points whose "She needs this" is pressed.
+pub fn marked(tab: BrowserTab) -> List<Point> {
+  questions = tab.texts(css(".answers div:has([aria-pressed=true]) dt"))
+  Point.all.filter(point => questions.has(point.question))
+}
 
 // The text that the page keeps in storage when one issue has a shortlist.
 pub fn saved_shortlist(issue: Issue, ids: List<Text>) -> Text {

@@ -95,7 +95,7 @@ pub fn answers(judged: [Judged], question: Question) -> List<Part> {
     )
   }
 
-  [part(".answers dd", given)]
+  [part(".answers .answer", given)]
 }
 
 // `ids` are the cases on her list, which may not have been decided yet.

@@ -6,7 +6,11 @@ import ./overruling { Chain, chains, covers_every_support, covers_every_way, exp
 import ./topics { Issue, Point }
 import ./treatments { treatments }
 
-pub data Question { issue: Issue, court: Court, date: Date }
+// `marked` has the points that her tenant needs, and may have some from other issues.
+pub data Question { issue: Issue, court: Court, date: Date, marked: List<Point> = [] }
+
+// The marked points of this issue, in the order of its answers.
+pub fn Question.needs(self) -> List<Point> { @issue.points().filter(point => @marked.has(point)) }
 
 pub table Standing | title: Str {
   binding          | "Binding"

@@ -8,7 +8,7 @@
 .answers > div {
   --tone: var(--faint);
   display: grid;
-  align-content: space-between;
+  grid-template-rows: 1fr auto auto;
   gap: 0.1rem;
   padding-left: 0.7rem;
   border-left: 3px solid var(--tone);
@@ -19,6 +19,18 @@
 dt { color: var(--ink); font-size: 0.87rem; font-weight: 400; line-height: 1.3 }
 dd { margin: 0; color: var(--faint); font: 0.98rem/1.3 var(--font-heading) }
 b { margin-right: 0.25rem; color: var(--tone); font-size: 1.2rem }
+
+.need {
+  margin-top: 0.2rem;
+  border: 1px solid var(--rule);
+  background: none;
+  color: var(--ink);
+  font-family: var(--font-sans);
+  font-weight: 400;
+}
+
+.need:hover { border-color: var(--ink) }
+.need[aria-pressed=true] { border-color: var(--ink); background: var(--ink); color: var(--sheet) }
 
 @media (width < 46rem) {
   .answers { grid-template-columns: repeat(2, minmax(0, 1fr)) }

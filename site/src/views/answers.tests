@@ -1,8 +1,9 @@
 import test_tabs { css, open_tab }
+import ../readback { marked, toggle_needs }
 
 with test_tabs
 
-fn answers_at(address: Str) -> List<Text> { open_tab(address).texts(css(".answers dd")) }
+fn answers_at(address: Str) -> List<Text> { open_tab(address).texts(css(".answers .answer")) }
 
 test "each point is answered by the highest and latest case that binds, whatever the filters" {
   expected: List<Text> = ["Yes Castellan", "Yes Okafor", "Yes Marsh", "No Greyfriars"]
@@ -27,4 +28,25 @@ test "an answer has the color of the side that it favors" {
   expect tab.texts(css(".answers .for-tenant b")) == ["Yes", "Yes", "Yes"]
   expect tab.texts(css(".answers .for-landlord dt"))
     == ["May she spend the rent that she holds back?"]
+}
+
+test "each answer can be marked and unmarked, and the marks are in the address" {
+  tab = open_tab("/")
+  expect tab.texts(css(".need")) == List.filled(4, "She needs this") and marked(tab) == []
+  toggle_needs(tab, [:damp, :notice])
+  expect marked(tab) == [:notice, :damp] and tab.address() == "/?needs=notice.damp"
+  toggle_needs(tab, [:notice])
+  expect marked(tab) == [:damp] and tab.address() == "/?needs=damp"
+  toggle_needs(tab, [:damp])
+  expect marked(tab) == [] and tab.address() == "/"
+}
+
+test "marking one issue's point leaves another's marks, and so does clearing the filters" {
+  tab = open_tab("/?needs=sale.nonsense.damp.damp&favorable=true")
+  expect marked(tab) == [:damp]
+  toggle_needs(tab, [:damp, :notice])
+  tab.click("Clear filters")
+  expect marked(tab) == [:notice] and not tab.is_visible("Clear filters")
+  tab.type("Issue", "eviction after a complaint")
+  expect marked(tab) == [:sale]
 }
