@@ -4,6 +4,7 @@ import ./law/findings { Finding, Ruling }
 import ./law/search { Results }
 import ./law/shortlist { Shortfall, support, supporting_points }
 import ./reports/reports { library }
+import ./wording { not_needed }
 
 // A saved id may name a case that these reports don't have.
 pub fn name_of(id: Str) -> Text { library.cases.get(id)?.name else "Unknown case" }
@@ -24,6 +25,7 @@ pub fn worth(results: Results, id: Str) -> Text {
 
   given = support(results, id)
   if given == :lost { return "No longer supports her" }
+  if given == :unneeded { return not_needed }
   if given == :blocked { return "Her court can’t follow it" }
 
   points = supporting_points(results, finding).map(point => point.term())

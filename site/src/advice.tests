@@ -6,7 +6,7 @@ import ./law/plain { suggestions }
 import ./law/search { Filters, search }
 import ./law/shortlist { Shortlist }
 import ./law/topics { Issue }
-import ./readback { parties }
+import ./readback { memo, parties, picks, progress }
 import ./screen
 
 with test_tabs
@@ -18,18 +18,6 @@ fn suggested_at(address: Str) -> BrowserTab {
   tab = open_tab(address)
   tab.click("Suggest cases")
   tab
-}
-
-// Every line of the listed cases, in order.
-fn picks(tab: BrowserTab) -> List<Text> { tab.texts(css(".pick h3, .pick p")) }
-
-fn progress(tab: BrowserTab) -> Text { tab.texts(css(".progress")).join("") }
-
-fn memo(tab: BrowserTab) -> Text {
-  tab.click("Write memo")
-  tab.click("Copy")
-  tab.click("Close")
-  tab.copied() else panic("it was copied")
 }
 
 test "Kaur isn't suggested in Saltmarket, but she may list it, and it counts in Fenwick" {

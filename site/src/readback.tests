@@ -10,6 +10,18 @@ pub fn parties(tab: BrowserTab, selector: Str) -> Text {
 
 pub fn pile(tab: BrowserTab, standing: Str) -> Text { parties(tab, ".pile-{standing} h3") }
 
+// Every line of the listed cases, in order.
+pub fn picks(tab: BrowserTab) -> List<Text> { tab.texts(css(".pick h3, .pick p")) }
+
+pub fn progress(tab: BrowserTab) -> Text { tab.texts(css(".progress")).join("") }
+
+pub fn memo(tab: BrowserTab) -> Text {
+  tab.click("Write memo")
+  tab.click("Copy")
+  tab.click("Close")
+  tab.copied() else panic("it was copied")
+}
+
 // Presses "She needs this" under each of the points.
 pub fn toggle_needs(tab: BrowserTab, points: [Point]) {
   for point in points { tab.click("She needs this: {point.name}") }

@@ -133,6 +133,7 @@ pub fn shortfall(judged: [Judged], ids: [Text]) -> List<Text> {
 pub fn worth(judged: [Judged], id: Str) -> Text {
   found = judged.first_where(it => it.case.id == id) else return "Not yet decided on this date"
   if found.won_by(:tenant).is_empty() { return "No longer supports her" }
+  if not found.counts_for(:tenant) { return "Not on a point that she needs" }
   points = found.usable(judged).map(point => point.term()).join(" and ")
   if points.is_empty() { return "Her court can’t follow it" }
   if found.standing == :binding { "Binding on {points}" } else { "Persuasive on {points}" }

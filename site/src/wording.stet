@@ -22,6 +22,8 @@ pub table for_side(side: Side) -> Str {
   :landlord => "for the landlord"
 }
 
+pub const not_needed = "Not on a point that she needs"
+
 pub fn count_against(count: Int) -> Text {
   if count == 0 { return "No binding case goes the other way" }
   "{count.with_noun("binding case goes", "binding cases go")} the other way"

@@ -89,9 +89,10 @@ test "support and suggestions agree with the model" (
   court: Court,
   year: Year,
   filters: Filters,
+  marked: List<Point>,
 ) {
   written = history(drafts)
-  question = Question { issue: :repairs, court, date: day("{year}-06-15") }
+  question = Question { issue: :repairs, court, date: day("{year}-06-15"), marked }
   results = search(library_of(written), question, filters)
   judged = judge(written, question, filters)
   for it in judged {
@@ -100,6 +101,8 @@ test "support and suggestions agree with the model" (
 
     due: Support = if it.won_by(:tenant).is_empty() {
       :lost
+    } else if not it.counts_for(:tenant) {
+      :unneeded
     } else if it.usable(judged).is_empty() {
       :blocked
     } else if it.standing == :binding {

@@ -8,10 +8,13 @@ import ./topics { Point }
 
 // `left` and `fallen` are the case's holdings on the issue. `toppled` are those of the fallen that
 // no court has named. `doubts` has the points that were doubted, each with the case that did so.
+// `wanted` are those of `left` that she needs, or all of them if she has marked none of the
+// issue's.
 pub data Judged {
   case: Case,
   standing: Standing,
   left: List<Holding>,
+  wanted: List<Holding>,
   fallen: List<Holding>,
   toppled: List<Holding>,
   doubts: List<(Point, Case)>,
@@ -20,6 +23,15 @@ pub data Judged {
 
 pub fn Judged.won_by(self, side: Side) -> List<Holding> {
   @left.filter(holding => holding.favors == side)
+}
+
+pub fn Judged.counts_for(self, side: Side) -> Bool {
+  @wanted.any(holding => holding.favors == side)
+}
+
+// The issue's marked points, in the order of its answers.
+pub fn needed(question: Question) -> List<Point> {
+  Point.all.filter(point => point.issue == question.issue and question.marked.has(point))
 }
 
 // Returns the cases that had been decided on the issue, with the strongest first.
@@ -55,7 +67,9 @@ pub fn judge(cases: [Case], question: Question, filters: Filters) -> List<Judged
         .filter(cited => cited.case == case.id)
         .map(cited => (cited.point, later))
     )
-    judged.push(Judged { case, standing, left, fallen, toppled, doubts, is_shown })
+    needs = needed(question)
+    wanted = if needs.is_empty() { left } else { left.filter(holding => needs.has(holding.point)) }
+    judged.push(Judged { case, standing, left, wanted, fallen, toppled, doubts, is_shown })
   }
 
   judged
@@ -91,7 +105,9 @@ pub fn blocker(judged: [Judged], point: Point) -> Case? {
 
 // The points on which one of the judged cases supports her.
 pub fn Judged.usable(self, judged: [Judged]) -> List<Point> {
-  @won_by(:tenant).map(holding => holding.point).filter(point => blocker(judged, point) is none)
+  @wanted
+    .filter(holding => holding.favors == :tenant and blocker(judged, holding.point) is none)
+    .map(holding => holding.point)
 }
 
 // What Suggest may add to `ids`, best first.

@@ -1,11 +1,11 @@
 // Narrows the cases to those that the student wants, and keeps sight of those that she doesn't.
 import time { Date }
-import ./cases { Case, Library }
+import ./cases { Case, Library, Side }
 import ./courts { binds }
 import ./findings {
   Finding, Question, Standing, describes, find, is_complete, on_point, stands_for,
 }
-import ./topics { Fact }
+import ./topics { Fact, Point }
 
 pub data Filters {
   facts: List<Fact> = [],
@@ -20,6 +20,8 @@ pub data Results {
   // These two are about everything that was found, whatever the filters hide.
   binding_against: List<Finding>,
   strongest_against: Finding?,
+  // The issue's points that she has marked, in the order of its answers.
+  needs: List<Point>,
 }
 
 pub fn shared_facts(case: Case, facts: [Fact]) -> Int { facts.count(fact => case.facts.has(fact)) }
@@ -70,6 +72,7 @@ pub fn search(library: Library, question: Question, filters: Filters) -> Results
     shown: found.filter(finding => filters.keep(finding)),
     binding_against: binding_against(library, question),
     strongest_against: strongest_against(library, question, filters.facts),
+    needs: question.needs(),
     found,
   }
 }
@@ -120,6 +123,16 @@ pub fn Results.count_of(self, standing: Standing) -> Int {
 
 pub fn Results.hidden_against(self) -> Int {
   @binding_against.count(finding => not @shown.has(finding))
+}
+
+// Until she has marked one of the issue's points, they all matter.
+pub fn Results.matters(self, point: Point) -> Bool { @needs.is_empty() or @needs.has(point) }
+
+// Whether the case has a standing point for `side` that matters to her.
+pub fn Results.counts_for(self, finding: Finding, side: Side) -> Bool {
+  finding.rulings.any(
+    ruling => ruling.stands() and ruling.favors == side and @matters(ruling.point)
+  )
 }
 
 pub fn Results.finding(self, id: Str) -> Finding? {

@@ -57,11 +57,13 @@ pub fn Shortlist.move(edit self, id: Str, to: Size) {
   @ids.insert(min(to, @ids.size), moved)
 }
 
-// The points that the case won for the tenant, that still stand, and that aren't answered No.
+// The points that the case won for the tenant, that still stand, that matter to her and that aren't
+// answered No.
 pub fn supporting_points(results: Results, finding: Finding) -> List<Point> {
   claim every point: Point {
     result.has(point)
-      == (answer(results.found, point) is not :settled(:landlord, _)
+      == (results.matters(point)
+        and answer(results.found, point) is not :settled(:landlord, _)
         and any ruling in finding.rulings {
           ruling.point == point and ruling.stands() and ruling.favors == :tenant
         })
@@ -71,6 +73,7 @@ pub fn supporting_points(results: Results, finding: Finding) -> List<Point> {
     .filter(
       ruling => ruling.stands()
         and ruling.favors == :tenant
+        and results.matters(ruling.point)
         and answer(results.found, ruling.point) is not :settled(:landlord, _)
     )
     .map(ruling => ruling.point)
@@ -126,7 +129,8 @@ pub fn Shortlist.shortfall(self, results: Results) -> Shortfall? {
 pub type Support =
   | binding
   | persuasive
-  | blocked  // It has standing points for the tenant, but each of them is answered No.
+  | blocked   // It has standing points for the tenant, but each one that matters is answered No.
+  | unneeded  // It has standing points for the tenant, but she needs none of them.
   | lost
   | undecided
 
@@ -138,6 +142,7 @@ pub fn support(results: Results, id: Str) -> Support {
 
   finding = results.finding(id) else return :undecided
   if not finding.favors(:tenant) { return :lost }
+  if not results.counts_for(finding, :tenant) { return :unneeded }
   if not is_support(results, finding) { return :blocked }
   if finding.standing == :binding { :binding } else { :persuasive }
 }

@@ -40,7 +40,7 @@ footer button { flex: 1 }
 
 .worth, .caution, .shortfall { font-size: 0.82rem; line-height: 1.35 }
 .worth { color: var(--tenant); font-weight: 600 }
-.caution { color: var(--faint) }
+.caution, .gives-unneeded .worth { color: var(--faint) }
 .gives-blocked .worth, .gives-lost .worth, .gives-undecided .worth { color: var(--fallen) }
 
 .toggle {
