@@ -1,8 +1,11 @@
-// What the student should know about a case that she has shortlisted, or a place that's empty.
+// What the student should know about a case that she has shortlisted, a place that's empty, or a
+// point that she needs.
 import ./law/answers { answer }
+import ./law/cover { cover }
 import ./law/findings { Finding, Ruling }
 import ./law/search { Results }
-import ./law/shortlist { Shortfall, support, supporting_points }
+import ./law/shortlist { Shortfall, Shortlist, support, supporting_points }
+import ./law/topics { Point }
 import ./reports/reports { library }
 import ./wording { not_needed }
 
@@ -30,6 +33,18 @@ pub fn worth(results: Results, id: Str) -> Text {
 
   points = supporting_points(results, finding).map(point => point.term())
   "{finding.standing.title} on {points.join(" and ")}"
+}
+
+pub fn cover_line(results: Results, list: Shortlist, point: Point) -> Text {
+  state: Text = match cover(results, list, point) {
+    :settled_against(by) => "settled against her by {library.case(by).party()}"
+    :covered(ids) =>
+      ids.map(id => "{library.case(id).party()} ({support(results, id).name})").join(", ")
+    :not_yet => "not covered yet"
+    :unsupported => "no case supports her"
+  }
+
+  "{point.title}: {state}"
 }
 
 pub fn cautions(results: Results, finding: Finding) -> List<Text> {

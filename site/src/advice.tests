@@ -1,4 +1,5 @@
 // Follows the student through the owner's own examples.
+import json
 import test_tabs { BrowserTab, css, open_tab }
 import ./law/courts { Court }
 import ./law/findings { Question }
@@ -152,6 +153,25 @@ test "on every turning day, Suggest and its reason for an empty place agree with
       best = suggestions(judged, [])
       expect list.ids == best[..min(best.size, 3)]
       expect told(list, results) == screen.shortfall(judged, list.ids)
+    }
+  }
+}
+
+test "on every turning day, however she marks, the lines and the worths agree with the model" {
+  set_time_limit(2m)
+  (issue, court) = (each(Issue.all), each(Court.supreme, Court.kilnhurst, Court.south))
+  list = json.decode<Shortlist>("\{\"ids\": {json.encode(screen.risky_cases(issue))}\}")
+  filters = Filters { facts: issue.facts()[..1] }
+  for date in screen.turning_days(issue) {
+    for marked in screen.markings(issue) {
+      question = Question { issue, court, date, marked }
+      results = search(library, question, filters)
+      judged = screen.judge_reports(question, filters)
+      expect results.needs.map(point => cover_line(results, list, point))
+        == marked.map(point => screen.cover_line(judged, list.ids, point))
+      for it in judged {
+        expect worth(results, it.case.id) == screen.worth(judged, it.case.id)
+      }
     }
   }
 }

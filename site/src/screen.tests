@@ -3,9 +3,9 @@ import test_tabs { BrowserTab, css }
 import time { Date }
 import ./law/cases { Holding, Side }
 import ./law/findings { Question, Standing }
-import ./law/plain { Judged, binding_opponents, blocker, judge, opponents }
+import ./law/plain { Judged, binding_opponents, blocker, judge, needed, opponents }
 import ./law/search { Filters }
-import ./law/topics { Issue }
+import ./law/topics { Issue, Point }
 import ./reports/reports { library }
 
 // The texts that have to show for a selector, in order.
@@ -120,6 +120,23 @@ pub fn shortlist(judged: [Judged], ids: [Text]) -> List<Part> {
   ]
 }
 
+// The shortlist's lines on the points that she needs.
+pub fn needs(judged: [Judged], ids: [Text], question: Question) -> List<Part> {
+  [part(".needs li", needed(question).map(point => cover_line(judged, ids, point)))]
+}
+
+pub fn cover_line(judged: [Judged], ids: [Text], point: Point) -> Text {
+  if blocker(judged, point) is some(by) {
+    return "{point.title}: settled against her by {by.party()}"
+  }
+
+  helpful = judged.filter(it => it.usable(judged).has(point))
+  if helpful.is_empty() { return "{point.title}: no case supports her" }
+  listed = ids.filter_map(id => helpful.first_where(it => it.case.id == id))
+  if listed.is_empty() { return "{point.title}: not covered yet" }
+  "{point.title}: " + listed.map(it => "{it.case.party()} ({it.standing.name})").join(", ")
+}
+
 pub fn shortfall(judged: [Judged], ids: [Text]) -> List<Text> {
   unlisted = judged.filter(it => not ids.has(it.case.id) and not it.usable(judged).is_empty())
   if ids.size == 3 or unlisted.any(it => it.is_shown) { return [] }
@@ -192,6 +209,13 @@ fn first_opponent(judged: [Judged]) -> List<Judged> {
 fn rules(holdings: [Holding]) -> List<Text> { holdings.map(holding => holding.rule) }
 
 fn part(selector: Str, texts: List<Text>) -> Part { Part { selector, texts } }
+
+// Every way of marking the issue's points, beginning with none.
+pub fn markings(issue: Issue) -> List<List<Point>> {
+  var ways: List<List<Point>> = [[]]
+  for point in issue.points() { ways.append(ways.map(way => way + [point])) }
+  ways
+}
 
 // The day of each decision on the issue, and the day before it.
 pub fn turning_days(issue: Issue) -> List<Date> {

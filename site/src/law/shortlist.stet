@@ -83,6 +83,10 @@ fn is_support(results: Results, finding: Finding) -> Bool {
   not supporting_points(results, finding).is_empty()
 }
 
+pub fn helps_on(results: Results, id: Str, point: Point) -> Bool {
+  results.finding(id) is some(finding) and supporting_points(results, finding).has(point)
+}
+
 // The cases that pass the filters and support her, best first. Among those that bind, and among
 // those that don't, a case that also has a point against her comes last.
 pub fn Shortlist.candidates(self, results: Results) -> List<Finding> {

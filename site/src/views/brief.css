@@ -16,6 +16,11 @@ footer button { flex: 1 }
 
 .picks { display: flex; flex-direction: column; gap: 0.45rem }
 
+.needs { display: grid; gap: 0.15rem; font-size: 0.82rem; line-height: 1.35 }
+.needs li { margin: 0; padding-left: 0.5rem; border-left: 3px solid var(--rule) }
+.needs .is-covered { border-color: var(--tenant) }
+.needs .is-lost { border-color: var(--landlord) }
+
 .vacancy {
   display: flex;
   align-items: baseline;

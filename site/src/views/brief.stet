@@ -3,9 +3,10 @@ import icons { Icon }
 import extra/sortable { Sortable }
 import widgets/toasts
 import ../advice
+import ../law/cover { cover }
 import ../law/findings { Finding, Question }
 import ../law/search { Results }
-import ../law/shortlist { places, support }
+import ../law/shortlist { Shortlist, places, support }
 import ../law/topics { Issue }
 import ../memo
 import ../reports/reports { library }
@@ -26,6 +27,7 @@ pub view Brief(question: Question, results: Results) {
         <small class="progress">"{@list.count_supporting(results)} of {places} in support"</small>
       </header>
       <div class="picks">
+        if not results.needs.is_empty() { <Needs list={@list} results={results}/> }
         if not @list.ids.is_empty() {
           <Sortable
             items={@list.ids}
@@ -68,6 +70,17 @@ pub view Brief(question: Question, results: Results) {
       <MemoDialog text={memo.write(question, results, @list)} on.close={@is_writing_memo = false}/>
     }
   </aside>
+}
+
+view Needs(list: Shortlist, results: Results) {
+  <ul class="needs bare" aria-label="What she needs">
+    for point in results.needs {
+      given = cover(results, list, point)
+      <li class.is-covered={given is :covered(_)} class.is-lost={given is :settled_against(_)}>
+        {advice.cover_line(results, list, point)}
+      </li>
+    }
+  </ul>
 }
 
 view Pick(id: Str, results: Results, on.remove) {
