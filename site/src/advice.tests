@@ -3,7 +3,7 @@ import json
 import test_tabs { BrowserTab, css, open_tab }
 import ./law/courts { Court }
 import ./law/findings { Question }
-import ./law/plain { suggestions }
+import ./law/plain { suggest, suggestions }
 import ./law/search { Filters, search }
 import ./law/shortlist { Shortlist }
 import ./law/topics { Issue }
@@ -157,11 +157,11 @@ test "on every turning day, Suggest and its reason for an empty place agree with
   }
 }
 
-test "on every turning day, however she marks, the lines and the worths agree with the model" {
+test "on every turning day, however she marks, the advice and Suggest agree with the model" {
   set_time_limit(2m)
   (issue, court) = (each(Issue.all), each(Court.supreme, Court.kilnhurst, Court.south))
   list = json.decode<Shortlist>("\{\"ids\": {json.encode(screen.risky_cases(issue))}\}")
-  filters = Filters { facts: issue.facts()[..1] }
+  filters = each(Filters {}, Filters { facts: issue.facts()[..1] })
   for date in screen.turning_days(issue) {
     for marked in screen.markings(issue) {
       question = Question { issue, court, date, marked }
@@ -171,6 +171,14 @@ test "on every turning day, however she marks, the lines and the worths agree wi
         == marked.map(point => screen.cover_line(judged, list.ids, point))
       for it in judged {
         expect worth(results, it.case.id) == screen.worth(judged, it.case.id)
+      }
+
+      for kept in 0..3 {
+        var filled = copy list
+        for id in list.ids[kept..] { filled.remove(id) }
+        filled.fill(results)
+        expect filled.ids == suggest(judged, list.ids[..kept], question)
+        expect told(filled, results) == screen.shortfall(judged, filled.ids)
       }
     }
   }

@@ -2,7 +2,7 @@
 import ./cases { Case, Citation, Holding, Side }
 import ./courts { Court, binds }
 import ./findings { Question, Standing }
-import ./plain { binding_opponents, judge, opponents, suggestions }
+import ./plain { binding_opponents, judge, opponents, suggest, suggestions }
 import ./samples { holds, library_of, sample }
 import ./search { Filters, search }
 import ./shorthand { day }
@@ -115,9 +115,50 @@ test "support and suggestions agree with the model" (
   }
 
   var list = Shortlist()
+  expect list.candidates(results).map(it => it.case.id) == suggestions(judged, [])
   list.fill(results)
-  expect list.ids + list.candidates(results).map(it => it.case.id) == suggestions(judged, [])
+  expect list.ids == suggest(judged, [], question)
+  expect list.candidates(results).map(it => it.case.id) == suggestions(judged, list.ids)
   expect list.count_supporting(results) == list.ids.size
+}
+
+// A case that may rule on any of the four points of repairs, and that a tenant usually wins.
+type WideCase { court: Court, wins: u8, loses: Point?, is_moldy: Bool, is_listed: Bool }
+
+// The low four bits choose among the points of repairs.
+fn points_of(bits: u8) -> List<Point> {
+  [Point.withholding, :notice, :damp, :spending].filter(point => (bits >> Int(point)) & 1 == 1)
+}
+
+test "Suggest agrees with the model when cases cover several points, and she has chosen some" (
+  drafts: List<WideCase>,
+  court: Court,
+  marks: u8,
+  is_filtered: Bool,
+) {
+  var written = List<Case>(), chosen = List<Text>()
+  for index, draft in drafts[..min(drafts.size, 9)] {
+    holdings = points_of(draft.wins)
+      .map(point => holds(point, favors: if draft.loses == point { :landlord } else { :tenant }))
+    facts: List<Fact> = if draft.is_moldy { [:mold] } else { [] }
+    written.push(sample("case {index}", draft.court, 2001 + index, holdings, facts: facts))
+    if draft.is_listed { chosen.push("case {index}") }
+  }
+
+  question = Question { issue: :repairs, court, date: day("2020-01-01"), marked: points_of(~marks) }
+  filters = Filters { facts: if is_filtered { [:mold] } else { [] } }
+  results = search(library_of(written), question, filters)
+  judged = judge(written, question, filters)
+  for kept in 0..=min(chosen.size, 3) {
+    var list = Shortlist()
+    for id in chosen[..kept] {
+      if results.finding(id) is some(finding) { list.add(finding) }
+    }
+
+    due = suggest(judged, list.ids, question)
+    list.fill(results)
+    expect list.ids == due
+  }
 }
 
 test "a doubt changes no pile, count or suggestion" (

@@ -127,6 +127,37 @@ pub fn suggestions(judged: [Judged], ids: [Text]) -> List<Text> {
   best
 }
 
+// The list after Suggest. It writes out every choice of enough cases, and ranks them.
+pub fn suggest(judged: [Judged], ids: [Text], question: Question) -> List<Text> {
+  offered = suggestions(judged, ids)
+  var choices: List<List<Int>> = [[]]
+  for _ in 0..min(3 - ids.size, offered.size) {
+    var longer = List<List<Int>>()
+    for choice in choices {
+      for next in 0..offered.size {
+        if choice.all(place => place < next) { longer.push(choice + [next]) }
+      }
+    }
+
+    choices = longer
+  }
+
+  binding = judged.filter(it => it.standing == :binding).map(it => it.case.id)
+  ranked = choices.sorted_by(choice => {
+    whole = ids + choice.map(place => offered[place])
+    firm = whole.filter(id => binding.has(id))
+    (-covered(judged, whole, question), -covered(judged, firm, question), choice)
+  })
+
+  ids + ranked[0].map(place => offered[place])
+}
+
+// How many of the points that she needs have support from one of `ids`.
+pub fn covered(judged: [Judged], ids: [Text], question: Question) -> Int {
+  supported = judged.filter(it => ids.has(it.case.id)).flat_map(it => it.usable(judged))
+  needed(question).count(point => supported.has(point))
+}
+
 // Strikes out what was overruled, and then whatever rested on that alone, from the oldest case on.
 fn struck_out(decided: [Case]) -> Set<Citation> {
   var struck = Set.of(decided.flat_map(case => case.overrules))

@@ -113,7 +113,35 @@ pub fn Shortlist.fill(edit self, results: Results) {
     if is_support(results, finding) { @ids.has(finding.case.id) }
   }
 
-  for finding in @candidates(results) { @add(finding) }
+  @ids = @best_filling(results, @candidates(results)).ids
+}
+
+// Tries each way of filling the empty places, since taking the best case for one place at a time
+// can leave a point uncovered. A tie goes to the way that has the earlier candidate.
+fn Shortlist.best_filling(self, results: Results, candidates: [Finding]) -> Shortlist {
+  if @is_full() or candidates.is_empty() { return copy self }
+
+  var longer = copy self
+  longer.add(candidates[0])
+  with_first = longer.best_filling(results, candidates[1..])
+  if results.needs.is_empty() { return with_first }
+
+  without = @best_filling(results, candidates[1..])
+  if without.is_full() and without.coverage(results) > with_first.coverage(results) {
+    without
+  } else {
+    with_first
+  }
+}
+
+// How many of the needed points the list covers, and how many it covers with a binding case.
+fn Shortlist.coverage(self, results: Results) -> (Int, Int) {
+  (
+    results.needs.count(point => @ids.any(id => helps_on(results, id, point))),
+    results.needs.count(
+      point => @ids.any(id => helps_on(results, id, point) and support(results, id) == :binding)
+    ),
+  )
 }
 
 // Why an empty place can't be filled.

@@ -53,6 +53,23 @@ test "filling keeps to the filters" {
   expect list.ids == ["distant"]
 }
 
+test "filling passes over the strongest case, if only two others can cover every point" {
+  library = library_of([
+    sample("left", :south, 2001, [holds(:withholding), holds(:notice)]),
+    sample("right", :south, 2002, [holds(:damp), holds(:spending)]),
+    sample("middle", :supreme, 2003, [holds(:notice), holds(:spending)]),
+  ])
+
+  marked = Point.all.filter(point => point.issue == :repairs)
+  question = Question { issue: :repairs, court: :kilnhurst, date: day("2020-01-01"), marked }
+  found = search(library, question, Filters {})
+
+  // Her own choice covers nothing, and leaves two places.
+  var list = json.decode<Shortlist>(`{"ids": ["own"]}`)
+  list.fill(found)
+  expect list.ids == ["own", "right", "left"]
+}
+
 test "a case stops counting when its point for the tenant falls, though it still binds" {
   list = shortlist_of(["doomed", "clean", "local"], "2005-01-01")
   expect list.ids.map(id => support(results("2003-01-01"), id)) == [:binding, :binding, :undecided]
