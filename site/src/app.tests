@@ -2,7 +2,7 @@ import test_tabs { BrowserTab, css, open_tab, wait }
 import ./law/plain { Judged }
 import ./law/shorthand { day }
 import ./law/topics { Fact }
-import ./readback { parties, pile, saved_shortlist }
+import ./readback { marked, parties, pile, saved_shortlist }
 import ./screen { turning_days }
 
 with test_tabs
@@ -130,7 +130,7 @@ fn judge_what_she_asked(tab: BrowserTab) -> List<Judged> {
 
   written = tab.address().cut_text("date=").1
   date = if written is some(rest) { day(rest.cut('&').0) } else { reports.last_day }
-  screen.judge_reports(Question { issue, court, date }, filters)
+  screen.judge_reports(Question { issue, court, date, marked: marked(tab) }, filters)
 }
 
 test "each pile says what it means, and a card gives its court, its date and a mark for each point" {

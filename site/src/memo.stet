@@ -5,7 +5,7 @@ import ./law/findings { Finding, Question, Ruling }
 import ./law/search { Results }
 import ./law/shortlist { Shortlist }
 import ./reports/reports { library }
-import ./wording { count_against, long_date, steps }
+import ./wording { count_against, long_date, not_needed, steps }
 
 pub fn write(question: Question, results: Results, list: Shortlist) -> Text {
   heading = "MEMO: {question.issue.phrase}\nBefore the {question.court.title}, "
@@ -26,14 +26,15 @@ fn pick(results: Results, id: Str) -> Text {
 fn against(results: Results) -> List<Text> {
   strongest = results.strongest_against else return ["No case that stands goes against her."]
   others = results.binding_against.filter(finding => finding != strongest)
-  ["{count_against(results.binding_against.size)}.", "Strongest: {opponent(strongest)}"]
-    + others.map(finding => "Also: {opponent(finding)}")
+  ["{count_against(results.binding_against.size)}.", "Strongest: {opponent(results, strongest)}"]
+    + others.map(finding => "Also: {opponent(results, finding)}")
 }
 
-fn opponent(finding: Finding) -> Text {
-  heading = "{title(finding)}, {finding.standing.title.lower_ascii()}"
+fn opponent(results: Results, finding: Finding) -> Text {
+  var lines: List<Text> = ["{title(finding)}, {finding.standing.title.lower_ascii()}"]
+  if results.is_beside_the_point(finding, :landlord) { lines.push("{not_needed}.") }
   quoted = won_by(finding, :landlord)
-  ([heading] + quoted.map(quote) + quoted.flat_map(advice.doubts)).join("\n")
+  (lines + quoted.map(quote) + quoted.flat_map(advice.doubts)).join("\n")
 }
 
 fn title(finding: Finding) -> Text { "{finding.case.name} {finding.case.reference()}" }

@@ -93,8 +93,9 @@ test "every memo names each binding case against her, and quotes only rulings th
 
   // No case has all of an issue's facts, so these hide everything.
   filters = Filters { facts: issue.facts(), needs_every_fact: true, only_favorable: true }
+  marked = each(screen.markings(issue))
   for date in screen.turning_days(issue) {
-    question = Question { issue, court, date }
+    question = Question { issue, court, date, marked }
     results = search(library, question, filters)
     expect results.shown.is_empty()
 
@@ -139,7 +140,7 @@ fn entry(judged: Judged) -> Text {
   case = judged.case
   doubts = judged.won_by(:landlord).flat_map(holding => screen.doubts(judged, holding))
   "{case.name} [{case.decided.year}] {case.court.code}, {judged.standing.name}\n"
-    + (quotes(judged, :landlord) + doubts).join("\n")
+    + (screen.aside(judged).map(line => "{line}.") + quotes(judged, :landlord) + doubts).join("\n")
 }
 
 fn quotes(judged: Judged, side: Side) -> List<Text> {

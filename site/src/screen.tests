@@ -39,6 +39,7 @@ pub fn against_her(judged: [Judged]) -> List<Part> {
     part(".against footer b", [other_way(judged)]),
     part(".against li", binding.map(it => it.case.name)),
     part(".shortlist + .against h3", strongest.map(it => it.case.name)),
+    part(".against .aside", strongest.flat_map(aside)),
     part(".against .rule", strongest.flat_map(it => rules(it.won_by(:landlord)))),
     part(
       ".against:has(.is-binding) h3",
@@ -49,8 +50,14 @@ pub fn against_her(judged: [Judged]) -> List<Part> {
 
 // This only shows on a narrow screen.
 pub fn dock(judged: [Judged]) -> List<Part> {
-  named = first_opponent(judged).map(it => "Strongest against: {it.case.party()} ").join("")
-  [part(".dock .versus", ["{named}{other_way(judged)}"])]
+  named =
+    first_opponent(judged).flat_map(it => ["Strongest against: {it.case.party()}"] + aside(it))
+  [part(".dock .versus", [(named + [other_way(judged)]).join(" ")])]
+}
+
+// What's said under a case against her, if anything.
+pub fn aside(opponent: Judged) -> List<Text> {
+  if opponent.counts_for(:landlord) { [] } else { ["Not on a point that she needs"] }
 }
 
 pub fn piles(judged: [Judged]) -> List<Part> {

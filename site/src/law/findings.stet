@@ -37,6 +37,10 @@ pub fn Finding.favors(self, side: Side) -> Bool {
   @rulings.any(ruling => ruling.stands() and ruling.favors == side)
 }
 
+pub fn Finding.wins_any(self, points: [Point], side: Side) -> Bool {
+  @rulings.any(ruling => ruling.stands() and ruling.favors == side and points.has(ruling.point))
+}
+
 // Whom the case favors on one point, if it has a ruling there that stands.
 pub fn Finding.side_on(self, point: Point) -> Side? {
   claim (result is none)

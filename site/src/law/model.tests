@@ -63,9 +63,10 @@ test "the search agrees with the model" (
   court: Court,
   year: Year,
   filters: Filters,
+  marked: List<Point>,
 ) {
   written = history(drafts)
-  question = Question { issue: :repairs, court, date: day("{year}-06-15") }
+  question = Question { issue: :repairs, court, date: day("{year}-06-15"), marked }
   results = search(library_of(written), question, filters)
   judged = judge(written, question, filters)
 

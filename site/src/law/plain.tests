@@ -84,9 +84,11 @@ pub fn judge(cases: [Case], question: Question, filters: Filters) -> List<Judged
     .reversed()
 }
 
-// The cases with a standing point for the landlord, in the order that they're given.
+// The cases with a standing point for the landlord. Those on a point that she needs come first, and
+// otherwise they're in the order that they're given.
 pub fn opponents(judged: [Judged]) -> List<Judged> {
-  judged.filter(it => not it.won_by(:landlord).is_empty())
+  all = judged.filter(it => not it.won_by(:landlord).is_empty())
+  all.filter(it => it.counts_for(:landlord)) + all.filter(it => not it.counts_for(:landlord))
 }
 
 // Those of them that bind, from the oldest.

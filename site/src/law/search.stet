@@ -5,6 +5,7 @@ import ./courts { binds }
 import ./findings {
   Finding, Question, Standing, describes, find, is_complete, on_point, stands_for,
 }
+import ./overruling { has_fallen }
 import ./topics { Fact, Point }
 
 pub data Filters {
@@ -101,16 +102,20 @@ fn strongest_against(library: Library, question: Question, facts: [Fact]) -> Fin
   claim is_strongest_against(library, question, facts, result)
   claim if result is some(strongest) { find(library, question).has(strongest) }
 
-  // A case that merely persuades is never shown as her worst threat while one that binds exists.
+  // A case that merely persuades is never shown as her worst threat while one that binds exists,
+  // unless it's against her on a point that she needs, and the one that binds isn't.
   claim every case in on_point(library, question) {
     if binds_against(library, case, question) {
-      result is some(strongest) and binds(strongest.case.court, question.court)
+      result is some(strongest)
+        and (binds(strongest.case.court, question.court)
+          or (threatens(library, strongest.case, question)
+            and not threatens(library, case, question)))
     }
   }
 
   find(library, question)
     .filter(finding => finding.favors(:landlord))
-    .max_by(finding => strength(finding, facts))
+    .max_by(finding => (finding.wins_any(question.needs(), :landlord), strength(finding, facts)))
 }
 
 pub fn Results.shown_as(self, standing: Standing) -> List<Finding> {
@@ -128,11 +133,9 @@ pub fn Results.hidden_against(self) -> Int {
 // Until she has marked one of the issue's points, they all matter.
 pub fn Results.matters(self, point: Point) -> Bool { @needs.is_empty() or @needs.has(point) }
 
-// Whether the case has a standing point for `side` that matters to her.
-pub fn Results.counts_for(self, finding: Finding, side: Side) -> Bool {
-  finding.rulings.any(
-    ruling => ruling.stands() and ruling.favors == side and @matters(ruling.point)
-  )
+// Whether she has marked some points, and the case stands for `side` on none of them.
+pub fn Results.is_beside_the_point(self, finding: Finding, side: Side) -> Bool {
+  not @needs.is_empty() and not finding.wins_any(@needs, side)
 }
 
 pub fn Results.finding(self, id: Str) -> Finding? {
@@ -331,9 +334,20 @@ spec fn is_strongest_against(
     and stands_for(library, strongest.case, question, :landlord)
     and every case in cases {
       if stands_for(library, case, question, :landlord) {
-        weight(case, question, facts) <= weight(strongest.case, question, facts)
+        (threatens(library, case, question), weight(case, question, facts))
+          <= (threatens(library, strongest.case, question), weight(strongest.case, question, facts))
       }
     }
+}
+
+// The case has a standing point for the landlord that she has marked.
+spec fn threatens(library: Library, case: Case, question: Question) -> Bool {
+  any holding in case.holdings {
+    holding.point.issue == question.issue
+      and question.marked.has(holding.point)
+      and holding.favors == :landlord
+      and not has_fallen(library, case.cite(holding.point), question.date)
+  }
 }
 
 spec fn weight(case: Case, question: Question, facts: [Fact]) -> (Bool, Int, Int, Date) {

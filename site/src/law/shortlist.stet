@@ -174,7 +174,7 @@ pub fn support(results: Results, id: Str) -> Support {
 
   finding = results.finding(id) else return :undecided
   if not finding.favors(:tenant) { return :lost }
-  if not results.counts_for(finding, :tenant) { return :unneeded }
+  if results.is_beside_the_point(finding, :tenant) { return :unneeded }
   if not is_support(results, finding) { return :blocked }
   if finding.standing == :binding { :binding } else { :persuasive }
 }

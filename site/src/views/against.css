@@ -8,6 +8,7 @@
 
 .eyebrow { color: var(--landlord) }
 h3 { font-size: 1.2rem; font-style: italic; line-height: 1.2 }
+.aside { font-size: 0.82rem; font-weight: 600; line-height: 1.35 }
 .none { color: var(--faint) }
 
 footer { display: contents; font-size: 0.87rem }

@@ -1,5 +1,5 @@
 import ../law/search { Results }
-import ../wording { count_against, long_date }
+import ../wording { count_against, long_date, not_needed }
 import ./reading { CaseLink }
 import ./ruling { RulingNote }
 
@@ -13,6 +13,7 @@ pub view CaseAgainst(results: Results) {
         <small>
           "{strongest.standing.title} · {case.court.short_title} · {long_date(case.decided)}"
         </small>
+        if results.is_beside_the_point(strongest, :landlord) { <p class="aside">{not_needed}</p> }
       </header>
       for ruling in strongest.rulings if ruling.stands() and ruling.favors == :landlord {
         <RulingNote ruling={ruling} standing={strongest.standing}/>

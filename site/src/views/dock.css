@@ -24,7 +24,8 @@
   }
 }
 
-b { display: block }
+b, small { display: block }
+small { font-size: inherit }
 .for { flex: none }
 .for b { color: var(--tenant) }
 .versus { text-align: right }

@@ -2,7 +2,7 @@ import ../law/search { Results }
 import ../law/shortlist { places }
 import ../law/topics { Issue }
 import ../shortlists
-import ../wording { count_against }
+import ../wording { count_against, not_needed }
 
 // On a narrow screen the shortlist is below the piles, so this keeps the gist of it in view.
 pub view Dock(issue: Issue, results: Results) {
@@ -14,6 +14,7 @@ pub view Dock(issue: Issue, results: Results) {
     <span class="versus">
       if results.strongest_against is some(strongest) {
         <b>"Strongest against: " <i>{strongest.case.party()}</i></b>
+        if results.is_beside_the_point(strongest, :landlord) { <small>{not_needed}</small> }
       }
       {count_against(results.binding_against.size)}
     </span>
