@@ -77,7 +77,7 @@ view Page(
       <Piles question={@question} results={@results} facts={@filters.facts}/>
       <Dock issue={@issue} results={@results}/>
     </main>
-    <Brief question={@question} results={@results}/>
+    <Brief question={@question} results={@results} facts={@filters.facts}/>
     <Report question={@question} results={@results}/>
     <toasts.ToastList/>
     <tooltips.Tooltips/>

@@ -71,6 +71,7 @@ test "the guide opens and closes" {
   tab = open_tab("/")
   tab.click("How precedent works here")
   expect tab.is_visible("Cases fall point by point.")
+  expect tab.is_visible("Mark what she needs to win.")
   tab.click("Got it")
   expect not tab.is_visible("Cases fall point by point.")
 }

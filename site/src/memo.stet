@@ -1,18 +1,36 @@
 // Writes up the shortlist for a supervisor. A memo always has the cases against her too.
 import ./advice
+import ./law/answers { answer }
 import ./law/cases { Side }
 import ./law/findings { Finding, Question, Ruling }
 import ./law/search { Results }
 import ./law/shortlist { Shortlist }
+import ./law/topics { Fact }
 import ./reports/reports { library }
-import ./wording { count_against, long_date, not_needed, steps }
+import ./wording { count_against, long_date, not_needed, steps, verdict }
 
-pub fn write(question: Question, results: Results, list: Shortlist) -> Text {
+pub fn write(question: Question, results: Results, list: Shortlist, facts: [Fact]) -> Text {
   heading = "MEMO: {question.issue.phrase}\nBefore the {question.court.title}, "
     + "on the law of {long_date(question.date)}"
-  var paragraphs: List<Text> = [heading, "SHORTLIST"]
+  var paragraphs = [heading] + needs(results, list, facts) + ["SHORTLIST"]
   for place, id in list.ids { paragraphs.push("{place + 1}. {pick(results, id)}") }
   (paragraphs + ["AGAINST THE TENANT"] + against(results)).join("\n\n")
+}
+
+fn needs(results: Results, list: Shortlist, facts: [Fact]) -> List<Text> {
+  if results.needs.is_empty() { return [] }
+
+  var paragraphs: List<Text> = ["WHAT SHE NEEDS"]
+  for point in results.needs {
+    given = verdict(answer(results.found, point))
+    paragraphs.push("{point.question} {given}.\n{advice.cover_line(results, list, point)}")
+  }
+
+  if not facts.is_empty() {
+    paragraphs.push("Her facts: {facts.map(fact => fact.title).join(", ")}")
+  }
+
+  paragraphs
 }
 
 fn pick(results: Results, id: Str) -> Text {

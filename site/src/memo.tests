@@ -100,7 +100,7 @@ test "every memo names each binding case against her, and quotes only rulings th
     expect results.shown.is_empty()
 
     judged = screen.judge_reports(question, filters)
-    text = write(question, results, list)
+    text = write(question, results, list, filters.facts)
     (hers, theirs) = text.cut_text("\n\nAGAINST THE TENANT\n\n")
     listed = ids.filter_map(id => judged.first_where(it => it.case.id == id))
     quoted = hers.lines().filter(line => line.starts_with("“")).map(line => Text(line))
@@ -117,7 +117,7 @@ test "whichever case she lists, its memo gives its worth and each warning that's
     judged = screen.judge_reports(question, Filters {})
     for listed in judged {
       list = json.decode<Shortlist>("\{\"ids\": [{json.encode(listed.case.id)}]\}")
-      hers = write(question, results, list).cut_text("AGAINST THE TENANT").0
+      hers = write(question, results, list, []).cut_text("AGAINST THE TENANT").0
       expect hers.lines().has("{screen.worth(judged, listed.case.id)}.")
       signs = ["against her", "fallen", "other way", "Doubted"]
       warnings = hers.lines().filter(line => signs.any(words => line.contains(words)))

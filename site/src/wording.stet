@@ -1,5 +1,6 @@
 // Phrases that more than one part of the page uses.
 import time { Date }
+import ./law/answers { Answer }
 import ./law/cases { Side }
 import ./law/courts { Court, binds }
 import ./law/overruling { Chain }
@@ -20,6 +21,14 @@ pub fn listed(items: [Text]) -> Text {
 pub table for_side(side: Side) -> Str {
   :tenant   => "for the tenant"
   :landlord => "for the landlord"
+}
+
+pub table verdict(given: Answer) -> Str {
+  :settled(:tenant, _)   => "Yes"
+  :settled(:landlord, _) => "No"
+  :leaning(:tenant, _)   => "Open, leans yes"
+  :leaning(:landlord, _) => "Open, leans no"
+  :split or :unheard     => "Open"
 }
 
 pub const not_needed = "Not on a point that she needs"

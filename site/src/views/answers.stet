@@ -1,8 +1,9 @@
 import icons { Icon }
-import ../law/answers { Answer, answer }
+import ../law/answers { answer }
 import ../law/findings { Question }
 import ../law/search { Results }
 import ../law/topics { Point }
+import ../wording { verdict }
 import ./reading { CaseLink }
 
 // This goes by every case that was found, so no filter changes it.
@@ -39,12 +40,4 @@ pub view Answers(question: Question, results: Results, on.mark: Point) {
       </div>
     }
   </dl>
-}
-
-table verdict(given: Answer) -> Str {
-  :settled(:tenant, _)   => "Yes"
-  :settled(:landlord, _) => "No"
-  :leaning(:tenant, _)   => "Open, leans yes"
-  :leaning(:landlord, _) => "Open, leans no"
-  :split or :unheard     => "Open"
 }

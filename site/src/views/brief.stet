@@ -7,7 +7,7 @@ import ../law/cover { cover }
 import ../law/findings { Finding, Question }
 import ../law/search { Results }
 import ../law/shortlist { Shortlist, places, support }
-import ../law/topics { Issue }
+import ../law/topics { Fact, Issue }
 import ../memo
 import ../reports/reports { library }
 import ../shortlists
@@ -15,7 +15,7 @@ import ./against { CaseAgainst }
 import ./memo_dialog { MemoDialog }
 import ./reading { CaseLink }
 
-pub view Brief(question: Question, results: Results) {
+pub view Brief(question: Question, results: Results, facts: [Fact]) {
   var is_writing_memo = false
   live list = shortlists.of(question.issue)
   issue = question.issue
@@ -67,7 +67,10 @@ pub view Brief(question: Question, results: Results) {
     </section>
     <CaseAgainst results={results}/>
     if @is_writing_memo {
-      <MemoDialog text={memo.write(question, results, @list)} on.close={@is_writing_memo = false}/>
+      <MemoDialog
+        text={memo.write(question, results, @list, facts)}
+        on.close={@is_writing_memo = false}
+      />
     }
   </aside>
 }

@@ -28,11 +28,18 @@ pub view Guide() {
           "A point that relies on nothing but fallen points falls too, and shows the chain of "
           "citations. One sound support, or a reason of its own, keeps it standing."
         </dd>
+        <dt>"Mark what she needs to win."</dt>
+        <dd>
+          "Press “She needs this” under an answer, and a case supports her only on the points that "
+          "you’ve marked. The shortlist says which are covered, and Suggest covers as many as it "
+          "can, with binding cases where it can. Marks hide no case, and each issue keeps its own."
+        </dd>
         <dt>"The other side stays in view."</dt>
         <dd>
-          "No filter changes the count of binding cases against your tenant. The strongest one "
-          "against her binds if any does. After that, it’s the one from the highest court, "
-          "then with the closest facts, and then the latest."
+          "No filter or mark changes the count of binding cases against your tenant. For the "
+          "strongest against her, a case on a point that she needs comes first, even if it only "
+          "persuades. After that, it’s one that binds, then the one from the highest court, then "
+          "with the closest facts, and then the latest."
         </dd>
       </dl>
       <footer>
