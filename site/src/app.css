@@ -1,11 +1,12 @@
 .page {
+  --edge: 1.75rem;
   display: grid;
   grid-template-columns: minmax(0, 1fr) 21.5rem;
   gap: 1.1rem 1.6rem;
   align-items: start;
   max-width: 96rem;
   margin: 0 auto;
-  padding: 0 1.75rem 3rem;
+  padding: 0 var(--edge) 3rem;
 }
 
 .page > :global(aside) {
@@ -37,5 +38,5 @@ main { display: flex; flex-direction: column; gap: 1.25rem; min-width: 0 }
 }
 
 @media (width < 40rem) {
-  .page { padding-inline: 0.9rem }
+  .page { --edge: 0.9rem }
 }

@@ -30,6 +30,8 @@ footer b {
     scroll-padding-block: 3.5rem 2.5rem;
   }
 
+  .against:has(.aside) { min-height: 13.6rem; scroll-padding-top: 4.6rem }
+
   header { position: sticky; top: -0.8rem; background: var(--sheet) }
   footer b { position: sticky; bottom: -0.8rem; padding-bottom: 0.3rem }
 }

@@ -21,12 +21,14 @@ dd { margin: 0; color: var(--faint); font: 0.98rem/1.3 var(--font-heading) }
 b { margin-right: 0.25rem; color: var(--tone); font-size: 1.2rem }
 
 .need {
+  gap: 0.25rem;
   margin-top: 0.2rem;
+  padding-inline: 0.35rem 0.5rem;
   border: 1px solid var(--rule);
   background: none;
   color: var(--ink);
-  font-family: var(--font-sans);
-  font-weight: 400;
+  font: 400 0.82rem/1.2 var(--font-sans);
+  white-space: normal;
 }
 
 .need:hover { border-color: var(--ink) }

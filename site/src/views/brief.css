@@ -8,7 +8,13 @@
   border-top: 4px solid var(--tenant);
 }
 
-.shortlist > header { display: flex; align-items: baseline; justify-content: space-between }
+.shortlist > header {
+  display: flex;
+  align-items: baseline;
+  justify-content: space-between;
+  scroll-margin-top: 1.5rem;
+}
+
 h2 { font-size: 1.35rem }
 h3 { font-size: 1.05rem; font-style: italic; line-height: 1.25 }
 footer { display: flex; gap: 0.5rem; margin-top: 0.25rem }

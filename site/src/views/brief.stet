@@ -22,7 +22,7 @@ pub view Brief(question: Question, results: Results, facts: [Fact]) {
 
   <aside id="brief" class="brief" aria-label="Shortlist and the case against" tabindex="-1">
     <section class="shortlist panel">
-      <header>
+      <header id="shortlist-heading">
         <h2>"Shortlist"</h2>
         <small class="progress">"{@list.count_supporting(results)} of {places} in support"</small>
       </header>

@@ -180,17 +180,19 @@ test "on a laptop, the case against her stays in view by a full shortlist as she
 
 // Each issue has a list with many warnings. On evictions, the case against her has two rulings.
 test "no shortlist pushes the case against her out of a laptop's window, at the top or the foot" {
-  set_time_limit(2m)
+  set_time_limit(3m)
   (width, height) = each((1120, 560), (1366, 680))
   (issue, question, ids) = each(
     (Issue.repairs, "court=fenwick&date=2018-01-01", ["marsh", "harlow", "castellan"]),
     (Issue.deposit, "facts=cleaning_clause", ["brightwater", "ferris", "delacroix"]),
     (Issue.eviction, "date=2017-01-01", ["sable", "redfern", "haddad"]),
   )
-  tab = open_tab("/?issue={issue.name}&{question}")
+  needs = each("", issue.points().map(point => point.name).join("."))
+  tab = open_tab("/?issue={issue.name}&{question}&needs={needs}")
   tab.resize(width, height)
   tab.store(:local, "shortlists", saved_shortlist(issue, ids.map(id => Text(id))))
   expect tab.count(css(".pick")) == 3 and tab.bounding_box(css(".masthead")).y == 0.0
+  expect tab.count(css(".needs li")) == if needs.is_empty() { 0 } else { 4 }
   expect out_of_view(tab, height) == []
 
   // She can still reach the last warning, and the last of the cases against her.
@@ -205,6 +207,16 @@ test "no shortlist pushes the case against her out of a laptop's window, at the 
   wait(1s)
   expect tab.bounding_box(css(".page")).y + tab.bounding_box(css(".page")).height < F64(height + 1)
   expect out_of_view(tab, height) == []
+}
+
+test "a note on the case against her leaves room for its ruling, and for a list that's stuck" {
+  tab = open_tab("/?issue=eviction&court=fenwick&needs=motive.protection.sale&facts=sale_planned")
+  tab.resize(1120, 560)
+  tab.click("Suggest cases")
+  expect tab.count(css(".shortfall")) == 1 and out_of_view(tab, 560) == []
+  expect is_within(tab, ".against .aside", ".against")
+  expect not tab.bounding_box(css(".against .rule"))
+    .overlaps(tab.bounding_box(css(".against footer b")))
 }
 
 // Lists the parts that should always show, but are off the screen, cut off or covered.

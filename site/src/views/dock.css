@@ -4,6 +4,10 @@
   /* The browser then scrolls a focused control clear of the dock, even at its tallest. */
   :global(html) { scroll-padding-bottom: 7rem }
 
+  /* A pinned dock may have a note too, and the page needs room to scroll out from under it. */
+  :global(html:has(.is-pinned)) { scroll-padding-bottom: 9rem }
+  :global(body:has(.is-pinned)) { padding-bottom: 6rem }
+
   .dock {
     position: sticky;
     z-index: 2;
@@ -22,6 +26,8 @@
     line-height: 1.3;
     cursor: pointer;
   }
+
+  .dock.is-pinned { position: fixed; inset-inline: var(--edge); width: auto }
 }
 
 b, small { display: block }

@@ -6,7 +6,16 @@ import ../wording { count_against, not_needed }
 
 // On a narrow screen the shortlist is below the piles, so this keeps the gist of it in view.
 pub view Dock(issue: Issue, results: Results) {
-  <button class="dock plain" on.click={Window.focus("brief")}>
+  // The lines on her points can make the shortlist fill a phone by itself, and push the case
+  // against her off it. So while there are any, this stays over the shortlist too.
+  live is_pinned = not results.needs.is_empty()
+
+  fn go_to_brief() {
+    Window.focus("brief")
+    if @is_pinned { Window.scroll_into_view("shortlist-heading") }
+  }
+
+  <button class="dock plain" class.is-pinned={@is_pinned} on.click={go_to_brief()}>
     <span class="for">
       <b>"Shortlist"</b>
       "{shortlists.of(issue).count_supporting(results)} of {places} in support"

@@ -1,4 +1,5 @@
-import test_tabs { css, open_tab }
+import test_tabs { BrowserTab, css, open_tab, wait }
+import ../readback { saved_shortlist }
 
 with test_tabs
 
@@ -14,11 +15,11 @@ test "the dock doesn't cover the slider when she tabs to it" {
   expect not tab.bounding_box("Move through time").overlaps(tab.bounding_box(css(".dock")))
 }
 
-// The dock is at its tallest on the smallest phone.
+// The dock is at its tallest on the smallest phone, and when the strongest case has a note.
 test "nothing that she tabs to on the way to the dock is under it" {
-  set_time_limit(2m)
+  set_time_limit(3m)
   (width, height) = each((320, 568), (1024, 640))
-  tab = open_tab("/?issue=eviction&favorable=true")
+  tab = open_tab("/?issue=eviction&favorable=true&needs={each("", "sale")}")
   tab.resize(width, height)
   tab.focus("Argue in the Supreme Court")
   for _ in 0..100 {
@@ -28,4 +29,39 @@ test "nothing that she tabs to on the way to the dock is under it" {
   }
 
   expect tab.is_focused(css(".dock"))
+}
+
+test "with all four points marked, the case against her stays on a phone's screen throughout" {
+  set_time_limit(2m)
+  (width, height) = each((320, 568), (390, 740))
+  tab = open_tab("/?court=fenwick&date=2018-01-01&needs=withholding.notice.damp.spending")
+  tab.resize(width, height)
+  tab.store(:local, "shortlists", saved_shortlist(:repairs, ["marsh", "harlow", "castellan"]))
+  expect not tab.overflows_horizontally(css("html"))
+  expect not tab.overflows_horizontally(css(".answers"))
+  expect tab.texts(css(".dock .versus"))
+    == ["Strongest against: Greyfriars 3 binding cases go the other way"]
+  expect is_on_screen(tab, ".dock", width, height)
+
+  // The shortlist is now all that the screen has room for.
+  tab.click(css(".dock"))
+  wait(1s)
+  expect tab.bounding_box(css(".against footer b")).y > F64(height)
+  for selector in [".progress", ".needs", ".dock"] {
+    expect is_on_screen(tab, selector, width, height)
+  }
+
+  // At the foot of the page, the dock covers none of the cases against her.
+  tab.scroll_by(css(".needs"), 0, 10000)
+  wait(1s)
+  expect is_on_screen(tab, ".dock", width, height) and is_on_screen(tab, ".against", width, height)
+  expect not tab.bounding_box(css(".against")).overlaps(tab.bounding_box(css(".dock")))
+}
+
+fn is_on_screen(tab: BrowserTab, selector: Str, width: Int, height: Int) -> Bool {
+  box = tab.bounding_box(css(selector))
+  0.0 <= box.x
+    and box.x + box.width <= F64(width)
+    and 0.0 <= box.y
+    and box.y + box.height <= F64(height)
 }
