@@ -1,6 +1,7 @@
 // Lays out the map of citations. Time runs across it, and each court has a lane.
 import time { Date }
 import ./law/cases { Case }
+import ./law/courts { Court }
 import ./law/findings { Finding }
 import ./law/overruling { chains }
 import ./law/topics { Issue }
@@ -16,6 +17,19 @@ pub fn across(date: Date) -> F64 {
 
 // How far down the map a case is, in lanes.
 pub fn down(case: Case) -> F64 { F64(Int(case.court)) + 0.5 }
+
+// On a phone, two names in one lane can meet if their cases are this close, in percent.
+const name_width = 17.0
+
+// Whether the next case in its lane is close behind. That goes by the issue's later cases too, so
+// that a name stays put as the date moves.
+pub fn is_crowded(case: Case, issue: Issue) -> Bool {
+  library.cases.any(
+    (_, next) => next.rules_on(issue)
+      and next.court == case.court
+      and 0.0 < across(next.decided) - across(case.decided) < name_width
+  )
+}
 
 pub type Tie = relies | relies_on_fallen | overrules
 
@@ -53,7 +67,7 @@ pub fn Thread.touches(self, id: Str) -> Bool { @from == id or @to == id }
 // It avoids the issue's later cases too, so that it stays put as the date moves.
 pub fn Thread.path(self, issue: Issue) -> Text {
   obstacles = library.cases.values().filter(case => case.rules_on(issue)).map(spot)
-  routing.route(spot(library.case(@to)), spot(library.case(@from)), obstacles).path()
+  routing.route(spot(library.case(@to)), spot(library.case(@from)), obstacles, Court.all.size).path()
 }
 
 fn spot(case: Case) -> Spot { Spot { x: across(case.decided), y: down(case) } }

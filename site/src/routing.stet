@@ -11,11 +11,12 @@ const bows: List<F64> = [0.0, 0.3, -0.3, 0.6, -0.6, 0.9, -0.9, 1.3, -1.3]
 
 const samples = 40
 
-// If no curve is clear of everything, this gives the one that brushes the least.
-pub fn route(start: Spot, end: Spot, obstacles: [Spot]) -> Curve {
+// If no curve is clear of everything, this gives the one that brushes the least. It never
+// leaves the map, which is `lanes` high.
+pub fn route(start: Spot, end: Spot, obstacles: [Spot], lanes: Int) -> Curve {
   others = obstacles.filter(spot => spot != start and spot != end)
-  curves = bows.map(bow => Curve { start, end, bow })
-  curves.min_by(curve => curve.brushes(others)) else panic("there's always a bow to try")
+  curves = bows.map(bow => Curve { start, end, bow }).filter(curve => curve.stays_within(lanes))
+  curves.min_by(curve => curve.brushes(others)) else panic("with no bow, it keeps between its ends")
 }
 
 // The curve as an SVG path.
@@ -29,6 +30,14 @@ fn Spot.pair(self) -> Text { "{@x.to_fixed(2)},{@y.to_fixed(2)}" }
 fn Curve.bends(self) -> (Spot, Spot) {
   x = (@start.x + @end.x) / 2.0
   (Spot { x, y: @start.y + @bow }, Spot { x, y: @end.y + @bow })
+}
+
+fn Curve.stays_within(self, lanes: Int) -> Bool {
+  for sample in 0..=samples {
+    if not 0.0 < @at(F64(sample) / F64(samples)).y < F64(lanes) { return false }
+  }
+
+  true
 }
 
 fn Curve.brushes(self, obstacles: [Spot]) -> Int {
@@ -63,7 +72,7 @@ fn bezier(a: F64, b: F64, c: F64, d: F64, t: F64) -> F64 {
 
 test "a thread runs straight unless a case is in its way" {
   (start, end) = (Spot { x: 10.0, y: 1.5 }, Spot { x: 50.0, y: 1.5 })
-  expect route(start, end, [start, end]).bow == 0.0
-  expect route(start, end, [Spot { x: 30.0, y: 1.5 }]).path()
+  expect route(start, end, [start, end], 7).bow == 0.0
+  expect route(start, end, [Spot { x: 30.0, y: 1.5 }], 7).path()
     == "M10.00,1.50 C30.00,2.10 30.00,2.10 50.00,1.50"
 }

@@ -131,6 +131,7 @@ path {
 
 .legend li { display: flex; align-items: center; gap: 0.28rem; margin: 0 }
 .legend i { width: 1.1rem }
+.legend .key-guest { width: 0.6rem; height: 0.6rem; margin: 0.17rem; background: var(--faint) }
 .key-relies { border-top: 1px solid var(--faint) }
 .key-fallen { border-top: 1.5px dashed var(--fallen) }
 .key-overrules { border-top: 2px solid var(--fallen) }
@@ -150,4 +151,5 @@ path {
   .long { display: none }
   .code { display: inline }
   .name { font-size: 0.68rem }
+  .name.is-crowded { translate: -85% 0 }
 }

@@ -31,6 +31,7 @@ pub view CitationMap(
         for finding in results.found key finding.case.id {
           <Node
             case={finding.case}
+            issue={issue}
             label={describe(finding)}
             is_faded={not results.shown.has(finding)}
             on.point={@pointed_at = value}
@@ -44,7 +45,12 @@ pub view CitationMap(
           </Node>
         }
         for id in chart.guests(results.found, @threads) {
-          <Node case={library.case(id)} label="from another issue" on.point={@pointed_at = value}>
+          <Node
+            case={library.case(id)}
+            issue={issue}
+            label="from another issue"
+            on.point={@pointed_at = value}
+          >
             <span class="guest"></span>
           </Node>
         }
@@ -106,7 +112,14 @@ view Threads(issue: Issue, threads: [Thread], pointed_at: Text?) {
   </svg>
 }
 
-view Node(case: Case, label: Str, is_faded: Bool = false, children: view(), on.point: Text?) {
+view Node(
+  case: Case,
+  issue: Issue,
+  label: Str,
+  is_faded: Bool = false,
+  children: view(),
+  on.point: Text?,
+) {
   <button
     class="node plain"
     class.is-faded={is_faded}
@@ -121,7 +134,7 @@ view Node(case: Case, label: Str, is_faded: Bool = false, children: view(), on.p
     on.focus={on.point(case.id)}
     on.blur={on.point(none)}
   >
-    <span class="name">{case.party()}</span>
+    <span class="name" class.is-crowded={chart.is_crowded(case, issue)}>{case.party()}</span>
     children()
   </button>
 }
@@ -136,6 +149,7 @@ view Legend() {
       "Only persuasive"
     </li>
     <li><Mark side={:tenant} standing={:undermined}/>"Fallen point"</li>
+    <li><i class="key-guest"></i>"From another issue"</li>
     <li><i class="key-relies"></i>"Relies on"</li>
     <li><i class="key-fallen"></i>"Lost support"</li>
     <li><i class="key-overrules"></i>"Overrules"</li>

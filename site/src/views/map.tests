@@ -1,4 +1,4 @@
-import test_tabs { BrowserTab, css, open_tab }
+import test_tabs { BrowserTab, css, open_tab, wait }
 import ../readback { pile }
 
 with test_tabs
@@ -63,8 +63,35 @@ test "a filter fades a case on the map, and doesn't remove it" {
 test "a chain that leaves the issue brings its case onto the map" {
   tab = open_tab("/?issue=eviction")
   expect tab.count(css(".guest")) == 1
+  expect tab.texts(css(".legend li:has(.key-guest)")) == ["From another issue"]
   tab.hover("Harlow v Brandt Estates (1989), from another issue")
   expect tab.count(css(".is-lit")) == 2
   tab.click(css("[data-node=harlow]"))
   expect tab.texts(css("dialog h2")) == ["Harlow v Brandt Estates"]
+}
+
+test "no two names on the map touch on a phone" {
+  set_time_limit(2m)
+  tab = open_tab("/?issue={each(Issue.all).name}")
+  tab.resize(each(360, 390), 740)
+  wait(1s)
+  names = tab.texts(css(".name")).map(name => (name, tab.bounding_box(css(".name", text: name))))
+  for (name, box) in names {
+    touched = names.filter(
+      ((_, next)) => (next.y - box.y).abs() < box.height
+        and box.x < next.x < box.x + box.width + 4.0
+    )
+    expect touched.map(((next, _)) => "{name} {next}") == []
+  }
+}
+
+test "every thread keeps within the lanes" {
+  set_time_limit(2m)
+  issue = each(Issue.all)
+  tab = open_tab("/?issue={issue.name}")
+  plot = tab.bounding_box(css(".plot"))
+  for place in 1..=tab.count(css(".threads path")) {
+    thread = tab.bounding_box(css(".threads path:nth-of-type({place})"))
+    expect plot.y < thread.y and thread.y + thread.height < plot.y + plot.height
+  }
 }
