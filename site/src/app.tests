@@ -76,6 +76,14 @@ test "the guide opens and closes" {
   expect not tab.is_visible("Cases fall point by point.")
 }
 
+test "the guide opens at its beginning, though it's longer than a phone's screen" {
+  tab = open_tab("/")
+  tab.resize(390, 740)
+  tab.click("How precedent works here")
+  wait(1s)
+  expect tab.bounding_box(css(".guide h2")).y > 0.0 and tab.bounding_box("Got it").y > 740.0
+}
+
 test "on a phone everything fits, and the case against her stays on the screen" {
   tab = open_tab("/?favorable=true&date=2008-01-01")
   tab.resize(360, 740)

@@ -7,7 +7,7 @@
   color: var(--ink);
 }
 
-h2 { font-size: 1.5rem }
+h2 { font-size: 1.5rem; outline: none }
 dl { display: block; margin: 0 }
 dt { margin-top: 0.9rem; color: var(--ink); font: 700 1.12rem var(--font-heading) }
 dd { margin: 0.15rem 0 0 }

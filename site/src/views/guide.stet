@@ -10,7 +10,8 @@ pub view Guide() {
   </button>
   if @is_open {
     <dialog.Dialog class="guide" aria-label="How precedent works here" on.close={@is_open = false}>
-      <h2>"How precedent works in Aldermere"</h2>
+      // The focus would otherwise go to the button, and scroll a phone past the beginning.
+      <h2 tabindex="-1" autofocus>"How precedent works in Aldermere"</h2>
       <dl>
         <dt>"Courts bind downward."</dt>
         <dd>
