@@ -67,7 +67,8 @@ pub fn Thread.touches(self, id: Str) -> Bool { @from == id or @to == id }
 // It avoids the issue's later cases too, so that it stays put as the date moves.
 pub fn Thread.path(self, issue: Issue) -> Text {
   obstacles = library.cases.values().filter(case => case.rules_on(issue)).map(spot)
-  routing.route(spot(library.case(@to)), spot(library.case(@from)), obstacles, Court.all.size).path()
+  routing.route(spot(library.case(@to)), spot(library.case(@from)), obstacles, Court.all.size)
+    .path()
 }
 
 fn spot(case: Case) -> Spot { Spot { x: across(case.decided), y: down(case) } }

@@ -1,7 +1,9 @@
 // How the shortlist stands on each point that she needs.
-import ./answers { answer }
-import ./search { Results }
-import ./shortlist { Shortlist, helps_on, supporting_points }
+import ./answers { answer, is_settled_against, no_means_settled }
+import ./cases { Library }
+import ./findings { Question, on_point }
+import ./search { Filters, Results, search }
+import ./shortlist { Shortlist, covers, help_is_true, helps_on }
 import ./topics { Point }
 
 pub type Cover =
@@ -15,9 +17,61 @@ pub fn cover(results: Results, list: Shortlist, point: Point) -> Cover {
 
   helpers = list.ids.filter(id => helps_on(results, id, point))
   if not helpers.is_empty() { return :covered(helpers) }
-  if results.found.any(finding => supporting_points(results, finding).has(point)) {
+  if results.found.any(finding => helps_on(results, finding.case.id, point)) {
     :not_yet
   } else {
     :unsupported
   }
+}
+
+// The rest of this file is only for the prover.
+
+// Each of the four things that's said of a point is said just when it's so, whatever the filters
+// hide.
+pub proof fn cover_is_right(
+  library: Library,
+  question: Question,
+  filters: Filters,
+  list: Shortlist,
+  point: Point,
+) {
+  require search(library, question, filters) returns _
+  require point.issue == question.issue
+
+  spec results = search(library, question, filters)
+  spec given = cover(results, list, point)
+  spec is_listed = any id in list.ids { covers(library, question, id, point) }
+  spec is_reported = any case in on_point(library, question) {
+    covers(library, question, case.id, point)
+  }
+
+  claim (given is :settled_against(_)) == is_settled_against(library, question, point)
+  claim if given is :settled_against(by) { answer(results.found, point) == :settled(:landlord, by) }
+  claim (given is :covered(_)) == is_listed
+  claim if given is :covered(ids) {
+    ids == list.ids.filter(id => covers(library, question, id, point))
+  }
+
+  claim (given is :not_yet) == (is_reported and not is_listed)
+
+  no_means_settled(library, question, filters, point)
+  prove every id in list.ids {
+    helps_on(results, id, point) == covers(library, question, id, point)
+  } by {
+    help_is_true(library, question, filters, id, point)
+  }
+
+  prove every finding in results.found {
+    helps_on(results, finding.case.id, point) == covers(library, question, finding.case.id, point)
+  } by {
+    help_is_true(library, question, filters, finding.case.id, point)
+  }
+
+  filter_same(
+    list.ids,
+    id => helps_on(results, id, point),
+    id => covers(library, question, id, point),
+  )
+  prove is_listed == not list.ids.filter(id => helps_on(results, id, point)).is_empty()
+  prove is_reported == results.found.any(finding => helps_on(results, finding.case.id, point))
 }

@@ -10,7 +10,14 @@ import ./treatments { treatments }
 pub data Question { issue: Issue, court: Court, date: Date, marked: List<Point> = [] }
 
 // The marked points of this issue, in the order of its answers.
-pub fn Question.needs(self) -> List<Point> { @issue.points().filter(point => @marked.has(point)) }
+pub fn Question.needs(self) -> List<Point> {
+  claim result.is_empty() == not has_marks(self)
+  claim every point: Point {
+    result.has(point) == (point.issue == @issue and @marked.has(point))
+  }
+
+  @issue.points().filter(point => @marked.has(point))
+}
 
 pub table Standing | title: Str {
   binding          | "Binding"
@@ -118,6 +125,32 @@ pub spec fn on_point(library: Library, question: Question) -> [Case] {
     case => case.decided <= question.date
       and case.holdings.any(holding => holding.point.issue == question.issue)
   )
+}
+
+// A finding wins one of her points just if its case stands on one that she has marked.
+pub proof fn needs_are_met_rightly(
+  library: Library,
+  finding: Finding,
+  question: Question,
+  side: Side,
+) {
+  require describes(library, finding, finding.case, question)
+  claim finding.wins_any(question.needs(), side)
+    == stands_on_marked(library, finding.case, question, side)
+}
+
+// The case has a point that she has marked, that went `side`'s way, and that still stands.
+pub spec fn stands_on_marked(library: Library, case: Case, question: Question, side: Side) -> Bool {
+  any holding in case.holdings {
+    holding.point.issue == question.issue
+      and question.marked.has(holding.point)
+      and holding.favors == side
+      and not has_fallen(library, case.cite(holding.point), question.date)
+  }
+}
+
+pub spec fn has_marks(question: Question) -> Bool {
+  any point in question.marked { point.issue == question.issue }
 }
 
 // The case has a point on this issue that went `side`'s way, and that still stands.

@@ -3,9 +3,9 @@ import time { Date }
 import ./cases { Case, Library, Side }
 import ./courts { binds }
 import ./findings {
-  Finding, Question, Standing, describes, find, is_complete, on_point, stands_for,
+  Finding, Question, Standing, describes, find, has_marks, is_complete, needs_are_met_rightly,
+  on_point, stands_for, stands_on_marked,
 }
-import ./overruling { has_fallen }
 import ./topics { Fact, Point }
 
 pub data Filters {
@@ -63,6 +63,7 @@ pub fn search(library: Library, question: Question, filters: Filters) -> Results
   claim is_complete(library, result.found, question)
   claim is_permutation(result.found, find(library, question))
   claim result.shown == result.found.filter(finding => filters.keep(finding))
+  claim result.needs == question.needs()
 
   // The claims above say nothing of a search that crashes or hangs, so these rule that out.
   claim never panics except ["deep recursion"]
@@ -113,9 +114,16 @@ fn strongest_against(library: Library, question: Question, facts: [Fact]) -> Fin
     }
   }
 
-  find(library, question)
+  (found, needs) = (find(library, question), question.needs())
+  prove every finding in found {
+    finding.wins_any(needs, :landlord) == threatens(library, finding.case, question)
+  } by {
+    needs_are_met_rightly(library, finding, question, :landlord)
+  }
+
+  found
     .filter(finding => finding.favors(:landlord))
-    .max_by(finding => (finding.wins_any(question.needs(), :landlord), strength(finding, facts)))
+    .max_by(finding => (finding.wins_any(needs, :landlord), strength(finding, facts)))
 }
 
 pub fn Results.shown_as(self, standing: Standing) -> List<Finding> {
@@ -214,6 +222,38 @@ pub proof fn findings_ignore_filters(
   prove every finding in those.found {
     find(library, question).has(finding) and these.found.has(finding)
   }
+}
+
+// Marks change no pile or its order, and nothing about the binding cases that go the other way. The
+// answers are worked out from `found` alone.
+pub proof fn marks_change_no_law(
+  library: Library,
+  question: Question,
+  filters: Filters,
+  marked: List<Point>,
+) {
+  require search(library, question, filters) returns _
+  require search(library, Question { ..question, marked }, filters) returns _
+
+  spec these = search(library, question, filters)
+  spec those = search(library, Question { ..question, marked }, filters)
+  claim these.found == those.found and these.shown == those.shown
+  claim these.binding_against == those.binding_against
+}
+
+// A case against her is said to be on no point that she needs just if that's so.
+pub proof fn notes_are_right(
+  library: Library,
+  question: Question,
+  filters: Filters,
+  finding: Finding,
+) {
+  require search(library, question, filters) returns _
+  require search(library, question, filters).found.has(finding)
+  claim search(library, question, filters).is_beside_the_point(finding, :landlord)
+    == (has_marks(question) and not threatens(library, finding.case, question))
+
+  needs_are_met_rightly(library, finding, question, :landlord)
 }
 
 // The binding cases against her that are counted as hidden are just those that the filters hide.
@@ -340,14 +380,8 @@ spec fn is_strongest_against(
     }
 }
 
-// The case has a standing point for the landlord that she has marked.
 spec fn threatens(library: Library, case: Case, question: Question) -> Bool {
-  any holding in case.holdings {
-    holding.point.issue == question.issue
-      and question.marked.has(holding.point)
-      and holding.favors == :landlord
-      and not has_fallen(library, case.cite(holding.point), question.date)
-  }
+  stands_on_marked(library, case, question, :landlord)
 }
 
 spec fn weight(case: Case, question: Question, facts: [Fact]) -> (Bool, Int, Int, Date) {

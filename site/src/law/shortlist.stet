@@ -5,7 +5,10 @@ import ./answers {
 }
 import ./cases { Case, Library }
 import ./courts { binds }
-import ./findings { Finding, Question, describes, is_complete, on_point, stands_for }
+import ./findings {
+  Finding, Question, describes, has_marks, is_complete, needs_are_met_rightly, on_point, stands_for,
+  stands_on_marked,
+}
 import ./search { Filters, Results, search }
 import ./topics { Point }
 
@@ -84,6 +87,9 @@ fn is_support(results: Results, finding: Finding) -> Bool {
 }
 
 pub fn helps_on(results: Results, id: Str, point: Point) -> Bool {
+  claim never panics
+  claim terminates
+
   results.finding(id) is some(finding) and supporting_points(results, finding).has(point)
 }
 
@@ -113,13 +119,29 @@ pub fn Shortlist.fill(edit self, results: Results) {
     if is_support(results, finding) { @ids.has(finding.case.id) }
   }
 
+  // No other way of filling the places covers more of her points, or as many with more that bind.
+  claim is_best(results, self, old @ids, (old self).candidates(results))
+  claim never panics except ["deep recursion"]
+  claim terminates
+
   @ids = @best_filling(results, @candidates(results)).ids
 }
 
 // Tries each way of filling the empty places, since taking the best case for one place at a time
 // can leave a point uncovered. A tie goes to the way that has the earlier candidate.
 fn Shortlist.best_filling(self, results: Results, candidates: [Finding]) -> Shortlist {
-  if @is_full() or candidates.is_empty() { return copy self }
+  proved require every finding in candidates { finding.favors(:tenant) }
+  claim @ids.size <= result.ids.size and result.ids[..@ids.size] == @ids
+  claim is_filling(result.ids, @ids, candidates)
+  claim result.is_full() or every finding in candidates { result.ids.has(finding.case.id) }
+  claim is_best(results, result, @ids, candidates)
+  claim never panics except ["deep recursion"]
+  claim terminates
+
+  if @is_full() or candidates.is_empty() {
+    proof cannot_be_bettered(results, self, candidates)
+    return copy self
+  }
 
   var longer = copy self
   longer.add(candidates[0])
@@ -127,6 +149,8 @@ fn Shortlist.best_filling(self, results: Results, candidates: [Finding]) -> Shor
   if results.needs.is_empty() { return with_first }
 
   without = @best_filling(results, candidates[1..])
+  proof one_of_two_is_best(results, self, candidates, longer, with_first, without)
+  proof fuller_covers_no_less(results, self, candidates, with_first, without)
   if without.is_full() and without.coverage(results) > with_first.coverage(results) {
     without
   } else {
@@ -138,10 +162,15 @@ fn Shortlist.best_filling(self, results: Results, candidates: [Finding]) -> Shor
 fn Shortlist.coverage(self, results: Results) -> (Int, Int) {
   (
     results.needs.count(point => @ids.any(id => helps_on(results, id, point))),
-    results.needs.count(
-      point => @ids.any(id => helps_on(results, id, point) and support(results, id) == :binding)
-    ),
+    results.needs.count(point => @ids.any(id => binds_on(results, id, point))),
   )
+}
+
+fn binds_on(results: Results, id: Str, point: Point) -> Bool {
+  claim never panics
+  claim terminates
+
+  helps_on(results, id, point) and results.finding(id)?.standing == :binding
 }
 
 // Why an empty place can't be filled.
@@ -185,6 +214,116 @@ pub fn Shortlist.count_supporting(self, results: Results) -> Int {
 
 // The rest of this file is only for the prover.
 
+// The list has all of her own choices, and its other cases are among those that were offered.
+spec fn is_filling(ids: [Text], chosen: [Text], offered: [Finding]) -> Bool {
+  every id in chosen { ids.has(id) } and every id in ids {
+    chosen.has(id) or any finding in offered { finding.case.id == id }
+  }
+}
+
+// The same, except that it may also have cases that cover nothing.
+spec fn is_rival(results: Results, ids: [Text], chosen: [Text], offered: [Finding]) -> Bool {
+  every id in chosen { ids.has(id) } and every id in ids {
+    chosen.has(id)
+      or any finding in offered { finding.case.id == id }
+      or covers_nothing(results, id)
+  }
+}
+
+spec fn covers_nothing(results: Results, id: Text) -> Bool {
+  every point: Point { not helps_on(results, id, point) }
+}
+
+spec fn is_best(results: Results, best: Shortlist, chosen: [Text], offered: [Finding]) -> Bool {
+  every other: Shortlist {
+    if is_rival(results, other.ids, chosen, offered) {
+      other.coverage(results) <= best.coverage(results)
+    }
+  }
+}
+
+proof fn covers_no_more(results: Results, smaller: Shortlist, larger: Shortlist) {
+  require every id in smaller.ids { larger.ids.has(id) or covers_nothing(results, id) }
+
+  claim smaller.coverage(results) <= larger.coverage(results)
+
+  prove every point in results.needs {
+    if smaller.ids.any(id => binds_on(results, id, point)) {
+      larger.ids.any(id => binds_on(results, id, point))
+    }
+  }
+
+  prove smaller.coverage(results).0 <= larger.coverage(results).0
+  prove smaller.coverage(results).1 <= larger.coverage(results).1
+}
+
+proof fn cannot_be_bettered(results: Results, list: Shortlist, offered: [Finding]) {
+  require list.is_full() or offered.is_empty()
+  claim is_best(results, list, list.ids, offered)
+
+  prove every other: Shortlist {
+    if is_rival(results, other.ids, list.ids, offered) {
+      other.coverage(results) <= list.coverage(results)
+    }
+  } by {
+    if is_rival(results, other.ids, list.ids, offered) { covers_no_more(results, other, list) }
+  }
+}
+
+// Any filling either has the first candidate or doesn't.
+proof fn one_of_two_is_best(
+  results: Results,
+  list: Shortlist,
+  offered: [Finding],
+  longer: Shortlist,
+  with_first: Shortlist,
+  without: Shortlist,
+) {
+  require offered.size > 0
+  require is_filling(longer.ids, list.ids, offered[..1]) and longer.ids.has(offered[0].case.id)
+  require is_best(results, with_first, longer.ids, offered[1..])
+  require is_best(results, without, list.ids, offered[1..])
+  claim every other: Shortlist {
+    if is_rival(results, other.ids, list.ids, offered) {
+      other.coverage(results) <= with_first.coverage(results)
+        or other.coverage(results) <= without.coverage(results)
+    }
+  }
+
+  prove every other: Shortlist {
+    if is_rival(results, other.ids, list.ids, offered) {
+      if other.ids.has(offered[0].case.id) {
+        is_rival(results, other.ids, longer.ids, offered[1..])
+      } else {
+        is_rival(results, other.ids, list.ids, offered[1..])
+      }
+    }
+  }
+}
+
+// If leaving out the first candidate leaves a place empty, then taking it costs no other case.
+proof fn fuller_covers_no_less(
+  results: Results,
+  list: Shortlist,
+  offered: [Finding],
+  with_first: Shortlist,
+  without: Shortlist,
+) {
+  require offered.size > 0
+  require is_filling(with_first.ids, list.ids, offered)
+    and is_filling(without.ids, list.ids, offered[1..])
+  require with_first.is_full()
+    or every finding in offered[1..] { with_first.ids.has(finding.case.id) }
+  require without.is_full() or every finding in offered[1..] { without.ids.has(finding.case.id) }
+  claim without.is_full() or without.coverage(results) <= with_first.coverage(results)
+
+  if not without.is_full() {
+    prove every id in with_first.ids { id == offered[0].case.id or without.ids.has(id) }
+    prove every id in without.ids { with_first.ids.has(id) }
+    covers_no_more(results, without, with_first)
+  }
+}
+
 // A listed case is given the worth that it has in the library, whatever the filters hide.
 pub proof fn support_is_right(library: Library, question: Question, filters: Filters, id: Text) {
   require search(library, question, filters) returns _
@@ -196,11 +335,26 @@ pub proof fn support_is_right(library: Library, question: Question, filters: Fil
       and library.cases.get(id) is some(case)
       and binds(case.court, question.court))
   claim (given is :blocked)
-    == (is_for_tenant(library, question, id) and not supports_her(library, question, id))
+    == (is_on_her_points(library, question, id) and not supports_her(library, question, id))
+  claim (given is :unneeded)
+    == (is_for_tenant(library, question, id) and not is_on_her_points(library, question, id))
   claim (given is :undecided) == not is_decided(library, question, id)
 
   finds_by_id(library, question, search(library, question, filters), id)
   findings_give_support(library, question, filters)
+  if search(library, question, filters).finding(id) is some(finding) {
+    prove search(library, question, filters).found.has(finding) and finding.case.id == id
+    prove is_support(search(library, question, filters), finding)
+      == supports_her(library, question, id)
+    needs_are_met_rightly(library, finding, question, :tenant)
+    prove finding.favors(:tenant) == is_for_tenant(library, question, id)
+    prove is_on_her_points(library, question, id)
+      == if has_marks(question) {
+        stands_on_marked(library, finding.case, question, :tenant)
+      } else {
+        finding.favors(:tenant)
+      }
+  }
 }
 
 // "Binding on" and "Persuasive on" name just the points on which the case supports her.
@@ -217,6 +371,8 @@ pub proof fn points_are_right(
     == supports_on(library, finding.case, question, point)
 
   rulings_are_true(library, finding, question, point, :tenant)
+  prove (point.issue == question.issue and search(library, question, filters).matters(point))
+    == is_wanted(question, point)
   if point.issue == question.issue { no_means_settled(library, question, filters, point) }
 }
 
@@ -302,6 +458,140 @@ pub proof fn suggestions_support_her(
   }
 
   findings_give_support(library, question, filters)
+  results = search(library, question, filters)
+  prove every finding in results.shown {
+    if is_support(results, finding) { supports_her(library, question, finding.case.id) }
+  } by {
+    prove results.found.has(finding)
+  }
+}
+
+// After Suggest, no other way of filling the empty places from the shown cases covers more of the
+// points that she needs. Nor does one that covers as many cover more of them with binding cases.
+pub proof fn suggestions_cover_the_most(
+  library: Library,
+  question: Question,
+  filters: Filters,
+  list: Shortlist,
+  after: Shortlist,
+  other: Shortlist,
+) {
+  require search(library, question, filters) returns _
+
+  spec results = search(library, question, filters)
+  claim if is_filling(other.ids, list.ids, results.shown) and filled(list, results) == after {
+    true_coverage(library, question, other) <= true_coverage(library, question, after)
+  }
+
+  idle_cases_cover_nothing(library, question, filters)
+  coverage_is_true(library, question, filters, other)
+  coverage_is_true(library, question, filters, after)
+  if is_filling(other.ids, list.ids, results.shown) { shown_cases_are_rivals(results, list, other) }
+}
+
+proof fn idle_cases_cover_nothing(library: Library, question: Question, filters: Filters) {
+  require search(library, question, filters) returns _
+
+  spec results = search(library, question, filters)
+  claim every finding in results.shown {
+    is_support(results, finding) or covers_nothing(results, finding.case.id)
+  }
+
+  findings_give_support(library, question, filters)
+  prove every finding in results.found {
+    is_support(results, finding) or covers_nothing(results, finding.case.id)
+  } by {
+    if results.finding(finding.case.id) is some(same) {
+      prove results.found.has(same) and same.case.id == finding.case.id
+      prove is_support(results, same) == is_support(results, finding)
+    }
+  }
+
+  prove every finding in results.shown { results.found.has(finding) }
+}
+
+proof fn shown_cases_are_rivals(results: Results, list: Shortlist, other: Shortlist) {
+  require is_filling(other.ids, list.ids, results.shown)
+  require every finding in results.shown {
+    is_support(results, finding) or covers_nothing(results, finding.case.id)
+  }
+
+  claim is_rival(results, other.ids, list.ids, list.candidates(results))
+
+  prove every finding in results.shown {
+    if is_support(results, finding) and not list.ids.has(finding.case.id) {
+      list.candidates(results).has(finding)
+    }
+  }
+}
+
+spec fn true_coverage(library: Library, question: Question, list: Shortlist) -> (Int, Int) {
+  (
+    question.needs().count(point => list.ids.any(id => covers(library, question, id, point))),
+    question.needs().count(
+      point => list.ids.any(
+        id => covers(library, question, id, point) and binds_her_court(library, question, id)
+      )
+    ),
+  )
+}
+
+proof fn coverage_is_true(library: Library, question: Question, filters: Filters, list: Shortlist) {
+  require search(library, question, filters) returns _
+
+  spec results = search(library, question, filters)
+  claim list.coverage(results) == true_coverage(library, question, list)
+
+  prove every id in list.ids {
+    every point: Point {
+      helps_on(results, id, point) == covers(library, question, id, point)
+    }
+  } by {
+    help_is_true(library, question, filters, id, point)
+  }
+
+  prove every id in list.ids {
+    every point: Point {
+      binds_on(results, id, point)
+        == (covers(library, question, id, point) and binds_her_court(library, question, id))
+    }
+  } by {
+    help_is_true(library, question, filters, id, point)
+    finds_by_id(library, question, results, id)
+  }
+
+  prove every point in results.needs {
+    list.ids.any(id => helps_on(results, id, point))
+      == list.ids.any(id => covers(library, question, id, point))
+  }
+
+  prove every point in results.needs {
+    list.ids.any(id => binds_on(results, id, point)) == list.ids.any(
+      id => covers(library, question, id, point) and binds_her_court(library, question, id)
+    )
+  }
+
+  prove identical(results.needs, question.needs())
+  prove list.coverage(results).0 == true_coverage(library, question, list).0
+  prove list.coverage(results).1 == true_coverage(library, question, list).1
+}
+
+pub proof fn help_is_true(
+  library: Library,
+  question: Question,
+  filters: Filters,
+  id: Text,
+  point: Point,
+) {
+  require search(library, question, filters) returns _
+
+  spec results = search(library, question, filters)
+  claim helps_on(results, id, point) == covers(library, question, id, point)
+
+  finds_by_id(library, question, results, id)
+  if results.finding(id) is some(finding) {
+    points_are_right(library, question, filters, finding, point)
+  }
 }
 
 spec fn filled(list: Shortlist, results: Results) -> Shortlist {
@@ -374,10 +664,32 @@ spec fn supports_her(library: Library, question: Question, id: Text) -> Bool {
   case.decided <= question.date and any point: Point { supports_on(library, case, question, point) }
 }
 
+// The case had been decided by that day, and supports her on this very point.
+pub spec fn covers(library: Library, question: Question, id: Text, point: Point) -> Bool {
+  case = library.cases.get(id) else return false
+  case.decided <= question.date and supports_on(library, case, question, point)
+}
+
+spec fn binds_her_court(library: Library, question: Question, id: Text) -> Bool {
+  library.cases.get(id) is some(case) and binds(case.court, question.court)
+}
+
 spec fn supports_on(library: Library, case: Case, question: Question, point: Point) -> Bool {
-  point.issue == question.issue
+  is_wanted(question, point)
     and stands_on(library, case, question, point, :tenant)
     and not is_settled_against(library, question, point)
+}
+
+// It's a point of the issue, and either she has marked it or she has marked none of them.
+spec fn is_wanted(question: Question, point: Point) -> Bool {
+  point.issue == question.issue and (question.marked.has(point) or not has_marks(question))
+}
+
+spec fn is_on_her_points(library: Library, question: Question, id: Text) -> Bool {
+  case = library.cases.get(id) else return false
+  case.decided <= question.date and any point: Point {
+    is_wanted(question, point) and stands_on(library, case, question, point, :tenant)
+  }
 }
 
 spec fn is_for_tenant(library: Library, question: Question, id: Text) -> Bool {
