@@ -247,14 +247,7 @@ proof fn covers_no_more(results: Results, smaller: Shortlist, larger: Shortlist)
 
   claim smaller.coverage(results) <= larger.coverage(results)
 
-  prove every point in results.needs {
-    if smaller.ids.any(id => binds_on(results, id, point)) {
-      larger.ids.any(id => binds_on(results, id, point))
-    }
-  }
-
   prove smaller.coverage(results).0 <= larger.coverage(results).0
-  prove smaller.coverage(results).1 <= larger.coverage(results).1
 }
 
 proof fn cannot_be_bettered(results: Results, list: Shortlist, offered: [Finding]) {
@@ -343,11 +336,7 @@ pub proof fn support_is_right(library: Library, question: Question, filters: Fil
   finds_by_id(library, question, search(library, question, filters), id)
   findings_give_support(library, question, filters)
   if search(library, question, filters).finding(id) is some(finding) {
-    prove search(library, question, filters).found.has(finding) and finding.case.id == id
-    prove is_support(search(library, question, filters), finding)
-      == supports_her(library, question, id)
     needs_are_met_rightly(library, finding, question, :tenant)
-    prove finding.favors(:tenant) == is_for_tenant(library, question, id)
     prove is_on_her_points(library, question, id)
       == if has_marks(question) {
         stands_on_marked(library, finding.case, question, :tenant)
@@ -371,8 +360,6 @@ pub proof fn points_are_right(
     == supports_on(library, finding.case, question, point)
 
   rulings_are_true(library, finding, question, point, :tenant)
-  prove (point.issue == question.issue and search(library, question, filters).matters(point))
-    == is_wanted(question, point)
   if point.issue == question.issue { no_means_settled(library, question, filters, point) }
 }
 
@@ -461,8 +448,6 @@ pub proof fn suggestions_support_her(
   results = search(library, question, filters)
   prove every finding in results.shown {
     if is_support(results, finding) { supports_her(library, question, finding.case.id) }
-  } by {
-    prove results.found.has(finding)
   }
 }
 
@@ -497,14 +482,8 @@ proof fn idle_cases_cover_nothing(library: Library, question: Question, filters:
     is_support(results, finding) or covers_nothing(results, finding.case.id)
   }
 
-  findings_give_support(library, question, filters)
   prove every finding in results.found {
     is_support(results, finding) or covers_nothing(results, finding.case.id)
-  } by {
-    if results.finding(finding.case.id) is some(same) {
-      prove results.found.has(same) and same.case.id == finding.case.id
-      prove is_support(results, same) == is_support(results, finding)
-    }
   }
 
   prove every finding in results.shown { results.found.has(finding) }
@@ -517,12 +496,6 @@ proof fn shown_cases_are_rivals(results: Results, list: Shortlist, other: Shortl
   }
 
   claim is_rival(results, other.ids, list.ids, list.candidates(results))
-
-  prove every finding in results.shown {
-    if is_support(results, finding) and not list.ids.has(finding.case.id) {
-      list.candidates(results).has(finding)
-    }
-  }
 }
 
 spec fn true_coverage(library: Library, question: Question, list: Shortlist) -> (Int, Int) {
@@ -571,7 +544,6 @@ proof fn coverage_is_true(library: Library, question: Question, filters: Filters
     )
   }
 
-  prove identical(results.needs, question.needs())
   prove list.coverage(results).0 == true_coverage(library, question, list).0
   prove list.coverage(results).1 == true_coverage(library, question, list).1
 }
