@@ -2,7 +2,7 @@ import test_tabs { BrowserTab, css, open_tab, wait }
 import ./law/plain { Judged }
 import ./law/shorthand { day }
 import ./law/topics { Fact }
-import ./readback { marked, parties, pile, saved_shortlist }
+import ./readback { marked, parties, pile, saved_shortlist, toggle_needs }
 import ./screen { turning_days }
 
 with test_tabs
@@ -192,5 +192,34 @@ test "the page agrees with the model on the day of every decision, and on the da
         + screen.shortlist(judged, ids)
         + screen.answers(judged, question),
     ) == []
+  }
+}
+
+test "however she marks, the page agrees with the model, and the law on it doesn't change" {
+  set_time_limit(3m)
+  issue = each(Issue.all)
+  unmarked = Question { issue, court: :fenwick, date: day("2018-01-01") }
+  filters = Filters { only_favorable: true }
+  law = screen.judge_reports(unmarked, filters)
+  tab = open_tab("/?issue={issue.name}&court=fenwick&date=2018-01-01&favorable=true")
+  tab.resize(360, 740)
+  ids = screen.risky_cases(issue)
+  tab.store(:local, "shortlists", saved_shortlist(issue, ids))
+  counted = tab.texts(css(".other-way, .against footer b, .against li"))
+  for marks in screen.markings(issue) {
+    before = marked(tab)
+    toggle_needs(tab, issue.points().filter(point => before.has(point) != marks.has(point)))
+    question = Question { ..unmarked, marked: marks }
+    judged = screen.judge_reports(question, filters)
+    expect screen.mistakes(
+      tab,
+      screen.piles(law)
+        + screen.answers(law, unmarked)
+        + screen.against_her(judged)
+        + screen.dock(judged)
+        + screen.shortlist(judged, ids)
+        + screen.needs(judged, ids, question),
+    ) == []
+    expect tab.texts(css(".other-way, .against footer b, .against li")) == counted
   }
 }

@@ -90,6 +90,7 @@ test "every thread keeps within the lanes" {
   issue = each(Issue.all)
   tab = open_tab("/?issue={issue.name}")
   plot = tab.bounding_box(css(".plot"))
+  expect tab.count(css(".threads path")) > 0
   for place in 1..=tab.count(css(".threads path")) {
     thread = tab.bounding_box(css(".threads path:nth-of-type({place})"))
     expect plot.y < thread.y and thread.y + thread.height < plot.y + plot.height
