@@ -31,6 +31,21 @@ test "nothing that she tabs to on the way to the dock is under it" {
   expect tab.is_focused(css(".dock"))
 }
 
+test "nor is anything in the shortlist or the case against her, while the dock stays over them" {
+  tab = open_tab("/?issue=eviction&needs=sale")
+  tab.resize(320, 568)
+  tab.store(:local, "shortlists", saved_shortlist(:eviction, ["sable", "redfern", "haddad"]))
+  tab.focus(css(".dock"))
+  last = css(".against li:last-child button")
+  for _ in 0..30 {
+    tab.press("tab")
+    expect not tab.bounding_box(css(":focus")).overlaps(tab.bounding_box(css(".dock")))
+    if tab.is_focused(last) { break }
+  }
+
+  expect tab.is_focused(last)
+}
+
 test "with all four points marked, the case against her stays on a phone's screen throughout" {
   set_time_limit(2m)
   (width, height) = each((320, 568), (390, 740))
