@@ -25,6 +25,7 @@ It's written in Stet, whose pages are experimental, and it has only been tried i
 - **A case supports her just if it has a standing point for the tenant that the page doesn't answer
   No,** for the chosen court and date. An open point gives support, whichever way it leans. "N of 3
   in support" counts only such cases, and "Binding on" and "Persuasive on" name only such points.
+  Her marks narrow this, as the next section says.
 - **A listed case whose standing points for her are all answered No reads "Her court can’t follow
   it".** A warning names the binding case, and the memo still quotes the ruling. She may add such a
   case by hand, to keep the point for an appeal. No change of court or date takes a case off her
@@ -43,28 +44,32 @@ It's written in Stet, whose pages are experimental, and it has only been tried i
 
 Each answer has a toggle, "She needs this". The marks of all three issues are in the address, as
 `needs=notice.damp`, and unknown names are ignored. They aren't filters: they hide no case, and
-"Clear filters" leaves them. These rules apply only while one of the chosen issue's points is marked.
+"Clear filters" leaves them. These rules apply only while one of the chosen issue's points is
+marked.
 
 - **A case supports her only on needed points.** A listed case with standing points for her, none of
   them needed, reads "Not on a point that she needs". If some are needed, and all of those are
   answered No, it reads "Her court can’t follow it". Marks change no warning, and she may add the
   same cases by hand.
 - **The shortlist has a line for each needed point.** It names the case that settled it against her,
-  or else the listed cases that support her on it, which *cover* it. Failing those, it's "not covered
-  yet" if any case supports her on it, even a hidden one, and otherwise "no case supports her".
+  or else the listed cases that support her on it, which *cover* it. Failing those, it's "not
+  covered yet" if any case supports her on it, even a hidden one, and otherwise "no case supports
+  her".
 - **Suggest fills as many places as it can, so that the whole list covers the most needed points,**
   and then the most with binding cases. Among equal choices it takes the one whose first case comes
   earliest in its usual order, then its second, then its third. No other way of filling the empty
   places from the shown cases would cover more.
-- **A case with a standing point for the landlord that she needs is the strongest against her,** ahead
-  of any other, even a binding one. If the strongest has no such point, it's shown with "Not on a
-  point that she needs", as is each such case against her in the memo.
-- **The memo begins with what she needs:** each point's question, answer and line, and then any facts
-  that she has ticked.
+- **A case with a standing point for the landlord that she needs is the strongest against her,**
+  ahead of any other, even a binding one. If the strongest has no such point, it's shown with "Not
+  on a point that she needs", in its panel and in the bar of a narrow window. So is each such case
+  against her in the memo.
+- **The memo begins with what she needs:** each point's question, answer and line, and then any
+  facts that she has ticked.
 - **Marks never change the piles, the answers, or which binding cases go the other way and their
   count.**
 - **The strongest case against her and that count stay in view,** on a phone and a laptop, with all
-  four points marked.
+  four points marked. On a laptop the lines scroll with her cases. In a narrow window the bar at the
+  foot stays over the shortlist too, since the lines can make that fill the screen.
 
 ## Where the brief was silent
 
@@ -78,14 +83,15 @@ The owner has accepted these readings.
   whichever court overruled that. So a lower court could bring down a higher court's ruling in this
   way, though none of today's cases falls so.
 - **Does overruling an overruling bring the first case back?** No.
-- **What's the strongest case against her?** One on a point that she needs, then one that binds, then
-  the highest court, then the most ticked facts, then the latest. So facts can break a tie, but never
-  rule a case out.
+- **What's the strongest case against her?** One on a point that she needs, then one that binds,
+  then the highest court, then the most ticked facts, then the latest. So facts can break a tie, but
+  never rule a case out.
 - **What if a persuasive case is for her, but a binding one goes the other way on that point?** It
   stays in the persuasive pile, but that point gives her no support. The shortlist and the memo warn
   her which case binds her court.
 - **What does "Only wins for tenants" keep?** Cases with a standing point for her, even if another
-  is against her, and undermined cases that a tenant once won, since she might cite those by mistake.
+  is against her, and undermined cases that a tenant once won, since she might cite those by
+  mistake.
 
 ## The rules, and what's proved
 
@@ -110,27 +116,38 @@ These are proved of the code in site/src/law/, for any library of cases and any 
   that bind the court and have a standing point for the landlord on the issue. The number that's
   called hidden is the number of those that the filters hide.
 - **If any case stands against her, the strongest is put forward,** whatever the filters hide. It's
-  a binding one if there is one. It comes with its true standing and rulings, as do those counted.
+  against her on a point that she needs if any is, and beyond that it binds if it can. It comes with
+  its true standing and rulings, as do those counted. A case against her is noted as being on no
+  point that she needs just if she has marked some, and it stands for the landlord on none of them.
+- **Marks never change the piles, their order, or which binding cases go the other way.** Nor do
+  they change the findings that the answers are worked out from.
 - **A point is answered Yes or No just if a binding case stands on that point.** The answer is that
   of the highest such court's latest case, and the cases' ids break a tie on one day. An open point
   leans only if all of its standing rulings agree.
 - **A shortlist has at most three cases, and none twice.** A case is only added while it has a
   standing point for the tenant.
 - **A case is counted as support just if it has a standing point for the tenant that isn't answered
-  No,** and as binding support just if its court also binds hers. Those are the points that it's
-  said to help on. If a binding case is against her on one of them, one that's no weaker is for her.
-  A case is marked as one that her court can't follow just if it has standing points for her, and
-  all are answered No.
+  No, and that she needs if she has marked any.** It's binding support just if its court also binds
+  hers. Those are the points that it's said to help on. If a binding case is against her on one of
+  them, one that's no weaker is for her. A case is said to be on no point that she needs just if it
+  has standing points for her, and her marks leave them all out. It's one that her court can't
+  follow just if some are left in, and all of those are answered No.
+- **A needed point is called settled against her, covered, not covered yet or unsupported just when
+  it is,** whatever the filters hide. The cases that are named for it are the listed ones that
+  support her on it, in her order.
 - **Suggesting keeps her own choices, and fills what places it can with cases that support her and
   pass the filters.** It adds no others. An empty place that it can't fill is put down to the
   filters just if they hide an unlisted case that supports her.
+- **After Suggest, no other way of filling the empty places from the shown cases covers more needed
+  points,** or as many with more of them covered by binding cases. Which of several equal choices it
+  takes is only tested.
 - **Filters never change a listed case's support,** its rulings and their doubts, or any Yes or No
   and the case that's named for it. Writing the warnings from those is only tested.
 - **A point's later history has only what courts had said by that day,** and names every case that
   had overruled or doubted it. So it is with the doubts that are worked out for a standing ruling.
   Bringing those to the cards, the shortlist and the memo is only tested.
 - **A search always ends, and doesn't panic,** unless it runs out of memory, or a chain is long
-  enough to fill the stack.
+  enough to fill the stack. So it is with Suggest, unless it has enough cases to fill the stack.
 
 ### Where the proofs stop
 
@@ -139,7 +156,8 @@ memo or the map, nor that the page passes on the question that she asked. Nor is
 41 cases were typed in as they were meant, though the build stops if the library refuses one.
 
 Nothing limits the number of chains. No point in the reports has more than two, but a run of 25
-cases that each rest on the two before would give the last 75,025.
+cases that each rest on the two before would give the last 75,025. With points marked, Suggest
+tries every choice of up to three cases, so its work grows with the cube of their number.
 
 ## What's only tested
 
@@ -148,13 +166,17 @@ A plain model of the law, in site/src/law/plain.tests, shares no logic with the 
 - **What the page says.** The count, the strongest case, the piles, the struck and flagged rulings,
   the answers and the shortlist's advice are read back and compared with the model. That's done on
   the day of every decision and the day before, in three courts, with only wins showing. The count
-  and the strongest case are also compared after each step of one random session.
+  and the strongest case are also compared after each step of one random session. All of that and
+  the lines on her points are read back for every way of marking each issue, in one court on one
+  day.
 - **The memo.** Its cases against her, what each listed case is worth, its warnings, its doubts and
-  the rulings that it quotes are compared with the model on those days, in every court. Its other
-  wording is compared with memos written by hand.
+  the rulings that it quotes are compared with the model on those days, in every court. The cases
+  against her and their notes are compared for every way of marking too. Its other wording,
+  including "WHAT SHE NEEDS", is compared with memos written by hand.
 - **Suggest's order, and the sentence about an empty place,** against the model on those days, in
-  three courts, with no filter and with each fact ticked. The owner's seven examples are followed on
-  the page, in site/src/advice.tests.
+  three courts, with no filter and with each fact ticked. With marks, they and the wording of the
+  lines are compared for every way of marking, and Suggest's choice on generated histories too. The
+  owner's examples are followed on the page, in site/src/advice.tests and site/src/needs.tests.
 - The wording of the chains, a case's report, the map and the timeline, against answers worked out
   by hand. The model checks which decisions the timeline tells of, and which cases it says have lost
   their footing, in the reports and in generated sequels to them.
@@ -169,7 +191,8 @@ A plain model of the law, in site/src/law/plain.tests, shares no logic with the 
 - Saving, including beside a damaged list or from a tab that missed another's changes, and the
   address.
 - That the case against her stays in view on a phone, and beside a full shortlist on a laptop, in
-  windows as small as 1120 by 560.
+  windows as small as 1120 by 560, with no marks and with all four.
+- That no two names on the map touch at 360 or 390 pixels wide, and that no thread leaves the lanes.
 - That the bar at the foot of a narrow window never covers the control that she has tabbed to.
 
 ## What's checked as it runs
