@@ -7,7 +7,7 @@ from the seven courts of Aldermere, an invented country, and none of it is legal
    **undermined**, and the map shows who relied on whom. Drag the timeline, or press Replay, to
    watch points fall.
 2. Mark the points that your tenant needs, and tick the facts that are like hers. Open any case for
-   its story and its later history.
+   its citation, its story and its later history.
 3. Shortlist three. The strongest case against her stays beside them, and goes into your memo.
 
 The question, the marks and the filters are in the address, so you can share a link. Each issue's
@@ -19,6 +19,15 @@ It's written in Stet, whose pages are experimental, and it has only been tried i
     stet prove          # proves the claims
     stet test           # runs the tests, some of them in Chromium
     stet release        # writes the site to site/dist, to be served at the top of a site
+
+## Open questions
+
+- **How is a case cited if only some of its points were overruled?** The ticket's "overruled by"
+  would tell her supervisor that Harlow is bad law, while it still binds on withholding. An
+  overruling affects only the points that it names, so the citation names them: "Harlow v Brandt
+  Estates [1989] NCA, overruled on notice by Okafor v Meridian Homes [2014] SC".
+- **Should a citation warn of a case that only rests on overruled law, such as Novak?** It doesn't,
+  since no court overruled that case. Its report flags it, but the flag isn't copied.
 
 ## Support and doubts
 
@@ -39,6 +48,8 @@ It's written in Stet, whose pages are experimental, and it has only been tried i
 - **Filters never change whether a listed case counts as support, or the warnings under it.**
 - **On a laptop, the strongest case against her and the count that goes the other way stay in view**
   beside a full shortlist, however many warnings it has. Each panel scrolls by itself if it must.
+- **In a narrow window, the bar at the foot keeps them in view,** over the shortlist too, with or
+  without marks. At the end of the page it covers nothing.
 
 ## The points that she needs
 
@@ -68,8 +79,22 @@ marked.
 - **Marks never change the piles, the answers, or which binding cases go the other way and their
   count.**
 - **The strongest case against her and that count stay in view,** on a phone and a laptop, with all
-  four points marked. On a laptop the lines scroll with her cases. In a narrow window the bar at the
-  foot stays over the shortlist too, since the lines can make that fill the screen.
+  four points marked. On a laptop the lines scroll with her cases.
+
+## Citations
+
+A case's report has a line headed "Cite as" above its story, unless the case hadn't been decided on
+the chosen date.
+
+- **A citation is the name, the year and the court's letters,** as in "Abara v Finch [1990] SC".
+- **It names each case that had overruled it by the chosen date,** once, and the earliest first:
+  "Fairlie v Drummond [2004] NCA, overruled by Nwosu v Halcyon Living [2021] SC and Eastlake v
+  Brannigan [2025] NCA". Being doubted or followed adds nothing.
+- **Until all of its points have been overruled, it says which were,** on whatever issue. So in 2022
+  Fairlie is "overruled on motive by Nwosu v Halcyon Living [2021] SC".
+- **A case has the same citation whichever issue, court, marks and filters she has chosen.**
+- **"Copy citation" copies exactly the citation that's shown,** as one line of plain text, and says
+  whether the browser let it. The report stays open, and she can always select the text.
 
 ## Where the brief was silent
 
