@@ -37,7 +37,7 @@ fn pick(results: Results, id: Str) -> Text {
   worth = "{advice.worth(results, id)}."
   finding = results.finding(id) else return "{advice.name_of(id)}\n{worth}"
   quotes = won_by(finding, :tenant).map(quote)
-  lines = [title(finding), worth] + quotes + advice.cautions(results, finding)
+  lines = [finding.case.title(), worth] + quotes + advice.cautions(results, finding)
   (lines + finding.rulings.flat_map(ruling => falls(ruling))).join("\n")
 }
 
@@ -49,13 +49,11 @@ fn against(results: Results) -> List<Text> {
 }
 
 fn opponent(results: Results, finding: Finding) -> Text {
-  var lines: List<Text> = ["{title(finding)}, {finding.standing.title.lower_ascii()}"]
+  var lines: List<Text> = ["{finding.case.title()}, {finding.standing.title.lower_ascii()}"]
   if results.is_beside_the_point(finding, :landlord) { lines.push("{not_needed}.") }
   quoted = won_by(finding, :landlord)
   (lines + quoted.map(quote) + quoted.flat_map(advice.doubts)).join("\n")
 }
-
-fn title(finding: Finding) -> Text { "{finding.case.name} {finding.case.reference()}" }
 
 fn won_by(finding: Finding, side: Side) -> List<Ruling> {
   finding.rulings.filter(ruling => ruling.stands() and ruling.favors == side)

@@ -56,6 +56,9 @@ pub fn Case.party(self) -> Text { @name.cut(' ').0 }
 // Such as "[2014] SC".
 pub fn Case.reference(self) -> Text { "[{@decided.year}] {@court.code}" }
 
+// Such as "Abara v Finch [1990] SC".
+pub fn Case.title(self) -> Text { "{@name} {@reference()}" }
+
 pub type Mistake = id_taken | point_decided_twice | no_earlier_holding | no_power_to_overrule
 
 pub type Library { pub readonly cases: Map<Text, Case> = Map() }
