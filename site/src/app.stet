@@ -2,6 +2,7 @@ import time { Date }
 import widgets/toasts
 import widgets/tooltips
 import ./address
+import ./copier { BrowserCopier, Copier }
 import ./law/courts { Court }
 import ./law/findings { Question }
 import ./law/search { Filters, search }
@@ -17,6 +18,8 @@ import ./views/piles { Piles }
 import ./views/question { QuestionForm }
 import ./views/report { Report }
 import ./views/timeline { Timeline }
+
+with Copier = BrowserCopier {}
 
 // The question, the marks and the filters are kept in the address, for a reload or a shared link.
 view Page(

@@ -37,3 +37,11 @@ pub fn marked(tab: BrowserTab) -> List<Point> {
 pub fn saved_shortlist(issue: Issue, ids: List<Text>) -> Text {
   `{"by_issue": [[` + json.encode(issue.name) + `, {"ids": ` + json.encode(ids) + "\}]]\}"
 }
+
+pub fn is_on_screen(tab: BrowserTab, selector: Str, width: Int, height: Int) -> Bool {
+  box = tab.bounding_box(css(selector))
+  0.0 <= box.x
+    and box.x + box.width <= F64(width)
+    and 0.0 <= box.y
+    and box.y + box.height <= F64(height)
+}

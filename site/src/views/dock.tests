@@ -1,5 +1,5 @@
-import test_tabs { BrowserTab, css, open_tab, wait }
-import ../readback { saved_shortlist }
+import test_tabs { css, open_tab, wait }
+import ../readback { is_on_screen, saved_shortlist }
 
 with test_tabs
 
@@ -71,12 +71,4 @@ test "with all four points marked, the case against her stays on a phone's scree
   wait(1s)
   expect is_on_screen(tab, ".dock", width, height) and is_on_screen(tab, ".against", width, height)
   expect not tab.bounding_box(css(".against")).overlaps(tab.bounding_box(css(".dock")))
-}
-
-fn is_on_screen(tab: BrowserTab, selector: Str, width: Int, height: Int) -> Bool {
-  box = tab.bounding_box(css(selector))
-  0.0 <= box.x
-    and box.x + box.width <= F64(width)
-    and 0.0 <= box.y
-    and box.y + box.height <= F64(height)
 }

@@ -6,6 +6,20 @@ h2 { font-size: 1.8rem; font-style: italic; line-height: 1.15 }
 .story { font: 1.15rem/1.4 var(--font-heading) }
 .reach { padding: 0.55rem 0.75rem; border-radius: 6px; background: var(--wash); font-size: 0.92rem }
 
+.cite-as {
+  display: flex;
+  align-items: center;
+  justify-content: space-between;
+  gap: 0.8rem;
+  padding: 0.55rem 0.75rem;
+  border: 1px solid var(--rule);
+  border-radius: 6px;
+
+  button { flex: none }
+}
+
+.citation { font: 1.03rem/1.35 var(--font-heading) }
+
 .history {
   display: grid;
   gap: 0.6rem;

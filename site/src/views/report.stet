@@ -1,6 +1,9 @@
 // One case in full: its story, and the fate of each of its points on every issue.
 import icons { Icon }
 import widgets/dialog
+import widgets/toasts
+import ../citation
+import ../copier { Copier }
 import ../law/cases { Case, Holding }
 import ../law/courts { binds }
 import ../law/findings { Question, assess_point }
@@ -29,8 +32,13 @@ pub view Report(question: Question, results: Results) {
             <Icon name={icons.x}/>
           </button>
         </nav>
-        <Summary case={case}/>
-        if case.decided > question.date {
+        is_decided = case.decided <= question.date
+        <Summary case={case}>
+          if is_decided {
+            <CiteAs text={citation.write(library, case, question.date)}/>
+          }
+        </Summary>
+        if not is_decided {
           <p class="reach">"It hadn’t been decided on {long_date(question.date)}."</p>
         } else {
           <p class="reach">{force(case, question)}</p>
@@ -54,13 +62,34 @@ fn force(case: Case, question: Question) -> Text {
   }
 }
 
-view Summary(case: Case) {
+view Summary(case: Case, children: view()) {
   <header>
     <h2>{case.name}</h2>
     <small>"{case.court.title} · {long_date(case.decided)}"</small>
   </header>
+  children()
   <p class="story">{case.story}</p>
   <small class="facts">{case.facts.map(fact => fact.title).join(" · ")}</small>
+}
+
+view CiteAs(text: Str) {
+  action copy_citation() {
+    skip if running
+
+    if await Copier.write(text) is :copied {
+      toasts.show("The citation is copied.", kind: :success)
+    } else {
+      toasts.show("This browser wouldn’t copy it. Select the citation instead.", kind: :error)
+    }
+  }
+
+  <section class="cite-as">
+    <div>
+      <h3 class="eyebrow">"Cite as"</h3>
+      <p class="citation">{text}</p>
+    </div>
+    <button class="small" on.click={copy_citation()}>"Copy citation"</button>
+  </section>
 }
 
 view PointHistory(case: Case, holding: Holding, question: Question) {
