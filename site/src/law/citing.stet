@@ -13,14 +13,10 @@ pub fn overrulers(library: Library, case: Case, date: Date) -> List<Case> {
 
 // Returns the points of `case` that `later` overruled, on every issue.
 pub fn points_overruled(case: Case, later: Case) -> List<Point> {
-  case.holdings
-    .map(holding => holding.point)
-    .filter(point => later.overrules.has(case.cite(point)))
+  case.holdings.map(holding => holding.point).filter(point => later.overrules.has(case.cite(point)))
 }
 
 // Whether courts had named every one of its points by `date`.
 pub fn is_wholly_overruled(library: Library, case: Case, date: Date) -> Bool {
-  case.holdings.all(
-    holding => overruled_by(library, case.cite(holding.point), date) is not none
-  )
+  case.holdings.all(holding => overruled_by(library, case.cite(holding.point), date) is not none)
 }

@@ -2,21 +2,21 @@
 
 @media (width < 70rem) {
   /* The browser then scrolls a focused control clear of the dock, even at its tallest. */
-  :global(html) { scroll-padding-bottom: 7rem }
+  :global(html) { scroll-padding-bottom: 9rem }
 
-  /* A pinned dock may have a note too, and the page needs room to scroll out from under it. */
-  :global(html:has(.is-pinned)) { scroll-padding-bottom: 9rem }
-  :global(body:has(.is-pinned)) { padding-bottom: 6rem }
+  /* The end of the page needs room to scroll out from under it. */
+  :global(body) { padding-bottom: 6rem }
 
   .dock {
-    position: sticky;
+    position: fixed;
     z-index: 2;
     bottom: 0.5rem;
+    inset-inline: var(--edge);
     display: flex;
     align-items: center;
     justify-content: space-between;
     gap: 0.8rem;
-    width: 100%;
+    width: auto;
     padding: 0.5rem 0.8rem;
     border: 1px solid var(--ink);
     border-radius: 10px;
@@ -26,8 +26,11 @@
     line-height: 1.3;
     cursor: pointer;
   }
+}
 
-  .dock.is-pinned { position: fixed; inset-inline: var(--edge); width: auto }
+/* On paper it would cover the foot of every sheet. */
+@media print {
+  .dock { position: static }
 }
 
 b, small { display: block }

@@ -4,18 +4,15 @@ import ../law/topics { Issue }
 import ../shortlists
 import ../wording { count_against, not_needed }
 
-// On a narrow screen the shortlist is below the piles, so this keeps the gist of it in view.
+// On a narrow screen the shortlist is below the piles, so this keeps the gist of it in view. It
+// stays over the shortlist too, which can fill a phone and push the case against her off it.
 pub view Dock(issue: Issue, results: Results) {
-  // The lines on her points can make the shortlist fill a phone by itself, and push the case
-  // against her off it. So while there are any, this stays over the shortlist too.
-  live is_pinned = not results.needs.is_empty()
-
   fn go_to_brief() {
     Window.focus("brief")
-    if @is_pinned { Window.scroll_into_view("shortlist-heading") }
+    Window.scroll_into_view("shortlist-heading")
   }
 
-  <button class="dock plain" class.is-pinned={@is_pinned} on.click={go_to_brief()}>
+  <button class="dock plain" on.click={go_to_brief()}>
     <span class="for">
       <b>"Shortlist"</b>
       "{shortlists.of(issue).count_supporting(results)} of {places} in support"

@@ -32,7 +32,7 @@ test "nothing that she tabs to on the way to the dock is under it" {
 }
 
 test "nor is anything in the shortlist or the case against her, while the dock stays over them" {
-  tab = open_tab("/?issue=eviction&needs=sale")
+  tab = open_tab("/?issue=eviction&needs={each("", "sale")}")
   tab.resize(320, 568)
   tab.store(:local, "shortlists", saved_shortlist(:eviction, ["sable", "redfern", "haddad"]))
   tab.focus(css(".dock"))
@@ -44,6 +44,32 @@ test "nor is anything in the shortlist or the case against her, while the dock s
   }
 
   expect tab.is_focused(last)
+}
+
+test "with no marks, the dock stays over the shortlist, and covers nothing at the end of the page" {
+  tab = open_tab("/")
+  tab.resize(390, 667)
+  for name in ["Harlow v Brandt Estates", "Castellan Rents v Moss", "Marsh v Tolliver"] {
+    tab.click("Shortlist {name}")
+  }
+
+  tab.click(css(".dock"))
+  wait(1s)
+  expect is_on_screen(tab, ".progress", 390, 667) and is_on_screen(tab, ".against h3", 390, 667)
+
+  heading = css("#shortlist-heading")
+  tab.scroll_by(css(".dock"), 0.0, tab.bounding_box(heading).y - 320.0)
+  wait(1s)
+  expect 310.0 < tab.bounding_box(heading).y < 330.0
+  expect tab.texts(css(".dock .versus"))
+    == ["Strongest against: Greyfriars 2 binding cases go the other way"]
+  expect is_on_screen(tab, ".dock", 390, 667) and tab.bounding_box(css(".dock")).y > 567.0
+
+  tab.scroll_by(heading, 0, 10000)
+  wait(1s)
+  brief = tab.bounding_box(css(".brief"))
+  expect is_on_screen(tab, ".dock", 390, 667)
+  expect brief.y + brief.height <= tab.bounding_box(css(".dock")).y
 }
 
 test "with all four points marked, the case against her stays on a phone's screen throughout" {
