@@ -171,6 +171,10 @@ These are proved of the code in site/src/law/, for any library of cases and any 
 - **A point's later history has only what courts had said by that day,** and names every case that
   had overruled or doubted it. So it is with the doubts that are worked out for a standing ruling.
   Bringing those to the cards, the shortlist and the memo is only tested.
+- **The cases that are found for a citation are just those that had overruled one of its points by
+  that day,** the earliest first, each with just the points that it overruled. A case counts as
+  wholly overruled just if courts had named all of its points. Writing the citation from those, with
+  no case twice, is only tested.
 - **A search always ends, and doesn't panic,** unless it runs out of memory, or a chain is long
   enough to fill the stack. So it is with Suggest, unless it has enough cases to fill the stack.
 
@@ -202,6 +206,10 @@ A plain model of the law, in site/src/law/plain.tests, shares no logic with the 
   three courts, with no filter and with each fact ticked. With marks, they and the wording of the
   lines are compared for every way of marking, and Suggest's choice on generated histories too. The
   owner's examples are followed on the page, in site/src/advice.tests and site/src/needs.tests.
+- **Citations.** Their wording is compared with the model for every case on the day of every
+  decision and the day before, and on generated histories. That the report shows one, copies just
+  that, and gives the same under another question is tried on the owner's examples, in
+  site/src/copying.tests. A browser's refusal to copy is faked there.
 - The wording of the chains, a case's report, the map and the timeline, against answers worked out
   by hand. The model checks which decisions the timeline tells of, and which cases it says have lost
   their footing, in the reports and in generated sequels to them.
@@ -218,7 +226,9 @@ A plain model of the law, in site/src/law/plain.tests, shares no logic with the 
 - That the case against her stays in view on a phone, and beside a full shortlist on a laptop, in
   windows as small as 1120 by 560, with no marks and with all four.
 - That no two names on the map touch at 360 or 390 pixels wide, and that no thread leaves the lanes.
-- That the bar at the foot of a narrow window never covers the control that she has tabbed to.
+- That the bar at the foot of a narrow window never covers the control that she has tabbed to, and
+  stays over the shortlist.
+- That the longest citation and its button fit a window of 360 by 640.
 
 ## What's checked as it runs
 

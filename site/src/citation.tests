@@ -1,6 +1,9 @@
+import ./law/plain { cited_as }
 import ./law/samples { holds, library_of, sample }
 import ./law/shorthand { cite, day }
+import ./law/topics { Issue }
 import ./reports/reports
+import ./screen { turning_days }
 
 fn cited(id: Str, date: Str = "2026-12-31") -> Text {
   write(reports.library, reports.library.case(id), day(date))
@@ -49,4 +52,13 @@ test "each case is named once and by date, however it was shelved and whatever i
       + "and on damp by Again [2002] SC"
   expect write(library, first, day("9999-12-31"))
     == "Old [2000] NCA, overruled by Both [2001] NCA, Again [2002] SC and Last [2003] SC"
+}
+
+test "every citation agrees with the model on the day of every decision, and on the day before" {
+  cases = reports.library.cases.values()
+  for date in turning_days(each(Issue.all)) {
+    for case in cases {
+      expect write(reports.library, case, date) == cited_as(cases, case, date)
+    }
+  }
 }

@@ -1,8 +1,9 @@
 // Compares the search with a plain model, on invented histories of case law.
+import ../citation
 import ./cases { Case, Citation, Holding, Side }
 import ./courts { Court, binds }
 import ./findings { Question, Standing }
-import ./plain { binding_opponents, judge, opponents, suggest, suggestions }
+import ./plain { binding_opponents, cited_as, judge, opponents, suggest, suggestions }
 import ./samples { holds, library_of, sample }
 import ./search { Filters, search }
 import ./shorthand { day }
@@ -189,4 +190,13 @@ test "nothing decided later changes a day's results" (
   so_far = written.filter(case => case.decided.year <= year)
   expect search(library_of(written), question, filters)
     == search(library_of(so_far), question, filters)
+}
+
+test "citations agree with the model" (drafts: List<DraftCase>, year: Year) {
+  written = history(drafts)
+  library = library_of(written)
+  date = day("{year}-06-15")
+  for case in written {
+    expect citation.write(library, case, date) == cited_as(written, case, date)
+  }
 }
