@@ -184,7 +184,10 @@ fn reported_as(case: Case) -> Text { "{case.name} [{case.decided.year}] {case.co
 fn in_a_row(items: [Text]) -> Text {
   var text = ""
   for place, item in items {
-    if place > 0 { text.add(if place == items.size - 1 { " and " } else { ", " }) }
+    if place > 0 {
+      text.add(if place == items.size - 1 { " and " } else { ", " })
+    }
+
     text.add(item)
   }
 
