@@ -120,69 +120,87 @@ The owner has accepted these readings.
 
 ## The rules, and what's proved
 
-These are proved of the code in site/src/law/, for any library of cases and any question.
+These are proved for any library of cases and any question. The proofs cover the answers that are
+worked out in site/src/law/. Showing them on the page, and putting them into words, is only tested.
+
+### The law
 
 - **Courts bind downward.** A court binds those below it in its own line of appeal, and binds itself
   unless it's a tribunal.
-- **The library takes every sound case, and no other.** It refuses one just if its id is taken, it
-  decides a point twice, it cites a point that hadn't been decided, or it overrules a court that it
-  doesn't bind.
+- **The library takes every sound case, and no other.** A case is unsound if its id is taken, it
+  decides a point twice, it cites a point that wasn't decided on an earlier day, or it overrules a
+  court that it doesn't bind.
 - **An overruling affects only the points that it names, and only from its own date.** A point has
-  fallen just if it has been overruled by that day, or has no reasons of its own and relies only on
-  points that have fallen. It then stays fallen.
-- **Every fallen point has a chain of citations, and no other point does.** Each link is a citation
-  that was really made, of a point that has fallen. The chain stops at the first point that had been
-  overruled by that day, and names the earliest case to do so. A point that fell with its supports
-  has a chain for every way down through them.
+  *fallen* if it has been overruled by the chosen day, or if it rests only on earlier points, with
+  no reasons of its own, and all of those have fallen. It then stays fallen. Any other point is
+  *standing*.
+- **Every fallen point has a chain of citations, and no other point does.** A chain follows real
+  citations through fallen points, stops at the first that was overruled, and names the earliest
+  case to overrule it. If there are several such routes, each has a chain.
+- **A point's later history has only what courts had said by that day,** and names every case that
+  had overruled or doubted it. A standing point has all of its doubts up to that day, and no others.
+  Carrying those doubts to the cards, the shortlist and the memo is only tested.
+- **For a case's citation, every case that had overruled it by that day is found, and no other,**
+  the earliest first, each with the points that it overruled. It counts as wholly overruled just if
+  every one of its points had been overruled. Resting on overruled law doesn't count, so the
+  citation gives no warning of that. That no case is named twice is only tested.
+
+### The search
+
 - **Every case decided on the issue by that day is in the right pile, once, unless a filter hides
-  it.** The filters keep just the cases that share any or all of the ticked facts, or that are wins
-  as described above. With no filters, none is left out. A pile's total includes the hidden cases.
-- **Filters never change which binding cases go the other way, or their count.** They're the cases
-  that bind the court and have a standing point for the landlord on the issue. The number that's
-  called hidden is the number of those that the filters hide.
-- **If any case stands against her, the strongest is put forward,** whatever the filters hide. It's
-  against her on a point that she needs if any is, and beyond that it binds if it can. It comes with
-  its true standing and rulings, as do those counted. A case against her is noted as being on no
-  point that she needs just if she has marked some, and it stands for the landlord on none of them.
-- **Marks never change the piles, their order, or which binding cases go the other way.** Nor do
-  they change the findings that the answers are worked out from.
-- **A point is answered Yes or No just if a binding case stands on that point.** The answer is that
-  of the highest such court's latest case, and the cases' ids break a tie on one day. An open point
-  leans only if all of its standing rulings agree.
+  it.** It's undermined if it has no standing point on the issue. Otherwise it's binding if its
+  court binds hers, and persuasive if not. A pile's total includes the hidden cases.
+- **The filters hide only what she asks them to.** They keep the cases that share any of the ticked
+  facts, or all of them if she chooses. "Only wins for tenants" keeps the cases with a standing
+  point for her, and undermined cases that a tenant once won.
+- **A point is answered Yes or No just if a binding case has a standing ruling on it.** The highest
+  such court's latest case gives the answer, and the cases' ids break a tie on one day. An open
+  point leans only if all of its standing rulings agree.
+- **The binding cases that go the other way are all counted.** They're the cases that bind her court
+  and have a standing point for the landlord on the issue. The number of them that the filters hide
+  is right too.
+- **If any case stands against her, the strongest is put forward,** by the order under "Where the
+  brief was silent". It and the counted cases have the same standing and rulings as in the piles.
+  Each is "Not on a point that she needs" just if she has marked some points, and it stands for the
+  landlord on none of them.
+- **Filters never change** which binding cases go the other way, a Yes or No and the case that's
+  named for it, or a listed case's support, rulings and doubts. They never rule a case out as the
+  strongest against her.
+- **Marks never change** the piles, their order, which binding cases go the other way, or the
+  rulings that the answers are worked out from.
+
+### The shortlist
+
+Here the *needed* points are those of the issue that she has marked, or all four if she has marked
+none.
+
 - **A shortlist has at most three cases, and none twice.** A case is only added while it has a
   standing point for the tenant.
-- **A case is counted as support just if it has a standing point for the tenant that isn't answered
-  No, and that she needs if she has marked any.** It's binding support just if its court also binds
-  hers. Those are the points that it's said to help on. If a binding case is against her on one of
-  them, one that's no weaker is for her. A case is said to be on no point that she needs just if it
-  has standing points for her, and her marks leave them all out. It's one that her court can't
-  follow just if some are left in, and all of those are answered No.
-- **A needed point is called settled against her, covered, not covered yet or unsupported just when
-  it is,** whatever the filters hide. The cases that are named for it are the listed ones that
-  support her on it, in her order.
-- **Suggesting keeps her own choices, and fills what places it can with cases that support her and
-  pass the filters.** It adds no others. An empty place that it can't fill is put down to the
-  filters just if they hide an unlisted case that supports her.
-- **After Suggest, no other way of filling the empty places from the shown cases covers more needed
-  points,** or as many with more of them covered by binding cases. Which of several equal choices it
-  takes is only tested.
-- **Filters never change a listed case's support,** its rulings and their doubts, or any Yes or No
-  and the case that's named for it. Writing the warnings from those is only tested.
-- **A point's later history has only what courts had said by that day,** and names every case that
-  had overruled or doubted it. So it is with the doubts that are worked out for a standing ruling.
-  Bringing those to the cards, the shortlist and the memo is only tested.
-- **The cases that are found for a citation are just those that had overruled one of its points by
-  that day,** the earliest first, each with just the points that it overruled. A case counts as
-  wholly overruled just if courts had named all of its points. Writing the citation from those, with
-  no case twice, is only tested.
-- **A search always ends, and doesn't panic,** unless it runs out of memory, or a chain is long
-  enough to fill the stack. So it is with Suggest, unless it has enough cases to fill the stack.
+- **A case supports her on just those needed points where it stands for the tenant and the answer
+  isn't No.** It's counted as support if it has such a point, and as binding support if its court
+  also binds hers.
+- **She's never given support that her court has to reject.** If a binding case is against her on a
+  point where she has support, a binding case that's no weaker is for her on it.
+- **A listed case that stands for the tenant but gives no support is given the right reason.** It's
+  "Not on a point that she needs" if she needs none of the points that it stands for her on, and
+  "Her court can’t follow it" if those that she needs are all answered No.
+- **Each marked point is rightly called settled against her, covered, not covered yet or
+  unsupported,** whatever the filters hide. A covered point names the listed cases that support her
+  on it, in her order.
+- **Suggest keeps her own choices, and fills every place that it can** with cases that support her
+  and pass the filters. It adds no others. A place that it can't fill is put down to the filters
+  just if they hide an unlisted case that supports her.
+- **Suggest covers as many marked points as the shown cases allow,** given her own choices, and then
+  as many as it can with binding cases. Which of several equal choices it takes is only tested.
+- **A search and Suggest always end, and don't crash,** unless the library is so large that they run
+  out of memory or stack.
 
 ### Where the proofs stop
 
-They end at the values that site/src/law/ returns. Nothing is proved of the views, the wording, the
-memo or the map, nor that the page passes on the question that she asked. Nor is it proved that the
-41 cases were typed in as they were meant, though the build stops if the library refuses one.
+Nothing is proved of the screen, the map, the timeline or saving, or of the wording of the warnings,
+the citations and the memo. It isn't proved that the page passes on the question that she asked. Nor
+is it proved that the 41 cases were typed in as they were meant, though the build stops if the
+library refuses one.
 
 Nothing limits the number of chains. No point in the reports has more than two, but a run of 25
 cases that each rest on the two before would give the last 75,025. With points marked, Suggest
