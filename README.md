@@ -20,15 +20,6 @@ It's written in Stet, whose pages are experimental, and it has only been tried i
     stet test           # runs the tests, some of them in Chromium
     stet release        # writes the site to site/dist, to be served at the top of a site
 
-## Open questions
-
-- **How is a case cited if only some of its points were overruled?** The ticket's "overruled by"
-  would tell her supervisor that Harlow is bad law, while it still binds on withholding. An
-  overruling affects only the points that it names, so the citation names them: "Harlow v Brandt
-  Estates [1989] NCA, overruled on notice by Okafor v Meridian Homes [2014] SC".
-- **Should a citation warn of a case that only rests on overruled law, such as Novak?** It doesn't,
-  since no court overruled that case. Its report flags it, but the flag isn't copied.
-
 ## Support and doubts
 
 - **A case supports her just if it has a standing point for the tenant that the page doesn't answer
@@ -45,6 +36,11 @@ It's written in Stet, whose pages are experimental, and it has only been tried i
 - **The shortlist and the memo tell of each doubt** of a listed case's standing points for the
   tenant. So does the memo for each ruling that it quotes against her. A doubt appears from its own
   date, and changes no pile, count or suggestion.
+- **Where a listed case stands for her on a point that's answered Open, they warn of each case that
+  stands for the landlord on it,** and of no other: "Kestrel Homes v Doyle [2010] SCA goes the other
+  way on arrears, but doesn’t bind her court." The highest court comes first and then the latest,
+  ahead of that point's doubts. A point that's answered Yes or No gets no such line, and the lines
+  change no support, count or suggestion.
 - **Filters never change whether a listed case counts as support, or the warnings under it.**
 - **On a laptop, the strongest case against her and the count that goes the other way stay in view**
   beside a full shortlist, however many warnings it has. Each panel scrolls by itself if it must.
@@ -117,6 +113,16 @@ The owner has accepted these readings.
 - **What does "Only wins for tenants" keep?** Cases with a standing point for her, even if another
   is against her, and undermined cases that a tenant once won, since she might cite those by
   mistake.
+- **How is a case cited if only some of its points were overruled?** The citation names them:
+  "Harlow v Brandt Estates [1989] NCA, overruled on notice by Okafor v Meridian Homes [2014] SC".
+- **Does a citation warn of a case that only rests on overruled law, such as Novak?** No. It keeps a
+  plain citation, and its report flags it.
+- **Does a citation follow the chosen date?** Yes, so it leaves out any later overruling.
+- **Does the memo tell of an overruling on another issue?** No, only of those on its own.
+- **What if the saved text can't be read?** The shortlists start empty.
+- **Does the browser's Back close a report?** No. It leaves the page, even from a report.
+- **Does everything stay in view in a very short window?** No. A laptop's window that's under 560
+  pixels high may need scrolling.
 
 ## The rules, and what's proved
 
