@@ -24,10 +24,7 @@ export async function withTab(site, use) {
   const closed = once(browser, "close");
   const call = connect(browser);
   try {
-    const { targetId } = await call("Target.createTarget", { url: "about:blank" });
-    const { sessionId } = await call("Target.attachToTarget", { targetId, flatten: true });
-    const origin = `http://127.0.0.1:${server.address().port}`;
-    await use(new Tab(origin, (method, params) => call(method, params, sessionId)));
+    await use(new Tab(`http://127.0.0.1:${server.address().port}`, call));
   } finally {
     call("Browser.close").catch(() => {});
     await closed;
@@ -37,16 +34,27 @@ export async function withTab(site, use) {
 }
 
 class Tab {
-  constructor(origin, call) {
+  constructor(origin, callBrowser) {
     this.origin = origin;
-    this.call = call;
+    this.callBrowser = callBrowser;
   }
 
-  // Each visit begins with empty shortlists.
+  call(method, params) {
+    return this.callBrowser(method, params, this.sessionId);
+  }
+
+  // Each visit is in a new private window, so it begins with empty shortlists.
   async visit(address, width, height) {
+    if (this.context) await this.callBrowser("Target.disposeBrowserContext", this.context);
+    this.context = await this.callBrowser("Target.createBrowserContext");
+    const target = await this.callBrowser("Target.createTarget", {
+      url: "about:blank",
+      ...this.context,
+    });
+    const session = await this.callBrowser("Target.attachToTarget", { ...target, flatten: true });
+    this.sessionId = session.sessionId;
+
     const window = { width, height, deviceScaleFactor: 1, mobile: false };
-    await this.call("Page.navigate", { url: "about:blank" });
-    await this.call("Storage.clearDataForOrigin", { origin: this.origin, storageTypes: "all" });
     await this.call("Emulation.setDeviceMetricsOverride", window);
     await this.call("Page.navigate", { url: this.origin + address });
     await this.until(() => document.querySelector("main") !== null);
@@ -80,8 +88,9 @@ class Tab {
     }, label);
   }
 
-  // Returns a PDF. The paper's size is in inches.
+  // Returns a PDF, once any dialog has faded in. The paper's size is in inches.
   async print(paperWidth, paperHeight) {
+    await this.until(() => document.getAnimations().every((it) => it.playState !== "running"));
     const { data } = await this.call("Page.printToPDF", { paperWidth, paperHeight });
     return Buffer.from(data, "base64");
   }
@@ -118,6 +127,7 @@ function connect(browser) {
 
   return (method, params = {}, sessionId) => new Promise((resolve, reject) => {
     waiting.set(++lastId, { resolve, reject });
+    setTimeout(() => reject(new Error(`Chromium didn't answer ${method}`)), 60_000).unref();
     input.write(`${JSON.stringify({ id: lastId, method, params, sessionId })}\0`);
   });
 }

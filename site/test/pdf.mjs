@@ -11,7 +11,7 @@ export function sheetsOf(pdf) {
 
   const stream = (id) => {
     const [, packed] = objects.get(id).match(/stream\n(.*)\nendstream/s);
-    return inflateSync(Buffer.from(packed, "latin1")).toString("latin1");
+    return packed && inflateSync(Buffer.from(packed, "latin1")).toString("latin1");
   };
 
   return [...objects.values()].filter((body) => /\/Type \/Page\b/.test(body)).map((sheet) => {

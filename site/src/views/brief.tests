@@ -1,5 +1,5 @@
 import test_tabs { BrowserTab, css, open_blank_tab, open_tab, wait }
-import ../readback { parties, saved_shortlist }
+import ../readback { is_on_screen, parties, saved_shortlist }
 
 with test_tabs
 
@@ -217,6 +217,29 @@ test "a note on the case against her leaves room for its ruling, and for a list 
   expect is_within(tab, ".against .aside", ".against")
   expect not tab.bounding_box(css(".against .rule"))
     .overlaps(tab.bounding_box(css(".against footer b")))
+}
+
+test "paper that's as wide as a laptop has all of both panels, since it can't scroll" {
+  tab = open_tab("/?court=fenwick&date=2018-01-01&needs=withholding.notice.damp.spending")
+  tab.resize(1280, 560)
+  tab.store(:local, "shortlists", saved_shortlist(:repairs, ["marsh", "harlow", "castellan"]))
+  tab.set_printing(true)
+  expect is_within(tab, "li:last-child .pick p:last-child", ".picks")
+  expect is_within(tab, ".against li:last-child", ".against")
+  expect is_within(tab, ".against", ".brief")
+}
+
+test "a long memo's buttons are in view on the screen, and paper has only its text" {
+  (width, height) = each((360, 640), (1280, 720))
+  tab = open_tab("/?needs=withholding.notice.damp.spending")
+  tab.resize(width, height)
+  tab.click("Suggest cases")
+  tab.click("Write memo")
+  wait(1s)
+  expect is_on_screen(tab, ".memo footer", width, height) and tab.is_visible("Copy")
+
+  tab.set_printing(true)
+  expect tab.is_visible(css(".memo pre")) and tab.texts(css("button, h1")) == []
 }
 
 // Lists the parts that should always show, but are off the screen, cut off or covered.
