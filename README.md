@@ -15,10 +15,10 @@ shortlist is kept in your browser. There's no server.
 
 It's written in Stet, whose pages are experimental, and it has only been tried in Chromium.
 
-    stet run --watch    # serves it at http://127.0.0.1:8080, and needs Node 22.15 or later
-    stet prove          # proves the claims
-    stet test           # runs the tests, some of them in Chromium
-    stet release        # writes the site to site/dist, to be served at the top of a site
+    stet run --watch      # serves it at http://127.0.0.1:8080, and needs Node 22.15 or later
+    stet prove            # proves the claims
+    stet test --scripts   # runs the tests, some of them in Chromium
+    stet release          # writes the site to site/dist, to be served at the top of a site
 
 ## Support and doubts
 
@@ -91,6 +91,12 @@ the chosen date.
 - **A case has the same citation whichever issue, court, marks and filters she has chosen.**
 - **"Copy citation" copies exactly the citation that's shown,** as one line of plain text, and says
   whether the browser let it. The report stays open, and she can always select the text.
+
+## Printing
+
+- **An open memo is printed whole, on as many sheets as it needs,** without buttons, a scroll bar or
+  the page behind it. The paper says all that the screen does.
+- **No memo or report has a blank sheet after it.**
 
 ## Where the brief was silent
 
@@ -253,6 +259,8 @@ A plain model of the law, in site/src/law/plain.tests, shares no logic with the 
 - That the bar at the foot of a narrow window never covers the control that she has tabbed to, and
   stays over the shortlist.
 - That the longest citation and its button fit a window of 360 by 640.
+- Printing. site/test/printing.mjs has Chromium print some memos, every report and the guide to PDF,
+  and reads the sheets back. No real printer has been tried.
 
 ## What's checked as it runs
 

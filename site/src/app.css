@@ -9,12 +9,14 @@
   padding: 0 var(--edge) 3rem;
 }
 
-.page > :global(aside) {
-  position: sticky;
-  top: 1rem;
-  /* This fits below the masthead too, before she has scrolled. */
-  max-height: calc(100dvh - 5.5rem);
-  overflow-y: auto;
+@media screen and (width >= 70rem) {
+  .page > :global(aside) {
+    position: sticky;
+    top: 1rem;
+    /* This fits below the masthead too, before she has scrolled. */
+    max-height: calc(100dvh - 5.5rem);
+    overflow-y: auto;
+  }
 }
 
 .masthead {
@@ -34,9 +36,17 @@ main { display: flex; flex-direction: column; gap: 1.25rem; min-width: 0 }
 
 @media (width < 70rem) {
   .page { grid-template-columns: minmax(0, 1fr) }
-  .page > :global(aside) { position: static; max-height: none }
 }
 
 @media (width < 40rem) {
   .page { --edge: 0.9rem }
+}
+
+/* An open dialog is printed alone, so the page mustn't take up sheets of its own. It can't be taken
+   away altogether, since the dialogs are inside it. */
+@media print {
+  .page:has(:global(:modal)) { height: 0; padding: 0; overflow: clip; visibility: hidden }
+
+  /* Padding at its foot could spill onto a sheet with nothing else on it. */
+  .page :global(dialog) { padding-bottom: 0; visibility: visible }
 }

@@ -22,7 +22,7 @@ footer b {
 
 /* Beside a long shortlist this panel gives way first, until it has room for one ruling. The case's
    name and the count stay put, and the rest scrolls. */
-@media (width >= 70rem) {
+@media screen and (width >= 70rem) {
   .against:has(header) {
     flex-shrink: 10000;
     min-height: 12.5rem;

@@ -70,7 +70,7 @@ footer button { flex: 1 }
 }
 
 /* Her cases scroll within their panel, so that no number of warnings can push the next one away. */
-@media (width >= 70rem) {
+@media screen and (width >= 70rem) {
   .brief { display: flex; flex-direction: column }
   .shortlist { min-height: 12rem }
 

@@ -8,14 +8,23 @@
 h2 { font-size: 1.5rem }
 
 pre {
-  max-height: 62dvh;
   margin: 0.8rem 0;
   padding: 1.1rem 1.3rem;
   border: 1px solid var(--rule);
   background: var(--sheet);
   font: 1.03rem/1.35 var(--font-heading);
   white-space: pre-wrap;
-  overflow-y: auto;
 }
 
 footer { display: flex; justify-content: end; gap: 0.5rem }
+
+/* The text scrolls, so that the buttons stay in view. */
+@media screen {
+  pre { max-height: 62dvh; overflow-y: auto }
+}
+
+@media print {
+  .memo { width: auto; background: none }
+  pre { margin-bottom: 0; padding: 0; border: 0; background: none; overflow: visible }
+  footer { display: none }
+}
