@@ -3,6 +3,7 @@
 import ./law/answers { answer }
 import ./law/cover { cover }
 import ./law/findings { Finding, Ruling }
+import ./law/rivals { rivals }
 import ./law/search { Results }
 import ./law/shortlist { Shortfall, Shortlist, support, supporting_points }
 import ./law/topics { Point }
@@ -58,6 +59,12 @@ pub fn cautions(results: Results, finding: Finding) -> List<Text> {
     } else {
       if answer(results.found, ruling.point) is :settled(:landlord, by) {
         warnings.push("{library.case(by).party()} binds her court the other way on {point}.")
+      }
+
+      for rival in rivals(results.found, ruling.point) {
+        warnings.push(
+          "{rival.case.title()} goes the other way on {point}, but doesn’t bind her court."
+        )
       }
 
       warnings.append(doubts(ruling))

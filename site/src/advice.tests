@@ -110,6 +110,65 @@ test "an open point gives support, even where other courts differ" {
   expect parties(tab, ".pick h3") == "Kaur Ferris" and progress(tab) == "2 of 3 in support"
 }
 
+fn goes_against(title: Str, point: Str) -> Text {
+  "{title} goes the other way on {point}, but doesn’t bind her court."
+}
+
+test "Haddad still supports her on arrears, and she's warned of Kestrel from its own date" {
+  tab = suggested_at("/?issue=eviction&date=2015-01-01")
+  kestrel =
+    "Kestrel Homes v Doyle [2010] SCA goes the other way on arrears, but doesn’t bind her court."
+  expect parties(tab, ".pick h3") == "Okafor Haddad" and progress(tab) == "2 of 3 in support"
+  expect picks(tab)[2..] == ["Haddad v Pryce", "Persuasive on arrears", kestrel]
+  expect memo(tab).contains("”\n{kestrel}\n\nAGAINST THE TENANT")
+  expect tab.texts(css(".against footer b")) == ["1 binding case goes the other way"]
+
+  tab.type("Date", "2010-11-09")
+  expect tab.texts(css(".caution")) == [kestrel] and memo(tab).contains(kestrel)
+  tab.type("Date", "2010-11-08")
+  expect tab.texts(css(".caution")) == [] and not memo(tab).contains("Kestrel")
+}
+
+test "Kaur has the latest case against it first, whatever she marks or hides, until it binds" {
+  tab = open_tab("/?issue=deposit&court=supreme")
+  tab.click("Shortlist Kaur v Brightwater")
+  doubt = "Doubted on cleaning by Crane Wharf v Ellery, but not overruled."
+  warnings = [
+    goes_against("Crane Wharf v Ellery [2023] NCA", "cleaning"),
+    goes_against("Thackeray Lets v Osei [1993] NCA", "cleaning"),
+    doubt,
+  ]
+  expect tab.texts(css(".caution")) == warnings
+
+  tab.click("She needs this: wear")
+  tab.click("Only wins for tenants")
+  expect tab.texts(css(".caution")) == warnings and memo(tab).contains(warnings.join("\n"))
+
+  // A ticked fact changes the order of the piles, but not of the warnings.
+  for fact in Issue.deposit.facts() {
+    tab.click(fact.title)
+    expect tab.texts(css(".caution")) == warnings
+    tab.click(fact.title)
+  }
+
+  tab.type("Court", "Fenwick Housing Tribunal")
+  expect tab.texts(css(".caution")) == [doubt]
+}
+
+test "Marsh has the higher court against it first, until both cases fall" {
+  tab = open_tab("/?court=supreme&date=2020-01-01")
+  tab.click("Shortlist Marsh v Tolliver")
+  fallen = "Don’t cite it on spending, where it has fallen."
+  expect tab.texts(css(".caution")) == [
+    goes_against("Pike v Corvane Lettings [1992] SCA", "damp"),
+    goes_against("Sandoval v Hythe [2007] THT", "damp"),
+    fallen,
+  ]
+
+  tab.type("Date", "2020-02-11")
+  expect tab.texts(css(".caution")) == [fallen]
+}
+
 test "she's told when no more cases support her, even if her filters hide others" {
   tab = open_tab("/?court=fenwick&date=2017-03-06")
   expect tab.count(css(".shortfall")) == 0

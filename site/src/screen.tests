@@ -3,7 +3,9 @@ import test_tabs { BrowserTab, css }
 import time { Date }
 import ./law/cases { Holding, Side }
 import ./law/findings { Question, Standing }
-import ./law/plain { Judged, binding_opponents, blocker, judge, needed, opponents }
+import ./law/plain {
+  Judged, binding_opponents, blocker, judge, needed, opponents, unsettled_against,
+}
 import ./law/search { Filters }
 import ./law/topics { Issue, Point }
 import ./reports/reports { library }
@@ -176,6 +178,11 @@ pub fn cautions(judged: [Judged], listed: Judged) -> List<Text> {
 
     if blocker(judged, holding.point) is some(by) {
       warnings.push("{by.party()} binds her court the other way on {point}.")
+    }
+
+    for case in unsettled_against(judged, holding.point) {
+      cited = "{case.name} [{case.decided.year}] {case.court.code}"
+      warnings.push("{cited} goes the other way on {point}, but doesn’t bind her court.")
     }
 
     warnings.append(doubts(listed, holding))

@@ -62,7 +62,7 @@ pub fn answer(found: [Finding], point: Point) -> Answer {
 }
 
 // The id breaks a tie, which would otherwise go by the order that the ticked facts gave the cases.
-fn rank(finding: Finding) -> ((Bool, Int, Int, Date), Text) {
+pub fn rank(finding: Finding) -> ((Bool, Int, Int, Date), Text) {
   (strength(finding, []), finding.case.id)
 }
 

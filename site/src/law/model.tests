@@ -3,7 +3,10 @@ import ../citation
 import ./cases { Case, Citation, Holding, Side }
 import ./courts { Court, binds }
 import ./findings { Question, Standing }
-import ./plain { binding_opponents, cited_as, judge, opponents, suggest, suggestions }
+import ./plain {
+  binding_opponents, cited_as, judge, opponents, suggest, suggestions, unsettled_against,
+}
+import ./rivals { rivals }
 import ./samples { holds, library_of, sample }
 import ./search { Filters, search }
 import ./shorthand { day }
@@ -122,6 +125,22 @@ test "support and suggestions agree with the model" (
   expect list.ids == suggest(judged, [], question)
   expect list.candidates(results).map(it => it.case.id) == suggestions(judged, list.ids)
   expect list.count_supporting(results) == list.ids.size
+}
+
+test "the cases against her on an open point agree with the model, whatever the marks and filters" (
+  drafts: List<DraftCase>,
+  court: Court,
+  year: Year,
+  filters: Filters,
+  marked: List<Point>,
+) {
+  written = history(drafts)
+  question = Question { issue: :repairs, court, date: day("{year}-06-15") }
+  results = search(library_of(written), Question { ..question, marked }, filters)
+  judged = judge(written, question, Filters {})
+  for point in [Point.damp, Point.notice] {
+    expect rivals(results.found, point).map(it => it.case) == unsettled_against(judged, point)
+  }
 }
 
 // A case that may rule on any of the four points of repairs, and that a tenant usually wins.

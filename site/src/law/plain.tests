@@ -106,6 +106,23 @@ pub fn blocker(judged: [Judged], point: Point) -> Case? {
   if leading.won_by(:landlord).any(holding => holding.point == point) { leading.case } else { none }
 }
 
+// The cases that stand for the landlord on a point, unless any case that stands on it binds. They
+// go from the highest court down, and from the latest back.
+pub fn unsettled_against(judged: [Judged], point: Point) -> List<Case> {
+  heard = judged.filter(it => it.left.any(holding => holding.point == point))
+  if heard.any(it => it.standing == :binding) { return [] }
+
+  var cases = List<Case>()
+  for level in [2, 1, 0] {
+    for it in reverse heard.sorted_by(it => (it.case.decided, it.case.id)) {
+      is_against = it.won_by(:landlord).any(holding => holding.point == point)
+      if is_against and height(it.case.court) == level { cases.push(it.case) }
+    }
+  }
+
+  cases
+}
+
 // The points on which one of the judged cases supports her.
 pub fn Judged.usable(self, judged: [Judged]) -> List<Point> {
   @wanted

@@ -63,7 +63,11 @@ test "she's warned of a listed case that her court is bound not to follow" {
   // Crane doesn't bind the Supreme Court, which is free to prefer Kaur.
   tab.type("Court", "Supreme Court")
   expect tab.texts(css(".worth")) == ["Persuasive on cleaning"]
-  expect tab.texts(css(".caution")) == [doubt]
+  expect tab.texts(css(".caution")) == [
+    "Crane Wharf v Ellery [2023] NCA goes the other way on cleaning, but doesn’t bind her court.",
+    "Thackeray Lets v Osei [1993] NCA goes the other way on cleaning, but doesn’t bind her court.",
+    doubt,
+  ]
 }
 
 test "each issue keeps its own list, in her order, after a reload and in another tab" {
