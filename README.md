@@ -196,6 +196,10 @@ none.
 - **A listed case that stands for the tenant but gives no support is given the right reason.** It's
   "Not on a point that she needs" if she needs none of the points that it stands for her on, and
   "Her court can’t follow it" if those that she needs are all answered No.
+- **For a point that's answered Open, every case that stands for the landlord on it is found, once,
+  and no other,** whatever her marks and filters. None of them binds her court, and the highest
+  court comes first, and then the latest. None is found for a point that's answered Yes or No.
+  Putting them under the right listed cases is only tested.
 - **Each marked point is rightly called settled against her, covered, not covered yet or
   unsupported,** whatever the filters hide. A covered point names the listed cases that support her
   on it, in her order.

@@ -62,7 +62,7 @@ pub fn answer(found: [Finding], point: Point) -> Answer {
 }
 
 // The id breaks a tie, which would otherwise go by the order that the ticked facts gave the cases.
-pub fn rank(finding: Finding) -> ((Bool, Int, Int, Date), Text) {
+fn rank(finding: Finding) -> ((Bool, Int, Int, Date), Text) {
   (strength(finding, []), finding.case.id)
 }
 
@@ -213,7 +213,7 @@ spec fn leads(library: Library, case: Case, question: Question, point: Point) ->
   }
 }
 
-spec fn is_heard(library: Library, case: Case, question: Question, point: Point) -> Bool {
+pub spec fn is_heard(library: Library, case: Case, question: Question, point: Point) -> Bool {
   stands_on(library, case, question, point, :tenant)
     or stands_on(library, case, question, point, :landlord)
 }
@@ -244,7 +244,7 @@ pub proof fn rulings_are_true(
   }) == (point.issue == question.issue and stands_on(library, finding.case, question, point, side))
 }
 
-proof fn sides_are_true(
+pub proof fn sides_are_true(
   library: Library,
   finding: Finding,
   question: Question,

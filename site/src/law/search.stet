@@ -323,7 +323,7 @@ spec fn binds_against(library: Library, case: Case, question: Question) -> Bool 
   binds(case.court, question.court) and stands_for(library, case, question, :landlord)
 }
 
-spec fn cases_of(found: [Finding]) -> [Case] { found.map(finding => finding.case) }
+pub spec fn cases_of(found: [Finding]) -> [Case] { found.map(finding => finding.case) }
 
 // Two tests that agree, one of a finding and one of its case, pick out the same cases.
 proof fn picks_by_case(found: [Finding], keeps: fn(Finding) -> Bool, picks: fn(Case) -> Bool) {
@@ -334,7 +334,7 @@ proof fn picks_by_case(found: [Finding], keeps: fn(Finding) -> Bool, picks: fn(C
   if found.size > 0 { picks_by_case(found[1..], keeps, picks) }
 }
 
-proof fn picks_in_any_order(
+pub proof fn picks_in_any_order(
   found: [Finding],
   cases: [Case],
   keeps: fn(Finding) -> Bool,
