@@ -66,3 +66,24 @@ test "a replay carries on with the new issue's decisions when the issue changes"
   wait(2300ms)
   expect tab.value("Date") == "1990-11-20"
 }
+
+test "opening the memo pauses a replay, and closing it doesn't start it again" {
+  tab = open_tab("/")
+  for label in ["Suggest cases", "Replay", "Write memo"] { tab.click(label) }
+  memo = tab.texts(css(".memo pre"))
+  expect memo[0].contains("on the law of 14 March 1989")
+  wait(10s)
+  expect tab.texts(css(".memo pre")) == memo
+
+  tab.click("Close")
+  wait(10s)
+  expect tab.value("Date") == "1989-03-14" and tab.texts(css(".play")) == ["Play"]
+}
+
+test "a replay doesn't change the citation in an open report" {
+  tab = open_tab("/")
+  for label in ["Suggest cases", "Replay"] { tab.click(label) }
+  tab.click(css("[data-case=harlow] h3 button"))
+  wait(1m)
+  expect tab.texts(css(".citation")) == ["Harlow v Brandt Estates [1989] NCA"]
+}
