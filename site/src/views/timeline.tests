@@ -87,3 +87,35 @@ test "a replay doesn't change the citation in an open report" {
   wait(1m)
   expect tab.texts(css(".citation")) == ["Harlow v Brandt Estates [1989] NCA"]
 }
+
+// A replay of repairs takes 30.8 seconds.
+type Tenths = Int where 0 <= it <= 300
+
+test "whenever and however she opens something to read, the day stays put until she plays again" (
+  played: Tenths,
+) {
+  opener = each(
+    "Write memo",
+    css("[data-node=harlow]"),
+    css("[data-case=harlow] h3 button"),
+    css(".answers div:first-child .case-link"),
+    css(".pick .case-link", text: "Okafor v Meridian Homes"),
+    css(".against h3 .case-link"),
+  )
+  tab = open_tab("/")
+  for label in ["Suggest cases", "Replay"] { tab.click(label) }
+  wait(100ms * played)
+  expect tab.texts(css(".play")) == ["Pause"]
+
+  day = tab.value("Date")
+  tab.click(opener)
+  reading = tab.texts(css("dialog"))
+  wait(1m)
+  expect reading.size == 1 and tab.texts(css("dialog")) == reading
+
+  tab.press("escape")
+  wait(1m)
+  expect tab.value("Date") == day
+  tab.click("Play")
+  expect tab.value("Date") > day
+}
