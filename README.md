@@ -92,8 +92,10 @@ the chosen date.
 - **"Copy citation" copies exactly the citation that's shown,** as one line of plain text, and says
   whether the browser let it. The report stays open, and she can always select the text.
 
-## Printing
+## Reading and printing
 
+- **Opening the memo or a report pauses Replay** on the day that's shown. Closing it doesn't start
+  Replay again.
 - **An open memo is printed whole, on as many sheets as it needs,** without buttons, a scroll bar or
   the page behind it. The paper says all that the screen does.
 - **No memo or report has a blank sheet after it.**
@@ -263,6 +265,7 @@ A plain model of the law, in site/src/law/plain.tests, shares no logic with the 
 - That the bar at the foot of a narrow window never covers the control that she has tabbed to, and
   stays over the shortlist.
 - That the longest citation and its button fit a window of 360 by 640.
+- That the memo and a report stay as they were opened, at any moment of a replay.
 - Printing. site/test/printing.mjs has Chromium print some memos, every report and the guide to PDF,
   and reads the sheets back. No real printer has been tried.
 

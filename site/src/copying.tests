@@ -78,12 +78,17 @@ test "a citation leaves out an overruling that came after the chosen day" {
   expect copy_citation(tab) == "Haddad v Pryce [2007] SHT"
 }
 
-test "what's copied keeps up with what's shown, when Replay moves the date under an open report" {
+test "what's copied stays as it's shown under an open report, and keeps up once Replay goes on" {
   tab = open_tab("/?issue=eviction&date=2007-05-29")
   tab.click("Play")
   open_case(tab, "haddad")
   expect copy_citation(tab) == "Haddad v Pryce [2007] SHT"
   wait(1m)
+  expect copy_citation(tab) == "Haddad v Pryce [2007] SHT"
+
+  for label in ["Close", "Play"] { tab.click(label) }
+  wait(1m)
+  open_case(tab, "haddad")
   expect copy_citation(tab) == haddad
 }
 

@@ -14,11 +14,17 @@ import ../shortlists
 import ./against { CaseAgainst }
 import ./memo_dialog { MemoDialog }
 import ./reading { CaseLink }
+import ./replay
 
 pub view Brief(question: Question, results: Results, facts: [Fact]) {
   var is_writing_memo = false
   live list = shortlists.of(question.issue)
   issue = question.issue
+
+  fn write_memo() {
+    replay.pause()
+    @is_writing_memo = true
+  }
 
   <aside id="brief" class="brief" aria-label="Shortlist and the case against" tabindex="-1">
     <section class="shortlist panel">
@@ -59,7 +65,7 @@ pub view Brief(question: Question, results: Results, facts: [Fact]) {
           </button>
         }
         if not @list.ids.is_empty() {
-          <button class.primary={@list.is_full()} on.click={@is_writing_memo = true}>
+          <button class.primary={@list.is_full()} on.click={write_memo()}>
             "Write memo"
           </button>
         }

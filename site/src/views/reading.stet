@@ -1,5 +1,6 @@
 // Which case is open for reading, and the links that open one.
 import ../reports/reports { library }
+import ./replay
 
 // The cases that she has followed links through, with the one that's showing last.
 var trail = List<Text>()
@@ -8,6 +9,7 @@ pub live current = @trail.last()
 pub live previous = if @trail.size > 1 { some(@trail[@trail.size - 2]) } else { none }
 
 pub fn open(id: Str) {
+  replay.pause()
   if @current != id { @trail.push(id) }
 }
 

@@ -6,17 +6,17 @@ import ../history
 import ../law/topics { Issue }
 import ../reports/reports { first_day, last_day, library }
 import ../wording { long_date }
+import ./replay
 
 const pause_on_each = 2200ms
 
 pub view Timeline(issue: Issue, edit date: Date) {
-  var is_playing = false
   live earlier = history.day_before(issue, @date)
   live later = history.day_after(issue, @date)
 
   // This is a task because an action would keep to the issue that it began with.
   task play {
-    run while @is_playing
+    run while replay.is_playing
 
     if @later is none { @date = first_day }
     loop {
@@ -29,11 +29,11 @@ pub view Timeline(issue: Issue, edit date: Date) {
       if @date != shown { break }
     }
 
-    @is_playing = false
+    replay.pause()
   }
 
   fn go_to(day: Date?) {
-    @is_playing = false
+    replay.pause()
     @date = day else return
   }
 
@@ -63,9 +63,9 @@ pub view Timeline(issue: Issue, edit date: Date) {
       >
         <Icon name={icons.chevron_left}/>
       </button>
-      <button class="play small" on.click={@is_playing = not @is_playing}>
-        <Icon name={if @is_playing { icons.pause } else { icons.play }}/>
-        if @is_playing { "Pause" } else if @later is none { "Replay" } else { "Play" }
+      <button class="play small" on.click={replay.toggle()}>
+        <Icon name={if replay.is_playing { icons.pause } else { icons.play }}/>
+        if replay.is_playing { "Pause" } else if @later is none { "Replay" } else { "Play" }
       </button>
       <button
         class="ghost icon small"

@@ -88,12 +88,9 @@ test "a replay doesn't change the citation in an open report" {
   expect tab.texts(css(".citation")) == ["Harlow v Brandt Estates [1989] NCA"]
 }
 
-// A replay of repairs takes 30.8 seconds.
-type Tenths = Int where 0 <= it <= 300
-
-test "whenever and however she opens something to read, the day stays put until she plays again" (
-  played: Tenths,
-) {
+test "whenever and however she opens something to read, the day stays put until she plays again" {
+  // These are at its start, on either side of its first step, halfway, and before its last step.
+  played = each(0s, 2199ms, 2201ms, 15s, 32900ms)
   opener = each(
     "Write memo",
     css("[data-node=harlow]"),
@@ -104,7 +101,7 @@ test "whenever and however she opens something to read, the day stays put until 
   )
   tab = open_tab("/")
   for label in ["Suggest cases", "Replay"] { tab.click(label) }
-  wait(100ms * played)
+  wait(played)
   expect tab.texts(css(".play")) == ["Pause"]
 
   day = tab.value("Date")
