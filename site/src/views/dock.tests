@@ -98,3 +98,17 @@ test "with all four points marked, the case against her stays on a phone's scree
   expect is_on_screen(tab, ".dock", width, height) and is_on_screen(tab, ".against", width, height)
   expect not tab.bounding_box(css(".against")).overlaps(tab.bounding_box(css(".dock")))
 }
+
+test "the message about a full shortlist leaves the case against her to be read" {
+  (width, height) = each((390, 667), (360, 640))
+  tab = open_tab("/")
+  tab.resize(width, height)
+  tab.click("Suggest cases")
+  tab.click("Shortlist Adeyemi v Longacre")
+  wait(1s)
+  expect tab.is_visible("Your shortlist has its three cases. Remove one to make room.")
+  expect tab.texts(css(".dock .versus"))
+    == ["Strongest against: Greyfriars 2 binding cases go the other way"]
+  expect is_on_screen(tab, ".toast", width, height) and is_on_screen(tab, ".dock", width, height)
+  expect not tab.bounding_box(css(".toast")).overlaps(tab.bounding_box(css(".dock")))
+}
