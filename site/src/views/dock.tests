@@ -1,4 +1,4 @@
-import test_tabs { css, open_tab, wait }
+import test_tabs { BrowserTab, css, open_tab, wait }
 import ../readback { is_on_screen, saved_shortlist }
 
 with test_tabs
@@ -111,4 +111,41 @@ test "the message about a full shortlist leaves the case against her to be read"
     == ["Strongest against: Greyfriars 2 binding cases go the other way"]
   expect is_on_screen(tab, ".toast", width, height) and is_on_screen(tab, ".dock", width, height)
   expect not tab.bounding_box(css(".toast")).overlaps(tab.bounding_box(css(".dock")))
+}
+
+// The last two are Stet's own notices, and not toasts.
+type Message = list_full | list_full_thrice | citation_copied | memo_copied | not_saved | bad_date
+
+fn provoke(tab: BrowserTab, message: Message) {
+  match message {
+    :list_full => tab.click("Shortlist Eastlake v Brannigan")
+    :list_full_thrice => for _ in 0..3 { tab.click("Shortlist Eastlake v Brannigan") }
+    :citation_copied => {
+      tab.click(css(".against h3 button"))
+      tab.click("Copy citation")
+    }
+    :memo_copied => for label in ["Write memo", "Copy"] { tab.click(label) }
+    :not_saved => {
+      tab.set_storage_full(true)
+      tab.click("Remove Haddad v Pryce")
+    }
+    :bad_date => {
+      tab.type("Date", "")
+      tab.focus("Issue")
+    }
+  }
+}
+
+test "every message is on the screen, and clear of the dock and of the memo's buttons" {
+  set_time_limit(3m)
+  (width, height) = each((320, 568), (360, 640), (1100, 600))
+  tab = open_tab("/?issue=eviction&needs=sale")
+  tab.resize(width, height)
+  tab.store(:local, "shortlists", saved_shortlist(:eviction, ["sable", "redfern", "haddad"]))
+  provoke(tab, each(Message.all))
+  wait(1s)
+  for message in tab.bounding_boxes(css(".toast, #notices")) {
+    expect 0.0 <= message.y and message.y + message.height <= F64(height)
+    for kept in tab.bounding_boxes(css(".dock, .memo footer")) { expect not message.overlaps(kept) }
+  }
 }
