@@ -45,7 +45,8 @@ It's written in Stet, whose pages are experimental, and it has only been tried i
 - **On a laptop, the strongest case against her and the count that goes the other way stay in view**
   beside a full shortlist, however many warnings it has. Each panel scrolls by itself if it must.
 - **In a narrow window, the bar at the foot keeps them in view,** over the shortlist too, with or
-  without marks. At the end of the page it covers nothing.
+  without marks. At the end of the page it covers nothing. Every message stays clear of it: just
+  above it, or at the top of the window while the memo is open.
 
 ## The points that she needs
 
@@ -263,7 +264,7 @@ A plain model of the law, in site/src/law/plain.tests, shares no logic with the 
   windows as small as 1120 by 560, with no marks and with all four.
 - That no two names on the map touch at 360 or 390 pixels wide, and that no thread leaves the lanes.
 - That the bar at the foot of a narrow window never covers the control that she has tabbed to, and
-  stays over the shortlist.
+  stays over the shortlist, and that no message covers it or the memo's buttons.
 - That the longest citation and its button fit a window of 360 by 640.
 - That the memo and a report stay as they were opened, at any moment of a replay.
 - Printing. site/test/printing.mjs has Chromium print some memos, every report and the guide to PDF,

@@ -7,7 +7,18 @@
   /* The end of the page needs room to scroll out from under it. */
   :global(body) { padding-bottom: 6rem }
 
+  /* Messages go above it, both the page's toasts and Stet's own notices. */
+  :global(html) { --above-dock: 9rem }
+  :global(.toasts) { --toasts-inset: auto 1rem var(--above-dock) auto }
+  :global(#notices) { bottom: var(--above-dock) }
+
+  /* Larger text makes it taller still, so this goes by its real height where the browser can. */
+  @supports (anchor-name: --dock) {
+    :global(html) { --above-dock: calc(anchor(--dock top) + 0.5rem) }
+  }
+
   .dock {
+    anchor-name: --dock;
     position: fixed;
     z-index: 2;
     bottom: 0.5rem;

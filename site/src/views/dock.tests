@@ -113,8 +113,15 @@ test "the message about a full shortlist leaves the case against her to be read"
   expect not tab.bounding_box(css(".toast")).overlaps(tab.bounding_box(css(".dock")))
 }
 
-// The last two are Stet's own notices, and not toasts.
-type Message = list_full | list_full_thrice | citation_copied | memo_copied | not_saved | bad_date
+// The last three are Stet's own notices, and not toasts.
+type Message =
+  | list_full
+  | list_full_thrice
+  | citation_copied
+  | memo_copied
+  | not_saved
+  | not_saved_under_memo
+  | bad_date
 
 fn provoke(tab: BrowserTab, message: Message) {
   match message {
@@ -129,8 +136,12 @@ fn provoke(tab: BrowserTab, message: Message) {
       tab.set_storage_full(true)
       tab.click("Remove Haddad v Pryce")
     }
+    :not_saved_under_memo => {
+      provoke(tab, :not_saved)
+      tab.click("Write memo")
+    }
     :bad_date => {
-      tab.type("Date", "")
+      tab.press_in("Date", "backspace")
       tab.focus("Issue")
     }
   }

@@ -23,6 +23,12 @@ footer { display: flex; justify-content: end; gap: 0.5rem }
   pre { max-height: 62dvh; overflow-y: auto }
 }
 
+/* A message can't be at the foot, where the dock is, and just above that it would hide the buttons. */
+@media (width < 70rem) {
+  .memo :global(.toasts) { --toasts-inset: 0.5rem 1rem auto auto }
+  .memo :global(#notices) { top: 1rem; bottom: auto }
+}
+
 @media print {
   .memo { width: auto; background: none }
   pre { margin-bottom: 0; padding: 0; border: 0; background: none; overflow: visible }
