@@ -1,4 +1,5 @@
-import test_tabs { css, open_tab }
+import test_tabs { BrowserTab, css, open_tab }
+import ../law/topics { Issue }
 import ../readback { pile }
 
 with test_tabs
@@ -49,4 +50,28 @@ test "a fact from another issue doesn't hide cases unseen" {
   tab.click("No heating")
   tab.type("Issue", "a deposit that was kept")
   expect tab.texts(css(".tally")) == ["5", "5", "4"]
+}
+
+fn ticked(tab: BrowserTab) -> List<Text> { tab.texts(css(".fact[aria-pressed=true]")) }
+
+fn choose(tab: BrowserTab, issue: Issue) { tab.type("Issue", issue.phrase) }
+
+test "each issue keeps its facts, through a reload and when another's filters are cleared" {
+  tab = open_tab("/?issue=deposit")
+  tab.click("Kept a pet")
+  choose(tab, :eviction)
+  tab.click("Rent owed")
+  tab.reload()
+  choose(tab, :deposit)
+  expect ticked(tab) == ["Kept a pet"] and tab.texts(css(".pile-binding .tally")) == ["3 of 5"]
+
+  choose(tab, :repairs)
+  expect ticked(tab) == [] and tab.texts(css(".tally")) == ["5", "5", "5"]
+  expect not tab.is_visible("Clear filters")
+
+  choose(tab, :deposit)
+  tab.click("Clear filters")
+  expect ticked(tab) == []
+  choose(tab, :eviction)
+  expect ticked(tab) == ["Rent owed"]
 }
