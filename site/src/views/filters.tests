@@ -1,6 +1,9 @@
 import test_tabs { BrowserTab, css, open_tab }
-import ../law/topics { Issue }
+import ../law/findings { Question }
+import ../law/topics { Fact, Issue }
 import ../readback { pile }
+import ../reports/reports { last_day }
+import ../screen
 
 with test_tabs
 
@@ -74,4 +77,49 @@ test "each issue keeps its facts, through a reload and when another's filters ar
   expect ticked(tab) == []
   choose(tab, :eviction)
   expect ticked(tab) == ["Rent owed"]
+}
+
+type Place = Int where 0 <= it < 6
+type Step = press_fact(Place) | only_wins | every_fact | clear | reload
+
+// The set is what she has ticked and not unticked, whichever issue she was on.
+test "a fact only changes when she presses or clears it, and only counts where it's shown" (
+  linked: List<Fact>,
+  steps: ((Issue, Step), (Issue, Step), (Issue, Step)),
+) {
+  var facts = Set.of(linked)
+  tab = open_tab("/?facts={linked.map(fact => fact.name).join(".")}")
+  for (issue, step) in [steps.0, steps.1, steps.2] {
+    choose(tab, issue)
+    match step {
+      :press_fact(place) => {
+        fact = issue.facts()[place]
+        tab.click(fact.title)
+        if facts.has(fact) { _ = facts.swap_remove(fact) } else { _ = facts.add(fact) }
+      }
+      :only_wins => tab.click("Only wins for tenants")
+      :every_fact => if tab.is_visible("Match every fact") { tab.click("Match every fact") }
+      :clear => {
+        if tab.is_visible("Clear filters") { tab.click("Clear filters") }
+        for fact in issue.facts() { _ = facts.swap_remove(fact) }
+      }
+      :reload => tab.reload()
+    }
+  }
+
+  switched = tab.address()
+  for issue in Issue.all {
+    choose(tab, issue)
+    shown = issue.facts().filter(fact => facts.has(fact))
+    expect ticked(tab) == shown.map(fact => Text(fact.title))
+
+    filters = Filters {
+      facts: shown,
+      needs_every_fact: switched.contains("every_fact=true"),
+      only_favorable: switched.contains("favorable=true"),
+    }
+
+    judged = screen.judge_reports(Question { issue, court: :saltmarket, date: last_day }, filters)
+    expect screen.mistakes(tab, screen.piles(judged) + screen.against_her(judged)) == []
+  }
 }
