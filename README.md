@@ -78,6 +78,14 @@ marked.
 - **The strongest case against her and that count stay in view,** on a phone and a laptop, with all
   four points marked. On a laptop the lines scroll with her cases.
 
+## Her facts
+
+- **Ticking or unticking a fact changes that fact alone,** and the address keeps the facts of all
+  three issues. A fact that two issues share is ticked on both.
+- **"Clear filters" unticks only the facts that the chosen issue shows.** It also turns off the two
+  switches, which all the issues share.
+- **A fact that the chosen issue doesn't show changes nothing on it.**
+
 ## Citations
 
 A case's report has a line headed "Cite as" above its story, unless the case hadn't been decided on
@@ -260,6 +268,7 @@ A plain model of the law, in site/src/law/plain.tests, shares no logic with the 
   point only falls through a case on its own issue, since the timeline would skip any other.
 - Saving, including beside a damaged list or from a tab that missed another's changes, and the
   address.
+- That each issue keeps its facts, and ignores the others', on generated links and steps.
 - That the case against her stays in view on a phone, and beside a full shortlist on a laptop, in
   windows as small as 1120 by 560, with no marks and with all four.
 - That no two names on the map touch at 360 or 390 pixels wide, and that no thread leaves the lanes.

@@ -47,7 +47,7 @@ view Page(
   live results = search(library, @question, @filters)
 
   fn set_filters(chosen: Filters) {
-    @facts = address.write_facts(chosen.facts)
+    @facts = address.write_facts(@facts, @issue, chosen.facts)
     @every_fact = chosen.needs_every_fact
     @favorable = chosen.only_favorable
   }

@@ -79,6 +79,14 @@ test "each issue keeps its facts, through a reload and when another's filters ar
   expect ticked(tab) == ["Rent owed"]
 }
 
+test "a switch forgets no fact, and one that two issues share is ticked on both" {
+  tab = open_tab("/?facts=quick_notice")
+  tab.click("Only wins for tenants")
+  tab.click("Children at home")
+  choose(tab, :eviction)
+  expect ticked(tab) == ["Notice within weeks", "Children at home"]
+}
+
 type Place = Int where 0 <= it < 6
 type Step = press_fact(Place) | only_wins | every_fact | clear | reload
 
@@ -87,6 +95,7 @@ test "a fact only changes when she presses or clears it, and only counts where i
   linked: List<Fact>,
   steps: ((Issue, Step), (Issue, Step), (Issue, Step)),
 ) {
+  set_time_limit(3m)
   var facts = Set.of(linked)
   tab = open_tab("/?facts={linked.map(fact => fact.name).join(".")}")
   for (issue, step) in [steps.0, steps.1, steps.2] {
