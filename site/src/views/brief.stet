@@ -65,9 +65,7 @@ pub view Brief(question: Question, results: Results, facts: [Fact]) {
           </button>
         }
         if not @list.ids.is_empty() {
-          <button class.primary={@list.is_full()} on.click={write_memo()}>
-            "Write memo"
-          </button>
+          <button class.primary={@list.is_full()} on.click={write_memo()}>"Write memo"</button>
         }
       </footer>
     </section>

@@ -1,5 +1,5 @@
 import test_tabs { BrowserTab, css, open_blank_tab, open_tab, wait }
-import ../readback { is_on_screen, parties, saved_shortlist }
+import ../readback { is_on_screen, memo, parties, picks, progress, saved_shortlist }
 
 with test_tabs
 
@@ -100,6 +100,23 @@ test "a saved case that the reports don't have can be removed" {
   expect tab.texts(css(".worth")) == ["Not in these reports"]
   tab.click("Remove Unknown case")
   expect listed(tab) == ""
+}
+
+test "a saved case from another issue says so on any date, and can be removed" {
+  tab = open_tab(each("/", "/?date=1990-01-01"))
+  tab.store(:local, "shortlists", saved_shortlist(:repairs, ["abara"]))
+  expect picks(tab) == ["Abara v Finch", "Not on this issue"]
+  expect progress(tab) == "0 of 3 in support"
+  expect memo(tab).contains("1. Abara v Finch\nNot on this issue.\n")
+  tab.click("Remove Abara v Finch")
+  expect listed(tab) == ""
+}
+
+test "a case on this issue is still undecided on the day before its decision" {
+  tab = open_tab("/")
+  tab.click("Shortlist Yilmaz v Ashby")
+  tab.type("Date", "2024-10-02")
+  expect picks(tab) == ["Yilmaz v Ashby", "Not yet decided on this date"]
 }
 
 test "the strongest case against her stays, whatever the filters hide" {
