@@ -126,6 +126,21 @@ test "whichever case she lists, its memo gives its worth and each warning that's
   }
 }
 
+test "any case on any list is called undecided, or not on this issue, just if that's so" {
+  issue = each(Issue.all)
+  for date in screen.turning_days(issue) + [reports.first_day, reports.last_day] {
+    question = Question { issue, court: :saltmarket, date }
+    results = search(library, question, Filters {})
+    for id, case in library.cases {
+      list = json.decode<Shortlist>("\{\"ids\": [{json.encode(id)}]\}")
+      text = write(question, results, list, [])
+      is_on_issue = case.holdings.any(holding => holding.point.issue == issue)
+      expect text.contains("Not yet decided on this date.") == (is_on_issue and date < case.decided)
+      expect text.contains("Not on this issue.") == not is_on_issue
+    }
+  }
+}
+
 fn expected_against(judged: [Judged]) -> Text {
   strongest = opponents(judged).first() else return "No case that stands goes against her."
   var text = "{screen.other_way(judged)}.\n\nStrongest: {entry(strongest)}"
