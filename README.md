@@ -30,6 +30,8 @@ It's written in Stet, whose pages are experimental, and it has only been tried i
   it".** A warning names the binding case, and the memo still quotes the ruling. She may add such a
   case by hand, to keep the point for an appeal. No change of court or date takes a case off her
   list.
+- **A listed case that decides no point of the issue reads "Not on this issue",** on any date. It
+  gives no support, and she can remove it.
 - **Suggest adds only cases that support her,** and leaves a place empty if there's none. The
   shortlist then tells her to clear her filters if they hide an unlisted case that supports her, and
   otherwise that there are no more.
@@ -246,7 +248,8 @@ A plain model of the law, in site/src/law/plain.tests, shares no logic with the 
 - **The memo.** Its cases against her, what each listed case is worth, its warnings, its doubts and
   the rulings that it quotes are compared with the model on those days, in every court. The cases
   against her and their notes are compared for every way of marking too. Its other wording,
-  including "WHAT SHE NEEDS", is compared with memos written by hand.
+  including "WHAT SHE NEEDS", is compared with memos written by hand. Whether a case is called
+  undecided, or not on this issue, is tried for every case on every issue's list.
 - **Suggest's order, and the sentence about an empty place,** against the model on those days, in
   three courts, with no filter and with each fact ticked. With marks, they and the wording of the
   lines are compared for every way of marking, and Suggest's choice on generated histories too. The

@@ -6,7 +6,7 @@ import ./law/findings { Finding, Ruling }
 import ./law/rivals { rivals }
 import ./law/search { Results }
 import ./law/shortlist { Shortfall, Shortlist, support, supporting_points }
-import ./law/topics { Point }
+import ./law/topics { Issue, Point }
 import ./reports/reports { library }
 import ./wording { not_needed }
 
@@ -18,14 +18,10 @@ pub table explain(shortfall: Shortfall) -> Str {
   :no_more_cases     => "No more cases support her in this court on this date."
 }
 
-pub fn worth(results: Results, id: Str) -> Text {
-  finding = results.finding(id) else {
-    return if library.cases.has(id) {
-      "Not yet decided on this date"
-    } else {
-      "Not in these reports"
-    }
-  }
+pub fn worth(issue: Issue, results: Results, id: Str) -> Text {
+  case = library.cases.get(id) else return "Not in these reports"
+  if not case.rules_on(issue) { return "Not on this issue" }
+  finding = results.finding(id) else return "Not yet decided on this date"
 
   given = support(results, id)
   if given == :lost { return "No longer supports her" }

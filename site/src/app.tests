@@ -189,7 +189,7 @@ test "the page agrees with the model on the day of every decision, and on the da
       screen.against_her(judged)
         + screen.dock(judged)
         + screen.piles(judged)
-        + screen.shortlist(judged, ids)
+        + screen.shortlist(judged, ids, issue)
         + screen.answers(judged, question),
     ) == []
   }
@@ -217,7 +217,7 @@ test "however she marks, the page agrees with the model, and the law on it doesn
         + screen.answers(law, unmarked)
         + screen.against_her(judged)
         + screen.dock(judged)
-        + screen.shortlist(judged, ids)
+        + screen.shortlist(judged, ids, issue)
         + screen.needs(judged, ids, question),
     ) == []
     expect tab.texts(css(".other-way, .against footer b, .against li")) == counted

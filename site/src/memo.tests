@@ -118,7 +118,7 @@ test "whichever case she lists, its memo gives its worth and each warning that's
     for listed in judged {
       list = json.decode<Shortlist>("\{\"ids\": [{json.encode(listed.case.id)}]\}")
       hers = write(question, results, list, []).cut_text("AGAINST THE TENANT").0
-      expect hers.lines().has("{screen.worth(judged, listed.case.id)}.")
+      expect hers.lines().has("{screen.worth(judged, listed.case.id, issue)}.")
       signs = ["against her", "fallen", "other way", "Doubted"]
       warnings = hers.lines().filter(line => signs.any(words => line.contains(words)))
       expect warnings.map(line => Text(line)) == screen.cautions(judged, listed)

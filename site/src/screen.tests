@@ -108,14 +108,14 @@ pub fn answers(judged: [Judged], question: Question) -> List<Part> {
 }
 
 // `ids` are the cases on her list, which may not have been decided yet.
-pub fn shortlist(judged: [Judged], ids: [Text]) -> List<Part> {
+pub fn shortlist(judged: [Judged], ids: [Text], issue: Issue) -> List<Part> {
   listed = ids.filter_map(id => judged.first_where(it => it.case.id == id))
   helpful = listed.filter(it => not it.usable(judged).is_empty())
   progress = "{helpful.size} of 3 in support"
   [
     part(".progress", [progress]),
     part(".dock .for", ["Shortlist {progress}"]),
-    part(".worth", ids.map(id => worth(judged, id))),
+    part(".worth", ids.map(id => worth(judged, id, issue))),
     part(".caution", listed.flat_map(it => cautions(judged, it))),
     part(".shortfall", shortfall(judged, ids)),
     part(
@@ -156,7 +156,11 @@ pub fn shortfall(judged: [Judged], ids: [Text]) -> List<Text> {
   ["Clear your filters to find more cases."]
 }
 
-pub fn worth(judged: [Judged], id: Str) -> Text {
+pub fn worth(judged: [Judged], id: Str, issue: Issue) -> Text {
+  if library.case(id).holdings.all(holding => holding.point.issue != issue) {
+    return "Not on this issue"
+  }
+
   found = judged.first_where(it => it.case.id == id) else return "Not yet decided on this date"
   if found.won_by(:tenant).is_empty() { return "No longer supports her" }
   if not found.counts_for(:tenant) { return "Not on a point that she needs" }

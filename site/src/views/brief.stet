@@ -43,7 +43,12 @@ pub view Brief(question: Question, results: Results, facts: [Fact]) {
             on.move={shortlists.move(issue, value.id, value.to.index)}
           >
             view row(id) {
-              <Pick id={id} results={results} on.remove={shortlists.remove(issue, id)}/>
+              <Pick
+                id={id}
+                issue={issue}
+                results={results}
+                on.remove={shortlists.remove(issue, id)}
+              />
             }
           </Sortable>
         }
@@ -90,13 +95,13 @@ view Needs(list: Shortlist, results: Results) {
   </ul>
 }
 
-view Pick(id: Str, results: Results, on.remove) {
+view Pick(id: Str, issue: Issue, results: Results, on.remove) {
   <div class="pick gives-{support(results, id).name}">
     <div>
       <h3>
         if library.cases.has(id) { <CaseLink id={id}/> } else { {advice.name_of(id)} }
       </h3>
-      <p class="worth">{advice.worth(results, id)}</p>
+      <p class="worth">{advice.worth(issue, results, id)}</p>
       if results.finding(id) is some(finding) {
         for caution in advice.cautions(results, finding) { <p class="caution">{caution}</p> }
       }
