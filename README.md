@@ -38,11 +38,11 @@ It's written in Stet, whose pages are experimental, and it has only been tried i
 - **The shortlist and the memo tell of each doubt** of a listed case's standing points for the
   tenant. So does the memo for each ruling that it quotes against her. A doubt appears from its own
   date, and changes no pile, count or suggestion.
-- **Where a listed case stands for her on a point that's answered Open, they warn of each case that
-  stands for the landlord on it,** and of no other: "Kestrel Homes v Doyle [2010] SCA goes the other
-  way on arrears, but doesn’t bind her court." The highest court comes first and then the latest,
-  ahead of that point's doubts. A point that's answered Yes or No gets no such line, and the lines
-  change no support, count or suggestion.
+- **Where a listed case stands for her on a point that's answered Open, the shortlist and the memo
+  warn of each case that stands for the landlord on it,** and of no other: "Kestrel Homes v Doyle
+  [2010] SCA goes the other way on arrears, but doesn’t bind her court." The highest court comes
+  first and then the latest, ahead of that point's doubts. A point that's answered Yes or No gets no
+  such line, and the lines change no support, count or suggestion.
 - **Filters never change whether a listed case counts as support, or the warnings under it.**
 - **On a laptop, the strongest case against her and the count that goes the other way stay in view**
   beside a full shortlist, however many warnings it has. Each panel scrolls by itself if it must.
@@ -278,7 +278,8 @@ A plain model of the law, in site/src/law/plain.tests, shares no logic with the 
 - That the bar at the foot of a narrow window never covers the control that she has tabbed to, and
   stays over the shortlist, and that no message covers it or the memo's buttons.
 - That the longest citation and its button fit a window of 360 by 640.
-- That the memo and a report stay as they were opened, at any moment of a replay.
+- That the memo and a report stay as they were opened, at five moments of a replay, and from each
+  part of the page that opens one.
 - Printing. site/test/printing.mjs has Chromium print some memos, every report and the guide to PDF,
   and reads the sheets back. No real printer has been tried.
 
@@ -291,7 +292,8 @@ at all, they all start empty.
 ## The code
 
 site/src/law/ has the rules, site/src/reports/ the cases, and site/src/views/ the views. The files
-between them hold the wording, the map's geometry and the saved shortlists.
+between them hold the wording, the map's geometry and the saved shortlists. site/test/ has the script
+that prints.
 
 It uses Stet's look, icons, dialogs, toasts, tooltips and sortable list. These parts were left:
 

@@ -6,7 +6,7 @@ import ./findings { Finding, Question, on_point }
 import ./search { Filters, cases_of, picks_in_any_order, search }
 import ./topics { Point }
 
-// The highest court's come first, and then the latest. A point that's answered Yes or No has none.
+// The highest court comes first, and then the latest. A point that's answered Yes or No has none.
 pub fn rivals(found: [Finding], point: Point) -> List<Finding> {
   claim is_highest_first(result)
   claim if answer(found, point) is :settled(_, _) {

@@ -23,7 +23,7 @@ footer { display: flex; justify-content: end; gap: 0.5rem }
   pre { max-height: 62dvh; overflow-y: auto }
 }
 
-/* A message can't be at the foot, where the dock is, and just above that it would hide the buttons. */
+/* Messages go to the top, since just above the dock they would hide the buttons. */
 @media (width < 70rem) {
   .memo :global(.toasts) { --toasts-inset: 0.5rem 1rem auto auto }
   .memo :global(#notices) { top: 1rem; bottom: auto }
