@@ -4,6 +4,7 @@ import ./law/courts { Court }
 import ./law/plain { Judged, binding_opponents, opponents }
 import ./law/search { Filters, search }
 import ./law/topics { Issue }
+import ./readback { picks }
 import ./screen
 
 with test_tabs
@@ -83,6 +84,17 @@ test "a memo is about the issue and the court that she has chosen, and has that 
 
     Strongest: Holloway Estates v Dacosta [2018] SC, binding
     “A penalty is owed only if the deposit was kept in bad faith.”
+    """
+}
+
+test "a memo has no word of an overruling on another issue" {
+  tab = open_tab("/?issue=deposit&court=fenwick")
+  tab.click("Shortlist Pike v Corvane Lettings")
+  expect picks(tab) == ["Pike v Corvane Lettings", "Binding on wear"]
+  expect readback.memo(tab).cut_text("SHORTLIST\n\n").1?.cut_text("\n\nAGAINST").0 == """
+    1. Pike v Corvane Lettings [1992] SCA
+    Binding on wear.
+    “Paint that has faded with the years is no charge on a deposit.”
     """
 }
 

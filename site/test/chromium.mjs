@@ -43,8 +43,8 @@ class Tab {
     return this.callBrowser(method, params, this.sessionId);
   }
 
-  // Each visit is in a new private window, so it begins with empty shortlists.
-  async visit(address, width, height) {
+  // Each visit is in a new private window, whose local storage begins with just `stored`.
+  async visit(address, width, height, stored = {}) {
     if (this.context) await this.callBrowser("Target.disposeBrowserContext", this.context);
     this.context = await this.callBrowser("Target.createBrowserContext");
     const target = await this.callBrowser("Target.createTarget", {
@@ -56,6 +56,10 @@ class Tab {
 
     const window = { width, height, deviceScaleFactor: 1, mobile: false };
     await this.call("Emulation.setDeviceMetricsOverride", window);
+    await this.call("Page.enable");
+    await this.call("Page.addScriptToEvaluateOnNewDocument", {
+      source: `Object.assign(localStorage, ${JSON.stringify(stored)})`,
+    });
     await this.call("Page.navigate", { url: this.origin + address });
     await this.until(() => document.querySelector("main") !== null);
   }

@@ -94,6 +94,24 @@ test "a case can be dragged to another place" {
   expect listed(tab) == "Marsh Harlow Okafor"
 }
 
+test "a dragged order outlasts a reload, and is the order of a point's line and of the memo" {
+  tab = open_tab("/")
+  tab.click("She needs this: withholding")
+  tab.click("Shortlist Harlow v Brandt Estates")
+  tab.click("Shortlist Castellan Rents v Moss")
+  tab.drag(
+    css(".caution", text: "Don’t cite it on notice, where it has fallen."),
+    css(".caution", text: "It’s against her on spending."),
+  )
+  tab.reload()
+  line = "Withholding: Castellan (binding), Harlow (binding)"
+  expect tab.texts(css(".needs li")) == [line]
+  expect memo(tab)
+      .lines()
+      .filter(it => ["Withholding:", "1. ", "2. "].any(start => it.starts_with(start)))
+    == [line, "1. Castellan Rents v Moss [2017] NCA", "2. Harlow v Brandt Estates [1989] NCA"]
+}
+
 test "a saved case that the reports don't have can be removed" {
   tab = open_tab("/")
   tab.store(:local, "shortlists", `{"by_issue": [["repairs", {"ids": ["gone"]}]]}`)
@@ -117,6 +135,24 @@ test "a case on this issue is still undecided on the day before its decision" {
   tab.click("Shortlist Yilmaz v Ashby")
   tab.type("Date", "2024-10-02")
   expect picks(tab) == ["Yilmaz v Ashby", "Not yet decided on this date"]
+}
+
+test "a case that's unknown, on another issue or still to come fills a place, and says which it is" {
+  tab = open_tab("/?date=2024-10-02")
+  tab.store(:local, "shortlists", saved_shortlist(:repairs, ["gone", "abara", "yilmaz"]))
+  expect progress(tab) == "0 of 3 in support" and not tab.is_visible("Suggest cases")
+  expect tab.texts(css(".worth"))
+    == ["Not in these reports", "Not on this issue", "Not yet decided on this date"]
+  expect memo(tab).cut_text("SHORTLIST\n\n").1?.cut_text("\n\nAGAINST").0 == """
+    1. Unknown case
+    Not in these reports.
+
+    2. Abara v Finch
+    Not on this issue.
+
+    3. Yilmaz v Ashby
+    Not yet decided on this date.
+    """
 }
 
 test "the strongest case against her stays, whatever the filters hide" {
@@ -163,6 +199,16 @@ test "a saved list that breaks the rules isn't shown, and she can start another"
   tab.visit("/")
   expect listed(tab) == "" and tab.texts(css(".progress")) == ["0 of 3 in support"]
   tab.click("Shortlist Quayle v Lindqvist")
+  expect listed(tab) == "Quayle"
+}
+
+test "saved text that's cut short leaves every place empty, and she can start again" {
+  tab = open_blank_tab()
+  tab.store(:local, "shortlists", `{"by_issue":[["repairs",{"ids":["marsh"`)
+  tab.visit("/")
+  expect tab.count(css(".vacancy")) == 3 and progress(tab) == "0 of 3 in support"
+  tab.click("Shortlist Quayle v Lindqvist")
+  tab.reload()
   expect listed(tab) == "Quayle"
 }
 

@@ -48,6 +48,21 @@ test "filters that leave nothing say so, and can be cleared" {
   expect not tab.is_checked("Only wins for tenants")
 }
 
+test "clearing the filters turns off both switches, and leaves nothing in the address" {
+  tab = open_tab("/")
+  for label in ["Damp or mold", "Children at home", "Match every fact", "Only wins for tenants"] {
+    tab.click(label)
+  }
+
+  expect tab.texts(css(".tally")) == ["1 of 5", "2 of 5", "1 of 5"]
+  tab.click("Clear filters")
+  expect tab.address() == "/"
+
+  for label in ["Damp or mold", "Children at home"] { tab.click(label) }
+  expect not tab.is_checked("Match every fact") and not tab.is_checked("Only wins for tenants")
+  expect pile(tab, "binding") == "Marsh Castellan Harlow"
+}
+
 test "a fact from another issue doesn't hide cases unseen" {
   tab = open_tab("/")
   tab.click("No heating")

@@ -50,6 +50,35 @@ test "she follows a chain from case to case, and comes back" {
   expect tab.count(css(".history")) == 0 and tab.count(css("dialog nav button")) == 1
 }
 
+test "she goes back one case at a time, and closing the report forgets the way that she came" {
+  tab = open_tab("/")
+  back = css("dialog nav button:not(.close)")
+  tab.click(css("[data-case=novak] h3 button"))
+  tab.click(css("dialog .chain button", text: "Marsh v Tolliver"))
+  tab.click(css("dialog .chain button", text: "Greyfriars Trust v Bell"))
+  expect tab.texts(back) == ["Back to Marsh v Tolliver"]
+  tab.click(back)
+  expect tab.texts(back) == ["Back to Novak v Stroud Property"]
+
+  tab.click("Close")
+  tab.click(css("[data-case=marsh] h3 button"))
+  expect tab.texts(css("dialog h2")) == ["Marsh v Tolliver"] and tab.texts(back) == []
+}
+
+test "a report says why a case can only persuade" {
+  (address, id, reason) = each(
+    ("/", "quayle", "It can only persuade, since a tribunal binds no court, not even itself."),
+    (
+      "/?court=supreme",
+      "harlow",
+      "It can only persuade the Supreme Court, which is a higher court.",
+    ),
+  )
+  tab = open_tab(address)
+  tab.click(css("[data-case={id}] h3 button"))
+  expect tab.texts(css(".reach")) == [reason]
+}
+
 test "a card says who has doubted a point, from the day that they did" {
   tab = open_tab("/?date=2011-01-24")
   expect tab.texts(css(".doubt")) == []
