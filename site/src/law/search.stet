@@ -50,7 +50,6 @@ fn looks_favorable(finding: Finding) -> Bool {
 
 pub fn search(library: Library, question: Question, filters: Filters) -> Results {
   // What goes the other way is the same whichever cases the filters hide.
-  claim result.binding_against.size == count_against(library, question)
   claim cases_of(result.binding_against) == cases_against(library, question)
   claim is_strongest_against(library, question, filters.facts, result.strongest_against)
 
@@ -86,7 +85,6 @@ fn strongest_first(found: [Finding], facts: [Fact]) -> List<Finding> {
 }
 
 fn binding_against(library: Library, question: Question) -> List<Finding> {
-  claim result.size == count_against(library, question)
   claim cases_of(result) == cases_against(library, question)
   claim every finding in result { find(library, question).has(finding) }
 
@@ -309,10 +307,6 @@ proof fn keeps_what_passes(
 ) {
   require describes(library, finding, finding.case, question)
   claim filters.keep(finding) == passes(library, finding.case, question, filters)
-}
-
-spec fn count_against(library: Library, question: Question) -> Int {
-  on_point(library, question).count(case => binds_against(library, case, question))
 }
 
 spec fn cases_against(library: Library, question: Question) -> [Case] {

@@ -46,8 +46,6 @@ pub fn Shortlist.add(edit self, finding: Finding) {
 }
 
 pub fn Shortlist.remove(edit self, id: Str) {
-  claim not @ids.has(id)
-  claim every other in old @ids { other == id or @ids.has(other) }
   claim @ids == old @ids.filter(other => other != id)
 
   if @ids.find(id) is some(place) { _ = @ids.remove(place) }
