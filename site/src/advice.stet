@@ -5,7 +5,9 @@ import ./law/cover { cover }
 import ./law/findings { Finding, Ruling }
 import ./law/rivals { rivals }
 import ./law/search { Results }
-import ./law/shortlist { Shortfall, Shortlist, support, supporting_points }
+import ./law/shortfall { Shortfall }
+import ./law/shortlist { Shortlist }
+import ./law/support { support, supporting_points }
 import ./law/topics { Issue, Point }
 import ./reports/reports { library }
 import ./wording { not_needed }

@@ -3,9 +3,11 @@ import json
 import test_tabs { BrowserTab, css, open_tab }
 import ./law/courts { Court }
 import ./law/findings { Question }
-import ./law/plain { suggest, suggestions }
+import ./law/plain { suggestions }
 import ./law/search { Filters, search }
+import ./law/shortfall { shortfall }
 import ./law/shortlist { Shortlist }
+import ./law/suggest { suggest }
 import ./law/topics { Issue }
 import ./readback { memo, parties, picks, progress }
 import ./screen
@@ -208,7 +210,7 @@ test "on every turning day, Suggest and its reason for an empty place agree with
       var list = Shortlist()
       expect told(list, results) == screen.shortfall(judged, list.ids)
 
-      list.fill(results)
+      list = suggest(results, list)
       best = suggestions(judged, [])
       expect list.ids == best[..min(best.size, 3)]
       expect told(list, results) == screen.shortfall(judged, list.ids)
@@ -235,8 +237,8 @@ test "on every turning day, however she marks, the advice and Suggest agree with
       for kept in 0..3 {
         var filled = copy list
         for id in list.ids[kept..] { filled.remove(id) }
-        filled.fill(results)
-        expect filled.ids == suggest(judged, list.ids[..kept], question)
+        filled = suggest(results, filled)
+        expect filled.ids == plain.suggest(judged, list.ids[..kept], question)
         expect told(filled, results) == screen.shortfall(judged, filled.ids)
       }
     }
@@ -244,7 +246,7 @@ test "on every turning day, however she marks, the advice and Suggest agree with
 }
 
 fn told(list: Shortlist, results: Results) -> List<Text> {
-  [Text(explain(list.shortfall(results) else return []))]
+  [Text(explain(shortfall(results, list) else return []))]
 }
 
 // None of the reports' points has been doubted twice.

@@ -4,6 +4,7 @@ import storage
 import ./law/findings { Finding }
 import ./law/search { Results }
 import ./law/shortlist { Shortlist }
+import ./law/suggest { suggest }
 import ./law/topics { Issue }
 
 data Saved { by_issue: Map<Issue, Shortlist> = Map() }
@@ -42,5 +43,8 @@ pub fn move(issue: Issue, id: Str, to: Size) {
 }
 
 pub fn fill(issue: Issue, results: Results) {
-  @saved.change(it => it.by_issue.get_or_insert(issue, Shortlist()).fill(results))
+  @saved.change(it => {
+    edit list = it.by_issue.get_or_insert(issue, Shortlist())
+    list = suggest(results, list)
+  })
 }

@@ -1,9 +1,11 @@
 // How the shortlist stands on each point that she needs.
 import ./answers { answer, is_settled_against, no_means_settled }
 import ./cases { Library }
+import ./courts { binds }
 import ./findings { Question, on_point }
 import ./search { Filters, Results, search }
-import ./shortlist { Shortlist, covers, help_is_true, helps_on }
+import ./shortlist { Shortlist }
+import ./support { binds_on, covers, finds_by_id, help_is_true, helps_on }
 import ./topics { Point }
 
 pub type Cover =
@@ -22,6 +24,14 @@ pub fn cover(results: Results, list: Shortlist, point: Point) -> Cover {
   } else {
     :unsupported
   }
+}
+
+// How many of the needed points the list covers, and how many it covers with a binding case.
+pub fn coverage(results: Results, list: Shortlist) -> (Int, Int) {
+  (
+    results.needs.count(point => list.ids.any(id => helps_on(results, id, point))),
+    results.needs.count(point => list.ids.any(id => binds_on(results, id, point))),
+  )
 }
 
 // The rest of this file is only for the prover.
@@ -74,4 +84,76 @@ pub proof fn cover_is_right(
   )
   prove is_listed == not list.ids.filter(id => helps_on(results, id, point)).is_empty()
   prove is_reported == results.found.any(finding => helps_on(results, finding.case.id, point))
+}
+
+pub proof fn coverage_is_true(
+  library: Library,
+  question: Question,
+  filters: Filters,
+  list: Shortlist,
+) {
+  require search(library, question, filters) returns _
+
+  spec results = search(library, question, filters)
+  claim coverage(results, list) == true_coverage(library, question, list)
+
+  prove every id in list.ids {
+    every point: Point {
+      helps_on(results, id, point) == covers(library, question, id, point)
+    }
+  } by {
+    help_is_true(library, question, filters, id, point)
+  }
+
+  prove every id in list.ids {
+    every point: Point {
+      binds_on(results, id, point)
+        == (covers(library, question, id, point) and binds_her_court(library, question, id))
+    }
+  } by {
+    help_is_true(library, question, filters, id, point)
+    finds_by_id(library, question, results, id)
+  }
+
+  prove every point in results.needs {
+    list.ids.any(id => helps_on(results, id, point))
+      == list.ids.any(id => covers(library, question, id, point))
+  }
+
+  prove every point in results.needs {
+    list.ids.any(id => binds_on(results, id, point)) == list.ids.any(
+      id => covers(library, question, id, point) and binds_her_court(library, question, id)
+    )
+  }
+
+  prove coverage(results, list).0 == true_coverage(library, question, list).0
+  prove coverage(results, list).1 == true_coverage(library, question, list).1
+}
+
+pub proof fn covers_no_more(results: Results, smaller: Shortlist, larger: Shortlist) {
+  require every id in smaller.ids { larger.ids.has(id) or covers_nothing(results, id) }
+
+  claim coverage(results, smaller) <= coverage(results, larger)
+
+  prove coverage(results, smaller).0 <= coverage(results, larger).0
+}
+
+// What `coverage` counts, in the library's own terms.
+pub spec fn true_coverage(library: Library, question: Question, list: Shortlist) -> (Int, Int) {
+  (
+    question.needs().count(point => list.ids.any(id => covers(library, question, id, point))),
+    question.needs().count(
+      point => list.ids.any(
+        id => covers(library, question, id, point) and binds_her_court(library, question, id)
+      )
+    ),
+  )
+}
+
+spec fn binds_her_court(library: Library, question: Question, id: Text) -> Bool {
+  library.cases.get(id) is some(case) and binds(case.court, question.court)
+}
+
+pub spec fn covers_nothing(results: Results, id: Text) -> Bool {
+  every point: Point { not helps_on(results, id, point) }
 }

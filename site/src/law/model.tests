@@ -3,14 +3,14 @@ import ../citation
 import ./cases { Case, Citation, Holding, Side }
 import ./courts { Court, binds }
 import ./findings { Question, Standing }
-import ./plain {
-  binding_opponents, cited_as, judge, opponents, suggest, suggestions, unsettled_against,
-}
+import ./plain { binding_opponents, cited_as, judge, opponents, suggestions, unsettled_against }
 import ./rivals { rivals }
 import ./samples { holds, library_of, sample }
 import ./search { Filters, search }
 import ./shorthand { day }
-import ./shortlist { Shortlist, Support, support, supporting_points }
+import ./shortlist { Shortlist }
+import ./suggest { candidates, suggest }
+import ./support { Support, count_supporting, support, supporting_points }
 import ./topics { Fact, Point }
 
 type Year = Int where 2000 <= it <= 2013
@@ -120,11 +120,11 @@ test "support and suggestions agree with the model" (
   }
 
   var list = Shortlist()
-  expect list.candidates(results).map(it => it.case.id) == suggestions(judged, [])
-  list.fill(results)
-  expect list.ids == suggest(judged, [], question)
-  expect list.candidates(results).map(it => it.case.id) == suggestions(judged, list.ids)
-  expect list.count_supporting(results) == list.ids.size
+  expect candidates(results, list).map(it => it.case.id) == suggestions(judged, [])
+  list = suggest(results, list)
+  expect list.ids == plain.suggest(judged, [], question)
+  expect candidates(results, list).map(it => it.case.id) == suggestions(judged, list.ids)
+  expect count_supporting(results, list) == list.ids.size
 }
 
 test "the cases against her on an open point agree with the model, whatever the marks and filters" (
@@ -176,8 +176,8 @@ test "Suggest agrees with the model when cases cover several points, and she has
       if results.finding(id) is some(finding) { list.add(finding) }
     }
 
-    due = suggest(judged, list.ids, question)
-    list.fill(results)
+    due = plain.suggest(judged, list.ids, question)
+    list = suggest(results, list)
     expect list.ids == due
   }
 }
@@ -194,8 +194,8 @@ test "a doubt changes no pile, count or suggestion" (
   expect doubted.found.map(it => (it.case.id, it.standing, support(doubted, it.case.id)))
     == trusted.found.map(it => (it.case.id, it.standing, support(trusted, it.case.id)))
   expect doubted.binding_against.size == trusted.binding_against.size
-  expect Shortlist().candidates(doubted).map(it => it.case.id)
-    == Shortlist().candidates(trusted).map(it => it.case.id)
+  expect candidates(doubted, Shortlist()).map(it => it.case.id)
+    == candidates(trusted, Shortlist()).map(it => it.case.id)
 }
 
 test "nothing decided later changes a day's results" (

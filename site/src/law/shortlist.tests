@@ -1,7 +1,10 @@
 import ./findings { Question }
 import ./samples { holds, library_of, sample }
-import ./search { Filters, search }
+import ./search { Filters, Results, search }
 import ./shorthand { cite, day }
+import ./suggest { candidates, suggest }
+import ./support { count_supporting, support }
+import ./topics { Point }
 
 fn results(date: Str, filters: Filters = Filters {}) -> Results {
   against = holds(:spending, favors: :landlord)
@@ -43,13 +46,13 @@ test "a case can be moved to any place" {
 
 test "filling keeps her own choices, and prefers binding cases with nothing against her" {
   var list = shortlist_of(["local"], "2020-01-01")
-  list.fill(results("2020-01-01"))
+  list = suggest(results("2020-01-01"), list)
   expect list.ids == ["local", "clean", "mixed"]
 }
 
 test "filling keeps to the filters" {
   var list = Shortlist()
-  list.fill(results("2020-01-01", filters: Filters { facts: [:mold] }))
+  list = suggest(results("2020-01-01", filters: Filters { facts: [:mold] }), list)
   expect list.ids == ["distant"]
 }
 
@@ -66,7 +69,7 @@ test "filling passes over the strongest case, if only two others can cover every
 
   // Her own choice covers nothing, and leaves two places.
   var list = json.decode<Shortlist>(`{"ids": ["own"]}`)
-  list.fill(found)
+  list = suggest(found, list)
   expect list.ids == ["own", "right", "left"]
 }
 
@@ -74,7 +77,7 @@ test "a case stops counting when its point for the tenant falls, though it still
   list = shortlist_of(["doomed", "clean", "local"], "2005-01-01")
   expect list.ids.map(id => support(results("2003-01-01"), id)) == [:binding, :binding, :undecided]
   expect list.ids.map(id => support(results("2020-01-01"), id)) == [:lost, :binding, :persuasive]
-  expect list.count_supporting(results("2020-01-01")) == 2
+  expect count_supporting(results("2020-01-01"), list) == 2
 }
 
 test "a case that binds gives no support once a higher one settles its point against her" {
@@ -86,7 +89,7 @@ test "a case that binds gives no support once a higher one settles its point aga
   question = Question { issue: :repairs, court: :kilnhurst, date: day("2010-06-15") }
   settled = search(library, question, Filters {})
   expect settled.finding("hers")?.standing == :binding and support(settled, "hers") == :blocked
-  expect Shortlist().candidates(settled) == []
+  expect candidates(settled, Shortlist()) == []
 }
 
 expect json.try_decode<Shortlist>(`{"ids": ["a", "b"]}`) is not none

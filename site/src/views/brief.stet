@@ -6,7 +6,10 @@ import ../advice
 import ../law/cover { cover }
 import ../law/findings { Finding, Question }
 import ../law/search { Results }
-import ../law/shortlist { Shortlist, places, support }
+import ../law/shortfall { shortfall }
+import ../law/shortlist { Shortlist, places }
+import ../law/suggest { candidates }
+import ../law/support { count_supporting, support }
 import ../law/topics { Fact, Issue }
 import ../memo
 import ../reports/reports { library }
@@ -30,7 +33,7 @@ pub view Brief(question: Question, results: Results, facts: [Fact]) {
     <section class="shortlist panel">
       <header id="shortlist-heading">
         <h2>"Shortlist"</h2>
-        <small class="progress">"{@list.count_supporting(results)} of {places} in support"</small>
+        <small class="progress">"{count_supporting(results, @list)} of {places} in support"</small>
       </header>
       <div class="picks">
         if not results.needs.is_empty() { <Needs list={@list} results={results}/> }
@@ -56,14 +59,14 @@ pub view Brief(question: Question, results: Results, facts: [Fact]) {
           <p class="vacancy"><b>"{place + 1}"</b>"A case for your tenant"</p>
         }
       </div>
-      if @list.shortfall(results) is some(shortfall) {
-        <p class="shortfall">{advice.explain(shortfall)}</p>
+      if shortfall(results, @list) is some(reason) {
+        <p class="shortfall">{advice.explain(reason)}</p>
       }
       <footer>
         if not @list.is_full() {
           <button
             class="primary"
-            disabled={@list.candidates(results).is_empty()}
+            disabled={candidates(results, @list).is_empty()}
             on.click={shortlists.fill(issue, results)}
           >
             "Suggest cases"

@@ -1,0 +1,63 @@
+// Why Suggest can't fill an empty place.
+import ./cases { Library }
+import ./findings { Question, on_point }
+import ./search { Filters, Results, search }
+import ./shortlist { Shortlist }
+import ./suggest { candidates }
+import ./support { findings_give_support, is_support, supports_her }
+
+pub type Shortfall = hidden_by_filters | no_more_cases
+
+// Returns none if the list is full, or there's a case to suggest.
+pub fn shortfall(results: Results, list: Shortlist) -> Shortfall? {
+  if list.is_full() or not candidates(results, list).is_empty() { return none }
+  if results.found.any(
+    finding => is_support(results, finding) and not list.ids.has(finding.case.id)
+  ) {
+    :hidden_by_filters
+  } else {
+    :no_more_cases
+  }
+}
+
+// The rest of this file is only for the prover.
+
+// She's told to clear her filters just if that would find her a case.
+pub proof fn shortfall_is_right(
+  library: Library,
+  question: Question,
+  filters: Filters,
+  list: Shortlist,
+) {
+  require search(library, question, filters) returns _
+
+  spec results = search(library, question, filters)
+  spec is_stuck = list.ids.size < 3 and every finding in results.shown {
+    list.ids.has(finding.case.id) or not supports_her(library, question, finding.case.id)
+  }
+
+  spec has_more = any case in on_point(library, question) {
+    not list.ids.has(case.id) and supports_her(library, question, case.id)
+  }
+
+  claim (shortfall(results, list) == :hidden_by_filters) == (is_stuck and has_more)
+  claim (shortfall(results, list) == :no_more_cases) == (is_stuck and not has_more)
+
+  findings_give_support(library, question, filters)
+  prove has_more == any finding in results.found {
+    is_support(results, finding) and not list.ids.has(finding.case.id)
+  }
+
+  prove every finding in candidates(results, list) {
+    results.shown.has(finding)
+      and is_support(results, finding)
+      and not list.ids.has(finding.case.id)
+  }
+
+  if candidates(results, list).first() is some(best) {
+    prove results.shown.has(best) and results.found.has(best)
+    prove not is_stuck
+  }
+
+  prove is_stuck == (not list.is_full() and candidates(results, list).is_empty())
+}
