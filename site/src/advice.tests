@@ -2,9 +2,10 @@
 import json
 import test_tabs { BrowserTab, css, open_tab }
 import ./law/courts { Court }
+import ./law/filters { Filters }
 import ./law/findings { Question }
 import ./law/plain { suggestions }
-import ./law/search { Filters, search }
+import ./law/search { search }
 import ./law/shortfall { shortfall }
 import ./law/shortlist { Shortlist }
 import ./law/suggest { suggest }

@@ -4,14 +4,15 @@ import widgets/tooltips
 import ./address
 import ./copier { BrowserCopier, Copier }
 import ./law/courts { Court }
+import ./law/filters { Filters }
 import ./law/findings { Question }
-import ./law/search { Filters, search }
+import ./law/search { search }
 import ./law/topics { Issue, Point }
 import ./reports/reports { library }
 import ./views/answers { Answers }
 import ./views/brief { Brief }
 import ./views/dock { Dock }
-import ./views/filters { FilterBar }
+import ./views/filter_bar { FilterBar }
 import ./views/guide { Guide }
 import ./views/map { CitationMap }
 import ./views/piles { Piles }

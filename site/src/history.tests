@@ -1,8 +1,8 @@
 import ./law/cases { Holding }
+import ./law/filters { Filters }
 import ./law/findings { Question }
 import ./law/plain { Judged, judge }
 import ./law/samples { holds, sample }
-import ./law/search { Filters }
 import ./law/shorthand { cite, day }
 
 fn reports_with(added: [Case]) -> Library {

@@ -1,8 +1,9 @@
 import json
 import test_tabs { css, open_tab }
 import ./law/courts { Court }
+import ./law/filters { Filters }
 import ./law/plain { Judged, binding_opponents, opponents }
-import ./law/search { Filters, search }
+import ./law/search { search }
 import ./law/topics { Issue }
 import ./readback { picks }
 import ./screen

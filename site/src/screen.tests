@@ -2,11 +2,11 @@
 import test_tabs { BrowserTab, css }
 import time { Date }
 import ./law/cases { Holding, Side }
+import ./law/filters { Filters }
 import ./law/findings { Question, Standing }
 import ./law/plain {
   Judged, binding_opponents, blocker, judge, needed, opponents, unsettled_against,
 }
-import ./law/search { Filters }
 import ./law/topics { Issue, Point }
 import ./reports/reports { library }
 

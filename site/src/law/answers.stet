@@ -2,9 +2,10 @@
 import time { Date }
 import ./cases { Case, Citation, Library, Side, decides_each_point_once }
 import ./courts { binds }
-import ./findings { Finding, Question, describes, on_point }
+import ./filters { Filters }
+import ./findings { Finding, Question, describes, on_point, strength }
 import ./overruling { has_fallen }
-import ./search { Filters, search, strength }
+import ./search { search }
 import ./topics { Point }
 
 pub type Answer =

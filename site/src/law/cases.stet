@@ -50,6 +50,8 @@ pub fn Case.rules_on(self, issue: Issue) -> Bool {
   @holdings.any(holding => holding.point.issue == issue)
 }
 
+pub fn Case.shared_facts(self, facts: [Fact]) -> Int { facts.count(fact => @facts.has(fact)) }
+
 // The first word of its name, which is how lawyers speak of it.
 pub fn Case.party(self) -> Text { @name.cut(' ').0 }
 

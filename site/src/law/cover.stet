@@ -2,8 +2,9 @@
 import ./answers { answer, is_settled_against, no_means_settled }
 import ./cases { Library }
 import ./courts { binds }
+import ./filters { Filters }
 import ./findings { Question, on_point }
-import ./search { Filters, Results, search }
+import ./search { Results, search }
 import ./shortlist { Shortlist }
 import ./support { binds_on, covers, finds_by_id, help_is_true, helps_on }
 import ./topics { Point }

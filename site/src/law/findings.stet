@@ -3,7 +3,7 @@ import time { Date }
 import ./cases { Case, Citation, Holding, Library, Side }
 import ./courts { Court, binds }
 import ./overruling { Chain, chains, covers_every_support, covers_every_way, explains, has_fallen }
-import ./topics { Issue, Point }
+import ./topics { Fact, Issue, Point }
 import ./treatments { treatments }
 
 // `marked` has the points that her tenant needs, and may have some from other issues.
@@ -59,6 +59,13 @@ pub fn Finding.side_on(self, point: Point) -> Side? {
   }
 
   @rulings.first_where(ruling => ruling.point == point and ruling.stands())?.favors
+}
+
+// A binding case outweighs any other. Then comes the higher court, the closer facts and the later
+// day.
+pub fn strength(finding: Finding, facts: [Fact]) -> (Bool, Int, Int, Date) {
+  case = finding.case
+  (finding.standing == :binding, Int(case.court.level), case.shared_facts(facts), case.decided)
 }
 
 pub fn assess_point(library: Library, case: Case, holding: Holding, date: Date) -> Ruling {
@@ -160,6 +167,13 @@ pub spec fn stands_for(library: Library, case: Case, question: Question, side: S
       and holding.favors == side
       and not has_fallen(library, case.cite(holding.point), question.date)
   }
+}
+
+pub spec fn standing_of(library: Library, case: Case, question: Question) -> Standing {
+  stands =
+    stands_for(library, case, question, :tenant) or stands_for(library, case, question, :landlord)
+  if not stands { return :undermined }
+  if binds(case.court, question.court) { :binding } else { :persuasive }
 }
 
 // The ruling has chains just if its point has fallen, and each of them is a true account of why.

@@ -2,11 +2,12 @@
 import ../citation
 import ./cases { Case, Citation, Holding, Side }
 import ./courts { Court, binds }
+import ./filters { Filters }
 import ./findings { Question, Standing }
 import ./plain { binding_opponents, cited_as, judge, opponents, suggestions, unsettled_against }
 import ./rivals { rivals }
 import ./samples { holds, library_of, sample }
-import ./search { Filters, search }
+import ./search { search }
 import ./shorthand { day }
 import ./shortlist { Shortlist }
 import ./suggest { candidates, suggest }

@@ -3,8 +3,8 @@
 import time { Date }
 import ./cases { Case, Citation, Holding, Side }
 import ./courts { Court }
+import ./filters { Filters }
 import ./findings { Question, Standing }
-import ./search { Filters }
 import ./topics { Point }
 
 // `left` and `fallen` are the case's holdings on the issue. `toppled` are those of the fallen that

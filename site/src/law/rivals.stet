@@ -2,8 +2,10 @@
 import ./answers { answer, answers_follow_the_law, is_heard, sides_are_true, stands_on }
 import ./cases { Library }
 import ./courts { binds }
+import ./filters { Filters }
 import ./findings { Finding, Question, on_point }
-import ./search { Filters, cases_of, picks_in_any_order, search }
+import ./lemmas { cases_of, picks_in_any_order }
+import ./search { search }
 import ./topics { Point }
 
 // The highest court comes first, and then the latest. A point that's answered Yes or No has none.

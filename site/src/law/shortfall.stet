@@ -1,7 +1,8 @@
 // Why Suggest can't fill an empty place.
 import ./cases { Library }
+import ./filters { Filters }
 import ./findings { Question, on_point }
-import ./search { Filters, Results, search }
+import ./search { Results, search }
 import ./shortlist { Shortlist }
 import ./suggest { candidates }
 import ./support { findings_give_support, is_support, supports_her }

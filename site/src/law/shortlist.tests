@@ -1,6 +1,7 @@
+import ./filters { Filters }
 import ./findings { Question }
 import ./samples { holds, library_of, sample }
-import ./search { Filters, Results, search }
+import ./search { Results, search }
 import ./shorthand { cite, day }
 import ./suggest { candidates, suggest }
 import ./support { count_supporting, support }

@@ -1,8 +1,9 @@
 // How "Suggest cases" fills the empty places of the shortlist.
 import ./cases { Library }
 import ./cover { coverage, coverage_is_true, covers_no_more, covers_nothing, true_coverage }
+import ./filters { Filters }
 import ./findings { Finding, Question }
-import ./search { Filters, Results, search }
+import ./search { Results, search }
 import ./shortlist { Shortlist, places }
 import ./support { findings_give_support, is_support, supports_her }
 

@@ -4,11 +4,12 @@ import ./answers {
 }
 import ./cases { Case, Library }
 import ./courts { binds }
+import ./filters { Filters }
 import ./findings {
   Finding, Question, describes, has_marks, is_complete, needs_are_met_rightly, on_point, stands_for,
   stands_on_marked,
 }
-import ./search { Filters, Results, search }
+import ./search { Results, search }
 import ./shortlist { Shortlist }
 import ./topics { Point }
 

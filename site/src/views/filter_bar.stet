@@ -1,4 +1,5 @@
-import ../law/search { Filters, Results }
+import ../law/filters { Filters }
+import ../law/search { Results }
 import ../law/topics { Fact, Issue }
 import ../wording { count_against }
 import ./mark { Mark }
