@@ -7,8 +7,9 @@ import ./law/rivals { rivals }
 import ./law/search { Results }
 import ./law/shortfall { Shortfall }
 import ./law/shortlist { Shortlist }
-import ./law/support { support, supporting_points }
-import ./law/topics { Issue, Point }
+import ./law/support { supporting_points }
+import ./law/topics { Point }
+import ./law/worth { worth }
 import ./reports/reports { library }
 import ./wording { not_needed }
 
@@ -20,25 +21,29 @@ pub table explain(shortfall: Shortfall) -> Str {
   :no_more_cases     => "No more cases support her in this court on this date."
 }
 
-pub fn worth(issue: Issue, results: Results, id: Str) -> Text {
-  case = library.cases.get(id) else return "Not in these reports"
-  if not case.rules_on(issue) { return "Not on this issue" }
-  finding = results.finding(id) else return "Not yet decided on this date"
+pub fn worth_line(results: Results, id: Str) -> Text {
+  match worth(library, results, id) {
+    :binding => "Binding on {supporting_terms(results, id)}"
+    :persuasive => "Persuasive on {supporting_terms(results, id)}"
+    :blocked => "Her court can’t follow it"
+    :unneeded => not_needed
+    :lost => "No longer supports her"
+    :undecided => "Not yet decided on this date"
+    :off_issue => "Not on this issue"
+    :unknown => "Not in these reports"
+  }
+}
 
-  given = support(results, id)
-  if given == :lost { return "No longer supports her" }
-  if given == :unneeded { return not_needed }
-  if given == :blocked { return "Her court can’t follow it" }
-
-  points = supporting_points(results, finding).map(point => point.term())
-  "{finding.standing.title} on {points.join(" and ")}"
+fn supporting_terms(results: Results, id: Str) -> Text {
+  finding = results.finding(id) else panic("a case that supports her was found")
+  supporting_points(results, finding).map(point => point.term()).join(" and ")
 }
 
 pub fn cover_line(results: Results, list: Shortlist, point: Point) -> Text {
   state: Text = match cover(results, list, point) {
     :settled_against(by) => "settled against her by {library.case(by).party()}"
     :covered(ids) =>
-      ids.map(id => "{library.case(id).party()} ({support(results, id).name})").join(", ")
+      ids.map(id => "{library.case(id).party()} ({worth(library, results, id).name})").join(", ")
     :not_yet => "not covered yet"
     :unsupported => "no case supports her"
   }

@@ -232,7 +232,7 @@ test "on every turning day, however she marks, the advice and Suggest agree with
       expect results.needs.map(point => cover_line(results, list, point))
         == marked.map(point => screen.cover_line(judged, list.ids, point))
       for it in judged {
-        expect worth(issue, results, it.case.id) == screen.worth(judged, it.case.id, issue)
+        expect worth_line(results, it.case.id) == screen.worth(judged, it.case.id, issue)
       }
 
       for kept in 0..3 {

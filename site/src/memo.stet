@@ -5,7 +5,7 @@ import ./law/cases { Side }
 import ./law/findings { Finding, Question, Ruling }
 import ./law/search { Results }
 import ./law/shortlist { Shortlist }
-import ./law/topics { Fact, Issue }
+import ./law/topics { Fact }
 import ./reports/reports { library }
 import ./wording { count_against, long_date, not_needed, steps, verdict }
 
@@ -13,9 +13,7 @@ pub fn write(question: Question, results: Results, list: Shortlist, facts: [Fact
   heading = "MEMO: {question.issue.phrase}\nBefore the {question.court.title}, "
     + "on the law of {long_date(question.date)}"
   var paragraphs = [heading] + needs(results, list, facts) + ["SHORTLIST"]
-  for place, id in list.ids {
-    paragraphs.push("{place + 1}. {pick(question.issue, results, id)}")
-  }
+  for place, id in list.ids { paragraphs.push("{place + 1}. {pick(results, id)}") }
 
   (paragraphs + ["AGAINST THE TENANT"] + against(results)).join("\n\n")
 }
@@ -36,8 +34,8 @@ fn needs(results: Results, list: Shortlist, facts: [Fact]) -> List<Text> {
   paragraphs
 }
 
-fn pick(issue: Issue, results: Results, id: Str) -> Text {
-  worth = "{advice.worth(issue, results, id)}."
+fn pick(results: Results, id: Str) -> Text {
+  worth = "{advice.worth_line(results, id)}."
   finding = results.finding(id) else return "{advice.name_of(id)}\n{worth}"
   quotes = won_by(finding, :tenant).map(quote)
   lines = [finding.case.title(), worth] + quotes + advice.cautions(results, finding)

@@ -4,9 +4,9 @@ import ./cases { Library }
 import ./courts { binds }
 import ./filters { Filters }
 import ./findings { Question, on_point }
-import ./search { Results, search }
+import ./search { Results, finds_by_id, search }
 import ./shortlist { Shortlist }
-import ./support { binds_on, covers, finds_by_id, help_is_true, helps_on }
+import ./support { binds_on, covers, help_is_true, helps_on }
 import ./topics { Point }
 
 pub type Cover =

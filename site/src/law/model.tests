@@ -11,8 +11,9 @@ import ./search { search }
 import ./shorthand { day }
 import ./shortlist { Shortlist }
 import ./suggest { candidates, suggest }
-import ./support { Support, count_supporting, support, supporting_points }
+import ./support { supporting_points }
 import ./topics { Fact, Point }
+import ./worth { Worth, count_supporting, worth }
 
 type Year = Int where 2000 <= it <= 2013
 
@@ -99,13 +100,14 @@ test "support and suggestions agree with the model" (
 ) {
   written = history(drafts)
   question = Question { issue: :repairs, court, date: day("{year}-06-15"), marked }
-  results = search(library_of(written), question, filters)
+  library = library_of(written)
+  results = search(library, question, filters)
   judged = judge(written, question, filters)
   for it in judged {
     finding = results.finding(it.case.id) else panic("it was decided on the issue")
     expect supporting_points(results, finding) == it.usable(judged)
 
-    due: Support = if it.won_by(:tenant).is_empty() {
+    due: Worth = if it.won_by(:tenant).is_empty() {
       :lost
     } else if not it.counts_for(:tenant) {
       :unneeded
@@ -117,7 +119,7 @@ test "support and suggestions agree with the model" (
       :persuasive
     }
 
-    expect support(results, it.case.id) == due
+    expect worth(library, results, it.case.id) == due
   }
 
   var list = Shortlist()
@@ -125,7 +127,7 @@ test "support and suggestions agree with the model" (
   list = suggest(results, list)
   expect list.ids == plain.suggest(judged, [], question)
   expect candidates(results, list).map(it => it.case.id) == suggestions(judged, list.ids)
-  expect count_supporting(results, list) == list.ids.size
+  expect count_supporting(library, results, list) == list.ids.size
 }
 
 test "the cases against her on an open point agree with the model, whatever the marks and filters" (
@@ -190,10 +192,11 @@ test "a doubt changes no pile, count or suggestion" (
 ) {
   question = Question { issue: :repairs, court, date: day("2020-01-01") }
   written = history(drafts)
-  doubted = search(library_of(written), question, filters)
-  trusted = search(library_of(written.map(case => Case { ..case, doubts: [] })), question, filters)
-  expect doubted.found.map(it => (it.case.id, it.standing, support(doubted, it.case.id)))
-    == trusted.found.map(it => (it.case.id, it.standing, support(trusted, it.case.id)))
+  library = library_of(written)
+  undoubted = library_of(written.map(case => Case { ..case, doubts: [] }))
+  (doubted, trusted) = (search(library, question, filters), search(undoubted, question, filters))
+  expect doubted.found.map(it => (it.case.id, it.standing, worth(library, doubted, it.case.id)))
+    == trusted.found.map(it => (it.case.id, it.standing, worth(undoubted, trusted, it.case.id)))
   expect doubted.binding_against.size == trusted.binding_against.size
   expect candidates(doubted, Shortlist()).map(it => it.case.id)
     == candidates(trusted, Shortlist()).map(it => it.case.id)

@@ -1,7 +1,12 @@
 // Short ways to write the cases that the tests need.
+import json
 import ./cases { Case, Citation, Holding, Library, Side }
 import ./courts { Court }
-import ./shorthand { day }
+import ./filters { Filters }
+import ./findings { Question }
+import ./search { Results, search }
+import ./shorthand { cite, day }
+import ./shortlist { Shortlist }
 import ./topics { Fact, Point }
 
 pub fn holds(
@@ -30,4 +35,26 @@ pub fn library_of(cases: [Case]) -> Library {
   var library = Library()
   for case in cases { library.add(case) }
   library
+}
+
+// Any ids will do, as in a list that was saved.
+pub fn shortlist_of(ids: [Text]) -> Shortlist {
+  json.decode<Shortlist>("\{\"ids\": {json.encode(ids)}\}")
+}
+
+// A case of each kind that she might try to list. Each id says what it is to her in Kilnhurst.
+pub fn assorted() -> Library {
+  against = holds(:spending, favors: :landlord)
+  library_of([
+    sample("doomed", :north, 2000, [holds(:notice), against]),
+    sample("clean", :north, 2001, [holds(:damp)]),
+    sample("mixed", :north, 2002, [holds(:damp), against]),
+    sample("distant", :south, 2003, [holds(:damp)], facts: [:mold]),
+    sample("local", :kilnhurst, 2004, [holds(:damp)]),
+    sample("enemy", :supreme, 2010, [against], overrules: [cite("doomed", :notice)]),
+  ])
+}
+
+pub fn search_assorted(date: Str, filters: Filters = Filters {}) -> Results {
+  search(assorted(), Question { issue: :repairs, court: :kilnhurst, date: day(date) }, filters)
 }

@@ -9,9 +9,10 @@ import ./lemmas { cases_of, filters_commute, picks_by_case, picks_in_any_order }
 import ./opponents {
   binding_against, cases_against, is_strongest_against, strongest_against, threatens,
 }
-import ./topics { Fact, Point }
+import ./topics { Fact, Issue, Point }
 
 pub data Results {
+  issue: Issue,
   // Every case on the issue, and then those that pass the filters. Both have the strongest first.
   found: List<Finding>,
   shown: List<Finding>,
@@ -36,7 +37,7 @@ pub fn search(library: Library, question: Question, filters: Filters) -> Results
   claim is_complete(library, result.found, question)
   claim is_permutation(result.found, find(library, question))
   claim result.shown == result.found.filter(finding => filters.keep(finding))
-  claim result.needs == question.needs()
+  claim result.issue == question.issue and result.needs == question.needs()
 
   // The claims above say nothing of a search that crashes or hangs, so these rule that out.
   claim never panics except ["deep recursion"]
@@ -44,6 +45,7 @@ pub fn search(library: Library, question: Question, filters: Filters) -> Results
 
   found = strongest_first(find(library, question), filters.facts)
   Results {
+    issue: question.issue,
     shown: found.filter(finding => filters.keep(finding)),
     binding_against: binding_against(library, question),
     strongest_against: strongest_against(library, question, filters.facts),
@@ -206,4 +208,22 @@ pub proof fn hidden_cases_are_counted(library: Library, question: Question, filt
     finding => not results.shown.has(finding),
     case => not passes(library, case, question, filters),
   )
+}
+
+// A case is found just if it had been decided on the issue by that day.
+pub proof fn finds_by_id(library: Library, question: Question, results: Results, id: Text) {
+  require is_complete(library, results.found, question)
+
+  spec is_found = library.cases.get(id) is some(sought)
+    and sought.decided <= question.date
+    and any holding in sought.holdings { holding.point.issue == question.issue }
+  claim (results.finding(id) is not none) == is_found
+  claim if results.finding(id) is some(finding) {
+    library.cases.get(id) is some(case) and describes(library, finding, case, question)
+  }
+
+  prove every case in on_point(library, question) { library.cases.get(case.id) == case }
+  prove if is_found and library.cases.get(id) is some(case) {
+    on_point(library, question).has(case)
+  }
 }

@@ -5,12 +5,8 @@ import ./answers {
 import ./cases { Case, Library }
 import ./courts { binds }
 import ./filters { Filters }
-import ./findings {
-  Finding, Question, describes, has_marks, is_complete, needs_are_met_rightly, on_point, stands_for,
-  stands_on_marked,
-}
-import ./search { Results, search }
-import ./shortlist { Shortlist }
+import ./findings { Finding, Question, has_marks, on_point }
+import ./search { Results, finds_by_id, search }
 import ./topics { Point }
 
 // The points that the case won for the tenant, that still stand, that matter to her and that aren't
@@ -53,81 +49,7 @@ pub fn binds_on(results: Results, id: Str, point: Point) -> Bool {
   helps_on(results, id, point) and results.finding(id)?.standing == :binding
 }
 
-// A case stays on the list when the court or the date changes, so its worth is worked out afresh.
-pub type Support =
-  | binding
-  | persuasive
-  | blocked   // It has standing points for the tenant, but each one that matters is answered No.
-  | unneeded  // It has standing points for the tenant, but she needs none of them.
-  | lost
-  | undecided
-
-pub fn support(results: Results, id: Str) -> Support {
-  // A case that has no standing point for the tenant is never passed off as support.
-  claim if result is :binding | :persuasive {
-    any finding in results.found { finding.case.id == id and finding.favors(:tenant) }
-  }
-
-  finding = results.finding(id) else return :undecided
-  if not finding.favors(:tenant) { return :lost }
-  if results.is_beside_the_point(finding, :tenant) { return :unneeded }
-  if not is_support(results, finding) { return :blocked }
-  if finding.standing == :binding { :binding } else { :persuasive }
-}
-
-pub fn count_supporting(results: Results, list: Shortlist) -> Int {
-  list.ids.count(id => support(results, id) is :binding | :persuasive)
-}
-
 // The rest of this file is only for the prover.
-
-// A listed case is given the worth that it has in the library, whatever the filters hide.
-pub proof fn support_is_right(library: Library, question: Question, filters: Filters, id: Text) {
-  require search(library, question, filters) returns _
-
-  spec given = support(search(library, question, filters), id)
-  claim (given is :binding | :persuasive) == supports_her(library, question, id)
-  claim (given is :binding)
-    == (supports_her(library, question, id)
-      and library.cases.get(id) is some(case)
-      and binds(case.court, question.court))
-  claim (given is :blocked)
-    == (is_on_her_points(library, question, id) and not supports_her(library, question, id))
-  claim (given is :unneeded)
-    == (is_for_tenant(library, question, id) and not is_on_her_points(library, question, id))
-  claim (given is :undecided) == not is_decided(library, question, id)
-
-  finds_by_id(library, question, search(library, question, filters), id)
-  findings_give_support(library, question, filters)
-  if search(library, question, filters).finding(id) is some(finding) {
-    needs_are_met_rightly(library, finding, question, :tenant)
-    prove is_on_her_points(library, question, id)
-      == if has_marks(question) {
-        stands_on_marked(library, finding.case, question, :tenant)
-      } else {
-        finding.favors(:tenant)
-      }
-  }
-}
-
-// "2 of 3 in support" counts just the cases that she can cite on that day.
-pub proof fn support_is_counted(
-  library: Library,
-  question: Question,
-  filters: Filters,
-  list: Shortlist,
-) {
-  require search(library, question, filters) returns _
-
-  spec results = search(library, question, filters)
-  claim count_supporting(results, list) == list.ids.count(id => supports_her(library, question, id))
-
-  prove every id in list.ids {
-    (support(results, id) is :binding | :persuasive) == supports_her(library, question, id)
-  } by {
-    support_is_right(library, question, filters, id)
-  }
-}
 
 // "Binding on" and "Persuasive on" name just the points on which the case supports her.
 pub proof fn points_are_right(
@@ -251,37 +173,6 @@ spec fn supports_on(library: Library, case: Case, question: Question, point: Poi
 }
 
 // It's a point of the issue, and either she has marked it or she has marked none of them.
-spec fn is_wanted(question: Question, point: Point) -> Bool {
+pub spec fn is_wanted(question: Question, point: Point) -> Bool {
   point.issue == question.issue and (question.marked.has(point) or not has_marks(question))
-}
-
-spec fn is_on_her_points(library: Library, question: Question, id: Text) -> Bool {
-  case = library.cases.get(id) else return false
-  case.decided <= question.date and any point: Point {
-    is_wanted(question, point) and stands_on(library, case, question, point, :tenant)
-  }
-}
-
-spec fn is_for_tenant(library: Library, question: Question, id: Text) -> Bool {
-  case = library.cases.get(id) else return false
-  case.decided <= question.date and stands_for(library, case, question, :tenant)
-}
-
-spec fn is_decided(library: Library, question: Question, id: Text) -> Bool {
-  case = library.cases.get(id) else return false
-  case.decided <= question.date
-    and any holding in case.holdings { holding.point.issue == question.issue }
-}
-
-pub proof fn finds_by_id(library: Library, question: Question, results: Results, id: Text) {
-  require is_complete(library, results.found, question)
-  claim (results.finding(id) is not none) == is_decided(library, question, id)
-  claim if results.finding(id) is some(finding) {
-    library.cases.get(id) is some(case) and describes(library, finding, case, question)
-  }
-
-  prove every case in on_point(library, question) { library.cases.get(case.id) == case }
-  prove if is_decided(library, question, id) and library.cases.get(id) is some(case) {
-    on_point(library, question).has(case)
-  }
 }

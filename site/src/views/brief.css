@@ -50,9 +50,9 @@ footer button { flex: 1 }
 }
 
 .worth, .caution, .shortfall { font-size: 0.82rem; line-height: 1.35 }
-.worth { color: var(--tenant); font-weight: 600 }
+.worth { color: var(--fallen); font-weight: 600 }
+.gives-binding .worth, .gives-persuasive .worth { color: var(--tenant) }
 .caution, .gives-unneeded .worth { color: var(--faint) }
-.gives-blocked .worth, .gives-lost .worth, .gives-undecided .worth { color: var(--fallen) }
 
 .toggle {
   justify-self: start;

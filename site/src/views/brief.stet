@@ -9,8 +9,8 @@ import ../law/search { Results }
 import ../law/shortfall { shortfall }
 import ../law/shortlist { Shortlist, places }
 import ../law/suggest { candidates }
-import ../law/support { count_supporting, support }
 import ../law/topics { Fact, Issue }
+import ../law/worth { count_supporting, worth }
 import ../memo
 import ../reports/reports { library }
 import ../shortlists
@@ -33,7 +33,9 @@ pub view Brief(question: Question, results: Results, facts: [Fact]) {
     <section class="shortlist panel">
       <header id="shortlist-heading">
         <h2>"Shortlist"</h2>
-        <small class="progress">"{count_supporting(results, @list)} of {places} in support"</small>
+        <small class="progress">
+          "{count_supporting(library, results, @list)} of {places} in support"
+        </small>
       </header>
       <div class="picks">
         if not results.needs.is_empty() { <Needs list={@list} results={results}/> }
@@ -46,12 +48,7 @@ pub view Brief(question: Question, results: Results, facts: [Fact]) {
             on.move={shortlists.move(issue, value.id, value.to.index)}
           >
             view row(id) {
-              <Pick
-                id={id}
-                issue={issue}
-                results={results}
-                on.remove={shortlists.remove(issue, id)}
-              />
+              <Pick id={id} results={results} on.remove={shortlists.remove(issue, id)}/>
             }
           </Sortable>
         }
@@ -98,13 +95,13 @@ view Needs(list: Shortlist, results: Results) {
   </ul>
 }
 
-view Pick(id: Str, issue: Issue, results: Results, on.remove) {
-  <div class="pick gives-{support(results, id).name}">
+view Pick(id: Str, results: Results, on.remove) {
+  <div class="pick gives-{worth(library, results, id).name}">
     <div>
       <h3>
         if library.cases.has(id) { <CaseLink id={id}/> } else { {advice.name_of(id)} }
       </h3>
-      <p class="worth">{advice.worth(issue, results, id)}</p>
+      <p class="worth">{advice.worth_line(results, id)}</p>
       if results.finding(id) is some(finding) {
         for caution in advice.cautions(results, finding) { <p class="caution">{caution}</p> }
       }

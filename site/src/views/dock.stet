@@ -1,7 +1,8 @@
 import ../law/search { Results }
 import ../law/shortlist { places }
-import ../law/support { count_supporting }
 import ../law/topics { Issue }
+import ../law/worth { count_supporting }
+import ../reports/reports { library }
 import ../shortlists
 import ../wording { count_against, not_needed }
 
@@ -16,7 +17,7 @@ pub view Dock(issue: Issue, results: Results) {
   <button class="dock plain" on.click={go_to_brief()}>
     <span class="for">
       <b>"Shortlist"</b>
-      "{count_supporting(results, shortlists.of(issue))} of {places} in support"
+      "{count_supporting(library, results, shortlists.of(issue))} of {places} in support"
     </span>
     <span class="versus">
       if results.strongest_against is some(strongest) {
