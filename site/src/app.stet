@@ -14,7 +14,7 @@ import ./views/brief { Brief }
 import ./views/dock { Dock }
 import ./views/filter_bar { FilterBar }
 import ./views/guide { Guide }
-import ./views/map { CitationMap }
+import ./views/map { CaseMap }
 import ./views/piles { Piles }
 import ./views/question { QuestionForm }
 import ./views/report { Report }
@@ -41,7 +41,7 @@ view Page(
 
   live filters = Filters {
     facts: address.read_facts(@facts, @issue),
-    needs_every_fact: @every_fact,
+    match_every_fact: @every_fact,
     only_favorable: @favorable,
   }
 
@@ -49,7 +49,7 @@ view Page(
 
   fn set_filters(chosen: Filters) {
     @facts = address.write_facts(@facts, @issue, chosen.facts)
-    @every_fact = chosen.needs_every_fact
+    @every_fact = chosen.match_every_fact
     @favorable = chosen.only_favorable
   }
 
@@ -68,9 +68,9 @@ view Page(
     </header>
     <main>
       <QuestionForm issue={edit @issue} court={edit @court} date={edit @date}/>
-      <CitationMap issue={@issue} court={edit @court} date={@date} results={@results}>
+      <CaseMap issue={@issue} court={edit @court} date={@date} results={@results}>
         <Timeline issue={@issue} date={edit @date}/>
-      </CitationMap>
+      </CaseMap>
       <Answers question={@question} results={@results} on.mark={toggle_need(value)}/>
       <FilterBar
         issue={@issue}

@@ -133,7 +133,7 @@ fn judge_what_she_asked(tab: BrowserTab) -> List<Judged> {
   switched = tab.texts(css(".filters label:has(:checked)"))
   filters = Filters {
     facts: Fact.all.filter(fact => ticked.has(fact.title)),
-    needs_every_fact: switched.has("Match every fact"),
+    match_every_fact: switched.has("Match every fact"),
     only_favorable: switched.has("Only wins for tenants"),
   }
 
@@ -142,7 +142,7 @@ fn judge_what_she_asked(tab: BrowserTab) -> List<Judged> {
   screen.judge_reports(Question { issue, court, date, marked: marked(tab) }, filters)
 }
 
-test "each pile says what it means, and a card gives its court, its date and a mark for each point" {
+test "each pile says what it means, and a card gives its court, its date and a symbol for each point" {
   tab = open_tab("/")
   expect tab.texts(css(".pile > header small")) == [
     "Saltmarket must follow these",
@@ -154,7 +154,7 @@ test "each pile says what it means, and a card gives its court, its date and a m
   expect tab.count(css("[data-case=harlow] .for-landlord.is-undermined")) == 1
 }
 
-test "a case with two fallen supports shows both chains" {
+test "a case with two fallen grounds shows both chains" {
   tab = open_tab("/?issue=deposit")
   overruled = "which was overruled on penalty by Holloway Estates v Dacosta on 9 May 2018."
   expect tab.texts(css("[data-case=whitlock] .chain li")) == [
@@ -166,7 +166,7 @@ test "a case with two fallen supports shows both chains" {
   ]
 }
 
-test "a case shows both chains when they only part below its one support" {
+test "a case shows both chains when they only part below its one ground" {
   tab = open_tab("/?issue=deposit")
   expect parties(tab, "[data-case=mbeki] .chain button")
     == "Whitlock Delacroix Holloway Whitlock Rook Delacroix Holloway"

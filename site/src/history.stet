@@ -4,7 +4,7 @@ import ./law/cases { Case, Library, Side }
 import ./law/overruling { chains }
 import ./law/topics { Issue }
 import ./reports/reports { first_day, last_day, library }
-import ./wording { for_side, listed, long_date }
+import ./wording { for_side, join_with_and, long_date }
 
 fn milestones(issue: Issue) -> List<Date> {
   library.cases.values().filter(case => case.rules_on(issue)).map(case => case.decided)
@@ -40,7 +40,7 @@ pub fn news(reported: Library, issue: Issue, date: Date) -> Text {
   for case in cases {
     if case.decided != day { continue }
     rulings = Side.all.filter_map(side => wins(case, issue, side))
-    told.add(" {case.party()} rules {listed(rulings)}.")
+    told.add(" {case.party()} rules {join_with_and(rulings)}.")
     for cited in case.overrules {
       if cited.point.issue != issue { continue }
       told.add(" It overrules {reported.case(cited.case).party()} on {cited.point.term()}.")
@@ -50,7 +50,7 @@ pub fn news(reported: Library, issue: Issue, date: Date) -> Text {
   toppled = cases.filter(case => loses_footing(reported, case, issue, day))
   if not toppled.is_empty() {
     verb = if toppled.size == 1 { "loses its" } else { "lose their" }
-    told.add(" {listed(toppled.map(case => case.party()))} {verb} footing.")
+    told.add(" {join_with_and(toppled.map(case => case.party()))} {verb} footing.")
   }
 
   told
@@ -60,7 +60,7 @@ fn wins(case: Case, issue: Issue, side: Side) -> Text? {
   points = case.holdings
     .filter(holding => holding.point.issue == issue and holding.favors == side)
     .map(holding => holding.point.term())
-  if points.is_empty() { none } else { "{for_side(side)} on {listed(points)}" }
+  if points.is_empty() { none } else { "{for_side(side)} on {join_with_and(points)}" }
 }
 
 // Whether a point that stood the day before falls on `day`, without a court naming it.

@@ -7,7 +7,7 @@ import ./law/search { Results }
 import ./law/shortlist { Shortlist }
 import ./law/topics { Fact }
 import ./reports/reports { library }
-import ./wording { count_against, long_date, not_needed, steps, verdict }
+import ./wording { long_date, not_needed, other_way, steps, verdict }
 
 pub fn write(question: Question, results: Results, list: Shortlist, facts: [Fact]) -> Text {
   heading = "MEMO: {question.issue.phrase}\nBefore the {question.court.title}, "
@@ -45,7 +45,7 @@ fn pick(results: Results, id: Str) -> Text {
 fn against(results: Results) -> List<Text> {
   strongest = results.strongest_against else return ["No case that stands goes against her."]
   others = results.binding_against.filter(finding => finding != strongest)
-  ["{count_against(results.binding_against.size)}.", "Strongest: {opponent(results, strongest)}"]
+  ["{other_way(results.binding_against.size)}.", "Strongest: {opponent(results, strongest)}"]
     + others.map(finding => "Also: {opponent(results, finding)}")
 }
 

@@ -105,7 +105,7 @@ test "every memo names each binding case against her, and quotes only rulings th
   list = json.decode<Shortlist>("\{\"ids\": {json.encode(ids)}\}")
 
   // No case has all of an issue's facts, so these hide everything.
-  filters = Filters { facts: issue.facts(), needs_every_fact: true, only_favorable: true }
+  filters = Filters { facts: issue.facts(), match_every_fact: true, only_favorable: true }
   marked = each(screen.markings(issue))
   for date in screen.turning_days(issue) {
     question = Question { issue, court, date, marked }

@@ -50,7 +50,7 @@ fn Curve.brushes(self, obstacles: [Spot]) -> Int {
   count
 }
 
-// Crossing a case's name is untidy, but crossing its marks would mislead.
+// Crossing a case's name is untidy, but crossing its symbols would mislead.
 fn intrusion(spot: Spot, obstacle: Spot) -> Int {
   below = spot.y - obstacle.y
   if (spot.x - obstacle.x).abs() > 3.0 { return 0 }

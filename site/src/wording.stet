@@ -13,7 +13,7 @@ const months: List<Text> = [
 
 pub fn long_date(date: Date) -> Text { "{date.day} {months[date.month - 1]} {date.year}" }
 
-pub fn listed(items: [Text]) -> Text {
+pub fn join_with_and(items: [Text]) -> Text {
   if items.size < 2 { return items.join("") }
   "{items[..items.size - 1].join(", ")} and {items[items.size - 1]}"
 }
@@ -33,7 +33,7 @@ pub table verdict(given: Answer) -> Str {
 
 pub const not_needed = "Not on a point that she needs"
 
-pub fn count_against(count: Int) -> Text {
+pub fn other_way(count: Int) -> Text {
   if count == 0 { return "No binding case goes the other way" }
   "{count.with_noun("binding case goes", "binding cases go")} the other way"
 }

@@ -1,9 +1,9 @@
 // What the chosen court would say on each point of an issue.
 import time { Date }
-import ./cases { Case, Citation, Library, Side, decides_each_point_once }
+import ./cases { Case, CasePoint, Library, Side, decides_each_point_once }
 import ./courts { binds }
 import ./filters { Filters }
-import ./findings { Finding, Question, describes, on_point, strength }
+import ./findings { Finding, Question, decided_on_issue, describes, strength }
 import ./overruling { has_fallen }
 import ./search { search }
 import ./topics { Point }
@@ -80,7 +80,7 @@ pub proof fn answers_follow_the_law(
 
   spec found = search(library, question, filters).found
   spec given = answer(found, point)
-  spec cases = on_point(library, question)
+  spec cases = decided_on_issue(library, question)
 
   // Yes or No is the word of the leading case that binds the court and stands on this very point.
   claim if given is :settled(side, by) {
@@ -163,7 +163,7 @@ pub proof fn settled_answers_ignore_filters(
 
   answers_follow_the_law(library, question, filters, point)
   answers_follow_the_law(library, question, others, point)
-  prove every case in on_point(library, question) { library.cases.get(case.id) == case }
+  prove every case in decided_on_issue(library, question) { library.cases.get(case.id) == case }
   if given is :settled(side, by) {
     other = answer(search(library, question, others).found, point)
     prove other is :settled(_, _)
@@ -190,12 +190,12 @@ pub proof fn no_means_settled(
     == is_settled_against(library, question, point)
 
   answers_follow_the_law(library, question, filters, point)
-  prove every case in on_point(library, question) { library.cases.get(case.id) == case }
+  prove every case in decided_on_issue(library, question) { library.cases.get(case.id) == case }
 }
 
 // The leading case that binds her court on the point went the landlord's way.
 pub spec fn is_settled_against(library: Library, question: Question, point: Point) -> Bool {
-  any case in on_point(library, question) {
+  any case in decided_on_issue(library, question) {
     binds(case.court, question.court)
       and stands_on(library, case, question, point, :landlord)
       and leads(library, case, question, point)
@@ -205,7 +205,7 @@ pub spec fn is_settled_against(library: Library, question: Question, point: Poin
 // No case that binds on the point is from a higher court or, at the same level, from a later day.
 // On the same day, the id decides.
 spec fn leads(library: Library, case: Case, question: Question, point: Point) -> Bool {
-  every other in on_point(library, question) {
+  every other in decided_on_issue(library, question) {
     if binds(other.court, question.court) and is_heard(library, other, question, point) {
       binds(case.court, question.court)
         and (Int(other.court.level), other.decided, other.id)
@@ -228,7 +228,7 @@ pub spec fn stands_on(
   side: Side,
 ) -> Bool {
   any holding in case.holdings { holding.point == point and holding.favors == side }
-    and not has_fallen(library, Citation { case: case.id, point }, question.date)
+    and not has_fallen(library, CasePoint { case: case.id, point }, question.date)
 }
 
 // A finding has a standing ruling just where its case stands on a point of the issue.

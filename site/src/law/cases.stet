@@ -6,14 +6,14 @@ import ./topics { Fact, Issue, Point }
 pub type Side = tenant | landlord
 
 // One point of one case. Courts cite and overrule these, and never a whole case.
-pub data Citation { case: Text, point: Point }
+pub data CasePoint { case: Text, point: Point }
 
 // What a case decided on one point.
 pub data Holding {
   key point: Point,
   favors: Side,
   rule: Text,
-  relies_on: List<Citation> = [],
+  relies_on: List<CasePoint> = [],
   // The court cited earlier cases, but also gave reasons that don't depend on them.
   adds_reasons: Bool = false,
 }
@@ -26,15 +26,15 @@ pub data Case {
   story: Text = "",
   facts: List<Fact> = [],
   holdings: List<Holding>,
-  overrules: List<Citation> = [],
+  overrules: List<CasePoint> = [],
   // Points that this court refused to follow, though it left them standing.
-  doubts: List<Citation> = [],
+  doubts: List<CasePoint> = [],
 }
 
 // Whether the holding has nothing under it but the cases that it cites.
 pub fn Holding.is_borrowed(self) -> Bool { not @adds_reasons and not @relies_on.is_empty() }
 
-pub fn Case.cite(self, point: Point) -> Citation { Citation { case: @id, point } }
+pub fn Case.cite(self, point: Point) -> CasePoint { CasePoint { case: @id, point } }
 
 pub fn Case.holding(self, point: Point) -> Holding? {
   claim if result is some(found) {
@@ -96,7 +96,7 @@ pub fn Library.add(edit self, case: Case) {
   @cases[case.id] = case
 }
 
-// Returns the case that a citation in this library names.
+// Returns a case that's known to be in this library, such as one that another of them cites.
 pub fn Library.case(self, id: Str) -> read Case {
   claim result.id == id
 
@@ -109,8 +109,8 @@ fn cites_only_earlier(cases: Map<Text, Case>, case: Case) -> Bool {
     and are_earlier(cases, case.doubts, case.decided)
 }
 
-fn are_earlier(cases: Map<Text, Case>, citations: [Citation], date: Date) -> Bool {
-  citations.all(
+fn are_earlier(cases: Map<Text, Case>, points: [CasePoint], date: Date) -> Bool {
+  points.all(
     cited => cases.get(cited.case) is some(earlier)
       and earlier.decided < date
       and earlier.holding(cited.point) is not none
@@ -140,7 +140,7 @@ spec fn cites_real_points(cases: Map<Text, Case>, case: Case) -> Bool {
     and every cited in case.doubts { was_decided_before(cases, cited, case.decided) }
 }
 
-spec fn was_decided_before(cases: Map<Text, Case>, cited: Citation, date: Date) -> Bool {
+spec fn was_decided_before(cases: Map<Text, Case>, cited: CasePoint, date: Date) -> Bool {
   earlier = cases.get(cited.case) else return false
   earlier.decided < date and any holding in earlier.holdings { holding.point == cited.point }
 }

@@ -1,6 +1,6 @@
 // What a case's citation has to say of the courts that overruled it.
 import time { Date }
-import ./cases { Case, Citation, Library }
+import ./cases { Case, CasePoint, Library }
 import ./overruling { is_overruled, overruled_by }
 import ./topics { Point }
 
@@ -19,7 +19,7 @@ pub fn overrulers(library: Library, case: Case, date: Date) -> List<Case> {
 
   // She never cites an overruled point without a word.
   claim every holding in case.holdings {
-    if is_overruled(library, Citation { case: case.id, point: holding.point }, date) {
+    if is_overruled(library, CasePoint { case: case.id, point: holding.point }, date) {
       not result.is_empty()
     }
   }
@@ -39,7 +39,7 @@ fn overrules_any_point(later: Case, case: Case) -> Bool {
 pub fn points_overruled(case: Case, later: Case) -> List<Point> {
   claim every point: Point {
     result.has(point)
-      == (later.overrules.has(Citation { case: case.id, point })
+      == (later.overrules.has(CasePoint { case: case.id, point })
         and any holding in case.holdings { holding.point == point })
   }
 
@@ -49,7 +49,7 @@ pub fn points_overruled(case: Case, later: Case) -> List<Point> {
 // Whether courts had named every one of its points by `date`.
 pub fn is_wholly_overruled(library: Library, case: Case, date: Date) -> Bool {
   claim result == every holding in case.holdings {
-    is_overruled(library, Citation { case: case.id, point: holding.point }, date)
+    is_overruled(library, CasePoint { case: case.id, point: holding.point }, date)
   }
 
   case.holdings.all(holding => overruled_by(library, case.cite(holding.point), date) is not none)

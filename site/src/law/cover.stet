@@ -3,7 +3,7 @@ import ./answers { answer, is_settled_against, no_means_settled }
 import ./cases { Library }
 import ./courts { binds }
 import ./filters { Filters }
-import ./findings { Question, on_point }
+import ./findings { Question, decided_on_issue }
 import ./search { Results, finds_by_id, search }
 import ./shortlist { Shortlist }
 import ./support { binds_on, covers, help_is_true, helps_on }
@@ -52,7 +52,7 @@ pub proof fn cover_is_right(
   spec results = search(library, question, filters)
   spec given = cover(results, list, point)
   spec is_listed = any id in list.ids { covers(library, question, id, point) }
-  spec is_reported = any case in on_point(library, question) {
+  spec is_reported = any case in decided_on_issue(library, question) {
     covers(library, question, case.id, point)
   }
 

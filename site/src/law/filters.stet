@@ -5,7 +5,7 @@ import ./topics { Fact }
 
 pub data Filters {
   facts: List<Fact> = [],
-  needs_every_fact: Bool = false,
+  match_every_fact: Bool = false,
   only_favorable: Bool = false,
 }
 
@@ -13,7 +13,7 @@ pub fn Filters.keep(self, finding: Finding) -> Bool {
   claim if @facts.is_empty() and not @only_favorable { result }
 
   shared = finding.case.shared_facts(@facts)
-  is_similar = shared == @facts.size or (shared > 0 and not @needs_every_fact)
+  is_similar = shared == @facts.size or (shared > 0 and not @match_every_fact)
   is_similar and (looks_favorable(finding) or not @only_favorable)
 }
 
@@ -26,7 +26,7 @@ fn looks_favorable(finding: Finding) -> Bool {
 // The rest of this file is only for the prover.
 
 pub spec fn passes(library: Library, case: Case, question: Question, filters: Filters) -> Bool {
-  is_like_hers = if filters.needs_every_fact {
+  is_like_hers = if filters.match_every_fact {
     every fact in filters.facts { case.facts.has(fact) }
   } else {
     filters.facts.is_empty() or any fact in filters.facts { case.facts.has(fact) }

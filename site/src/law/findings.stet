@@ -1,8 +1,8 @@
 // Sorts the cases on an issue into binding, persuasive and undermined, for one court on one day.
 import time { Date }
-import ./cases { Case, Citation, Holding, Library, Side }
+import ./cases { Case, CasePoint, Holding, Library, Side }
 import ./courts { Court, binds }
-import ./overruling { Chain, chains, covers_every_support, covers_every_way, explains, has_fallen }
+import ./overruling { Chain, chains, explains, has_fallen, traces_every_ground, traces_every_way }
 import ./topics { Fact, Issue, Point }
 import ./treatments { treatments }
 
@@ -114,7 +114,7 @@ pub fn assess(library: Library, case: Case, question: Question) -> Finding {
 
 // Assesses every case that had been decided on the issue by the day in question.
 pub fn find(library: Library, question: Question) -> List<Finding> {
-  claim result.map(finding => finding.case) == on_point(library, question)
+  claim result.map(finding => finding.case) == decided_on_issue(library, question)
   claim every finding in result { describes(library, finding, finding.case, question) }
   claim every finding in result {
     every other in result { other.case.id != finding.case.id or other == finding }
@@ -127,7 +127,7 @@ pub fn find(library: Library, question: Question) -> List<Finding> {
 
 // The rest of this file is only for the prover.
 
-pub spec fn on_point(library: Library, question: Question) -> [Case] {
+pub spec fn decided_on_issue(library: Library, question: Question) -> [Case] {
   library.cases.values().filter(
     case => case.decided <= question.date
       and case.holdings.any(holding => holding.point.issue == question.issue)
@@ -178,11 +178,11 @@ pub spec fn standing_of(library: Library, case: Case, question: Question) -> Sta
 
 // The ruling has chains just if its point has fallen, and each of them is a true account of why.
 pub spec fn is_flagged_rightly(library: Library, case: Case, ruling: Ruling, date: Date) -> Bool {
-  cited = Citation { case: case.id, point: ruling.point }
+  cited = CasePoint { case: case.id, point: ruling.point }
   ruling.chains.is_empty() == not has_fallen(library, cited, date)
     and every chain in ruling.chains { explains(library, chain, cited, date) }
-    and covers_every_support(library, ruling.chains, cited, date)
-    and covers_every_way(library, ruling.chains, cited, date)
+    and traces_every_ground(library, ruling.chains, cited, date)
+    and traces_every_way(library, ruling.chains, cited, date)
 }
 
 // A case is undermined only when all its points on the issue have fallen.
@@ -203,7 +203,7 @@ pub spec fn describes(library: Library, finding: Finding, case: Case, question: 
 
 // There's a true finding for each case on the issue, and for no other.
 pub spec fn is_complete(library: Library, found: [Finding], question: Question) -> Bool {
-  cases = on_point(library, question)
+  cases = decided_on_issue(library, question)
   every finding in found {
     cases.has(finding.case) and describes(library, finding, finding.case, question)
   }

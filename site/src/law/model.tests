@@ -1,6 +1,6 @@
 // Compares the search with a plain model, on invented histories of case law.
 import ../citation
-import ./cases { Case, Citation, Holding, Side }
+import ./cases { Case, CasePoint, Holding, Side }
 import ./courts { Court, binds }
 import ./filters { Filters }
 import ./findings { Question, Standing }
@@ -29,7 +29,7 @@ type DraftCase {
 }
 
 fn history(drafts: [DraftCase]) -> List<Case> {
-  var written = List<Case>(), earlier = List<(Citation, Court)>()
+  var written = List<Case>(), earlier = List<(CasePoint, Court)>()
   for index, draft in drafts[..min(drafts.size, 12)] {
     citable = earlier.map(((cited, _)) => cited)
     reachable = earlier.filter(((_, court)) => binds(draft.court, court)).map(((cited, _)) => cited)
@@ -54,14 +54,14 @@ fn history(drafts: [DraftCase]) -> List<Case> {
   written
 }
 
-fn write_holding(draft: DraftHolding, point: Point, citable: [Citation]) -> Holding {
+fn write_holding(draft: DraftHolding, point: Point, citable: [CasePoint]) -> Holding {
   relies_on = choose(citable, [draft.relies_on.0, draft.relies_on.1])
   holds(point, favors: draft.favors, relies_on: relies_on, adds_reasons: draft.adds_reasons)
 }
 
-fn choose(citations: [Citation], numbers: [u8?]) -> List<Citation> {
-  if citations.is_empty() { return [] }
-  numbers.filter_map(number => number.map(n => citations[Int(n) % citations.size]))
+fn choose(points: [CasePoint], numbers: [u8?]) -> List<CasePoint> {
+  if points.is_empty() { return [] }
+  numbers.filter_map(number => number.map(n => points[Int(n) % points.size]))
 }
 
 test "the search agrees with the model" (
@@ -215,7 +215,7 @@ test "nothing decided later changes a day's results" (
     == search(library_of(so_far), question, filters)
 }
 
-test "citations agree with the model" (drafts: List<DraftCase>, year: Year) {
+test "points agree with the model" (drafts: List<DraftCase>, year: Year) {
   written = history(drafts)
   library = library_of(written)
   date = day("{year}-06-15")

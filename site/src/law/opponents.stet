@@ -3,7 +3,8 @@ import time { Date }
 import ./cases { Case, Library }
 import ./courts { binds }
 import ./findings {
-  Finding, Question, find, needs_are_met_rightly, on_point, stands_for, stands_on_marked, strength,
+  Finding, Question, decided_on_issue, find, needs_are_met_rightly, stands_for, stands_on_marked,
+  strength,
 }
 import ./lemmas { cases_of, picks_by_case }
 import ./topics { Fact }
@@ -27,7 +28,7 @@ pub fn strongest_against(library: Library, question: Question, facts: [Fact]) ->
 
   // A case that merely persuades is never shown as her worst threat while one that binds exists,
   // unless it's against her on a point that she needs, and the one that binds isn't.
-  claim every case in on_point(library, question) {
+  claim every case in decided_on_issue(library, question) {
     if binds_against(library, case, question) {
       result is some(strongest)
         and (binds(strongest.case.court, question.court)
@@ -51,7 +52,7 @@ pub fn strongest_against(library: Library, question: Question, facts: [Fact]) ->
 // The rest of this file is only for the prover.
 
 pub spec fn cases_against(library: Library, question: Question) -> [Case] {
-  on_point(library, question).filter(case => binds_against(library, case, question))
+  decided_on_issue(library, question).filter(case => binds_against(library, case, question))
 }
 
 spec fn binds_against(library: Library, case: Case, question: Question) -> Bool {
@@ -65,7 +66,7 @@ pub spec fn is_strongest_against(
   facts: [Fact],
   chosen: Finding?,
 ) -> Bool {
-  cases = on_point(library, question)
+  cases = decided_on_issue(library, question)
   strongest = chosen
     else return every case in cases { not stands_for(library, case, question, :landlord) }
 

@@ -17,7 +17,7 @@ fn family() -> Library {
   ])
 }
 
-fn routes(cited: Citation, date: Str) -> List<Text> {
+fn routes(cited: CasePoint, date: Str) -> List<Text> {
   chains(family(), cited, day(date))
     .map(chain => "{chain.links.map(link => link.case).join(" > ")} by {chain.overruled_by}")
 }
@@ -36,12 +36,12 @@ test "a case that relies only on a fallen point falls with it, on the same day" 
   expect routes(cite("grandchild", :damp), "2010-06-15") == ["grandchild > child > root by top"]
 }
 
-test "there's a chain for each fallen support" {
+test "there's a chain for each fallen ground" {
   expect routes(cite("forked", :damp), "2012-01-01")
     == ["forked > root by top", "forked > child > root by top"]
 }
 
-test "one sound support, or a reason of its own, keeps a point standing" {
+test "one sound ground, or a reason of its own, keeps a point standing" {
   expect routes(cite("propped", :damp), "2020-01-01") == []
   expect routes(cite("reasoned", :damp), "2020-01-01") == []
 }
@@ -51,7 +51,7 @@ test "the first overruling is the one named, and overruling that doesn't revive 
   expect routes(cite("root", :damp), "2020-01-01") == ["root by top"]
 }
 
-test "a ruling falls with its only support, even if a lower court overruled that" {
+test "a ruling falls with its only ground, even if a lower court overruled that" {
   damp = cite("root", :damp)
   library = library_of([
     sample("root", :kilnhurst, 2000, [holds(:damp)]),

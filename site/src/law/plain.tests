@@ -1,7 +1,7 @@
 // A plain model of the law, for other tests to compare with. It mustn't call the code that it
 // checks, so it only imports types.
 import time { Date }
-import ./cases { Case, Citation, Holding, Side }
+import ./cases { Case, CasePoint, Holding, Side }
 import ./courts { Court }
 import ./filters { Filters }
 import ./findings { Question, Standing }
@@ -44,7 +44,7 @@ pub fn judge(cases: [Case], question: Question, filters: Filters) -> List<Judged
     var left = List<Holding>(), fallen = List<Holding>()
     for holding in case.holdings {
       if holding.point.issue != question.issue { continue }
-      is_struck = struck.has(Citation { case: case.id, point: holding.point })
+      is_struck = struck.has(CasePoint { case: case.id, point: holding.point })
       if is_struck { fallen.push(holding) } else { left.push(holding) }
     }
 
@@ -57,8 +57,8 @@ pub fn judge(cases: [Case], question: Question, filters: Filters) -> List<Judged
       :persuasive
     }
 
-    is_shown = is_wanted(case, if left.is_empty() { fallen } else { left }, filters)
-    toppled = fallen.filter(holding => decided.all(later => not later.overrules.has(Citation {
+    is_shown = passes_filters(case, if left.is_empty() { fallen } else { left }, filters)
+    toppled = fallen.filter(holding => decided.all(later => not later.overrules.has(CasePoint {
       case: case.id,
       point: holding.point,
     })))
@@ -212,13 +212,13 @@ fn in_a_row(items: [Text]) -> Text {
 }
 
 // Strikes out what was overruled, and then whatever rested on that alone, from the oldest case on.
-fn struck_out(decided: [Case]) -> Set<Citation> {
+fn struck_out(decided: [Case]) -> Set<CasePoint> {
   var struck = Set.of(decided.flat_map(case => case.overrules))
   for case in decided {
     for holding in case.holdings {
       if holding.adds_reasons or holding.relies_on.is_empty() { continue }
       if holding.relies_on.all(cited => struck.has(cited)) {
-        struck.add(Citation { case: case.id, point: holding.point })
+        struck.add(CasePoint { case: case.id, point: holding.point })
       }
     }
   }
@@ -226,13 +226,13 @@ fn struck_out(decided: [Case]) -> Set<Citation> {
   struck
 }
 
-fn is_wanted(case: Case, holdings: [Holding], filters: Filters) -> Bool {
+fn passes_filters(case: Case, holdings: [Holding], filters: Filters) -> Bool {
   if filters.only_favorable and holdings.all(holding => holding.favors == :landlord) {
     return false
   }
 
   if filters.facts.all(fact => case.facts.has(fact)) { return true }
-  not filters.needs_every_fact and filters.facts.any(fact => case.facts.has(fact))
+  not filters.match_every_fact and filters.facts.any(fact => case.facts.has(fact))
 }
 
 fn must_follow(forum: Court) -> List<Court> {

@@ -3,7 +3,7 @@ import ./answers { answer, answers_follow_the_law, is_heard, sides_are_true, sta
 import ./cases { Library }
 import ./courts { binds }
 import ./filters { Filters }
-import ./findings { Finding, Question, on_point }
+import ./findings { Finding, Question, decided_on_issue }
 import ./lemmas { cases_of, picks_in_any_order }
 import ./search { search }
 import ./topics { Point }
@@ -51,7 +51,7 @@ pub proof fn rivals_are_right(
 
   spec found = search(library, question, filters).found
   spec told = cases_of(rivals(found, point))
-  spec cases = on_point(library, question)
+  spec cases = decided_on_issue(library, question)
   spec is_open = every case in cases {
     not (binds(case.court, question.court) and is_heard(library, case, question, point))
   }

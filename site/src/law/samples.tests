@@ -1,6 +1,6 @@
 // Short ways to write the cases that the tests need.
 import json
-import ./cases { Case, Citation, Holding, Library, Side }
+import ./cases { Case, CasePoint, Holding, Library, Side }
 import ./courts { Court }
 import ./filters { Filters }
 import ./findings { Question }
@@ -12,7 +12,7 @@ import ./topics { Fact, Point }
 pub fn holds(
   point: Point,
   favors: Side = :tenant,
-  relies_on: List<Citation> = [],
+  relies_on: List<CasePoint> = [],
   adds_reasons: Bool = false,
 ) -> Holding {
   Holding { point, favors, rule: "", relies_on, adds_reasons }
@@ -24,8 +24,8 @@ pub fn sample(
   court: Court,
   year: Int,
   holdings: List<Holding>,
-  overrules: List<Citation> = [],
-  doubts: List<Citation> = [],
+  overrules: List<CasePoint> = [],
+  doubts: List<CasePoint> = [],
   facts: List<Fact> = [],
 ) -> Case {
   Case { id, name: id, court, decided: day("{year}-06-15"), holdings, overrules, doubts, facts }

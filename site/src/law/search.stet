@@ -2,8 +2,8 @@
 import ./cases { Library, Side }
 import ./filters { Filters, keeps_what_passes, passes }
 import ./findings {
-  Finding, Question, Standing, describes, find, has_marks, is_complete, needs_are_met_rightly,
-  on_point, standing_of, strength,
+  Finding, Question, Standing, decided_on_issue, describes, find, has_marks, is_complete,
+  needs_are_met_rightly, standing_of, strength,
 }
 import ./lemmas { cases_of, filters_commute, picks_by_case, picks_in_any_order }
 import ./opponents {
@@ -33,7 +33,10 @@ pub fn search(library: Library, question: Question, filters: Filters) -> Results
   claim if result.strongest_against is some(strongest) { result.found.has(strongest) }
 
   // Sorting loses no case, and only a filter hides one.
-  claim is_permutation(result.found.map(finding => finding.case), on_point(library, question))
+  claim is_permutation(
+    result.found.map(finding => finding.case),
+    decided_on_issue(library, question),
+  )
   claim is_complete(library, result.found, question)
   claim is_permutation(result.found, find(library, question))
   claim result.shown == result.found.filter(finding => filters.keep(finding))
@@ -98,8 +101,8 @@ pub proof fn piles_are_right(
 
   spec results = search(library, question, filters)
   spec pile = results.shown_as(standing)
-  spec due =
-    on_point(library, question).filter(case => standing_of(library, case, question) == standing)
+  spec due = decided_on_issue(library, question)
+    .filter(case => standing_of(library, case, question) == standing)
   claim results.count_of(standing) == due.size
   claim is_permutation(cases_of(pile), due.filter(case => passes(library, case, question, filters)))
   claim every finding in pile { describes(library, finding, finding.case, question) }
@@ -110,7 +113,7 @@ pub proof fn piles_are_right(
   }
 
   found = results.found
-  cases = on_point(library, question)
+  cases = decided_on_issue(library, question)
   prove every finding in found {
     filters.keep(finding) == passes(library, finding.case, question, filters)
   } by {
@@ -222,8 +225,8 @@ pub proof fn finds_by_id(library: Library, question: Question, results: Results,
     library.cases.get(id) is some(case) and describes(library, finding, case, question)
   }
 
-  prove every case in on_point(library, question) { library.cases.get(case.id) == case }
+  prove every case in decided_on_issue(library, question) { library.cases.get(case.id) == case }
   prove if is_found and library.cases.get(id) is some(case) {
-    on_point(library, question).has(case)
+    decided_on_issue(library, question).has(case)
   }
 }

@@ -21,7 +21,7 @@ test "facts keep the cases that share any of them, or all of them" {
   facts: List<Fact> = [:mold, :leak]
   expect ids(results(Filters {}).shown) == "friend mixed close distant trap"
   expect ids(results(Filters { facts }).shown) == "close mixed distant trap"
-  expect ids(results(Filters { facts, needs_every_fact: true }).shown) == "close distant"
+  expect ids(results(Filters { facts, match_every_fact: true }).shown) == "close distant"
 }
 
 test "the favorable cases include one that cuts both ways, and one that a tenant can't cite" {

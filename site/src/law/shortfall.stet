@@ -1,7 +1,7 @@
 // Why Suggest can't fill an empty place.
 import ./cases { Library }
 import ./filters { Filters }
-import ./findings { Question, on_point }
+import ./findings { Question, decided_on_issue }
 import ./search { Results, search }
 import ./shortlist { Shortlist }
 import ./suggest { candidates }
@@ -37,7 +37,7 @@ pub proof fn shortfall_is_right(
     list.ids.has(finding.case.id) or not supports_her(library, question, finding.case.id)
   }
 
-  spec has_more = any case in on_point(library, question) {
+  spec has_more = any case in decided_on_issue(library, question) {
     not list.ids.has(case.id) and supports_her(library, question, case.id)
   }
 

@@ -116,7 +116,9 @@ pub proof fn suggestions_cover_the_most(
   idle_cases_cover_nothing(library, question, filters)
   coverage_is_true(library, question, filters, other)
   coverage_is_true(library, question, filters, after)
-  if is_filling(other.ids, list.ids, results.shown) { shown_cases_are_rivals(results, list, other) }
+  if is_filling(other.ids, list.ids, results.shown) {
+    shown_cases_are_alternatives(results, list, other)
+  }
 }
 
 // The list has all of her own choices, and its other cases are among those that were offered.
@@ -127,7 +129,7 @@ spec fn is_filling(ids: [Text], chosen: [Text], offered: [Finding]) -> Bool {
 }
 
 // The same, except that it may also have cases that cover nothing.
-spec fn is_rival(results: Results, ids: [Text], chosen: [Text], offered: [Finding]) -> Bool {
+spec fn is_alternative(results: Results, ids: [Text], chosen: [Text], offered: [Finding]) -> Bool {
   every id in chosen { ids.has(id) } and every id in ids {
     chosen.has(id)
       or any finding in offered { finding.case.id == id }
@@ -137,7 +139,7 @@ spec fn is_rival(results: Results, ids: [Text], chosen: [Text], offered: [Findin
 
 spec fn is_best(results: Results, best: Shortlist, chosen: [Text], offered: [Finding]) -> Bool {
   every other: Shortlist {
-    if is_rival(results, other.ids, chosen, offered) {
+    if is_alternative(results, other.ids, chosen, offered) {
       coverage(results, other) <= coverage(results, best)
     }
   }
@@ -148,11 +150,13 @@ proof fn cannot_be_bettered(results: Results, list: Shortlist, offered: [Finding
   claim is_best(results, list, list.ids, offered)
 
   prove every other: Shortlist {
-    if is_rival(results, other.ids, list.ids, offered) {
+    if is_alternative(results, other.ids, list.ids, offered) {
       coverage(results, other) <= coverage(results, list)
     }
   } by {
-    if is_rival(results, other.ids, list.ids, offered) { covers_no_more(results, other, list) }
+    if is_alternative(results, other.ids, list.ids, offered) {
+      covers_no_more(results, other, list)
+    }
   }
 }
 
@@ -170,18 +174,18 @@ proof fn one_of_two_is_best(
   require is_best(results, with_first, longer.ids, offered[1..])
   require is_best(results, without, list.ids, offered[1..])
   claim every other: Shortlist {
-    if is_rival(results, other.ids, list.ids, offered) {
+    if is_alternative(results, other.ids, list.ids, offered) {
       coverage(results, other) <= coverage(results, with_first)
         or coverage(results, other) <= coverage(results, without)
     }
   }
 
   prove every other: Shortlist {
-    if is_rival(results, other.ids, list.ids, offered) {
+    if is_alternative(results, other.ids, list.ids, offered) {
       if other.ids.has(offered[0].case.id) {
-        is_rival(results, other.ids, longer.ids, offered[1..])
+        is_alternative(results, other.ids, longer.ids, offered[1..])
       } else {
-        is_rival(results, other.ids, list.ids, offered[1..])
+        is_alternative(results, other.ids, list.ids, offered[1..])
       }
     }
   }
@@ -225,11 +229,11 @@ proof fn idle_cases_cover_nothing(library: Library, question: Question, filters:
   prove every finding in results.shown { results.found.has(finding) }
 }
 
-proof fn shown_cases_are_rivals(results: Results, list: Shortlist, other: Shortlist) {
+proof fn shown_cases_are_alternatives(results: Results, list: Shortlist, other: Shortlist) {
   require is_filling(other.ids, list.ids, results.shown)
   require every finding in results.shown {
     is_support(results, finding) or covers_nothing(results, finding.case.id)
   }
 
-  claim is_rival(results, other.ids, list.ids, candidates(results, list))
+  claim is_alternative(results, other.ids, list.ids, candidates(results, list))
 }

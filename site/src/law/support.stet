@@ -5,7 +5,7 @@ import ./answers {
 import ./cases { Case, Library }
 import ./courts { binds }
 import ./filters { Filters }
-import ./findings { Finding, Question, has_marks, on_point }
+import ./findings { Finding, Question, decided_on_issue, has_marks }
 import ./search { Results, finds_by_id, search }
 import ./topics { Point }
 
@@ -77,7 +77,7 @@ pub proof fn findings_give_support(library: Library, question: Question, filters
     is_support(results, finding) == supports_her(library, question, finding.case.id)
   }
 
-  prove every case in on_point(library, question) { library.cases.get(case.id) == case }
+  prove every case in decided_on_issue(library, question) { library.cases.get(case.id) == case }
   prove every finding in results.found {
     every point: Point {
       supporting_points(results, finding).has(point)
@@ -126,7 +126,8 @@ pub proof fn support_is_safe(
   require search(library, question, filters) returns _
 
   spec results = search(library, question, filters)
-  spec binding = on_point(library, question).filter(case => binds(case.court, question.court))
+  spec binding =
+    decided_on_issue(library, question).filter(case => binds(case.court, question.court))
   claim if supporting_points(results, finding).has(point) and point.issue == question.issue {
     every enemy in binding {
       if stands_on(library, enemy, question, point, :landlord) {
@@ -143,7 +144,7 @@ pub proof fn support_is_safe(
     if answer(results.found, point) is :settled(:tenant, by) {
       prove every enemy in binding {
         if stands_on(library, enemy, question, point, :landlord) {
-          any friend in on_point(library, question) {
+          any friend in decided_on_issue(library, question) {
             binds(friend.court, question.court)
               and stands_on(library, friend, question, point, :tenant)
               and (Int(enemy.court.level), enemy.decided)

@@ -1,6 +1,6 @@
 // What later courts have said about a point.
 import time { Date }
-import ./cases { Case, Citation, Library }
+import ./cases { Case, CasePoint, Library }
 
 pub table Kind | title: Str {
   followed     | "Followed"
@@ -11,7 +11,7 @@ pub table Kind | title: Str {
 pub data Treatment { kind: Kind, by: Text }
 
 // Lists them in the library's order, leaving out any that came after `date`.
-pub fn treatments(library: Library, cited: Citation, date: Date) -> List<Treatment> {
+pub fn treatments(library: Library, cited: CasePoint, date: Date) -> List<Treatment> {
   // Each entry is something that a court had really said by that day.
   claim every entry in result {
     library.cases.get(entry.by) is some(case)
@@ -34,14 +34,14 @@ pub fn treatments(library: Library, cited: Citation, date: Date) -> List<Treatme
     .filter_map(case => treats(case, cited).map(kind => Treatment { kind, by: case.id }))
 }
 
-fn treats(case: Case, cited: Citation) -> Kind? {
+fn treats(case: Case, cited: CasePoint) -> Kind? {
   if case.overrules.has(cited) { return :overruled }
   if case.doubts.has(cited) { return :doubted }
   if case.holdings.any(holding => holding.relies_on.has(cited)) { return :followed }
   none
 }
 
-spec fn says(case: Case, kind: Kind, cited: Citation) -> Bool {
+spec fn says(case: Case, kind: Kind, cited: CasePoint) -> Bool {
   match kind {
     :followed => any holding in case.holdings { holding.relies_on.has(cited) }
     :doubted => case.doubts.has(cited)

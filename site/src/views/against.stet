@@ -1,5 +1,5 @@
 import ../law/search { Results }
-import ../wording { count_against, long_date, not_needed }
+import ../wording { long_date, not_needed, other_way }
 import ./reading { CaseLink }
 import ./ruling { RulingNote }
 
@@ -22,7 +22,7 @@ pub view CaseAgainst(results: Results) {
       <p class="none">"No case that stands on this date goes against her."</p>
     }
     <footer>
-      <b>{count_against(results.binding_against.size)}</b>
+      <b>{other_way(results.binding_against.size)}</b>
       <ul class="bare">
         for finding in results.binding_against key finding.case.id {
           <li><CaseLink id={finding.case.id}/></li>

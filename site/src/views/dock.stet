@@ -4,7 +4,7 @@ import ../law/topics { Issue }
 import ../law/worth { count_supporting }
 import ../reports/reports { library }
 import ../shortlists
-import ../wording { count_against, not_needed }
+import ../wording { not_needed, other_way }
 
 // On a narrow screen the shortlist is below the piles, so this keeps the gist of it in view. It
 // stays over the shortlist too, which can fill a phone and push the case against her off it.
@@ -24,7 +24,7 @@ pub view Dock(issue: Issue, results: Results) {
         <b>"Strongest against: " <i>{strongest.case.party()}</i></b>
         if results.is_beside_the_point(strongest, :landlord) { <small>{not_needed}</small> }
       }
-      {count_against(results.binding_against.size)}
+      {other_way(results.binding_against.size)}
     </span>
   </button>
 }

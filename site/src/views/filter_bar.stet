@@ -1,8 +1,8 @@
 import ../law/filters { Filters }
 import ../law/search { Results }
 import ../law/topics { Fact, Issue }
-import ../wording { count_against }
-import ./mark { Mark }
+import ../wording { other_way }
+import ./symbol { Symbol }
 
 pub view FilterBar(issue: Issue, filters: Filters, results: Results, on.change: Filters) {
   fn tick(fact: Fact, is_ticked: Bool) {
@@ -35,8 +35,8 @@ pub view FilterBar(issue: Issue, filters: Filters, results: Results, on.change: 
           <input
             type="checkbox"
             role="switch"
-            checked={filters.needs_every_fact}
-            on.change={on.change(Filters { ..filters, needs_every_fact: checked })}
+            checked={filters.match_every_fact}
+            on.change={on.change(Filters { ..filters, match_every_fact: checked })}
           />
           "Match every fact"
         </label>
@@ -54,12 +54,12 @@ view OtherWay(results: Results) {
   hidden = results.hidden_against()
 
   <p class="other-way" class.is-clear={results.binding_against.is_empty()} role="status">
-    <Mark
+    <Symbol
       side={:landlord}
       standing={if results.binding_against.is_empty() { :persuasive } else { :binding }}
     />
     <span>
-      <b>{count_against(results.binding_against.size)}</b>
+      <b>{other_way(results.binding_against.size)}</b>
       if hidden > 0 { " ({hidden} hidden by your filters)" }
     </span>
   </p>

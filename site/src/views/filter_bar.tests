@@ -139,7 +139,7 @@ test "a fact only changes when she presses or clears it, and only counts where i
 
     filters = Filters {
       facts: shown,
-      needs_every_fact: switched.contains("every_fact=true"),
+      match_every_fact: switched.contains("every_fact=true"),
       only_favorable: switched.contains("favorable=true"),
     }
 

@@ -7,17 +7,11 @@ import ../law/findings { Finding }
 import ../law/search { Results }
 import ../law/topics { Issue }
 import ../reports/reports { library }
-import ./mark { Mark }
 import ./reading
+import ./symbol { Symbol }
 
 // `children` go under the lanes, and can line up with them by --gutter and --margin.
-pub view CitationMap(
-  issue: Issue,
-  edit court: Court,
-  date: Date,
-  results: Results,
-  children: view(),
-) {
+pub view CaseMap(issue: Issue, edit court: Court, date: Date, results: Results, children: view()) {
   var pointed_at: Text? = none
   live threads = chart.threads(results.found, date)
 
@@ -37,7 +31,7 @@ pub view CitationMap(
             on.point={@pointed_at = value}
           >
             for ruling in finding.rulings {
-              <Mark
+              <Symbol
                 side={ruling.favors}
                 standing={if ruling.stands() { finding.standing } else { :undermined }}
               />
@@ -141,14 +135,14 @@ view Node(
 
 view Legend() {
   <ul class="legend bare">
-    <li><Mark side={:tenant} standing={:binding}/>"For her"</li>
-    <li><Mark side={:landlord} standing={:binding}/>"Against her"</li>
+    <li><Symbol side={:tenant} standing={:binding}/>"For her"</li>
+    <li><Symbol side={:landlord} standing={:binding}/>"Against her"</li>
     <li>
-      <Mark side={:tenant} standing={:persuasive}/>
-      <Mark side={:landlord} standing={:persuasive}/>
+      <Symbol side={:tenant} standing={:persuasive}/>
+      <Symbol side={:landlord} standing={:persuasive}/>
       "Only persuasive"
     </li>
-    <li><Mark side={:tenant} standing={:undermined}/>"Fallen point"</li>
+    <li><Symbol side={:tenant} standing={:undermined}/>"Fallen point"</li>
     <li><i class="key-guest"></i>"From another issue"</li>
     <li><i class="key-relies"></i>"Relies on"</li>
     <li><i class="key-fallen"></i>"Lost support"</li>

@@ -23,7 +23,7 @@ test "the map draws the citations that had been made by the day" {
   expect ties(tab, "relies_on_fallen", ["ibsen>marsh", "novak>ibsen"])
 }
 
-test "a case has a mark for each of its points" {
+test "a case has a symbol for each of its points" {
   tab = open_tab("/")
   expect tab.name_of(css("[data-node=marsh]")) == "Marsh v Tolliver (1996), binding in part"
   expect tab.count(css("[data-node=marsh] .for-tenant.is-binding")) == 1

@@ -11,7 +11,7 @@ test "a report shows each point's history as far as the chosen day" {
     == ["Followed by Quayle v Lindqvist [2003] SHT", "Doubted by Wexcombe v Tran [2011] SCA"]
   expect tab.texts(css("[data-point=notice] .later p"))
     == ["Followed by Ashgrove v Lim [1995] NCA", "Followed by Dunmore Holdings v Reyes [1999] KHT"]
-  expect tab.count(css("dialog .mark.is-binding")) == 2
+  expect tab.count(css("dialog .symbol.is-binding")) == 2
   expect tab.texts(css(".grounds")) == ["Its own reasoning", "Its own reasoning"]
 }
 
@@ -24,7 +24,7 @@ test "a case that's undermined on this issue shows the point that stands on anot
     == ["It can only persuade the Saltmarket Housing Tribunal, which is in another line of appeal."]
 }
 
-test "a report says which of a point's supports have fallen" {
+test "a report says which of a point's grounds have fallen" {
   tab = open_tab("/?issue=deposit")
   tab.click(css("[data-case=brightwater] h3 button"))
   expect tab.texts(css(".grounds p"))
@@ -87,9 +87,9 @@ test "a card says who has doubted a point, from the day that they did" {
     == ["Doubted by Wexcombe v Tran, but not overruled."]
 }
 
-test "a report has its rulings from the day of the decision, marked by their force in her court" {
+test "a report has its rulings from the day of the decision, drawn by their force in her court" {
   tab = open_tab("/?date=1989-03-14&court=fenwick")
   tab.click(css("[data-case=harlow] h3 button"))
   expect tab.count(css(".history")) == 2
-  expect tab.count(css("dialog .mark.is-persuasive")) == 2
+  expect tab.count(css("dialog .symbol.is-persuasive")) == 2
 }

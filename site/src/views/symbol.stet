@@ -2,8 +2,8 @@ import ../law/cases { Side }
 import ../law/findings { Standing }
 
 // Stands for one ruling. Its shape and color give the side, and it's filled if it binds.
-pub view Mark(side: Side, standing: Standing) {
-  <svg class="mark for-{side.name} is-{standing.name}" viewBox="0 0 16 16" aria-hidden="true">
+pub view Symbol(side: Side, standing: Standing) {
+  <svg class="symbol for-{side.name} is-{standing.name}" viewBox="0 0 16 16" aria-hidden="true">
     if standing == :undermined {
       <path d="M3.5 3.5l9 9m0-9l-9 9"/>
     } else if side == :tenant {

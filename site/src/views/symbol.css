@@ -1,4 +1,4 @@
-.mark {
+.symbol {
   flex: none;
   width: 0.95rem;
   height: 0.95rem;
