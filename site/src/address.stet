@@ -1,4 +1,4 @@
-// How the ticked facts and the marked points are written in the page's address, as in
+// How the ticked facts and her needs are written in the page's address, as in
 // "?facts=mold.children&needs=notice.damp".
 import ./law/topics { Fact, Issue, Point }
 
@@ -20,7 +20,7 @@ pub fn write_needs(points: [Point]) -> Text {
   Point.all.filter(point => points.has(point)).map(point => point.name).join(".")
 }
 
-// This keeps every issue's points, so that her marks are still there when she switches back.
+// This keeps every issue's points, so that her needs are still there when she switches back.
 pub fn read_needs(text: Str) -> List<Point> {
   names = text.split('.').list()
   Point.all.filter(point => names.has(point.name))

@@ -225,12 +225,12 @@ test "on every turning day, however she marks, the advice and Suggest agree with
   list = json.decode<Shortlist>("\{\"ids\": {json.encode(screen.risky_cases(issue))}\}")
   filters = each(Filters {}, Filters { facts: issue.facts()[..1] })
   for date in screen.turning_days(issue) {
-    for marked in screen.markings(issue) {
-      question = Question { issue, court, date, marked }
+    for all_needs in screen.possible_needs(issue) {
+      question = Question { issue, court, date, all_needs }
       results = search(library, question, filters)
       judged = screen.judge_reports(question, filters)
       expect results.needs.map(point => cover_line(results, list, point))
-        == marked.map(point => screen.cover_line(judged, list.ids, point))
+        == all_needs.map(point => screen.cover_line(judged, list.ids, point))
       for it in judged {
         expect worth_line(results, it.case.id) == screen.worth(judged, it.case.id, issue)
       }

@@ -22,7 +22,7 @@ import ./views/timeline { Timeline }
 
 with Copier = BrowserCopier {}
 
-// The question, the marks and the filters are kept in the address, for a reload or a shared link.
+// The question, her needs and the filters are kept in the address, for a reload or a shared link.
 view Page(
   edit issue: Issue = :repairs,
   edit court: Court = :saltmarket,
@@ -36,7 +36,7 @@ view Page(
     issue: @issue,
     court: @court,
     date: @date,
-    marked: address.read_needs(@needs),
+    all_needs: address.read_needs(@needs),
   }
 
   live filters = Filters {
@@ -54,9 +54,9 @@ view Page(
   }
 
   fn toggle_need(point: Point) {
-    marked = @question.marked
-    others = marked.filter(other => other != point)
-    @needs = address.write_needs(if marked.has(point) { others } else { others + [point] })
+    all_needs = @question.all_needs
+    others = all_needs.filter(other => other != point)
+    @needs = address.write_needs(if all_needs.has(point) { others } else { others + [point] })
   }
 
   <title>"{@issue.title} · Cases That Still Stand"</title>
@@ -71,7 +71,7 @@ view Page(
       <CaseMap issue={@issue} court={edit @court} date={@date} results={@results}>
         <Timeline issue={@issue} date={edit @date}/>
       </CaseMap>
-      <Answers question={@question} results={@results} on.mark={toggle_need(value)}/>
+      <Answers question={@question} results={@results} on.toggle_need={toggle_need(value)}/>
       <FilterBar
         issue={@issue}
         filters={@filters}

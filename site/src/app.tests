@@ -2,7 +2,7 @@ import test_tabs { BrowserTab, css, open_tab, wait }
 import ./law/plain { Judged }
 import ./law/shorthand { day }
 import ./law/topics { Fact }
-import ./readback { marked, parties, pile, saved_shortlist, toggle_needs }
+import ./readback { needs_of, parties, pile, saved_shortlist, toggle_needs }
 import ./screen { turning_days }
 
 with test_tabs
@@ -139,7 +139,7 @@ fn judge_what_she_asked(tab: BrowserTab) -> List<Judged> {
 
   written = tab.address().cut_text("date=").1
   date = if written is some(rest) { day(rest.cut('&').0) } else { reports.last_day }
-  screen.judge_reports(Question { issue, court, date, marked: marked(tab) }, filters)
+  screen.judge_reports(Question { issue, court, date, all_needs: needs_of(tab) }, filters)
 }
 
 test "each pile says what it means, and a card gives its court, its date and a symbol for each point" {
@@ -198,23 +198,23 @@ test "the page agrees with the model on the day of every decision, and on the da
 test "however she marks, the page agrees with the model, and the law on it doesn't change" {
   set_time_limit(3m)
   issue = each(Issue.all)
-  unmarked = Question { issue, court: :fenwick, date: day("2018-01-01") }
+  no_needs = Question { issue, court: :fenwick, date: day("2018-01-01") }
   filters = Filters { only_favorable: true }
-  law = screen.judge_reports(unmarked, filters)
+  law = screen.judge_reports(no_needs, filters)
   tab = open_tab("/?issue={issue.name}&court=fenwick&date=2018-01-01&favorable=true")
   tab.resize(360, 740)
   ids = screen.risky_cases(issue)
   tab.store(:local, "shortlists", saved_shortlist(issue, ids))
   counted = tab.texts(css(".other-way, .against footer b, .against li"))
-  for marks in screen.markings(issue) {
-    before = marked(tab)
-    toggle_needs(tab, issue.points().filter(point => before.has(point) != marks.has(point)))
-    question = Question { ..unmarked, marked: marks }
+  for needs in screen.possible_needs(issue) {
+    before = needs_of(tab)
+    toggle_needs(tab, issue.points().filter(point => before.has(point) != needs.has(point)))
+    question = Question { ..no_needs, all_needs: needs }
     judged = screen.judge_reports(question, filters)
     expect screen.mistakes(
       tab,
       screen.piles(law)
-        + screen.answers(law, unmarked)
+        + screen.answers(law, no_needs)
         + screen.against_her(judged)
         + screen.dock(judged)
         + screen.shortlist(judged, ids, issue)

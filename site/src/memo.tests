@@ -106,9 +106,9 @@ test "every memo names each binding case against her, and quotes only rulings th
 
   // No case has all of an issue's facts, so these hide everything.
   filters = Filters { facts: issue.facts(), match_every_fact: true, only_favorable: true }
-  marked = each(screen.markings(issue))
+  all_needs = each(screen.possible_needs(issue))
   for date in screen.turning_days(issue) {
-    question = Question { issue, court, date, marked }
+    question = Question { issue, court, date, all_needs }
     results = search(library, question, filters)
     expect results.shown.is_empty()
 

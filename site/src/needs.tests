@@ -1,6 +1,6 @@
 // Follows a student who has marked the points that her tenant needs.
 import test_tabs { BrowserTab, css, open_tab }
-import ./readback { marked, memo, parties, picks, progress, toggle_needs }
+import ./readback { memo, needs_of, parties, picks, progress, toggle_needs }
 
 with test_tabs
 
@@ -105,24 +105,24 @@ test "her marks outlast clearing the filters, switching issues and a reload" {
   expect tab.texts(css(".shortfall")) == ["Clear your filters to find more cases."]
 
   tab.click("Clear filters")
-  expect marked(tab) == [:protection, :sale] and suggest(tab) == "Eastlake Redfern Okafor"
+  expect needs_of(tab) == [:protection, :sale] and suggest(tab) == "Eastlake Redfern Okafor"
 
   tab.type("Issue", "rent withheld over disrepair")
-  expect marked(tab) == [] and lines(tab) == []
+  expect needs_of(tab) == [] and lines(tab) == []
   toggle_needs(tab, [:damp])
   tab.type("Issue", "eviction after a complaint")
-  expect marked(tab) == [:protection, :sale]
+  expect needs_of(tab) == [:protection, :sale]
   tab.reload()
-  expect marked(tab) == [:protection, :sale]
+  expect needs_of(tab) == [:protection, :sale]
   tab.type("Issue", "rent withheld over disrepair")
-  expect marked(tab) == [:damp]
+  expect needs_of(tab) == [:damp]
 }
 
 test "no case supports her on the sale until the day of Redfern" {
   tab = open_tab(
     "/?issue=eviction&court=fenwick&date=2016-03-20&needs=sale.nonsense.motive.sale.damp"
   )
-  expect marked(tab) == [:motive, :sale] and suggest(tab) == "Sable"
+  expect needs_of(tab) == [:motive, :sale] and suggest(tab) == "Sable"
   expect lines(tab) == ["Motive: Sable (binding)", "Sale: no case supports her"]
   expect against(tab) == ["Fairlie", "1 binding case goes the other way", "Kestrel"]
 

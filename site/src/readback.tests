@@ -28,7 +28,7 @@ pub fn toggle_needs(tab: BrowserTab, points: [Point]) {
 }
 
 // The points whose "She needs this" is pressed.
-pub fn marked(tab: BrowserTab) -> List<Point> {
+pub fn needs_of(tab: BrowserTab) -> List<Point> {
   questions = tab.texts(css(".answers div:has([aria-pressed=true]) dt"))
   Point.all.filter(point => questions.has(point.question))
 }

@@ -5,7 +5,7 @@ import ./law/cases { Holding, Side }
 import ./law/filters { Filters }
 import ./law/findings { Question, Standing }
 import ./law/plain {
-  Judged, binding_opponents, blocker, judge, needed, opponents, unsettled_against,
+  Judged, binding_opponents, blocker, judge, needs_on_issue, opponents, unsettled_against,
 }
 import ./law/topics { Issue, Point }
 import ./reports/reports { library }
@@ -59,7 +59,7 @@ pub fn dock(judged: [Judged]) -> List<Part> {
 
 // What's said under a case against her, if anything.
 pub fn aside(opponent: Judged) -> List<Text> {
-  if opponent.counts_for(:landlord) { [] } else { ["Not on a point that she needs"] }
+  if opponent.wins_where_it_matters(:landlord) { [] } else { ["Not on a point that she needs"] }
 }
 
 pub fn piles(judged: [Judged]) -> List<Part> {
@@ -131,7 +131,7 @@ pub fn shortlist(judged: [Judged], ids: [Text], issue: Issue) -> List<Part> {
 
 // The shortlist's lines on the points that she needs.
 pub fn needs(judged: [Judged], ids: [Text], question: Question) -> List<Part> {
-  [part(".needs li", needed(question).map(point => cover_line(judged, ids, point)))]
+  [part(".needs li", needs_on_issue(question).map(point => cover_line(judged, ids, point)))]
 }
 
 pub fn cover_line(judged: [Judged], ids: [Text], point: Point) -> Text {
@@ -163,7 +163,7 @@ pub fn worth(judged: [Judged], id: Str, issue: Issue) -> Text {
 
   found = judged.first_where(it => it.case.id == id) else return "Not yet decided on this date"
   if found.won_by(:tenant).is_empty() { return "No longer supports her" }
-  if not found.counts_for(:tenant) { return "Not on a point that she needs" }
+  if not found.wins_where_it_matters(:tenant) { return "Not on a point that she needs" }
   points = found.usable(judged).map(point => point.term()).join(" and ")
   if points.is_empty() { return "Her court can’t follow it" }
   if found.standing == :binding { "Binding on {points}" } else { "Persuasive on {points}" }
@@ -229,7 +229,7 @@ fn rules(holdings: [Holding]) -> List<Text> { holdings.map(holding => holding.ru
 fn part(selector: Str, texts: List<Text>) -> Part { Part { selector, texts } }
 
 // Every way of marking the issue's points, beginning with none.
-pub fn markings(issue: Issue) -> List<List<Point>> {
+pub fn possible_needs(issue: Issue) -> List<List<Point>> {
   var ways: List<List<Point>> = [[]]
   for point in issue.points() { ways.append(ways.map(way => way + [point])) }
   ways

@@ -27,7 +27,7 @@ pub fn cover(results: Results, list: Shortlist, point: Point) -> Cover {
   }
 }
 
-// How many of the needed points the list covers, and how many it covers with a binding case.
+// How many of her needs the list covers, and how many it covers with a binding case.
 pub fn coverage(results: Results, list: Shortlist) -> (Int, Int) {
   (
     results.needs.count(point => list.ids.any(id => helps_on(results, id, point))),

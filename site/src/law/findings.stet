@@ -6,17 +6,18 @@ import ./overruling { Chain, chains, explains, has_fallen, traces_every_ground, 
 import ./topics { Fact, Issue, Point }
 import ./treatments { treatments }
 
-// `marked` has the points that her tenant needs, and may have some from other issues.
-pub data Question { issue: Issue, court: Court, date: Date, marked: List<Point> = [] }
+// Her needs are the points that she has marked with "She needs this". `all_needs` has those of
+// every issue.
+pub data Question { issue: Issue, court: Court, date: Date, all_needs: List<Point> = [] }
 
-// The marked points of this issue, in the order of its answers.
+// Her needs on this issue, in the order of its answers.
 pub fn Question.needs(self) -> List<Point> {
-  claim result.is_empty() == not has_marks(self)
+  claim result.is_empty() == not has_needs(self)
   claim every point: Point {
-    result.has(point) == (point.issue == @issue and @marked.has(point))
+    result.has(point) == (point.issue == @issue and @all_needs.has(point))
   }
 
-  @issue.points().filter(point => @marked.has(point))
+  @issue.points().filter(point => @all_needs.has(point))
 }
 
 pub table Standing | title: Str {
@@ -134,7 +135,7 @@ pub spec fn decided_on_issue(library: Library, question: Question) -> [Case] {
   )
 }
 
-// A finding wins one of her points just if its case stands on one that she has marked.
+// A finding wins one of her needs just if its case stands on one.
 pub proof fn needs_are_met_rightly(
   library: Library,
   finding: Finding,
@@ -143,21 +144,21 @@ pub proof fn needs_are_met_rightly(
 ) {
   require describes(library, finding, finding.case, question)
   claim finding.wins_any(question.needs(), side)
-    == stands_on_marked(library, finding.case, question, side)
+    == stands_on_a_need(library, finding.case, question, side)
 }
 
-// The case has a point that she has marked, that went `side`'s way, and that still stands.
-pub spec fn stands_on_marked(library: Library, case: Case, question: Question, side: Side) -> Bool {
+// The case has a point that she needs, that went `side`'s way, and that still stands.
+pub spec fn stands_on_a_need(library: Library, case: Case, question: Question, side: Side) -> Bool {
   any holding in case.holdings {
     holding.point.issue == question.issue
-      and question.marked.has(holding.point)
+      and question.all_needs.has(holding.point)
       and holding.favors == side
       and not has_fallen(library, case.cite(holding.point), question.date)
   }
 }
 
-pub spec fn has_marks(question: Question) -> Bool {
-  any point in question.marked { point.issue == question.issue }
+pub spec fn has_needs(question: Question) -> Bool {
+  any point in question.all_needs { point.issue == question.issue }
 }
 
 // The case has a point on this issue that went `side`'s way, and that still stands.

@@ -69,10 +69,10 @@ test "the search agrees with the model" (
   court: Court,
   year: Year,
   filters: Filters,
-  marked: List<Point>,
+  all_needs: List<Point>,
 ) {
   written = history(drafts)
-  question = Question { issue: :repairs, court, date: day("{year}-06-15"), marked }
+  question = Question { issue: :repairs, court, date: day("{year}-06-15"), all_needs }
   results = search(library_of(written), question, filters)
   judged = judge(written, question, filters)
 
@@ -96,10 +96,10 @@ test "support and suggestions agree with the model" (
   court: Court,
   year: Year,
   filters: Filters,
-  marked: List<Point>,
+  all_needs: List<Point>,
 ) {
   written = history(drafts)
-  question = Question { issue: :repairs, court, date: day("{year}-06-15"), marked }
+  question = Question { issue: :repairs, court, date: day("{year}-06-15"), all_needs }
   library = library_of(written)
   results = search(library, question, filters)
   judged = judge(written, question, filters)
@@ -109,7 +109,7 @@ test "support and suggestions agree with the model" (
 
     due: Worth = if it.won_by(:tenant).is_empty() {
       :lost
-    } else if not it.counts_for(:tenant) {
+    } else if not it.wins_where_it_matters(:tenant) {
       :unneeded
     } else if it.usable(judged).is_empty() {
       :blocked
@@ -130,16 +130,16 @@ test "support and suggestions agree with the model" (
   expect count_supporting(library, results, list) == list.ids.size
 }
 
-test "the cases against her on an open point agree with the model, whatever the marks and filters" (
+test "the cases against her on an open point agree with the model, whatever her needs and filters" (
   drafts: List<DraftCase>,
   court: Court,
   year: Year,
   filters: Filters,
-  marked: List<Point>,
+  all_needs: List<Point>,
 ) {
   written = history(drafts)
   question = Question { issue: :repairs, court, date: day("{year}-06-15") }
-  results = search(library_of(written), Question { ..question, marked }, filters)
+  results = search(library_of(written), Question { ..question, all_needs }, filters)
   judged = judge(written, question, Filters {})
   for point in [Point.damp, Point.notice] {
     expect rivals(results.found, point).map(it => it.case) == unsettled_against(judged, point)
@@ -157,7 +157,7 @@ fn points_of(bits: u8) -> List<Point> {
 test "Suggest agrees with the model when cases cover several points, and she has chosen some" (
   drafts: List<WideCase>,
   court: Court,
-  marks: u8,
+  unneeded: u8,
   is_filtered: Bool,
 ) {
   var written = List<Case>(), chosen = List<Text>()
@@ -169,7 +169,13 @@ test "Suggest agrees with the model when cases cover several points, and she has
     if draft.is_listed { chosen.push("case {index}") }
   }
 
-  question = Question { issue: :repairs, court, date: day("2020-01-01"), marked: points_of(~marks) }
+  question = Question {
+    issue: :repairs,
+    court,
+    date: day("2020-01-01"),
+    all_needs: points_of(~unneeded),
+  }
+
   filters = Filters { facts: if is_filtered { [:mold] } else { [] } }
   results = search(library_of(written), question, filters)
   judged = judge(written, question, filters)

@@ -3,7 +3,7 @@ import time { Date }
 import ./cases { Case, Library }
 import ./courts { binds }
 import ./findings {
-  Finding, Question, decided_on_issue, find, needs_are_met_rightly, stands_for, stands_on_marked,
+  Finding, Question, decided_on_issue, find, needs_are_met_rightly, stands_for, stands_on_a_need,
   strength,
 }
 import ./lemmas { cases_of, picks_by_case }
@@ -81,7 +81,7 @@ pub spec fn is_strongest_against(
 }
 
 pub spec fn threatens(library: Library, case: Case, question: Question) -> Bool {
-  stands_on_marked(library, case, question, :landlord)
+  stands_on_a_need(library, case, question, :landlord)
 }
 
 spec fn weight(case: Case, question: Question, facts: [Fact]) -> (Bool, Int, Int, Date) {

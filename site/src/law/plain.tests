@@ -9,13 +9,13 @@ import ./topics { Point }
 
 // `left` and `fallen` are the case's holdings on the issue. `toppled` are those of the fallen that
 // no court has named. `doubts` has the points that were doubted, each with the case that did so.
-// `wanted` are those of `left` that she needs, or all of them if she has marked none of the
-// issue's.
+// `that_matter` are those of `left` that she needs, or all of them if she has no needs on the
+// issue.
 pub data Judged {
   case: Case,
   standing: Standing,
   left: List<Holding>,
-  wanted: List<Holding>,
+  that_matter: List<Holding>,
   fallen: List<Holding>,
   toppled: List<Holding>,
   doubts: List<(Point, Case)>,
@@ -26,13 +26,13 @@ pub fn Judged.won_by(self, side: Side) -> List<Holding> {
   @left.filter(holding => holding.favors == side)
 }
 
-pub fn Judged.counts_for(self, side: Side) -> Bool {
-  @wanted.any(holding => holding.favors == side)
+pub fn Judged.wins_where_it_matters(self, side: Side) -> Bool {
+  @that_matter.any(holding => holding.favors == side)
 }
 
-// The issue's marked points, in the order of its answers.
-pub fn needed(question: Question) -> List<Point> {
-  Point.all.filter(point => point.issue == question.issue and question.marked.has(point))
+// Her needs on the issue, in the order of its answers.
+pub fn needs_on_issue(question: Question) -> List<Point> {
+  Point.all.filter(point => point.issue == question.issue and question.all_needs.has(point))
 }
 
 // Returns the cases that had been decided on the issue, with the strongest first.
@@ -68,9 +68,14 @@ pub fn judge(cases: [Case], question: Question, filters: Filters) -> List<Judged
         .filter(cited => cited.case == case.id)
         .map(cited => (cited.point, later))
     )
-    needs = needed(question)
-    wanted = if needs.is_empty() { left } else { left.filter(holding => needs.has(holding.point)) }
-    judged.push(Judged { case, standing, left, wanted, fallen, toppled, doubts, is_shown })
+    needs = needs_on_issue(question)
+    that_matter = if needs.is_empty() {
+      left
+    } else {
+      left.filter(holding => needs.has(holding.point))
+    }
+
+    judged.push(Judged { case, standing, left, that_matter, fallen, toppled, doubts, is_shown })
   }
 
   judged
@@ -89,7 +94,8 @@ pub fn judge(cases: [Case], question: Question, filters: Filters) -> List<Judged
 // otherwise they're in the order that they're given.
 pub fn opponents(judged: [Judged]) -> List<Judged> {
   all = judged.filter(it => not it.won_by(:landlord).is_empty())
-  all.filter(it => it.counts_for(:landlord)) + all.filter(it => not it.counts_for(:landlord))
+  all.filter(it => it.wins_where_it_matters(:landlord))
+    + all.filter(it => not it.wins_where_it_matters(:landlord))
 }
 
 // Those of them that bind, from the oldest.
@@ -125,7 +131,7 @@ pub fn unsettled_against(judged: [Judged], point: Point) -> List<Case> {
 
 // The points on which one of the judged cases supports her.
 pub fn Judged.usable(self, judged: [Judged]) -> List<Point> {
-  @wanted
+  @that_matter
     .filter(holding => holding.favors == :tenant and blocker(judged, holding.point) is none)
     .map(holding => holding.point)
 }
@@ -175,7 +181,7 @@ pub fn suggest(judged: [Judged], ids: [Text], question: Question) -> List<Text> 
 // How many of the points that she needs have support from one of `ids`.
 pub fn covered(judged: [Judged], ids: [Text], question: Question) -> Int {
   supported = judged.filter(it => ids.has(it.case.id)).flat_map(it => it.usable(judged))
-  needed(question).count(point => supported.has(point))
+  needs_on_issue(question).count(point => supported.has(point))
 }
 
 // How `case` is cited on `date`.

@@ -39,7 +39,7 @@ spec fn is_highest_first(found: [Finding]) -> Bool {
 }
 
 // On an open point she's told of each case that stands against her, once, and of no other. Neither
-// her marks nor her filters come into it.
+// her needs nor her filters come into it.
 pub proof fn rivals_are_right(
   library: Library,
   question: Question,

@@ -2,7 +2,7 @@
 import ./cases { Library, Side }
 import ./filters { Filters, keeps_what_passes, passes }
 import ./findings {
-  Finding, Question, Standing, decided_on_issue, describes, find, has_marks, is_complete,
+  Finding, Question, Standing, decided_on_issue, describes, find, has_needs, is_complete,
   needs_are_met_rightly, standing_of, strength,
 }
 import ./lemmas { cases_of, filters_commute, picks_by_case, picks_in_any_order }
@@ -19,7 +19,7 @@ pub data Results {
   // These two are about everything that was found, whatever the filters hide.
   binding_against: List<Finding>,
   strongest_against: Finding?,
-  // The issue's points that she has marked, in the order of its answers.
+  // Her needs on the issue, in the order of its answers.
   needs: List<Point>,
 }
 
@@ -75,10 +75,10 @@ pub fn Results.hidden_against(self) -> Int {
   @binding_against.count(finding => not @shown.has(finding))
 }
 
-// Until she has marked one of the issue's points, they all matter.
+// The points that matter are her needs, or all of the issue's points while she has none.
 pub fn Results.matters(self, point: Point) -> Bool { @needs.is_empty() or @needs.has(point) }
 
-// Whether she has marked some points, and the case stands for `side` on none of them.
+// Whether she has needs, and the case stands for `side` on none of them.
 pub fn Results.is_beside_the_point(self, finding: Finding, side: Side) -> Bool {
   not @needs.is_empty() and not finding.wins_any(@needs, side)
 }
@@ -161,19 +161,19 @@ pub proof fn findings_ignore_filters(
   }
 }
 
-// Marks change no pile or its order, and nothing about the binding cases that go the other way. The
+// Needs change no pile or its order, and nothing about the binding cases that go the other way. The
 // answers are worked out from `found` alone.
-pub proof fn marks_change_no_law(
+pub proof fn needs_change_no_law(
   library: Library,
   question: Question,
   filters: Filters,
-  marked: List<Point>,
+  all_needs: List<Point>,
 ) {
   require search(library, question, filters) returns _
-  require search(library, Question { ..question, marked }, filters) returns _
+  require search(library, Question { ..question, all_needs }, filters) returns _
 
   spec these = search(library, question, filters)
-  spec those = search(library, Question { ..question, marked }, filters)
+  spec those = search(library, Question { ..question, all_needs }, filters)
   claim these.found == those.found and these.shown == those.shown
   claim these.binding_against == those.binding_against
 }
@@ -188,7 +188,7 @@ pub proof fn notes_are_right(
   require search(library, question, filters) returns _
   require search(library, question, filters).found.has(finding)
   claim search(library, question, filters).is_beside_the_point(finding, :landlord)
-    == (has_marks(question) and not threatens(library, finding.case, question))
+    == (has_needs(question) and not threatens(library, finding.case, question))
 
   needs_are_met_rightly(library, finding, question, :landlord)
 }

@@ -21,7 +21,7 @@ pub fn suggest(results: Results, list: Shortlist) -> Shortlist {
     if is_support(results, finding) { result.ids.has(finding.case.id) }
   }
 
-  // No other way of filling the places covers more of her points, or as many with more that bind.
+  // No other way of filling the places covers more of her needs, or as many with more that bind.
   claim is_best(results, result, list.ids, candidates(results, list))
   claim never panics except ["deep recursion"]
   claim terminates

@@ -19,8 +19,8 @@ test "Suggest passes over the strongest case, if only two others can cover every
     sample("middle", :supreme, 2003, [holds(:notice), holds(:spending)]),
   ])
 
-  marked = Point.all.filter(point => point.issue == :repairs)
-  question = Question { issue: :repairs, court: :kilnhurst, date: day("2020-01-01"), marked }
+  all_needs = Point.all.filter(point => point.issue == :repairs)
+  question = Question { issue: :repairs, court: :kilnhurst, date: day("2020-01-01"), all_needs }
   found = search(library, question, Filters {})
 
   // Her own choice covers nothing, and leaves two places.

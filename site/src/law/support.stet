@@ -5,7 +5,7 @@ import ./answers {
 import ./cases { Case, Library }
 import ./courts { binds }
 import ./filters { Filters }
-import ./findings { Finding, Question, decided_on_issue, has_marks }
+import ./findings { Finding, Question, decided_on_issue, has_needs }
 import ./search { Results, finds_by_id, search }
 import ./topics { Point }
 
@@ -168,12 +168,12 @@ pub spec fn covers(library: Library, question: Question, id: Text, point: Point)
 }
 
 spec fn supports_on(library: Library, case: Case, question: Question, point: Point) -> Bool {
-  is_wanted(question, point)
+  matters(question, point)
     and stands_on(library, case, question, point, :tenant)
     and not is_settled_against(library, question, point)
 }
 
-// It's a point of the issue, and either she has marked it or she has marked none of them.
-pub spec fn is_wanted(question: Question, point: Point) -> Bool {
-  point.issue == question.issue and (question.marked.has(point) or not has_marks(question))
+// It's a point of the issue, and either she needs it or she has no needs on the issue.
+pub spec fn matters(question: Question, point: Point) -> Bool {
+  point.issue == question.issue and (question.all_needs.has(point) or not has_needs(question))
 }

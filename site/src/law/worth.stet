@@ -4,10 +4,10 @@ import ./answers { stands_on }
 import ./cases { Library }
 import ./courts { binds }
 import ./filters { Filters }
-import ./findings { Question, has_marks, needs_are_met_rightly, stands_for, stands_on_marked }
+import ./findings { Question, has_needs, needs_are_met_rightly, stands_for, stands_on_a_need }
 import ./search { Results, finds_by_id, search }
 import ./shortlist { Shortlist }
-import ./support { findings_give_support, is_support, is_wanted, supports_her }
+import ./support { findings_give_support, is_support, matters, supports_her }
 import ./topics { Point }
 
 // Only the first two count as support.
@@ -53,9 +53,10 @@ pub proof fn worth_is_right(library: Library, question: Question, filters: Filte
       and library.cases.get(id) is some(case)
       and binds(case.court, question.court))
   claim (given is :blocked)
-    == (is_on_her_points(library, question, id) and not supports_her(library, question, id))
+    == (wins_where_it_matters(library, question, id) and not supports_her(library, question, id))
   claim (given is :unneeded)
-    == (is_for_tenant(library, question, id) and not is_on_her_points(library, question, id))
+    == (wins_on_the_issue(library, question, id)
+      and not wins_where_it_matters(library, question, id))
   claim (given is :undecided)
     == (is_on_issue(library, question, id)
       and library.cases.get(id) is some(later)
@@ -67,9 +68,9 @@ pub proof fn worth_is_right(library: Library, question: Question, filters: Filte
   findings_give_support(library, question, filters)
   if search(library, question, filters).finding(id) is some(finding) {
     needs_are_met_rightly(library, finding, question, :tenant)
-    prove is_on_her_points(library, question, id)
-      == if has_marks(question) {
-        stands_on_marked(library, finding.case, question, :tenant)
+    prove wins_where_it_matters(library, question, id)
+      == if has_needs(question) {
+        stands_on_a_need(library, finding.case, question, :tenant)
       } else {
         finding.favors(:tenant)
       }
@@ -96,14 +97,14 @@ pub proof fn support_is_counted(
   }
 }
 
-spec fn is_on_her_points(library: Library, question: Question, id: Text) -> Bool {
+spec fn wins_where_it_matters(library: Library, question: Question, id: Text) -> Bool {
   case = library.cases.get(id) else return false
   case.decided <= question.date and any point: Point {
-    is_wanted(question, point) and stands_on(library, case, question, point, :tenant)
+    matters(question, point) and stands_on(library, case, question, point, :tenant)
   }
 }
 
-spec fn is_for_tenant(library: Library, question: Question, id: Text) -> Bool {
+spec fn wins_on_the_issue(library: Library, question: Question, id: Text) -> Bool {
   case = library.cases.get(id) else return false
   case.decided <= question.date and stands_for(library, case, question, :tenant)
 }

@@ -7,11 +7,11 @@ import ../wording { verdict }
 import ./reading { CaseLink }
 
 // This goes by every case that was found, so no filter changes it.
-pub view Answers(question: Question, results: Results, on.mark: Point) {
+pub view Answers(question: Question, results: Results, on.toggle_need: Point) {
   <dl class="answers" aria-label="The law in the {question.court.title}">
     for point in question.issue.points() {
       given = answer(results.found, point)
-      is_needed = question.marked.has(point)
+      is_needed = question.all_needs.has(point)
       <div
         class.for-tenant={given is :settled(:tenant, _)}
         class.for-landlord={given is :settled(:landlord, _)}
@@ -31,7 +31,7 @@ pub view Answers(question: Question, results: Results, on.mark: Point) {
             class="need small"
             aria-label="She needs this: {point.term()}"
             aria-pressed={is_needed}
-            on.click={on.mark(point)}
+            on.click={on.toggle_need(point)}
           >
             <Icon name={if is_needed { icons.check } else { icons.plus }}/>
             "She needs this"

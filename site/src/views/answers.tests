@@ -1,5 +1,5 @@
 import test_tabs { css, open_tab }
-import ../readback { marked, toggle_needs }
+import ../readback { needs_of, toggle_needs }
 
 with test_tabs
 
@@ -32,21 +32,21 @@ test "an answer has the color of the side that it favors" {
 
 test "each answer can be marked and unmarked, and the marks are in the address" {
   tab = open_tab("/")
-  expect tab.texts(css(".need")) == List.filled(4, "She needs this") and marked(tab) == []
+  expect tab.texts(css(".need")) == List.filled(4, "She needs this") and needs_of(tab) == []
   toggle_needs(tab, [:damp, :notice])
-  expect marked(tab) == [:notice, :damp] and tab.address() == "/?needs=notice.damp"
+  expect needs_of(tab) == [:notice, :damp] and tab.address() == "/?needs=notice.damp"
   toggle_needs(tab, [:notice])
-  expect marked(tab) == [:damp] and tab.address() == "/?needs=damp"
+  expect needs_of(tab) == [:damp] and tab.address() == "/?needs=damp"
   toggle_needs(tab, [:damp])
-  expect marked(tab) == [] and tab.address() == "/"
+  expect needs_of(tab) == [] and tab.address() == "/"
 }
 
 test "marking one issue's point leaves another's marks, and so does clearing the filters" {
   tab = open_tab("/?needs=sale.nonsense.damp.damp&favorable=true")
-  expect marked(tab) == [:damp]
+  expect needs_of(tab) == [:damp]
   toggle_needs(tab, [:damp, :notice])
   tab.click("Clear filters")
-  expect marked(tab) == [:notice] and not tab.is_visible("Clear filters")
+  expect needs_of(tab) == [:notice] and not tab.is_visible("Clear filters")
   tab.type("Issue", "eviction after a complaint")
-  expect marked(tab) == [:sale]
+  expect needs_of(tab) == [:sale]
 }
