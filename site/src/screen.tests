@@ -110,8 +110,8 @@ pub fn answers(judged: [Judged], question: Question) -> List<Part> {
 // `ids` are the cases on her list, which may not have been decided yet.
 pub fn shortlist(judged: [Judged], ids: [Text], issue: Issue) -> List<Part> {
   listed = ids.filter_map(id => judged.first_where(it => it.case.id == id))
-  helpful = listed.filter(it => not it.usable(judged).is_empty())
-  progress = "{helpful.size} of 3 in support"
+  supporting = listed.filter(it => not it.supporting_points(judged).is_empty())
+  progress = "{supporting.size} of 3 in support"
   [
     part(".progress", [progress]),
     part(".dock .for", ["Shortlist {progress}"]),
@@ -120,11 +120,11 @@ pub fn shortlist(judged: [Judged], ids: [Text], issue: Issue) -> List<Part> {
     part(".shortfall", shortfall(judged, ids)),
     part(
       ".gives-binding h3",
-      helpful.filter(it => it.standing == :binding).map(it => it.case.name),
+      supporting.filter(it => it.standing == :binding).map(it => it.case.name),
     ),
     part(
       ".gives-persuasive h3",
-      helpful.filter(it => it.standing != :binding).map(it => it.case.name),
+      supporting.filter(it => it.standing != :binding).map(it => it.case.name),
     ),
   ]
 }
@@ -139,15 +139,16 @@ pub fn cover_line(judged: [Judged], ids: [Text], point: Point) -> Text {
     return "{point.title}: settled against her by {by.party()}"
   }
 
-  helpful = judged.filter(it => it.usable(judged).has(point))
-  if helpful.is_empty() { return "{point.title}: no case supports her" }
-  listed = ids.filter_map(id => helpful.first_where(it => it.case.id == id))
+  supporting = judged.filter(it => it.supporting_points(judged).has(point))
+  if supporting.is_empty() { return "{point.title}: no case supports her" }
+  listed = ids.filter_map(id => supporting.first_where(it => it.case.id == id))
   if listed.is_empty() { return "{point.title}: not covered yet" }
   "{point.title}: " + listed.map(it => "{it.case.party()} ({it.standing.name})").join(", ")
 }
 
 pub fn shortfall(judged: [Judged], ids: [Text]) -> List<Text> {
-  unlisted = judged.filter(it => not ids.has(it.case.id) and not it.usable(judged).is_empty())
+  unlisted =
+    judged.filter(it => not ids.has(it.case.id) and not it.supporting_points(judged).is_empty())
   if ids.size == 3 or unlisted.any(it => it.is_shown) { return [] }
   if unlisted.is_empty() {
     return ["No more cases support her in this court on this date."]
@@ -164,7 +165,7 @@ pub fn worth(judged: [Judged], id: Str, issue: Issue) -> Text {
   found = judged.first_where(it => it.case.id == id) else return "Not yet decided on this date"
   if found.won_by(:tenant).is_empty() { return "No longer supports her" }
   if not found.wins_where_it_matters(:tenant) { return "Not on a point that she needs" }
-  points = found.usable(judged).map(point => point.term()).join(" and ")
+  points = found.supporting_points(judged).map(point => point.term()).join(" and ")
   if points.is_empty() { return "Her court can’t follow it" }
   if found.standing == :binding { "Binding on {points}" } else { "Persuasive on {points}" }
 }

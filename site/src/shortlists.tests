@@ -8,7 +8,7 @@ type Damage = repeated_case | fourth_case | wrong_type | unknown_issue | not_a_p
 type Entry = absent | sound(size: Places) | damaged(Damage)
 type Places = Int where 0 <= it <= 3
 
-fn helpful_cases(issue: Issue) -> List<Text> {
+fn cases_for_her(issue: Issue) -> List<Text> {
   match issue {
     :repairs => ["marsh", "okafor", "harlow", "yilmaz"]
     :deposit => ["varga", "abara", "pike", "ferris"]
@@ -17,7 +17,7 @@ fn helpful_cases(issue: Issue) -> List<Text> {
 }
 
 fn written(issue: Issue, entry: Entry) -> Text? {
-  ids = helpful_cases(issue)
+  ids = cases_for_her(issue)
   match entry {
     :absent => none
     :sound(size) => pair(issue.name, json.encode(ids[..size]))
@@ -45,7 +45,7 @@ test "every sound list is read, and no other, whatever was saved beside it" (
   for (issue, entry) in entries {
     ids = found.by_issue.get(issue)?.ids
     if entry is :sound(size) {
-      expect ids == helpful_cases(issue)[..size]
+      expect ids == cases_for_her(issue)[..size]
     } else {
       expect ids is none
     }

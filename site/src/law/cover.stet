@@ -6,7 +6,7 @@ import ./filters { Filters }
 import ./findings { Question, decided_on_issue }
 import ./search { Results, finds_by_id, search }
 import ./shortlist { Shortlist }
-import ./support { binds_on, covers, help_is_true, helps_on }
+import ./support { supports_and_binds_on, supports_on, supports_on_is_true, truly_supports_on }
 import ./topics { Point }
 
 pub type Cover =
@@ -18,9 +18,9 @@ pub type Cover =
 pub fn cover(results: Results, list: Shortlist, point: Point) -> Cover {
   if answer(results.found, point) is :settled(:landlord, by) { return :settled_against(by) }
 
-  helpers = list.ids.filter(id => helps_on(results, id, point))
-  if not helpers.is_empty() { return :covered(helpers) }
-  if results.found.any(finding => helps_on(results, finding.case.id, point)) {
+  supporting = list.ids.filter(id => supports_on(results, id, point))
+  if not supporting.is_empty() { return :covered(supporting) }
+  if results.found.any(finding => supports_on(results, finding.case.id, point)) {
     :not_yet
   } else {
     :unsupported
@@ -30,8 +30,8 @@ pub fn cover(results: Results, list: Shortlist, point: Point) -> Cover {
 // How many of her needs the list covers, and how many it covers with a binding case.
 pub fn coverage(results: Results, list: Shortlist) -> (Int, Int) {
   (
-    results.needs.count(point => list.ids.any(id => helps_on(results, id, point))),
-    results.needs.count(point => list.ids.any(id => binds_on(results, id, point))),
+    results.needs.count(point => list.ids.any(id => supports_on(results, id, point))),
+    results.needs.count(point => list.ids.any(id => supports_and_binds_on(results, id, point))),
   )
 }
 
@@ -51,40 +51,41 @@ pub proof fn cover_is_right(
 
   spec results = search(library, question, filters)
   spec given = cover(results, list, point)
-  spec is_listed = any id in list.ids { covers(library, question, id, point) }
+  spec is_listed = any id in list.ids { truly_supports_on(library, question, id, point) }
   spec is_reported = any case in decided_on_issue(library, question) {
-    covers(library, question, case.id, point)
+    truly_supports_on(library, question, case.id, point)
   }
 
   claim (given is :settled_against(_)) == is_settled_against(library, question, point)
   claim if given is :settled_against(by) { answer(results.found, point) == :settled(:landlord, by) }
   claim (given is :covered(_)) == is_listed
   claim if given is :covered(ids) {
-    ids == list.ids.filter(id => covers(library, question, id, point))
+    ids == list.ids.filter(id => truly_supports_on(library, question, id, point))
   }
 
   claim (given is :not_yet) == (is_reported and not is_listed)
 
   no_means_settled(library, question, filters, point)
   prove every id in list.ids {
-    helps_on(results, id, point) == covers(library, question, id, point)
+    supports_on(results, id, point) == truly_supports_on(library, question, id, point)
   } by {
-    help_is_true(library, question, filters, id, point)
+    supports_on_is_true(library, question, filters, id, point)
   }
 
   prove every finding in results.found {
-    helps_on(results, finding.case.id, point) == covers(library, question, finding.case.id, point)
+    supports_on(results, finding.case.id, point)
+      == truly_supports_on(library, question, finding.case.id, point)
   } by {
-    help_is_true(library, question, filters, finding.case.id, point)
+    supports_on_is_true(library, question, filters, finding.case.id, point)
   }
 
   filter_same(
     list.ids,
-    id => helps_on(results, id, point),
-    id => covers(library, question, id, point),
+    id => supports_on(results, id, point),
+    id => truly_supports_on(library, question, id, point),
   )
-  prove is_listed == not list.ids.filter(id => helps_on(results, id, point)).is_empty()
-  prove is_reported == results.found.any(finding => helps_on(results, finding.case.id, point))
+  prove is_listed == not list.ids.filter(id => supports_on(results, id, point)).is_empty()
+  prove is_reported == results.found.any(finding => supports_on(results, finding.case.id, point))
 }
 
 pub proof fn coverage_is_true(
@@ -100,30 +101,32 @@ pub proof fn coverage_is_true(
 
   prove every id in list.ids {
     every point: Point {
-      helps_on(results, id, point) == covers(library, question, id, point)
+      supports_on(results, id, point) == truly_supports_on(library, question, id, point)
     }
   } by {
-    help_is_true(library, question, filters, id, point)
+    supports_on_is_true(library, question, filters, id, point)
   }
 
   prove every id in list.ids {
     every point: Point {
-      binds_on(results, id, point)
-        == (covers(library, question, id, point) and binds_her_court(library, question, id))
+      supports_and_binds_on(results, id, point)
+        == (truly_supports_on(library, question, id, point)
+          and binds_her_court(library, question, id))
     }
   } by {
-    help_is_true(library, question, filters, id, point)
+    supports_on_is_true(library, question, filters, id, point)
     finds_by_id(library, question, results, id)
   }
 
   prove every point in results.needs {
-    list.ids.any(id => helps_on(results, id, point))
-      == list.ids.any(id => covers(library, question, id, point))
+    list.ids.any(id => supports_on(results, id, point))
+      == list.ids.any(id => truly_supports_on(library, question, id, point))
   }
 
   prove every point in results.needs {
-    list.ids.any(id => binds_on(results, id, point)) == list.ids.any(
-      id => covers(library, question, id, point) and binds_her_court(library, question, id)
+    list.ids.any(id => supports_and_binds_on(results, id, point)) == list.ids.any(
+      id => truly_supports_on(library, question, id, point)
+        and binds_her_court(library, question, id)
     )
   }
 
@@ -132,7 +135,7 @@ pub proof fn coverage_is_true(
 }
 
 pub proof fn covers_no_more(results: Results, smaller: Shortlist, larger: Shortlist) {
-  require every id in smaller.ids { larger.ids.has(id) or covers_nothing(results, id) }
+  require every id in smaller.ids { larger.ids.has(id) or gives_no_support(results, id) }
 
   claim coverage(results, smaller) <= coverage(results, larger)
 
@@ -142,10 +145,12 @@ pub proof fn covers_no_more(results: Results, smaller: Shortlist, larger: Shortl
 // What `coverage` counts, in the library's own terms.
 pub spec fn true_coverage(library: Library, question: Question, list: Shortlist) -> (Int, Int) {
   (
-    question.needs().count(point => list.ids.any(id => covers(library, question, id, point))),
+    question.needs()
+      .count(point => list.ids.any(id => truly_supports_on(library, question, id, point))),
     question.needs().count(
       point => list.ids.any(
-        id => covers(library, question, id, point) and binds_her_court(library, question, id)
+        id => truly_supports_on(library, question, id, point)
+          and binds_her_court(library, question, id)
       )
     ),
   )
@@ -155,6 +160,6 @@ spec fn binds_her_court(library: Library, question: Question, id: Text) -> Bool 
   library.cases.get(id) is some(case) and binds(case.court, question.court)
 }
 
-pub spec fn covers_nothing(results: Results, id: Text) -> Bool {
-  every point: Point { not helps_on(results, id, point) }
+pub spec fn gives_no_support(results: Results, id: Text) -> Bool {
+  every point: Point { not supports_on(results, id, point) }
 }

@@ -40,7 +40,7 @@ pub data Finding { case: Case, standing: Standing, rulings: List<Ruling> }
 
 pub fn Ruling.stands(self) -> Bool { @chains.is_empty() }
 
-// A point that has fallen helps nobody. A case with two that stand can favor both sides.
+// A point that has fallen favors nobody. A case with two that stand can favor both sides.
 pub fn Finding.favors(self, side: Side) -> Bool {
   @rulings.any(ruling => ruling.stands() and ruling.favors == side)
 }
@@ -188,18 +188,19 @@ pub spec fn is_flagged_rightly(library: Library, case: Case, ruling: Ruling, dat
 
 // A case is undermined only when all its points on the issue have fallen.
 pub spec fn describes(library: Library, finding: Finding, case: Case, question: Question) -> Bool {
-  helps = stands_for(library, case, question, :tenant)
-  hurts = stands_for(library, case, question, :landlord)
+  is_for_her = stands_for(library, case, question, :tenant)
+  is_against_her = stands_for(library, case, question, :landlord)
   finding.case == case
     and finding.rulings.map(ruling => (ruling.point, ruling.favors, ruling.rule))
       == case.holdings
         .filter(holding => holding.point.issue == question.issue)
         .map(holding => (holding.point, holding.favors, holding.rule))
     and every ruling in finding.rulings { is_flagged_rightly(library, case, ruling, question.date) }
-    and finding.favors(:tenant) == helps
-    and finding.favors(:landlord) == hurts
-    and (finding.standing == :undermined) == not (helps or hurts)
-    and (finding.standing == :binding) == ((helps or hurts) and binds(case.court, question.court))
+    and finding.favors(:tenant) == is_for_her
+    and finding.favors(:landlord) == is_against_her
+    and (finding.standing == :undermined) == not (is_for_her or is_against_her)
+    and (finding.standing == :binding)
+      == ((is_for_her or is_against_her) and binds(case.court, question.court))
 }
 
 // There's a true finding for each case on the issue, and for no other.

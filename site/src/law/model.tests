@@ -105,13 +105,13 @@ test "support and suggestions agree with the model" (
   judged = judge(written, question, filters)
   for it in judged {
     finding = results.finding(it.case.id) else panic("it was decided on the issue")
-    expect supporting_points(results, finding) == it.usable(judged)
+    expect supporting_points(results, finding) == it.supporting_points(judged)
 
     due: Worth = if it.won_by(:tenant).is_empty() {
       :lost
     } else if not it.wins_where_it_matters(:tenant) {
       :unneeded
-    } else if it.usable(judged).is_empty() {
+    } else if it.supporting_points(judged).is_empty() {
       :blocked
     } else if it.standing == :binding {
       :binding

@@ -130,7 +130,7 @@ pub fn unsettled_against(judged: [Judged], point: Point) -> List<Case> {
 }
 
 // The points on which one of the judged cases supports her.
-pub fn Judged.usable(self, judged: [Judged]) -> List<Point> {
+pub fn Judged.supporting_points(self, judged: [Judged]) -> List<Point> {
   @that_matter
     .filter(holding => holding.favors == :tenant and blocker(judged, holding.point) is none)
     .map(holding => holding.point)
@@ -142,7 +142,10 @@ pub fn suggestions(judged: [Judged], ids: [Text]) -> List<Text> {
   for standing in [Standing.binding, Standing.persuasive] {
     for cuts_both_ways in [false, true] {
       for it in judged {
-        if not it.is_shown or ids.has(it.case.id) or it.usable(judged).is_empty() { continue }
+        if not it.is_shown or ids.has(it.case.id) or it.supporting_points(judged).is_empty() {
+          continue
+        }
+
         if it.standing == standing and it.won_by(:landlord).is_empty() != cuts_both_ways {
           best.push(it.case.id)
         }
@@ -180,7 +183,7 @@ pub fn suggest(judged: [Judged], ids: [Text], question: Question) -> List<Text> 
 
 // How many of the points that she needs have support from one of `ids`.
 pub fn covered(judged: [Judged], ids: [Text], question: Question) -> Int {
-  supported = judged.filter(it => ids.has(it.case.id)).flat_map(it => it.usable(judged))
+  supported = judged.filter(it => ids.has(it.case.id)).flat_map(it => it.supporting_points(judged))
   needs_on_issue(question).count(point => supported.has(point))
 }
 

@@ -5,7 +5,7 @@ import ./findings { Question, decided_on_issue }
 import ./search { Results, search }
 import ./shortlist { Shortlist }
 import ./suggest { candidates }
-import ./support { findings_give_support, is_support, supports_her }
+import ./support { supports_her, supports_her_is_true, truly_supports_her }
 
 pub type Shortfall = hidden_by_filters | no_more_cases
 
@@ -13,7 +13,7 @@ pub type Shortfall = hidden_by_filters | no_more_cases
 pub fn shortfall(results: Results, list: Shortlist) -> Shortfall? {
   if list.is_full() or not candidates(results, list).is_empty() { return none }
   if results.found.any(
-    finding => is_support(results, finding) and not list.ids.has(finding.case.id)
+    finding => supports_her(results, finding) and not list.ids.has(finding.case.id)
   ) {
     :hidden_by_filters
   } else {
@@ -34,24 +34,24 @@ pub proof fn shortfall_is_right(
 
   spec results = search(library, question, filters)
   spec is_stuck = list.ids.size < 3 and every finding in results.shown {
-    list.ids.has(finding.case.id) or not supports_her(library, question, finding.case.id)
+    list.ids.has(finding.case.id) or not truly_supports_her(library, question, finding.case.id)
   }
 
   spec has_more = any case in decided_on_issue(library, question) {
-    not list.ids.has(case.id) and supports_her(library, question, case.id)
+    not list.ids.has(case.id) and truly_supports_her(library, question, case.id)
   }
 
   claim (shortfall(results, list) == :hidden_by_filters) == (is_stuck and has_more)
   claim (shortfall(results, list) == :no_more_cases) == (is_stuck and not has_more)
 
-  findings_give_support(library, question, filters)
+  supports_her_is_true(library, question, filters)
   prove has_more == any finding in results.found {
-    is_support(results, finding) and not list.ids.has(finding.case.id)
+    supports_her(results, finding) and not list.ids.has(finding.case.id)
   }
 
   prove every finding in candidates(results, list) {
     results.shown.has(finding)
-      and is_support(results, finding)
+      and supports_her(results, finding)
       and not list.ids.has(finding.case.id)
   }
 

@@ -1,6 +1,6 @@
 import ./samples { search_assorted, shortlist_of }
 
-test "it takes three different cases, each of which helps" {
+test "it takes three different cases, each with a standing point for her" {
   var list = Shortlist()
   for id in ["enemy", "doomed", "local", "local", "mixed", "clean", "distant"] {
     list.add(search_assorted("2020-01-01").finding(id) else panic("no such case"))

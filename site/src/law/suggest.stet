@@ -1,11 +1,11 @@
 // How "Suggest cases" fills the empty places of the shortlist.
 import ./cases { Library }
-import ./cover { coverage, coverage_is_true, covers_no_more, covers_nothing, true_coverage }
+import ./cover { coverage, coverage_is_true, covers_no_more, gives_no_support, true_coverage }
 import ./filters { Filters }
 import ./findings { Finding, Question }
 import ./search { Results, search }
 import ./shortlist { Shortlist, places }
-import ./support { findings_give_support, is_support, supports_her }
+import ./support { supports_her, supports_her_is_true, truly_supports_her }
 
 // Returns the list with as many of its places filled as can be.
 pub fn suggest(results: Results, list: Shortlist) -> Shortlist {
@@ -13,12 +13,12 @@ pub fn suggest(results: Results, list: Shortlist) -> Shortlist {
   claim list.ids.size <= result.ids.size and result.ids[..list.ids.size] == list.ids
   claim every id in result.ids {
     list.ids.has(id)
-      or any finding in results.shown { finding.case.id == id and is_support(results, finding) }
+      or any finding in results.shown { finding.case.id == id and supports_her(results, finding) }
   }
 
   // A place is only left empty if there's no such case to put in it.
   claim result.ids.size == places or every finding in results.shown {
-    if is_support(results, finding) { result.ids.has(finding.case.id) }
+    if supports_her(results, finding) { result.ids.has(finding.case.id) }
   }
 
   // No other way of filling the places covers more of her needs, or as many with more that bind.
@@ -35,12 +35,12 @@ pub fn candidates(results: Results, list: Shortlist) -> List<Finding> {
   claim is_permutation(
     result,
     results.shown.filter(
-      finding => is_support(results, finding) and not list.ids.has(finding.case.id)
+      finding => supports_her(results, finding) and not list.ids.has(finding.case.id)
     ),
   )
 
   results.shown
-    .filter(finding => is_support(results, finding) and not list.ids.has(finding.case.id))
+    .filter(finding => supports_her(results, finding) and not list.ids.has(finding.case.id))
     .sorted_by(finding => (finding.standing != :binding, finding.favors(:landlord)))
 }
 
@@ -86,13 +86,13 @@ pub proof fn suggestions_support_her(
 ) {
   require search(library, question, filters) returns _
   claim every id in suggest(search(library, question, filters), list).ids {
-    list.ids.has(id) or supports_her(library, question, id)
+    list.ids.has(id) or truly_supports_her(library, question, id)
   }
 
-  findings_give_support(library, question, filters)
+  supports_her_is_true(library, question, filters)
   results = search(library, question, filters)
   prove every finding in results.shown {
-    if is_support(results, finding) { supports_her(library, question, finding.case.id) }
+    if supports_her(results, finding) { truly_supports_her(library, question, finding.case.id) }
   }
 }
 
@@ -113,7 +113,7 @@ pub proof fn suggestions_cover_the_most(
     true_coverage(library, question, other) <= true_coverage(library, question, after)
   }
 
-  idle_cases_cover_nothing(library, question, filters)
+  other_cases_give_no_support(library, question, filters)
   coverage_is_true(library, question, filters, other)
   coverage_is_true(library, question, filters, after)
   if is_filling(other.ids, list.ids, results.shown) {
@@ -128,12 +128,12 @@ spec fn is_filling(ids: [Text], chosen: [Text], offered: [Finding]) -> Bool {
   }
 }
 
-// The same, except that it may also have cases that cover nothing.
+// The same, except that it may also have cases that give no support.
 spec fn is_alternative(results: Results, ids: [Text], chosen: [Text], offered: [Finding]) -> Bool {
   every id in chosen { ids.has(id) } and every id in ids {
     chosen.has(id)
       or any finding in offered { finding.case.id == id }
-      or covers_nothing(results, id)
+      or gives_no_support(results, id)
   }
 }
 
@@ -214,16 +214,16 @@ proof fn fuller_covers_no_less(
   }
 }
 
-proof fn idle_cases_cover_nothing(library: Library, question: Question, filters: Filters) {
+proof fn other_cases_give_no_support(library: Library, question: Question, filters: Filters) {
   require search(library, question, filters) returns _
 
   spec results = search(library, question, filters)
   claim every finding in results.shown {
-    is_support(results, finding) or covers_nothing(results, finding.case.id)
+    supports_her(results, finding) or gives_no_support(results, finding.case.id)
   }
 
   prove every finding in results.found {
-    is_support(results, finding) or covers_nothing(results, finding.case.id)
+    supports_her(results, finding) or gives_no_support(results, finding.case.id)
   }
 
   prove every finding in results.shown { results.found.has(finding) }
@@ -232,7 +232,7 @@ proof fn idle_cases_cover_nothing(library: Library, question: Question, filters:
 proof fn shown_cases_are_alternatives(results: Results, list: Shortlist, other: Shortlist) {
   require is_filling(other.ids, list.ids, results.shown)
   require every finding in results.shown {
-    is_support(results, finding) or covers_nothing(results, finding.case.id)
+    supports_her(results, finding) or gives_no_support(results, finding.case.id)
   }
 
   claim is_alternative(results, other.ids, list.ids, candidates(results, list))

@@ -1,8 +1,9 @@
-// Which cases support her, and on which points.
+// Which cases support her, and on which points. A case gives support, and a list of cases covers
+// her needs, which is in cover.stet.
 import ./answers {
   answer, answers_follow_the_law, is_settled_against, no_means_settled, rulings_are_true, stands_on,
 }
-import ./cases { Case, Library }
+import ./cases { Library }
 import ./courts { binds }
 import ./filters { Filters }
 import ./findings { Finding, Question, decided_on_issue, has_needs }
@@ -31,22 +32,22 @@ pub fn supporting_points(results: Results, finding: Finding) -> List<Point> {
     .map(ruling => ruling.point)
 }
 
-pub fn is_support(results: Results, finding: Finding) -> Bool {
+pub fn supports_her(results: Results, finding: Finding) -> Bool {
   not supporting_points(results, finding).is_empty()
 }
 
-pub fn helps_on(results: Results, id: Str, point: Point) -> Bool {
+pub fn supports_on(results: Results, id: Str, point: Point) -> Bool {
   claim never panics
   claim terminates
 
   results.finding(id) is some(finding) and supporting_points(results, finding).has(point)
 }
 
-pub fn binds_on(results: Results, id: Str, point: Point) -> Bool {
+pub fn supports_and_binds_on(results: Results, id: Str, point: Point) -> Bool {
   claim never panics
   claim terminates
 
-  helps_on(results, id, point) and results.finding(id)?.standing == :binding
+  supports_on(results, id, point) and results.finding(id)?.standing == :binding
 }
 
 // The rest of this file is only for the prover.
@@ -62,41 +63,44 @@ pub proof fn points_are_right(
   require search(library, question, filters) returns _
   require search(library, question, filters).found.has(finding)
   claim supporting_points(search(library, question, filters), finding).has(point)
-    == supports_on(library, finding.case, question, point)
+    == truly_supports_on(library, question, finding.case.id, point)
+
+  prove decided_on_issue(library, question).has(finding.case)
+  prove library.cases.get(finding.case.id) == finding.case and finding.case.decided <= question.date
 
   rulings_are_true(library, finding, question, point, :tenant)
   if point.issue == question.issue { no_means_settled(library, question, filters, point) }
 }
 
-// Suggest goes by `is_support`, and this says what that means in the library's own terms.
-pub proof fn findings_give_support(library: Library, question: Question, filters: Filters) {
+// Suggest goes by `supports_her`, and this says what that means, whatever the filters hide.
+pub proof fn supports_her_is_true(library: Library, question: Question, filters: Filters) {
   require search(library, question, filters) returns _
 
   spec results = search(library, question, filters)
   claim every finding in results.found {
-    is_support(results, finding) == supports_her(library, question, finding.case.id)
+    supports_her(results, finding) == truly_supports_her(library, question, finding.case.id)
   }
 
   prove every case in decided_on_issue(library, question) { library.cases.get(case.id) == case }
   prove every finding in results.found {
     every point: Point {
       supporting_points(results, finding).has(point)
-        == supports_on(library, finding.case, question, point)
+        == truly_supports_on(library, question, finding.case.id, point)
     }
   } by {
     points_are_right(library, question, filters, finding, point)
   }
 
   prove every finding in results.found {
-    if is_support(results, finding) { supports_her(library, question, finding.case.id) }
+    if supports_her(results, finding) { truly_supports_her(library, question, finding.case.id) }
   } by {
     if supporting_points(results, finding).first() is some(point) {
-      prove supports_on(library, finding.case, question, point)
+      prove truly_supports_on(library, question, finding.case.id, point)
     }
   }
 }
 
-pub proof fn help_is_true(
+pub proof fn supports_on_is_true(
   library: Library,
   question: Question,
   filters: Filters,
@@ -106,7 +110,7 @@ pub proof fn help_is_true(
   require search(library, question, filters) returns _
 
   spec results = search(library, question, filters)
-  claim helps_on(results, id, point) == covers(library, question, id, point)
+  claim supports_on(results, id, point) == truly_supports_on(library, question, id, point)
 
   finds_by_id(library, question, results, id)
   if results.finding(id) is some(finding) {
@@ -156,19 +160,20 @@ pub proof fn support_is_safe(
   }
 }
 
-pub spec fn supports_her(library: Library, question: Question, id: Text) -> Bool {
-  case = library.cases.get(id) else return false
-  case.decided <= question.date and any point: Point { supports_on(library, case, question, point) }
+// The same ideas as `supports_her` and `supports_on`, in the library's own terms.
+pub spec fn truly_supports_her(library: Library, question: Question, id: Text) -> Bool {
+  any point: Point { truly_supports_on(library, question, id, point) }
 }
 
-// The case had been decided by that day, and supports her on this very point.
-pub spec fn covers(library: Library, question: Question, id: Text, point: Point) -> Bool {
+pub spec fn truly_supports_on(
+  library: Library,
+  question: Question,
+  id: Text,
+  point: Point,
+) -> Bool {
   case = library.cases.get(id) else return false
-  case.decided <= question.date and supports_on(library, case, question, point)
-}
-
-spec fn supports_on(library: Library, case: Case, question: Question, point: Point) -> Bool {
-  matters(question, point)
+  case.decided <= question.date
+    and matters(question, point)
     and stands_on(library, case, question, point, :tenant)
     and not is_settled_against(library, question, point)
 }

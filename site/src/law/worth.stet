@@ -7,7 +7,7 @@ import ./filters { Filters }
 import ./findings { Question, has_needs, needs_are_met_rightly, stands_for, stands_on_a_need }
 import ./search { Results, finds_by_id, search }
 import ./shortlist { Shortlist }
-import ./support { findings_give_support, is_support, matters, supports_her }
+import ./support { matters, supports_her, supports_her_is_true, truly_supports_her }
 import ./topics { Point }
 
 // Only the first two count as support.
@@ -32,7 +32,7 @@ pub fn worth(library: Library, results: Results, id: Str) -> Worth {
   finding = results.finding(id) else return :undecided
   if not finding.favors(:tenant) { return :lost }
   if results.is_beside_the_point(finding, :tenant) { return :unneeded }
-  if not is_support(results, finding) { return :blocked }
+  if not supports_her(results, finding) { return :blocked }
   if finding.standing == :binding { :binding } else { :persuasive }
 }
 
@@ -47,13 +47,14 @@ pub proof fn worth_is_right(library: Library, question: Question, filters: Filte
   require search(library, question, filters) returns _
 
   spec given = worth(library, search(library, question, filters), id)
-  claim (given is :binding | :persuasive) == supports_her(library, question, id)
+  claim (given is :binding | :persuasive) == truly_supports_her(library, question, id)
   claim (given is :binding)
-    == (supports_her(library, question, id)
+    == (truly_supports_her(library, question, id)
       and library.cases.get(id) is some(case)
       and binds(case.court, question.court))
   claim (given is :blocked)
-    == (wins_where_it_matters(library, question, id) and not supports_her(library, question, id))
+    == (wins_where_it_matters(library, question, id)
+      and not truly_supports_her(library, question, id))
   claim (given is :unneeded)
     == (wins_on_the_issue(library, question, id)
       and not wins_where_it_matters(library, question, id))
@@ -65,7 +66,7 @@ pub proof fn worth_is_right(library: Library, question: Question, filters: Filte
   claim (given is :unknown) == not library.cases.has(id)
 
   finds_by_id(library, question, search(library, question, filters), id)
-  findings_give_support(library, question, filters)
+  supports_her_is_true(library, question, filters)
   if search(library, question, filters).finding(id) is some(finding) {
     needs_are_met_rightly(library, finding, question, :tenant)
     prove wins_where_it_matters(library, question, id)
@@ -88,10 +89,11 @@ pub proof fn support_is_counted(
 
   spec results = search(library, question, filters)
   claim count_supporting(library, results, list)
-    == list.ids.count(id => supports_her(library, question, id))
+    == list.ids.count(id => truly_supports_her(library, question, id))
 
   prove every id in list.ids {
-    (worth(library, results, id) is :binding | :persuasive) == supports_her(library, question, id)
+    (worth(library, results, id) is :binding | :persuasive)
+      == truly_supports_her(library, question, id)
   } by {
     worth_is_right(library, question, filters, id)
   }

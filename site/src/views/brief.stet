@@ -116,7 +116,7 @@ view Pick(id: Str, results: Results, on.remove) {
   </div>
 }
 
-// Draws nothing for a case that doesn't help her, unless it's on the list already.
+// Draws nothing for a case with no standing point for her, unless it's on the list already.
 pub view ShortlistButton(issue: Issue, finding: Finding) {
   live is_listed = shortlists.of(issue).ids.has(finding.case.id)
 

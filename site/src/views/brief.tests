@@ -30,7 +30,7 @@ test "she lists three cases, and is told when there's no room for a fourth" {
   expect listed(tab) == "Castellan"
 }
 
-test "only a case that helps her can be listed" {
+test "only a case with a standing point for her can be listed" {
   tab = open_tab("/")
   expect parties(tab, ".case:has(.toggle) h3")
     == "Okafor Castellan Marsh Harlow Adeyemi Yilmaz Quayle"
