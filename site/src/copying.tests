@@ -1,6 +1,6 @@
 // Follows a student who copies citations from the reports.
 import test_tabs { BrowserTab, css, open_tab, wait }
-import ./copier { Copier }
+import ./copier { Copier, RefusingCopier }
 import ./readback { is_on_screen, toggle_needs }
 
 with test_tabs
@@ -104,12 +104,6 @@ test "a case has no citation until the day that it's decided" {
   tab.type("Date", "2024-10-03")
   tab.click(css(".pick h3 button"))
   expect tab.is_visible("Cite as") and copy_citation(tab) == "Yilmaz v Ashby [2024] KHT"
-}
-
-type RefusingCopier {}
-
-RefusingCopier is Copier {
-  fn write(self, _text: Str) -> Copier.write { :refused }
 }
 
 test "a browser that won't copy leaves the citation to select" with Copier = RefusingCopier {} {

@@ -1,12 +1,29 @@
 import test_tabs { css, open_tab }
+import ../copier { Copier, RefusingCopier }
 
 with test_tabs
 
 const is_copied = "The memo is copied."
+const is_refused = "This browser wouldn’t copy it. Try Download."
+
+// This is how `texts` gives what's on the screen.
+fn on_one_line(text: Str) -> Text { text.words().list().join(" ") }
 
 test "she copies the memo, and it stays open" {
   tab = open_tab("/")
+  for label in ["Suggest cases", "Write memo"] { tab.click(label) }
+  expect tab.is_focused("Copy")
+  tab.click("Copy")
+  expect tab.is_visible(is_copied) and not tab.is_visible(is_refused)
+  expect tab.texts(css(".memo pre")) == [on_one_line(tab.copied() else panic("it was copied"))]
+}
+
+test "a browser that won't copy leaves the memo to download" with Copier = RefusingCopier {} {
+  tab = open_tab("/")
   for label in ["Suggest cases", "Write memo", "Copy"] { tab.click(label) }
-  expect tab.is_visible(is_copied) and tab.is_visible("Your memo")
-  expect tab.texts(css(".memo pre")) == [(tab.copied() else "").words().list().join(" ")]
+  expect tab.is_visible(is_refused) and not tab.is_visible(is_copied) and tab.copied() is none
+
+  tab.click("Download")
+  expect tab.downloads().map(file => file.name) == ["memo.txt"]
+  expect tab.texts(css(".memo pre")) == [on_one_line(tab.downloads()[0].text())]
 }

@@ -1,9 +1,7 @@
 // One case in full: its story, and the fate of each of its points on every issue.
 import icons { Icon }
 import widgets/dialog
-import widgets/toasts
 import ../citation
-import ../copier { Copier }
 import ../law/cases { Case, Holding }
 import ../law/courts { binds }
 import ../law/findings { Question, assess_point }
@@ -13,6 +11,7 @@ import ../law/treatments { treatments }
 import ../reports/reports { library }
 import ../wording { long_date, reach }
 import ./brief { ShortlistButton }
+import ./copy_button { CopyButton }
 import ./reading { CaseLink }
 import ./ruling { RulingNote }
 
@@ -73,22 +72,19 @@ view Summary(case: Case, children: view()) {
 }
 
 view CiteAs(text: Str) {
-  action copy_citation() {
-    skip if running
-
-    if await Copier.write(text) is :copied {
-      toasts.show("The citation is copied.", kind: :success)
-    } else {
-      toasts.show("This browser wouldn’t copy it. Select the citation instead.", kind: :error)
-    }
-  }
-
   <section class="cite-as">
     <div>
       <h3 class="eyebrow">"Cite as"</h3>
       <p class="citation">{text}</p>
     </div>
-    <button class="small" on.click={copy_citation()}>"Copy citation"</button>
+    <CopyButton
+      class="small"
+      text={text}
+      if_copied="The citation is copied."
+      if_refused="This browser wouldn’t copy it. Select the citation instead."
+    >
+      "Copy citation"
+    </CopyButton>
   </section>
 }
 
