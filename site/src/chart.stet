@@ -3,7 +3,7 @@ import time { Date }
 import ./law/cases { Case }
 import ./law/courts { Court }
 import ./law/findings { Finding }
-import ./law/overruling { chains }
+import ./law/overruling { still_stands }
 import ./law/topics { Issue }
 import ./reports/reports { first_day, last_day, library }
 import ./routing { Spot }
@@ -42,7 +42,7 @@ pub fn threads(found: [Finding], date: Date) -> List<Thread> {
     for ruling in finding.rulings {
       holding = finding.case.holding(ruling.point) else panic("a ruling comes from a holding")
       for cited in holding.relies_on {
-        tie: Tie = if chains(library, cited, date).is_empty() { :relies } else { :relies_on_fallen }
+        tie: Tie = if still_stands(library, cited, date) { :relies } else { :relies_on_fallen }
         drawn.add(Thread { tie, from: finding.case.id, to: cited.case })
       }
 

@@ -1,7 +1,7 @@
 // The days on which an issue's law changed, and what happened on each.
 import time { Date }
 import ./law/cases { Case, Library, Side }
-import ./law/overruling { chains }
+import ./law/overruling { chains, still_stands }
 import ./law/topics { Issue }
 import ./reports/reports { first_day, last_day, library }
 import ./wording { for_side, join_with_and, long_date }
@@ -69,7 +69,7 @@ fn loses_footing(reported: Library, case: Case, issue: Issue, day: Date) -> Bool
   eve = day.plus_days(-1) else panic("the case was decided on an earlier day")
   case.holdings.any(
     holding => holding.point.issue == issue
-      and chains(reported, case.cite(holding.point), eve).is_empty()
+      and still_stands(reported, case.cite(holding.point), eve)
       and chains(reported, case.cite(holding.point), day).any(chain => chain.links.size > 1)
   )
 }

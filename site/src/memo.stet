@@ -1,7 +1,6 @@
 // Writes up the shortlist for a supervisor. A memo always has the cases against her too.
 import ./advice
 import ./law/answers { answer }
-import ./law/cases { Side }
 import ./law/findings { Finding, Question, Ruling }
 import ./law/search { Results }
 import ./law/shortlist { Shortlist }
@@ -37,7 +36,7 @@ fn needs(results: Results, list: Shortlist, facts: [Fact]) -> List<Text> {
 fn pick(results: Results, id: Str) -> Text {
   worth = "{advice.worth_line(results, id)}."
   finding = results.finding(id) else return "{advice.name_of(id)}\n{worth}"
-  quotes = won_by(finding, :tenant).map(quote)
+  quotes = finding.rulings_for(:tenant).map(quote)
   lines = [finding.case.title(), worth] + quotes + advice.cautions(results, finding)
   (lines + finding.rulings.flat_map(ruling => falls(ruling))).join("\n")
 }
@@ -52,12 +51,8 @@ fn against(results: Results) -> List<Text> {
 fn opponent(results: Results, finding: Finding) -> Text {
   var lines: List<Text> = ["{finding.case.title()}, {finding.standing.title.lower_ascii()}"]
   if results.is_beside_the_point(finding, :landlord) { lines.push("{not_needed}.") }
-  quoted = won_by(finding, :landlord)
+  quoted = finding.rulings_for(:landlord)
   (lines + quoted.map(quote) + quoted.flat_map(advice.doubts)).join("\n")
-}
-
-fn won_by(finding: Finding, side: Side) -> List<Ruling> {
-  finding.rulings.filter(ruling => ruling.stands() and ruling.favors == side)
 }
 
 fn quote(ruling: Ruling) -> Text { "“{ruling.rule}”" }

@@ -1,5 +1,6 @@
 import json
 import test_tabs { css, open_tab }
+import ./law/cases { Side }
 import ./law/courts { Court }
 import ./law/filters { Filters }
 import ./law/plain { Judged, binding_opponents, opponents }

@@ -40,13 +40,18 @@ pub data Finding { case: Case, standing: Standing, rulings: List<Ruling> }
 
 pub fn Ruling.stands(self) -> Bool { @chains.is_empty() }
 
-// A point that has fallen favors nobody. A case with two that stand can favor both sides.
-pub fn Finding.favors(self, side: Side) -> Bool {
-  @rulings.any(ruling => ruling.stands() and ruling.favors == side)
+// A point that has fallen is for neither side, whoever won it.
+pub fn Ruling.stands_for(self, side: Side) -> Bool { @stands() and @favors == side }
+
+pub fn Finding.rulings_for(self, side: Side) -> List<Ruling> {
+  @rulings.filter(ruling => ruling.stands_for(side))
 }
 
+// A case with two points that stand can favor both sides.
+pub fn Finding.favors(self, side: Side) -> Bool { @rulings.any(ruling => ruling.stands_for(side)) }
+
 pub fn Finding.wins_any(self, points: [Point], side: Side) -> Bool {
-  @rulings.any(ruling => ruling.stands() and ruling.favors == side and points.has(ruling.point))
+  @rulings.any(ruling => ruling.stands_for(side) and points.has(ruling.point))
 }
 
 // Whom the case favors on one point, if it has a ruling there that stands.

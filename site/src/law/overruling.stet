@@ -32,6 +32,12 @@ pub fn overruled_by(library: Library, cited: CasePoint, date: Date) -> Text? {
   first.map(((_, id)) => id)
 }
 
+pub fn still_stands(library: Library, cited: CasePoint, date: Date) -> Bool {
+  claim result == not has_fallen(library, cited, date)
+
+  chains(library, cited, date).is_empty()
+}
+
 // Returns no chains for a point that stands. One that was overruled has a chain of a single link,
 // and one that relied only on fallen points has a chain for each way down to an overruling.
 pub fn chains(library: Library, cited: CasePoint, date: Date) -> List<Chain> {

@@ -24,8 +24,7 @@ pub fn supporting_points(results: Results, finding: Finding) -> List<Point> {
 
   finding.rulings
     .filter(
-      ruling => ruling.stands()
-        and ruling.favors == :tenant
+      ruling => ruling.stands_for(:tenant)
         and results.matters(ruling.point)
         and answer(results.found, ruling.point) is not :settled(:landlord, _)
     )

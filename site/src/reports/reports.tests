@@ -1,5 +1,5 @@
 import ../law/courts { binds }
-import ../law/overruling { chains }
+import ../law/overruling { chains, still_stands }
 
 test "every case is within the reports' span, and has a fact to compare on each of its issues" {
   for _, case in library.cases {
@@ -18,7 +18,7 @@ test "on no day does a standing ruling contradict another that binds its court" 
       .filter(case => case.decided <= date)
       .flat_map(
         case => case.holdings
-          .filter(holding => chains(library, case.cite(holding.point), date).is_empty())
+          .filter(holding => still_stands(library, case.cite(holding.point), date))
           .map(holding => (case.court, holding.point, holding.favors))
       )
     for (upper, point, side) in standing {

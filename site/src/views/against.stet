@@ -15,7 +15,7 @@ pub view CaseAgainst(results: Results) {
         </small>
         if results.is_beside_the_point(strongest, :landlord) { <p class="aside">{not_needed}</p> }
       </header>
-      for ruling in strongest.rulings if ruling.stands() and ruling.favors == :landlord {
+      for ruling in strongest.rulings_for(:landlord) {
         <RulingNote ruling={ruling} standing={strongest.standing}/>
       }
     } else {

@@ -5,7 +5,7 @@ import ../citation
 import ../law/cases { Case, Holding }
 import ../law/courts { binds }
 import ../law/findings { Question, assess_point }
-import ../law/overruling { chains }
+import ../law/overruling { still_stands }
 import ../law/search { Results }
 import ../law/treatments { treatments }
 import ../reports/reports { library }
@@ -54,7 +54,7 @@ pub view Report(question: Question, results: Results) {
 }
 
 fn force(case: Case, question: Question) -> Text {
-  if case.holdings.any(holding => assess_point(library, case, holding, question.date).stands()) {
+  if case.holdings.any(holding => still_stands(library, case.cite(holding.point), question.date)) {
     reach(case.court, question.court)
   } else {
     "Nothing in it still stands, so it neither binds nor persuades."
@@ -105,7 +105,7 @@ view PointHistory(case: Case, holding: Holding, question: Question) {
           <p>
             <CaseLink id={cited.case}/>
             " on {cited.point.term()}"
-            if not chains(library, cited, question.date).is_empty() {
+            if not still_stands(library, cited, question.date) {
               <b class="is-overruled">", which has fallen"</b>
             }
           </p>
