@@ -54,21 +54,6 @@ footer button { flex: 1 }
 .gives-binding .worth, .gives-persuasive .worth { color: var(--tenant) }
 .caution, .gives-unneeded .worth { color: var(--faint) }
 
-.toggle {
-  justify-self: start;
-  border: 1px solid var(--rule);
-  background: none;
-  color: var(--tenant);
-}
-
-.toggle:hover { border-color: var(--tenant) }
-
-.toggle[aria-pressed=true] {
-  border-color: var(--tenant);
-  background: var(--tenant);
-  color: var(--sheet);
-}
-
 /* Her cases scroll within their panel, so that no number of warnings can push the next one away. */
 @media screen and (width >= 70rem) {
   .brief { display: flex; flex-direction: column }

@@ -1,15 +1,14 @@
 // The shortlist, with the strongest case against her beside it.
 import icons { Icon }
 import extra/sortable { Sortable }
-import widgets/toasts
 import ../advice
 import ../law/cover { cover }
-import ../law/findings { Finding, Question }
+import ../law/findings { Question }
 import ../law/search { Results }
 import ../law/shortfall { shortfall }
 import ../law/shortlist { Shortlist, places }
 import ../law/suggest { candidates }
-import ../law/topics { Fact, Issue }
+import ../law/topics { Fact }
 import ../law/worth { count_supporting, worth }
 import ../memo
 import ../reports/reports { library }
@@ -114,31 +113,4 @@ view Pick(id: Str, results: Results, on.remove) {
       <Icon name={icons.x}/>
     </button>
   </div>
-}
-
-// Draws nothing for a case with no standing point for her, unless it's on the list already.
-pub view ShortlistButton(issue: Issue, finding: Finding) {
-  live is_listed = shortlists.of(issue).ids.has(finding.case.id)
-
-  fn toggle() {
-    if @is_listed {
-      shortlists.remove(issue, finding.case.id)
-    } else if shortlists.of(issue).is_full() {
-      toasts.show("Your shortlist has its three cases. Remove one to make room.")
-    } else {
-      shortlists.add(issue, finding)
-    }
-  }
-
-  if @is_listed or finding.favors(:tenant) {
-    <button
-      class="toggle small"
-      aria-label="Shortlist {finding.case.name}"
-      aria-pressed={@is_listed}
-      on.click={toggle()}
-    >
-      <Icon name={if @is_listed { icons.check } else { icons.plus }}/>
-      if @is_listed { "Shortlisted" } else { "Shortlist" }
-    </button>
-  }
 }

@@ -250,9 +250,9 @@ test "no shortlist pushes the case against her out of a laptop's window, at the 
   set_time_limit(3m)
   (width, height) = each((1120, 560), (1366, 680))
   (issue, question, ids) = each(
-    (Issue.repairs, "court=fenwick&date=2018-01-01", ["marsh", "harlow", "castellan"]),
-    (Issue.deposit, "facts=cleaning_clause", ["brightwater", "ferris", "delacroix"]),
-    (Issue.eviction, "date=2017-01-01", ["sable", "redfern", "haddad"]),
+    (topics.Issue.repairs, "court=fenwick&date=2018-01-01", ["marsh", "harlow", "castellan"]),
+    (topics.Issue.deposit, "facts=cleaning_clause", ["brightwater", "ferris", "delacroix"]),
+    (topics.Issue.eviction, "date=2017-01-01", ["sable", "redfern", "haddad"]),
   )
   needs = each("", issue.points().map(point => point.name).join("."))
   tab = open_tab("/?issue={issue.name}&{question}&needs={needs}")

@@ -3,9 +3,9 @@ import ../law/findings { Finding, Question, Standing }
 import ../law/search { Results }
 import ../law/topics { Fact, Issue }
 import ../wording { long_date }
-import ./brief { ShortlistButton }
 import ./reading { CaseLink }
 import ./ruling { RulingNote }
+import ./shortlist_button { ShortlistButton }
 
 pub view Piles(question: Question, results: Results, facts: [Fact]) {
   <div class="piles">

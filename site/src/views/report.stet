@@ -10,10 +10,10 @@ import ../law/search { Results }
 import ../law/treatments { treatments }
 import ../reports/reports { library }
 import ../wording { long_date, reach }
-import ./brief { ShortlistButton }
 import ./copy_button { CopyButton }
 import ./reading { CaseLink }
 import ./ruling { RulingNote }
+import ./shortlist_button { ShortlistButton }
 
 pub view Report(question: Question, results: Results) {
   if reading.current is some(id) {
