@@ -237,7 +237,7 @@ tries every choice of up to three cases, so its work grows with the cube of thei
 
 ## What's only tested
 
-A plain model of the law, in site/src/law/plain.tests, shares no logic with the search.
+A plain model of the law, in site/src/testing/plain.tests, shares no logic with the search.
 
 - **What the page says.** The count, the strongest case, the piles, the struck and flagged rulings,
   the answers and the shortlist's advice are read back and compared with the model. That's done on

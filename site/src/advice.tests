@@ -4,14 +4,15 @@ import test_tabs { BrowserTab, css, open_tab }
 import ./law/courts { Court }
 import ./law/filters { Filters }
 import ./law/findings { Question }
-import ./law/plain { suggestions }
 import ./law/search { search }
 import ./law/shortfall { shortfall }
 import ./law/shortlist { Shortlist }
 import ./law/suggest { suggest }
 import ./law/topics { Issue }
-import ./readback { memo, parties, picks, progress }
-import ./screen
+import ./testing/page { memo, parties, picks, progress }
+import ./testing/plain { suggestions }
+import ./testing/plain_words
+import ./testing/trials { judge_reports, possible_needs, risky_cases, turning_days }
 
 with test_tabs
 
@@ -203,18 +204,18 @@ test "a hidden case that she has listed already is no reason to clear her filter
 test "on every turning day, Suggest and its reason for an empty place agree with the model" {
   set_time_limit(2m)
   (issue, court) = (each(Issue.all), each(Court.supreme, Court.kilnhurst, Court.south))
-  for date in screen.turning_days(issue) {
+  for date in turning_days(issue) {
     question = Question { issue, court, date }
     for filters in [Filters {}] + issue.facts().map(fact => Filters { facts: [fact] }) {
       results = search(library, question, filters)
-      judged = screen.judge_reports(question, filters)
+      judged = judge_reports(question, filters)
       var list = Shortlist()
-      expect told(list, results) == screen.shortfall(judged, list.ids)
+      expect told(list, results) == plain_words.shortfall(judged, list.ids)
 
       list = suggest(results, list)
       best = suggestions(judged, [])
       expect list.ids == best[..min(best.size, 3)]
-      expect told(list, results) == screen.shortfall(judged, list.ids)
+      expect told(list, results) == plain_words.shortfall(judged, list.ids)
     }
   }
 }
@@ -222,17 +223,17 @@ test "on every turning day, Suggest and its reason for an empty place agree with
 test "on every turning day, however she marks, the advice and Suggest agree with the model" {
   set_time_limit(2m)
   (issue, court) = (each(Issue.all), each(Court.supreme, Court.kilnhurst, Court.south))
-  list = json.decode<Shortlist>("\{\"ids\": {json.encode(screen.risky_cases(issue))}\}")
+  list = json.decode<Shortlist>("\{\"ids\": {json.encode(risky_cases(issue))}\}")
   filters = each(Filters {}, Filters { facts: issue.facts()[..1] })
-  for date in screen.turning_days(issue) {
-    for all_needs in screen.possible_needs(issue) {
+  for date in turning_days(issue) {
+    for all_needs in possible_needs(issue) {
       question = Question { issue, court, date, all_needs }
       results = search(library, question, filters)
-      judged = screen.judge_reports(question, filters)
+      judged = judge_reports(question, filters)
       expect results.needs.map(point => cover_line(results, list, point))
-        == all_needs.map(point => screen.cover_line(judged, list.ids, point))
+        == all_needs.map(point => plain_words.cover_line(judged, list.ids, point))
       for it in judged {
-        expect worth_line(results, it.case.id) == screen.worth(judged, it.case.id, issue)
+        expect worth_line(results, it.case.id) == plain_words.worth_line(judged, it.case.id, issue)
       }
 
       for kept in 0..3 {
@@ -240,7 +241,7 @@ test "on every turning day, however she marks, the advice and Suggest agree with
         for id in list.ids[kept..] { filled.remove(id) }
         filled = suggest(results, filled)
         expect filled.ids == plain.suggest(judged, list.ids[..kept], question)
-        expect told(filled, results) == screen.shortfall(judged, filled.ids)
+        expect told(filled, results) == plain_words.shortfall(judged, filled.ids)
       }
     }
   }

@@ -1,9 +1,10 @@
 import test_tabs { BrowserTab, css, open_tab, wait }
-import ./law/plain { Judged }
 import ./law/shorthand { day }
 import ./law/topics { Fact }
-import ./readback { needs_of, parties, pile, saved_shortlist, toggle_needs }
-import ./screen { turning_days }
+import ./testing/page { needs_of, parties, pile, saved_shortlist, toggle_needs }
+import ./testing/plain { Judged }
+import ./testing/screen
+import ./testing/trials { judge_reports, possible_needs, risky_cases, turning_days }
 
 with test_tabs
 
@@ -139,7 +140,7 @@ fn judge_what_she_asked(tab: BrowserTab) -> List<Judged> {
 
   written = tab.address().cut_text("date=").1
   date = if written is some(rest) { day(rest.cut('&').0) } else { reports.last_day }
-  screen.judge_reports(Question { issue, court, date, all_needs: needs_of(tab) }, filters)
+  judge_reports(Question { issue, court, date, all_needs: needs_of(tab) }, filters)
 }
 
 test "each pile says what it means, and a card gives its court, its date and a symbol for each point" {
@@ -178,12 +179,12 @@ test "the page agrees with the model on the day of every decision, and on the da
   (issue, court) = (each(Issue.all), each(Court.supreme, Court.kilnhurst, Court.south))
   tab = open_tab("/?issue={issue.name}&court={court.name}&favorable=true")
   tab.resize(360, 740)
-  ids = screen.risky_cases(issue)
+  ids = risky_cases(issue)
   tab.store(:local, "shortlists", saved_shortlist(issue, ids))
   for date in turning_days(issue) {
     tab.type("Date", "{date}")
     question = Question { issue, court, date }
-    judged = screen.judge_reports(question, Filters { only_favorable: true })
+    judged = judge_reports(question, Filters { only_favorable: true })
     expect screen.mistakes(
       tab,
       screen.against_her(judged)
@@ -200,17 +201,17 @@ test "however she marks, the page agrees with the model, and the law on it doesn
   issue = each(Issue.all)
   no_needs = Question { issue, court: :fenwick, date: day("2018-01-01") }
   filters = Filters { only_favorable: true }
-  law = screen.judge_reports(no_needs, filters)
+  law = judge_reports(no_needs, filters)
   tab = open_tab("/?issue={issue.name}&court=fenwick&date=2018-01-01&favorable=true")
   tab.resize(360, 740)
-  ids = screen.risky_cases(issue)
+  ids = risky_cases(issue)
   tab.store(:local, "shortlists", saved_shortlist(issue, ids))
   counted = tab.texts(css(".other-way, .against footer b, .against li"))
-  for needs in screen.possible_needs(issue) {
+  for needs in possible_needs(issue) {
     before = needs_of(tab)
     toggle_needs(tab, issue.points().filter(point => before.has(point) != needs.has(point)))
     question = Question { ..no_needs, all_needs: needs }
-    judged = screen.judge_reports(question, filters)
+    judged = judge_reports(question, filters)
     expect screen.mistakes(
       tab,
       screen.piles(law)

@@ -1,9 +1,9 @@
-import ./law/plain { cited_as }
-import ./law/samples { holds, library_of, sample }
 import ./law/shorthand { cite, day }
 import ./law/topics { Issue }
 import ./reports/reports
-import ./screen { turning_days }
+import ./testing/plain_words { cited_as }
+import ./testing/samples { holds, library_of, sample }
+import ./testing/trials { turning_days }
 
 fn cited(id: Str, date: Str = "2026-12-31") -> Text {
   write(reports.library, reports.library.case(id), day(date))

@@ -1,7 +1,7 @@
 // Follows a student who copies citations from the reports.
 import test_tabs { BrowserTab, css, open_tab, wait }
 import ./copier { Copier, RefusingCopier }
-import ./readback { is_on_screen, toggle_needs }
+import ./testing/page { is_on_screen, toggle_needs }
 
 with test_tabs
 

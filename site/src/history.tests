@@ -1,9 +1,9 @@
 import ./law/cases { Holding }
 import ./law/filters { Filters }
 import ./law/findings { Question }
-import ./law/plain { Judged, judge }
-import ./law/samples { holds, sample }
 import ./law/shorthand { cite, day }
+import ./testing/plain { Judged, judge }
+import ./testing/samples { holds, sample }
 
 fn reports_with(added: [Case]) -> Library {
   var longer = copy library

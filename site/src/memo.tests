@@ -3,11 +3,12 @@ import test_tabs { css, open_tab }
 import ./law/cases { Side }
 import ./law/courts { Court }
 import ./law/filters { Filters }
-import ./law/plain { Judged, binding_opponents, opponents }
 import ./law/search { search }
 import ./law/topics { Issue }
-import ./readback { picks }
-import ./screen
+import ./testing/page { picks }
+import ./testing/plain { Judged, binding_opponents, opponents }
+import ./testing/plain_words
+import ./testing/trials { judge_reports, possible_needs, risky_cases, turning_days }
 
 with test_tabs
 
@@ -93,7 +94,7 @@ test "a memo has no word of an overruling on another issue" {
   tab = open_tab("/?issue=deposit&court=fenwick")
   tab.click("Shortlist Pike v Corvane Lettings")
   expect picks(tab) == ["Pike v Corvane Lettings", "Binding on wear"]
-  expect readback.memo(tab).cut_text("SHORTLIST\n\n").1?.cut_text("\n\nAGAINST").0 == """
+  expect page.memo(tab).cut_text("SHORTLIST\n\n").1?.cut_text("\n\nAGAINST").0 == """
     1. Pike v Corvane Lettings [1992] SCA
     Binding on wear.
     “Paint that has faded with the years is no charge on a deposit.”
@@ -102,18 +103,18 @@ test "a memo has no word of an overruling on another issue" {
 
 test "every memo names each binding case against her, and quotes only rulings that stand" {
   (issue, court) = (each(Issue.all), each(Court.all))
-  ids = screen.risky_cases(issue)
+  ids = risky_cases(issue)
   list = json.decode<Shortlist>("\{\"ids\": {json.encode(ids)}\}")
 
   // No case has all of an issue's facts, so these hide everything.
   filters = Filters { facts: issue.facts(), match_every_fact: true, only_favorable: true }
-  all_needs = each(screen.possible_needs(issue))
-  for date in screen.turning_days(issue) {
+  all_needs = each(possible_needs(issue))
+  for date in turning_days(issue) {
     question = Question { issue, court, date, all_needs }
     results = search(library, question, filters)
     expect results.shown.is_empty()
 
-    judged = screen.judge_reports(question, filters)
+    judged = judge_reports(question, filters)
     text = write(question, results, list, filters.facts)
     (hers, theirs) = text.cut_text("\n\nAGAINST THE TENANT\n\n")
     listed = ids.filter_map(id => judged.first_where(it => it.case.id == id))
@@ -125,24 +126,24 @@ test "every memo names each binding case against her, and quotes only rulings th
 
 test "whichever case she lists, its memo gives its worth and each warning that's due, and no other" {
   (issue, court) = (each(Issue.all), each(Court.all))
-  for date in screen.turning_days(issue) {
+  for date in turning_days(issue) {
     question = Question { issue, court, date }
     results = search(library, question, Filters { only_favorable: true })
-    judged = screen.judge_reports(question, Filters {})
+    judged = judge_reports(question, Filters {})
     for listed in judged {
       list = json.decode<Shortlist>("\{\"ids\": [{json.encode(listed.case.id)}]\}")
       hers = write(question, results, list, []).cut_text("AGAINST THE TENANT").0
-      expect hers.lines().has("{screen.worth(judged, listed.case.id, issue)}.")
+      expect hers.lines().has("{plain_words.worth_line(judged, listed.case.id, issue)}.")
       signs = ["against her", "fallen", "other way", "Doubted"]
       warnings = hers.lines().filter(line => signs.any(words => line.contains(words)))
-      expect warnings.map(line => Text(line)) == screen.cautions(judged, listed)
+      expect warnings.map(line => Text(line)) == plain_words.cautions(judged, listed)
     }
   }
 }
 
 test "any case on any list is called undecided, or not on this issue, just if that's so" {
   issue = each(Issue.all)
-  for date in screen.turning_days(issue) + [reports.first_day, reports.last_day] {
+  for date in turning_days(issue) + [reports.first_day, reports.last_day] {
     question = Question { issue, court: :saltmarket, date }
     results = search(library, question, Filters {})
     for id, case in library.cases {
@@ -157,7 +158,7 @@ test "any case on any list is called undecided, or not on this issue, just if th
 
 fn expected_against(judged: [Judged]) -> Text {
   strongest = opponents(judged).first() else return "No case that stands goes against her."
-  var text = "{screen.other_way(judged)}.\n\nStrongest: {entry(strongest)}"
+  var text = "{plain_words.other_way(judged)}.\n\nStrongest: {entry(strongest)}"
   for other in binding_opponents(judged) {
     if other != strongest { text.add("\n\nAlso: {entry(other)}") }
   }
@@ -167,9 +168,11 @@ fn expected_against(judged: [Judged]) -> Text {
 
 fn entry(judged: Judged) -> Text {
   case = judged.case
-  doubts = judged.won_by(:landlord).flat_map(holding => screen.doubts(judged, holding))
+  doubts = judged.won_by(:landlord).flat_map(holding => plain_words.doubts(judged, holding))
   "{case.name} [{case.decided.year}] {case.court.code}, {judged.standing.name}\n"
-    + (screen.aside(judged).map(line => "{line}.") + quotes(judged, :landlord) + doubts).join("\n")
+    + (plain_words.aside(judged).map(line => "{line}.") + quotes(judged, :landlord) + doubts).join(
+      "\n"
+    )
 }
 
 fn quotes(judged: Judged, side: Side) -> List<Text> {

@@ -1,6 +1,6 @@
 // Follows a student who has marked the points that her tenant needs.
 import test_tabs { BrowserTab, css, open_tab }
-import ./readback { memo, needs_of, parties, picks, progress, toggle_needs }
+import ./testing/page { memo, needs_of, parties, picks, progress, toggle_needs }
 
 with test_tabs
 

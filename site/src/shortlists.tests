@@ -1,5 +1,5 @@
 import test_tabs { open_blank_tab }
-import ./readback { parties }
+import ./testing/page { parties }
 
 // What a saved entry may turn into, by damage or in another version of the page.
 type Damage = repeated_case | fourth_case | wrong_type | unknown_issue | not_a_pair

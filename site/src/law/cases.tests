@@ -1,4 +1,4 @@
-import ./samples { holds, library_of, sample }
+import ../testing/samples { holds, library_of, sample }
 import ./shorthand { cite }
 
 fn first() -> Case { sample("first", :north, 2000, [holds(:damp)]) }

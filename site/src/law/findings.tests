@@ -1,4 +1,4 @@
-import ./samples { holds, library_of, sample }
+import ../testing/samples { holds, library_of, sample }
 import ./shorthand { cite, day }
 
 fn sorted(issue: Issue, court: Court, date: Str) -> List<Text> {

@@ -1,12 +1,13 @@
 // Compares the search with a plain model, on invented histories of case law.
 import ../citation
+import ../testing/plain { binding_opponents, judge, opponents, rivals_on, suggestions }
+import ../testing/plain_words { cited_as }
+import ../testing/samples { holds, library_of, sample }
 import ./cases { Case, CasePoint, Holding, Side }
 import ./courts { Court, binds }
 import ./filters { Filters }
 import ./findings { Question, Standing }
-import ./plain { binding_opponents, cited_as, judge, opponents, suggestions, unsettled_against }
 import ./rivals { rivals }
-import ./samples { holds, library_of, sample }
 import ./search { search }
 import ./shorthand { day }
 import ./shortlist { Shortlist }
@@ -142,7 +143,7 @@ test "the cases against her on an open point agree with the model, whatever her 
   results = search(library_of(written), Question { ..question, all_needs }, filters)
   judged = judge(written, question, Filters {})
   for point in [Point.damp, Point.notice] {
-    expect rivals(results.found, point).map(it => it.case) == unsettled_against(judged, point)
+    expect rivals(results.found, point).map(it => it.case) == rivals_on(judged, point)
   }
 }
 

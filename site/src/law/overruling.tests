@@ -1,4 +1,4 @@
-import ./samples { holds, library_of, sample }
+import ../testing/samples { holds, library_of, sample }
 import ./shorthand { cite, day }
 
 // "root" decides two points, of which "top" overrules one in 2010. The rest rely on "root".

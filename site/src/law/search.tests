@@ -1,5 +1,5 @@
+import ../testing/samples { holds, library_of, sample }
 import ./courts { Court }
-import ./samples { holds, library_of, sample }
 import ./shorthand { cite, day }
 
 fn results(filters: Filters, court: Court = :kilnhurst, date: Str = "2020-01-01") -> Results {

@@ -1,4 +1,4 @@
-import ./samples { search_assorted, shortlist_of }
+import ../testing/samples { search_assorted, shortlist_of }
 
 test "it takes three different cases, each with a standing point for her" {
   var list = Shortlist()

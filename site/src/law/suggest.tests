@@ -1,4 +1,4 @@
-import ./samples { holds, library_of, sample, search_assorted, shortlist_of }
+import ../testing/samples { holds, library_of, sample, search_assorted, shortlist_of }
 import ./shorthand { day }
 import ./topics { Point }
 

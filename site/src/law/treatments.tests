@@ -1,4 +1,4 @@
-import ./samples { holds, library_of, sample }
+import ../testing/samples { holds, library_of, sample }
 import ./shorthand { cite, day }
 
 test "a point's history has what was said of that point, up to the day" {

@@ -1,4 +1,4 @@
-import ./samples { assorted, holds, library_of, sample, search_assorted, shortlist_of }
+import ../testing/samples { assorted, holds, library_of, sample, search_assorted, shortlist_of }
 import ./shorthand { day }
 import ./suggest { candidates }
 

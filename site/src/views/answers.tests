@@ -1,5 +1,5 @@
 import test_tabs { css, open_tab }
-import ../readback { needs_of, toggle_needs }
+import ../testing/page { needs_of, toggle_needs }
 
 with test_tabs
 

@@ -1,5 +1,5 @@
 import test_tabs { BrowserTab, css, open_blank_tab, open_tab, wait }
-import ../readback { is_on_screen, memo, parties, picks, progress, saved_shortlist }
+import ../testing/page { is_on_screen, memo, parties, picks, progress, saved_shortlist }
 
 with test_tabs
 

@@ -1,9 +1,10 @@
 import test_tabs { BrowserTab, css, open_tab }
 import ../law/findings { Question }
 import ../law/topics { Fact, Issue }
-import ../readback { pile }
 import ../reports/reports { last_day }
-import ../screen
+import ../testing/page { pile }
+import ../testing/screen
+import ../testing/trials { judge_reports }
 
 with test_tabs
 
@@ -143,7 +144,7 @@ test "a fact only changes when she presses or clears it, and only counts where i
       only_favorable: switched.contains("favorable=true"),
     }
 
-    judged = screen.judge_reports(Question { issue, court: :saltmarket, date: last_day }, filters)
+    judged = judge_reports(Question { issue, court: :saltmarket, date: last_day }, filters)
     expect screen.mistakes(tab, screen.piles(judged) + screen.against_her(judged)) == []
   }
 }

@@ -1,5 +1,5 @@
 import test_tabs { css, open_tab, wait }
-import ../readback { pile }
+import ../testing/page { pile }
 
 with test_tabs
 

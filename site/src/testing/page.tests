@@ -1,7 +1,7 @@
 // Reads the page as the page tests need to.
 import json
 import test_tabs { BrowserTab, css }
-import ./law/topics { Issue, Point }
+import ../law/topics { Issue, Point }
 
 // Returns the first party's name in each case that `selector` matches, such as "Harlow Pike".
 pub fn parties(tab: BrowserTab, selector: Str) -> Text {

@@ -1,13 +1,13 @@
 // Short ways to write the cases that the tests need.
 import json
-import ./cases { Case, CasePoint, Holding, Library, Side }
-import ./courts { Court }
-import ./filters { Filters }
-import ./findings { Question }
-import ./search { Results, search }
-import ./shorthand { cite, day }
-import ./shortlist { Shortlist }
-import ./topics { Fact, Point }
+import ../law/cases { Case, CasePoint, Holding, Library, Side }
+import ../law/courts { Court }
+import ../law/filters { Filters }
+import ../law/findings { Question }
+import ../law/search { Results, search }
+import ../law/shorthand { cite, day }
+import ../law/shortlist { Shortlist }
+import ../law/topics { Fact, Point }
 
 pub fn holds(
   point: Point,

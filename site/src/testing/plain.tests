@@ -1,11 +1,10 @@
 // A plain model of the law, for other tests to compare with. It mustn't call the code that it
 // checks, so it only imports types.
-import time { Date }
-import ./cases { Case, CasePoint, Holding, Side }
-import ./courts { Court }
-import ./filters { Filters }
-import ./findings { Question, Standing }
-import ./topics { Point }
+import ../law/cases { Case, CasePoint, Holding, Side }
+import ../law/courts { Court }
+import ../law/filters { Filters }
+import ../law/findings { Question, Standing }
+import ../law/topics { Point }
 
 // `left` and `fallen` are the case's holdings on the issue. `toppled` are those of the fallen that
 // no court has named. `doubts` has the points that were doubted, each with the case that did so.
@@ -114,7 +113,7 @@ pub fn blocker(judged: [Judged], point: Point) -> Case? {
 
 // The cases that stand for the landlord on a point, unless any case that stands on it binds. They
 // go from the highest court down, and from the latest back.
-pub fn unsettled_against(judged: [Judged], point: Point) -> List<Case> {
+pub fn rivals_on(judged: [Judged], point: Point) -> List<Case> {
   heard = judged.filter(it => it.left.any(holding => holding.point == point))
   if heard.any(it => it.standing == :binding) { return [] }
 
@@ -185,39 +184,6 @@ pub fn suggest(judged: [Judged], ids: [Text], question: Question) -> List<Text> 
 pub fn covered(judged: [Judged], ids: [Text], question: Question) -> Int {
   supported = judged.filter(it => ids.has(it.case.id)).flat_map(it => it.supporting_points(judged))
   needs_on_issue(question).count(point => supported.has(point))
-}
-
-// How `case` is cited on `date`.
-pub fn cited_as(cases: [Case], case: Case, date: Date) -> Text {
-  var unnamed = case.holdings.map(holding => holding.point)
-  var bare = List<Text>(), pointed = List<Text>()
-  for later in cases.sorted_by(it => it.decided) {
-    named = later.overrules.filter(cited => cited.case == case.id).map(cited => cited.point)
-    if later.decided > date or named.is_empty() { continue }
-    unnamed.retain(point => not named.has(point))
-    terms = case.holdings.filter(it => named.has(it.point)).map(it => it.point.term())
-    bare.push(reported_as(later))
-    pointed.push("on {in_a_row(terms)} by {reported_as(later)}")
-  }
-
-  if bare.is_empty() { return reported_as(case) }
-  "{reported_as(case)}, overruled "
-    + if unnamed.is_empty() { "by {in_a_row(bare)}" } else { in_a_row(pointed) }
-}
-
-fn reported_as(case: Case) -> Text { "{case.name} [{case.decided.year}] {case.court.code}" }
-
-fn in_a_row(items: [Text]) -> Text {
-  var text = ""
-  for place, item in items {
-    if place > 0 {
-      text.add(if place == items.size - 1 { " and " } else { ", " })
-    }
-
-    text.add(item)
-  }
-
-  text
 }
 
 // Strikes out what was overruled, and then whatever rested on that alone, from the oldest case on.
