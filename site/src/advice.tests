@@ -1,6 +1,5 @@
 // Follows the student through the owner's own examples.
-import json
-import test_tabs { BrowserTab, css, open_tab }
+import test_tabs { css, open_tab }
 import ./law/courts { Court }
 import ./law/filters { Filters }
 import ./law/findings { Question }
@@ -9,9 +8,10 @@ import ./law/shortfall { shortfall }
 import ./law/shortlist { Shortlist }
 import ./law/suggest { suggest }
 import ./law/topics { Issue }
-import ./testing/page { memo, parties, picks, progress }
+import ./testing/page { listed, memo, parties, picks, progress }
 import ./testing/plain { suggestions }
 import ./testing/plain_words
+import ./testing/samples { shortlist_of }
 import ./testing/trials { judge_reports, possible_needs, risky_cases, turning_days }
 
 with test_tabs
@@ -19,14 +19,9 @@ with test_tabs
 const clear_filters = "Clear your filters to find more cases."
 const no_more = "No more cases support her in this court on this date."
 
-fn suggested_at(address: Str) -> BrowserTab {
-  tab = open_tab(address)
-  tab.click("Suggest cases")
-  tab
-}
-
 test "Kaur isn't suggested in Saltmarket, but she may list it, and it counts in Fenwick" {
-  tab = suggested_at("/?issue=deposit&facts=cleaning_clause")
+  tab = open_tab("/?issue=deposit&facts=cleaning_clause")
+  tab.click("Suggest cases")
   crane = "Crane binds her court the other way on cleaning."
   doubt = "Doubted on cleaning by Crane Wharf v Ellery, but not overruled."
   ferris: List<Text> = ["Ferris v Nakamura", "Persuasive on inventory", crane]
@@ -83,14 +78,16 @@ test "Kaur isn't suggested in Saltmarket, but she may list it, and it counts in 
 }
 
 test "Suggest passes over Harlow in Fenwick, and fills the list without it" {
-  tab = suggested_at("/?court=fenwick&facts=mold.children")
+  tab = open_tab("/?court=fenwick&facts=mold.children")
+  tab.click("Suggest cases")
   expect tab.count(css("[data-case=harlow]")) == 1
-  expect parties(tab, ".pick h3") == "Adeyemi Marsh Yilmaz" and progress(tab) == "3 of 3 in support"
+  expect listed(tab) == "Adeyemi Marsh Yilmaz" and progress(tab) == "3 of 3 in support"
   expect tab.count(css(".shortfall")) == 0
 }
 
 test "Harlow stops counting in Fenwick on the day of Wexcombe, and stays listed" {
-  tab = suggested_at("/?court=fenwick&date=2011-01-24&facts=no_heating")
+  tab = open_tab("/?court=fenwick&date=2011-01-24&facts=no_heating")
+  tab.click("Suggest cases")
   (harlow, notice) = ("Harlow v Brandt Estates", "It’s against her on notice.")
   expect picks(tab) == [harlow, "Persuasive on withholding", notice]
   expect progress(tab) == "1 of 3 in support"
@@ -109,9 +106,10 @@ test "Harlow stops counting in Fenwick on the day of Wexcombe, and stays listed"
 }
 
 test "an open point gives support, even where other courts differ" {
-  tab = suggested_at("/?court=supreme&issue=deposit&facts=cleaning_clause")
+  tab = open_tab("/?court=supreme&issue=deposit&facts=cleaning_clause")
+  tab.click("Suggest cases")
   expect tab.texts(css(".answers .answer")).last() == "Open Other courts differ"
-  expect parties(tab, ".pick h3") == "Kaur Ferris" and progress(tab) == "2 of 3 in support"
+  expect listed(tab) == "Kaur Ferris" and progress(tab) == "2 of 3 in support"
 }
 
 fn goes_against(title: Str, point: Str) -> Text {
@@ -119,10 +117,11 @@ fn goes_against(title: Str, point: Str) -> Text {
 }
 
 test "Haddad still supports her on arrears, and she's warned of Kestrel from its own date" {
-  tab = suggested_at("/?issue=eviction&date=2015-01-01")
+  tab = open_tab("/?issue=eviction&date=2015-01-01")
+  tab.click("Suggest cases")
   kestrel =
     "Kestrel Homes v Doyle [2010] SCA goes the other way on arrears, but doesn’t bind her court."
-  expect parties(tab, ".pick h3") == "Okafor Haddad" and progress(tab) == "2 of 3 in support"
+  expect listed(tab) == "Okafor Haddad" and progress(tab) == "2 of 3 in support"
   expect picks(tab)[2..] == ["Haddad v Pryce", "Persuasive on arrears", kestrel]
   expect memo(tab).contains("”\n{kestrel}\n\nAGAINST THE TENANT")
   expect tab.texts(css(".against footer b")) == ["1 binding case goes the other way"]
@@ -194,7 +193,8 @@ test "she's told when no more cases support her, even if her filters hide others
 }
 
 test "a hidden case that she has listed already is no reason to clear her filters" {
-  tab = suggested_at("/?court=fenwick&date=2017-03-06")
+  tab = open_tab("/?court=fenwick&date=2017-03-06")
+  tab.click("Suggest cases")
   tab.click("Damp or mold")
   expect tab.texts(css(".shortfall")) == [no_more]
   tab.click("Remove Okafor v Meridian Homes")
@@ -223,7 +223,7 @@ test "on every turning day, Suggest and its reason for an empty place agree with
 test "on every turning day, however she marks, the advice and Suggest agree with the model" {
   set_time_limit(2m)
   (issue, court) = (each(Issue.all), each(Court.supreme, Court.kilnhurst, Court.south))
-  list = json.decode<Shortlist>("\{\"ids\": {json.encode(risky_cases(issue))}\}")
+  list = shortlist_of(risky_cases(issue))
   filters = each(Filters {}, Filters { facts: issue.facts()[..1] })
   for date in turning_days(issue) {
     for all_needs in possible_needs(issue) {

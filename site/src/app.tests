@@ -1,7 +1,9 @@
 import test_tabs { BrowserTab, css, open_tab, wait }
 import ./law/shorthand { day }
 import ./law/topics { Fact }
-import ./testing/page { needs_of, parties, pile, saved_shortlist, toggle_needs }
+import ./testing/page {
+  is_on_screen, needs_of, parties, pile, save_shortlist, ticked, toggle_needs,
+}
 import ./testing/plain { Judged }
 import ./testing/screen
 import ./testing/trials { judge_reports, possible_needs, risky_cases, turning_days }
@@ -96,8 +98,7 @@ test "on a phone everything fits, and the case against her stays on the screen" 
     "Shortlist 1 of 3 in support",
     "Strongest against: Greyfriars 2 binding cases go the other way",
   ]
-  dock = tab.bounding_box(css(".dock"))
-  expect 0.0 < dock.y and dock.y + dock.height <= 740.0
+  expect is_on_screen(tab, ".dock", 360, 740) and tab.bounding_box(css(".dock")).y > 0.0
   tab.click(css(".dock"))
   wait(1s)
   expect 0.0 < tab.bounding_box(css(".against h3")).y < 740.0
@@ -130,10 +131,10 @@ test "whatever she does, the count and the strongest case against her are on the
 fn judge_what_she_asked(tab: BrowserTab) -> List<Judged> {
   issue = Issue.from_name(tab.value("Issue")) else panic("an issue is always chosen")
   court = Court.from_name(tab.value("Court")) else panic("a court is always chosen")
-  ticked = tab.texts(css(".fact[aria-pressed=true]"))
+  titles = ticked(tab)
   switched = tab.texts(css(".filters label:has(:checked)"))
   filters = Filters {
-    facts: Fact.all.filter(fact => ticked.has(fact.title)),
+    facts: Fact.all.filter(fact => titles.has(fact.title)),
     match_every_fact: switched.has("Match every fact"),
     only_favorable: switched.has("Only wins for tenants"),
   }
@@ -180,7 +181,7 @@ test "the page agrees with the model on the day of every decision, and on the da
   tab = open_tab("/?issue={issue.name}&court={court.name}&favorable=true")
   tab.resize(360, 740)
   ids = risky_cases(issue)
-  tab.store(:local, "shortlists", saved_shortlist(issue, ids))
+  save_shortlist(tab, issue, ids)
   for date in turning_days(issue) {
     tab.type("Date", "{date}")
     question = Question { issue, court, date }
@@ -205,7 +206,7 @@ test "however she marks, the page agrees with the model, and the law on it doesn
   tab = open_tab("/?issue={issue.name}&court=fenwick&date=2018-01-01&favorable=true")
   tab.resize(360, 740)
   ids = risky_cases(issue)
-  tab.store(:local, "shortlists", saved_shortlist(issue, ids))
+  save_shortlist(tab, issue, ids)
   counted = tab.texts(css(".other-way, .against footer b, .against li"))
   for needs in possible_needs(issue) {
     before = needs_of(tab)

@@ -1,7 +1,7 @@
 // Follows a student who copies citations from the reports.
 import test_tabs { BrowserTab, css, open_tab, wait }
 import ./copier { Copier, RefusingCopier }
-import ./testing/page { is_on_screen, toggle_needs }
+import ./testing/page { is_on_screen, open_case, toggle_needs }
 
 with test_tabs
 
@@ -10,8 +10,6 @@ const tidewell = "Tidewell v Marchetti [2018] NCA"
 const haddad = "Haddad v Pryce [2007] SHT, overruled by Tidewell v Marchetti [2018] NCA"
 const is_copied = "The citation is copied."
 const is_refused = "This browser wouldn’t copy it. Select the citation instead."
-
-fn open_case(tab: BrowserTab, id: Str) { tab.click(css("[data-case={id}] h3 button")) }
 
 // Copies the open report's citation, which has to be just what's shown.
 fn copy_citation(tab: BrowserTab) -> Text {

@@ -1,4 +1,3 @@
-import json
 import test_tabs { css, open_tab }
 import ./law/cases { Side }
 import ./law/courts { Court }
@@ -8,6 +7,7 @@ import ./law/topics { Issue }
 import ./testing/page { picks }
 import ./testing/plain { Judged, binding_opponents, opponents }
 import ./testing/plain_words
+import ./testing/samples { shortlist_of }
 import ./testing/trials { judge_reports, possible_needs, risky_cases, turning_days }
 
 with test_tabs
@@ -104,7 +104,7 @@ test "a memo has no word of an overruling on another issue" {
 test "every memo names each binding case against her, and quotes only rulings that stand" {
   (issue, court) = (each(Issue.all), each(Court.all))
   ids = risky_cases(issue)
-  list = json.decode<Shortlist>("\{\"ids\": {json.encode(ids)}\}")
+  list = shortlist_of(ids)
 
   // No case has all of an issue's facts, so these hide everything.
   filters = Filters { facts: issue.facts(), match_every_fact: true, only_favorable: true }
@@ -131,7 +131,7 @@ test "whichever case she lists, its memo gives its worth and each warning that's
     results = search(library, question, Filters { only_favorable: true })
     judged = judge_reports(question, Filters {})
     for listed in judged {
-      list = json.decode<Shortlist>("\{\"ids\": [{json.encode(listed.case.id)}]\}")
+      list = shortlist_of([listed.case.id])
       hers = write(question, results, list, []).cut_text("AGAINST THE TENANT").0
       expect hers.lines().has("{plain_words.worth_line(judged, listed.case.id, issue)}.")
       signs = ["against her", "fallen", "other way", "Doubted"]
@@ -147,7 +147,7 @@ test "any case on any list is called undecided, or not on this issue, just if th
     question = Question { issue, court: :saltmarket, date }
     results = search(library, question, Filters {})
     for id, case in library.cases {
-      list = json.decode<Shortlist>("\{\"ids\": [{json.encode(id)}]\}")
+      list = shortlist_of([id])
       text = write(question, results, list, [])
       is_on_issue = case.holdings.any(holding => holding.point.issue == issue)
       expect text.contains("Not yet decided on this date.") == (is_on_issue and date < case.decided)

@@ -1,16 +1,12 @@
 // Follows a student who has marked the points that her tenant needs.
 import test_tabs { BrowserTab, css, open_tab }
-import ./testing/page { memo, needs_of, parties, picks, progress, toggle_needs }
+import ./testing/page {
+  add_by_hand, cover_lines, listed, memo, needs_of, parties, picks, progress, toggle_needs,
+}
 
 with test_tabs
 
 const not_needed = "Not on a point that she needs"
-
-fn add_by_hand(tab: BrowserTab, names: [Str]) {
-  for name in names { tab.click("Shortlist {name}") }
-}
-
-fn lines(tab: BrowserTab) -> List<Text> { tab.texts(css(".needs li")) }
 
 // The strongest case against her, any note on it, the count and the cases that are counted.
 fn against(tab: BrowserTab) -> List<Text> {
@@ -19,30 +15,27 @@ fn against(tab: BrowserTab) -> List<Text> {
     + [parties(tab, ".against li")]
 }
 
-// Presses Suggest, and returns the whole list.
-fn suggest(tab: BrowserTab) -> Text {
-  tab.click("Suggest cases")
-  parties(tab, ".pick h3")
-}
-
 fn empty_list(tab: BrowserTab) {
   for name in tab.texts(css(".pick h3")) { tab.click("Remove {name}") }
 }
 
 test "Suggest covers the sale in Fenwick, in place of a second case on motive" {
   tab = open_tab("/?issue=eviction&court=fenwick")
-  expect suggest(tab) == "Nwosu Okafor Sable" and lines(tab) == []
+  tab.click("Suggest cases")
+  expect listed(tab) == "Nwosu Okafor Sable" and cover_lines(tab) == []
 
   toggle_needs(tab, [:motive, :protection, :sale])
   expect progress(tab) == "3 of 3 in support"
-  expect lines(tab) == [
+  expect cover_lines(tab) == [
     "Motive: Nwosu (binding), Sable (binding)",
     "Protection: Okafor (binding)",
     "Sale: not covered yet",
   ]
 
   empty_list(tab)
-  expect suggest(tab) == "Nwosu Okafor Eastlake" and lines(tab)[2] == "Sale: Eastlake (persuasive)"
+  tab.click("Suggest cases")
+  expect listed(tab) == "Nwosu Okafor Eastlake"
+    and cover_lines(tab)[2] == "Sale: Eastlake (persuasive)"
   expect against(tab) == ["Kestrel", not_needed, "1 binding case goes the other way", "Kestrel"]
   tab.resize(390, 740)
   expect tab.texts(css(".dock .versus"))
@@ -53,8 +46,9 @@ test "a persuasive case that covers two points beats a binding one that covers o
   tab = open_tab("/")
   toggle_needs(tab, [:withholding, :notice, :damp])
   add_by_hand(tab, ["Harlow v Brandt Estates", "Castellan Rents v Moss"])
-  expect suggest(tab) == "Harlow Castellan Yilmaz"
-  expect lines(tab) == [
+  tab.click("Suggest cases")
+  expect listed(tab) == "Harlow Castellan Yilmaz"
+  expect cover_lines(tab) == [
     "Withholding: Harlow (binding), Castellan (binding)",
     "Notice: Yilmaz (persuasive)",
     "Damp: Yilmaz (persuasive)",
@@ -71,8 +65,10 @@ test "once every point is covered, Suggest covers more of them with binding case
   tab = open_tab("/?issue=deposit&court=fenwick")
   toggle_needs(tab, [:wear, :cleaning])
   add_by_hand(tab, ["Pike v Corvane Lettings", "Ferris v Nakamura"])
-  expect suggest(tab) == "Pike Ferris Kaur"
-  expect lines(tab) == ["Wear: Pike (binding)", "Cleaning: Ferris (persuasive), Kaur (binding)"]
+  tab.click("Suggest cases")
+  expect listed(tab) == "Pike Ferris Kaur"
+  expect cover_lines(tab)
+    == ["Wear: Pike (binding)", "Cleaning: Ferris (persuasive), Kaur (binding)"]
   expect tab.texts(css(".worth"))[1] == "Persuasive on cleaning"
 }
 
@@ -85,13 +81,14 @@ test "only a needed point gives support, and a case that has none says so" {
     == ["Ferris v Nakamura", "Her court can’t follow it", crane, "Abara v Finch", not_needed]
   expect progress(tab) == "0 of 3 in support" and tab.is_disabled("Suggest cases")
   expect tab.texts(css(".shortfall")) == ["No more cases support her in this court on this date."]
-  expect lines(tab) == ["Cleaning: settled against her by Crane"]
+  expect cover_lines(tab) == ["Cleaning: settled against her by Crane"]
   expect against(tab) == ["Crane", "3 binding cases go the other way", "Thackeray Holloway Crane"]
 
   toggle_needs(tab, [:inventory])
   expect picks(tab)
     == ["Ferris v Nakamura", "Persuasive on inventory", crane, "Abara v Finch", not_needed]
-  expect suggest(tab) == "Ferris Abara Varga" and progress(tab) == "2 of 3 in support"
+  tab.click("Suggest cases")
+  expect listed(tab) == "Ferris Abara Varga" and progress(tab) == "2 of 3 in support"
   tab.resize(390, 740)
   expect tab.texts(css(".dock .for")) == ["Shortlist 2 of 3 in support"]
 }
@@ -100,15 +97,17 @@ test "her marks outlast clearing the filters, switching issues and a reload" {
   tab = open_tab("/?issue=eviction")
   tab.click("Landlord says it’s for sale")
   toggle_needs(tab, [:protection, :sale])
-  expect suggest(tab) == "Eastlake Redfern" and progress(tab) == "2 of 3 in support"
-  expect lines(tab)[0] == "Protection: not covered yet"
+  tab.click("Suggest cases")
+  expect listed(tab) == "Eastlake Redfern" and progress(tab) == "2 of 3 in support"
+  expect cover_lines(tab)[0] == "Protection: not covered yet"
   expect tab.texts(css(".shortfall")) == ["Clear your filters to find more cases."]
 
   tab.click("Clear filters")
-  expect needs_of(tab) == [:protection, :sale] and suggest(tab) == "Eastlake Redfern Okafor"
+  tab.click("Suggest cases")
+  expect needs_of(tab) == [:protection, :sale] and listed(tab) == "Eastlake Redfern Okafor"
 
   tab.type("Issue", "rent withheld over disrepair")
-  expect needs_of(tab) == [] and lines(tab) == []
+  expect needs_of(tab) == [] and cover_lines(tab) == []
   toggle_needs(tab, [:damp])
   tab.type("Issue", "eviction after a complaint")
   expect needs_of(tab) == [:protection, :sale]
@@ -122,13 +121,15 @@ test "no case supports her on the sale until the day of Redfern" {
   tab = open_tab(
     "/?issue=eviction&court=fenwick&date=2016-03-20&needs=sale.nonsense.motive.sale.damp"
   )
-  expect needs_of(tab) == [:motive, :sale] and suggest(tab) == "Sable"
-  expect lines(tab) == ["Motive: Sable (binding)", "Sale: no case supports her"]
+  tab.click("Suggest cases")
+  expect needs_of(tab) == [:motive, :sale] and listed(tab) == "Sable"
+  expect cover_lines(tab) == ["Motive: Sable (binding)", "Sale: no case supports her"]
   expect against(tab) == ["Fairlie", "1 binding case goes the other way", "Kestrel"]
 
   tab.type("Date", "2016-03-21")
-  expect lines(tab) == ["Motive: Sable (binding)", "Sale: not covered yet"]
-  expect suggest(tab) == "Sable Redfern"
+  expect cover_lines(tab) == ["Motive: Sable (binding)", "Sale: not covered yet"]
+  tab.click("Suggest cases")
+  expect listed(tab) == "Sable Redfern"
 }
 
 test "a point's line names its listed cases in her order, even those that the filters hide" {
@@ -136,15 +137,15 @@ test "a point's line names its listed cases in her order, even those that the fi
   add_by_hand(tab, ["Marsh v Tolliver", "Harlow v Brandt Estates", "Adeyemi v Longacre"])
   tab.click("Leaking roof or pipes")
   expect tab.count(css("[data-case=marsh], [data-case=okafor], [data-case=yilmaz]")) == 0
-  expect lines(tab) == [
+  expect cover_lines(tab) == [
     "Withholding: settled against her by Wexcombe",
     "Notice: not covered yet",
     "Damp: Marsh (persuasive), Adeyemi (binding)",
   ]
-  expect tab.texts(css(".is-lost, .is-covered")) == [lines(tab)[0], lines(tab)[2]]
+  expect tab.texts(css(".is-lost, .is-covered")) == [cover_lines(tab)[0], cover_lines(tab)[2]]
 
   tab.type("Date", "1988-01-01")
-  expect lines(tab) == [
+  expect cover_lines(tab) == [
     "Withholding: no case supports her",
     "Notice: no case supports her",
     "Damp: no case supports her",
@@ -156,7 +157,8 @@ test "the memo begins with what she needs, and is as it was once the marks are o
   tab.click("Children at home")
   tab.click("Damp or mold")
   toggle_needs(tab, [:damp, :withholding])
-  expect suggest(tab) == "Adeyemi Marsh Yilmaz"
+  tab.click("Suggest cases")
+  expect listed(tab) == "Adeyemi Marsh Yilmaz"
   expect tab.texts(css(".worth"))[2] == "Persuasive on damp"
 
   (opening, rest) = memo(tab).cut_text("\n\nSHORTLIST\n\n1. Adeyemi")

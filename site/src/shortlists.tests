@@ -1,5 +1,5 @@
 import test_tabs { open_blank_tab }
-import ./testing/page { parties }
+import ./testing/page { listed }
 
 // What a saved entry may turn into, by damage or in another version of the page.
 type Damage = repeated_case | fourth_case | wrong_type | unknown_issue | not_a_pair
@@ -65,6 +65,6 @@ test "sound lists outlast a save after any kind of damage, and a copy of the dam
     ("repairs", "Marsh Okafor"), ("deposit", "Juniper"), ("eviction", "Sable"),
   ] {
     tab.visit("/?issue={issue}")
-    expect parties(tab, ".pick h3") == expected
+    expect listed(tab) == expected
   }
 }

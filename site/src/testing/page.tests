@@ -1,7 +1,24 @@
-// Reads the page as the page tests need to.
+// The steps that several page tests take, and the ways that they read the page back.
 import json
-import test_tabs { BrowserTab, css }
+import test_tabs { BoundingBox, BrowserTab, css }
 import ../law/topics { Issue, Point }
+
+pub fn open_case(tab: BrowserTab, id: Str) { tab.click(css("[data-case={id}] h3 button")) }
+
+pub fn add_by_hand(tab: BrowserTab, names: [Str]) {
+  for name in names { tab.click("Shortlist {name}") }
+}
+
+// Presses "She needs this" under each of the points.
+pub fn toggle_needs(tab: BrowserTab, points: [Point]) {
+  for point in points { tab.click("She needs this: {point.name}") }
+}
+
+// Saves one issue's shortlist, as another tab would.
+pub fn save_shortlist(tab: BrowserTab, issue: Issue, ids: [Text], is_heard: Bool = true) {
+  text = `{"by_issue": [[` + json.encode(issue.name) + `, {"ids": ` + json.encode(ids) + "\}]]\}"
+  tab.store(:local, "shortlists", text, is_heard: is_heard)
+}
 
 // Returns the first party's name in each case that `selector` matches, such as "Harlow Pike".
 pub fn parties(tab: BrowserTab, selector: Str) -> Text {
@@ -10,10 +27,14 @@ pub fn parties(tab: BrowserTab, selector: Str) -> Text {
 
 pub fn pile(tab: BrowserTab, standing: Str) -> Text { parties(tab, ".pile-{standing} h3") }
 
+pub fn listed(tab: BrowserTab) -> Text { parties(tab, ".pick h3") }
+
 // Every line of the listed cases, in order.
 pub fn picks(tab: BrowserTab) -> List<Text> { tab.texts(css(".pick h3, .pick p")) }
 
 pub fn progress(tab: BrowserTab) -> Text { tab.texts(css(".progress")).join("") }
+
+pub fn cover_lines(tab: BrowserTab) -> List<Text> { tab.texts(css(".needs li")) }
 
 pub fn memo(tab: BrowserTab) -> Text {
   tab.click("Write memo")
@@ -22,24 +43,19 @@ pub fn memo(tab: BrowserTab) -> Text {
   tab.copied() else panic("it was copied")
 }
 
-// Presses "She needs this" under each of the points.
-pub fn toggle_needs(tab: BrowserTab, points: [Point]) {
-  for point in points { tab.click("She needs this: {point.name}") }
-}
-
 // The points whose "She needs this" is pressed.
 pub fn needs_of(tab: BrowserTab) -> List<Point> {
   questions = tab.texts(css(".answers div:has([aria-pressed=true]) dt"))
   Point.all.filter(point => questions.has(point.question))
 }
 
-// The text that the page keeps in storage when one issue has a shortlist.
-pub fn saved_shortlist(issue: Issue, ids: List<Text>) -> Text {
-  `{"by_issue": [[` + json.encode(issue.name) + `, {"ids": ` + json.encode(ids) + "\}]]\}"
-}
+pub fn ticked(tab: BrowserTab) -> List<Text> { tab.texts(css(".fact[aria-pressed=true]")) }
 
 pub fn is_on_screen(tab: BrowserTab, selector: Str, width: Int, height: Int) -> Bool {
-  box = tab.bounding_box(css(selector))
+  fits_window(tab.bounding_box(css(selector)), width, height)
+}
+
+pub fn fits_window(box: BoundingBox, width: Int, height: Int) -> Bool {
   0.0 <= box.x
     and box.x + box.width <= F64(width)
     and 0.0 <= box.y

@@ -1,25 +1,23 @@
 import test_tabs { BrowserTab, css, open_blank_tab, open_tab, wait }
-import ../testing/page { is_on_screen, memo, parties, picks, progress, saved_shortlist }
+import ../testing/page {
+  add_by_hand, cover_lines, fits_window, is_on_screen, listed, memo, parties, picks, progress,
+  save_shortlist,
+}
 
 with test_tabs
 
-fn listed(tab: BrowserTab) -> Text { parties(tab, ".pick h3") }
-
 test "she lists three cases, and is told when there's no room for a fourth" {
   tab = open_tab("/")
-  expect tab.texts(css(".progress")) == ["0 of 3 in support"] and tab.count(css(".vacancy")) == 3
-  for name in [
+  expect progress(tab) == "0 of 3 in support" and tab.count(css(".vacancy")) == 3
+  add_by_hand(tab, [
     "Marsh v Tolliver",
     "Castellan Rents v Moss",
     "Yilmaz v Ashby",
     "Quayle v Lindqvist",
-  ] {
-    tab.click("Shortlist {name}")
-  }
-
+  ])
   expect tab.is_visible("Your shortlist has its three cases. Remove one to make room.")
   expect listed(tab) == "Marsh Castellan Yilmaz"
-  expect tab.texts(css(".progress")) == ["3 of 3 in support"]
+  expect progress(tab) == "3 of 3 in support"
   expect tab.texts(css(".worth"))
     == ["Binding on damp", "Binding on withholding", "Persuasive on notice and damp"]
   expect tab.texts(css(".caution"))
@@ -43,7 +41,7 @@ test "a listed case is judged again when the date or the court changes" {
   expect tab.texts(css(".worth")) == ["Persuasive on spending", "Binding on withholding"]
   tab.type("Date", "2009-06-18")
   expect tab.texts(css(".worth")) == ["No longer supports her", "Binding on withholding"]
-  expect tab.texts(css(".progress")) == ["1 of 3 in support"]
+  expect progress(tab) == "1 of 3 in support"
   tab.type("Date", "2000-01-01")
   tab.type("Court", "Fenwick Housing Tribunal")
   expect tab.texts(css(".worth")) == ["Not yet decided on this date", "Persuasive on withholding"]
@@ -105,7 +103,7 @@ test "a dragged order outlasts a reload, and is the order of a point's line and 
   )
   tab.reload()
   line = "Withholding: Castellan (binding), Harlow (binding)"
-  expect tab.texts(css(".needs li")) == [line]
+  expect cover_lines(tab) == [line]
   expect memo(tab)
       .lines()
       .filter(it => ["Withholding:", "1. ", "2. "].any(start => it.starts_with(start)))
@@ -114,7 +112,7 @@ test "a dragged order outlasts a reload, and is the order of a point's line and 
 
 test "a saved case that the reports don't have can be removed" {
   tab = open_tab("/")
-  tab.store(:local, "shortlists", `{"by_issue": [["repairs", {"ids": ["gone"]}]]}`)
+  save_shortlist(tab, :repairs, ["gone"])
   expect tab.texts(css(".worth")) == ["Not in these reports"]
   tab.click("Remove Unknown case")
   expect listed(tab) == ""
@@ -122,7 +120,7 @@ test "a saved case that the reports don't have can be removed" {
 
 test "a saved case from another issue says so on any date, and can be removed" {
   tab = open_tab(each("/", "/?date=1990-01-01"))
-  tab.store(:local, "shortlists", saved_shortlist(:repairs, ["abara"]))
+  save_shortlist(tab, :repairs, ["abara"])
   expect picks(tab) == ["Abara v Finch", "Not on this issue"]
   expect progress(tab) == "0 of 3 in support"
   expect memo(tab).contains("1. Abara v Finch\nNot on this issue.\n")
@@ -139,7 +137,7 @@ test "a case on this issue is still undecided on the day before its decision" {
 
 test "a case that's unknown, on another issue or still to come fills a place, and says which it is" {
   tab = open_tab("/?date=2024-10-02")
-  tab.store(:local, "shortlists", saved_shortlist(:repairs, ["gone", "abara", "yilmaz"]))
+  save_shortlist(tab, :repairs, ["gone", "abara", "yilmaz"])
   expect progress(tab) == "0 of 3 in support" and not tab.is_visible("Suggest cases")
   expect tab.texts(css(".worth"))
     == ["Not in these reports", "Not on this issue", "Not yet decided on this date"]
@@ -180,12 +178,7 @@ test "a tab that missed another's additions can't list a fourth case, or one twi
     (["marsh", "harlow"], "Yilmaz v Ashby", "Marsh Harlow Yilmaz"),
   )
   tab = open_tab("/")
-  tab.store(
-    :local,
-    "shortlists",
-    saved_shortlist(:repairs, saved.map(id => Text(id))),
-    is_heard: false,
-  )
+  save_shortlist(tab, :repairs, saved.map(id => Text(id)), is_heard: false)
   expect listed(tab) == ""
   tab.click("Shortlist {clicked}")
   expect listed(tab) == expected
@@ -195,9 +188,9 @@ test "a tab that missed another's additions can't list a fourth case, or one twi
 test "a saved list that breaks the rules isn't shown, and she can start another" {
   tab = open_blank_tab()
   broken: List<Text> = each(["marsh", "marsh"], ["marsh", "harlow", "okafor", "yilmaz"])
-  tab.store(:local, "shortlists", saved_shortlist(:repairs, broken))
+  save_shortlist(tab, :repairs, broken)
   tab.visit("/")
-  expect listed(tab) == "" and tab.texts(css(".progress")) == ["0 of 3 in support"]
+  expect listed(tab) == "" and progress(tab) == "0 of 3 in support"
   tab.click("Shortlist Quayle v Lindqvist")
   expect listed(tab) == "Quayle"
 }
@@ -230,15 +223,11 @@ test "on a laptop, the case against her stays in view by a full shortlist as she
   // In Fenwick, each of the three has a warning that a binding case overrides it.
   tab = open_tab(each("/", "/?court=fenwick&date=2018-01-01"))
   tab.resize(1280, 680)
-  for name in ["Marsh v Tolliver", "Harlow v Brandt Estates", "Castellan Rents v Moss"] {
-    tab.click("Shortlist {name}")
-  }
-
+  add_by_hand(tab, ["Marsh v Tolliver", "Harlow v Brandt Estates", "Castellan Rents v Moss"])
   tab.hover(css("[data-case=dunmore] h3"))
   expect tab.bounding_box(css(".map")).y < -100.0
   for selector in [".progress", ".against h3", ".against footer b"] {
-    box = tab.bounding_box(css(selector))
-    expect 0.0 <= box.y and box.y + box.height <= 680.0
+    expect is_on_screen(tab, selector, 1280, 680)
   }
 
   expect not tab.bounding_box(css(".against h3"))
@@ -257,10 +246,10 @@ test "no shortlist pushes the case against her out of a laptop's window, at the 
   needs = each("", issue.points().map(point => point.name).join("."))
   tab = open_tab("/?issue={issue.name}&{question}&needs={needs}")
   tab.resize(width, height)
-  tab.store(:local, "shortlists", saved_shortlist(issue, ids.map(id => Text(id))))
+  save_shortlist(tab, issue, ids.map(id => Text(id)))
   expect tab.count(css(".pick")) == 3 and tab.bounding_box(css(".masthead")).y == 0.0
   expect tab.count(css(".needs li")) == if needs.is_empty() { 0 } else { 4 }
-  expect out_of_view(tab, height) == []
+  expect out_of_view(tab, width, height) == []
 
   // She can still reach the last warning, and the last of the cases against her.
   tab.scroll_by(css(".picks"), 0, 1000)
@@ -268,19 +257,19 @@ test "no shortlist pushes the case against her out of a laptop's window, at the 
   expect is_within(tab, "li:last-child .pick p:last-child", ".picks")
   tab.focus(css(".against li:last-child button"))
   expect is_within(tab, ".against li:last-child", ".against")
-  expect out_of_view(tab, height) == []
+  expect out_of_view(tab, width, height) == []
 
   tab.scroll_by(css("h1"), 0, 10000)
   wait(1s)
   expect tab.bounding_box(css(".page")).y + tab.bounding_box(css(".page")).height < F64(height + 1)
-  expect out_of_view(tab, height) == []
+  expect out_of_view(tab, width, height) == []
 }
 
 test "a note on the case against her leaves room for its ruling, and for a list that's stuck" {
   tab = open_tab("/?issue=eviction&court=fenwick&needs=motive.protection.sale&facts=sale_planned")
   tab.resize(1120, 560)
   tab.click("Suggest cases")
-  expect tab.count(css(".shortfall")) == 1 and out_of_view(tab, 560) == []
+  expect tab.count(css(".shortfall")) == 1 and out_of_view(tab, 1120, 560) == []
   expect is_within(tab, ".against .aside", ".against")
   expect not tab.bounding_box(css(".against .rule"))
     .overlaps(tab.bounding_box(css(".against footer b")))
@@ -289,7 +278,7 @@ test "a note on the case against her leaves room for its ruling, and for a list 
 test "paper that's as wide as a laptop has all of both panels, since it can't scroll" {
   tab = open_tab("/?court=fenwick&date=2018-01-01&needs=withholding.notice.damp.spending")
   tab.resize(1280, 560)
-  tab.store(:local, "shortlists", saved_shortlist(:repairs, ["marsh", "harlow", "castellan"]))
+  save_shortlist(tab, :repairs, ["marsh", "harlow", "castellan"])
   tab.set_printing(true)
   expect is_within(tab, "li:last-child .pick p:last-child", ".picks")
   expect is_within(tab, ".against li:last-child", ".against")
@@ -310,7 +299,7 @@ test "a long memo's buttons are in view on the screen, and paper has only its te
 }
 
 // Lists the parts that should always show, but are off the screen, cut off or covered.
-fn out_of_view(tab: BrowserTab, height: Int) -> List<Text> {
+fn out_of_view(tab: BrowserTab, width: Int, height: Int) -> List<Text> {
   var missing = List<Text>(), floor = 0.0
   for (selector, panel) in [
     (".progress", ".shortlist"),
@@ -319,8 +308,8 @@ fn out_of_view(tab: BrowserTab, height: Int) -> List<Text> {
     (".against footer b", ".against"),
   ] {
     box = tab.bounding_box(css(selector))
-    is_on_screen = floor <= box.y and box.y + box.height <= F64(height)
-    if not (is_on_screen
+    if not (fits_window(box, width, height)
+        and floor <= box.y
         and is_within(tab, selector, panel)
         and is_within(tab, selector, ".brief")) {
       missing.push(selector)

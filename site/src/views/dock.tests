@@ -1,5 +1,5 @@
 import test_tabs { BrowserTab, css, open_tab, wait }
-import ../testing/page { is_on_screen, saved_shortlist }
+import ../testing/page { add_by_hand, fits_window, is_on_screen, save_shortlist }
 
 with test_tabs
 
@@ -34,7 +34,7 @@ test "nothing that she tabs to on the way to the dock is under it" {
 test "nor is anything in the shortlist or the case against her, while the dock stays over them" {
   tab = open_tab("/?issue=eviction&needs={each("", "sale")}")
   tab.resize(320, 568)
-  tab.store(:local, "shortlists", saved_shortlist(:eviction, ["sable", "redfern", "haddad"]))
+  save_shortlist(tab, :eviction, ["sable", "redfern", "haddad"])
   tab.focus(css(".dock"))
   last = css(".against li:last-child button")
   for _ in 0..30 {
@@ -49,10 +49,7 @@ test "nor is anything in the shortlist or the case against her, while the dock s
 test "with no marks, the dock stays over the shortlist, and covers nothing at the end of the page" {
   tab = open_tab("/")
   tab.resize(390, 667)
-  for name in ["Harlow v Brandt Estates", "Castellan Rents v Moss", "Marsh v Tolliver"] {
-    tab.click("Shortlist {name}")
-  }
-
+  add_by_hand(tab, ["Harlow v Brandt Estates", "Castellan Rents v Moss", "Marsh v Tolliver"])
   tab.click(css(".dock"))
   wait(1s)
   expect is_on_screen(tab, ".progress", 390, 667) and is_on_screen(tab, ".against h3", 390, 667)
@@ -77,7 +74,7 @@ test "with all four points marked, the case against her stays on a phone's scree
   (width, height) = each((320, 568), (390, 740))
   tab = open_tab("/?court=fenwick&date=2018-01-01&needs=withholding.notice.damp.spending")
   tab.resize(width, height)
-  tab.store(:local, "shortlists", saved_shortlist(:repairs, ["marsh", "harlow", "castellan"]))
+  save_shortlist(tab, :repairs, ["marsh", "harlow", "castellan"])
   expect not tab.overflows_horizontally(css("html"))
   expect not tab.overflows_horizontally(css(".answers"))
   expect tab.texts(css(".dock .versus"))
@@ -152,11 +149,11 @@ test "every message is on the screen, and clear of the dock and of the memo's bu
   (width, height) = each((320, 568), (360, 640), (1100, 600))
   tab = open_tab("/?issue=eviction&needs=sale")
   tab.resize(width, height)
-  tab.store(:local, "shortlists", saved_shortlist(:eviction, ["sable", "redfern", "haddad"]))
+  save_shortlist(tab, :eviction, ["sable", "redfern", "haddad"])
   provoke(tab, each(Message.all))
   wait(1s)
   for message in tab.bounding_boxes(css(".toast, #notices")) {
-    expect 0.0 <= message.y and message.y + message.height <= F64(height)
+    expect fits_window(message, width, height)
     for kept in tab.bounding_boxes(css(".dock, .memo footer")) { expect not message.overlaps(kept) }
   }
 }

@@ -2,7 +2,7 @@ import test_tabs { BrowserTab, css, open_tab }
 import ../law/findings { Question }
 import ../law/topics { Fact, Issue }
 import ../reports/reports { last_day }
-import ../testing/page { pile }
+import ../testing/page { pile, ticked }
 import ../testing/screen
 import ../testing/trials { judge_reports }
 
@@ -70,8 +70,6 @@ test "a fact from another issue doesn't hide cases unseen" {
   tab.type("Issue", "a deposit that was kept")
   expect tab.texts(css(".tally")) == ["5", "5", "4"]
 }
-
-fn ticked(tab: BrowserTab) -> List<Text> { tab.texts(css(".fact[aria-pressed=true]")) }
 
 fn choose(tab: BrowserTab, issue: Issue) { tab.type("Issue", issue.phrase) }
 

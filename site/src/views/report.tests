@@ -1,10 +1,11 @@
 import test_tabs { css, open_tab }
+import ../testing/page { open_case }
 
 with test_tabs
 
 test "a report shows each point's history as far as the chosen day" {
   tab = open_tab("/?date=2012-01-01")
-  tab.click(css("[data-case=harlow] h3 button"))
+  open_case(tab, "harlow")
   expect tab.texts(css(".reach"))
     == ["Where it still stands, it binds the Saltmarket Housing Tribunal."]
   expect tab.texts(css("[data-point=withholding] .later p"))
@@ -17,7 +18,7 @@ test "a report shows each point's history as far as the chosen day" {
 
 test "a case that's undermined on this issue shows the point that stands on another" {
   tab = open_tab("/")
-  tab.click(css("[data-case=pike] h3 button"))
+  open_case(tab, "pike")
   expect tab.count(css("[data-point=damp] s")) == 1 and tab.count(css("[data-point=wear] s")) == 0
   expect tab.texts(css("[data-point=wear] .later p")) == ["Never, up to 31 December 2026"]
   expect tab.texts(css(".reach"))
@@ -26,14 +27,14 @@ test "a case that's undermined on this issue shows the point that stands on anot
 
 test "a report says which of a point's grounds have fallen" {
   tab = open_tab("/?issue=deposit")
-  tab.click(css("[data-case=brightwater] h3 button"))
+  open_case(tab, "brightwater")
   expect tab.texts(css(".grounds p"))
     == ["Abara v Finch on wear", "Delacroix v Hume on penalty, which has fallen"]
 }
 
 test "she follows a chain from case to case, and comes back" {
   tab = open_tab("/")
-  tab.click(css("[data-case=novak] h3 button"))
+  open_case(tab, "novak")
   expect tab.texts(css(".reach"))
     == ["Nothing in it still stands, so it neither binds nor persuades."]
   tab.click(css("dialog .chain button", text: "Marsh v Tolliver"))
@@ -53,7 +54,7 @@ test "she follows a chain from case to case, and comes back" {
 test "she goes back one case at a time, and closing the report forgets the way that she came" {
   tab = open_tab("/")
   back = css("dialog nav button:not(.close)")
-  tab.click(css("[data-case=novak] h3 button"))
+  open_case(tab, "novak")
   tab.click(css("dialog .chain button", text: "Marsh v Tolliver"))
   tab.click(css("dialog .chain button", text: "Greyfriars Trust v Bell"))
   expect tab.texts(back) == ["Back to Marsh v Tolliver"]
@@ -61,7 +62,7 @@ test "she goes back one case at a time, and closing the report forgets the way t
   expect tab.texts(back) == ["Back to Novak v Stroud Property"]
 
   tab.click("Close")
-  tab.click(css("[data-case=marsh] h3 button"))
+  open_case(tab, "marsh")
   expect tab.texts(css("dialog h2")) == ["Marsh v Tolliver"] and tab.texts(back) == []
 }
 
@@ -75,7 +76,7 @@ test "a report says why a case can only persuade" {
     ),
   )
   tab = open_tab(address)
-  tab.click(css("[data-case={id}] h3 button"))
+  open_case(tab, id)
   expect tab.texts(css(".reach")) == [reason]
 }
 
@@ -89,7 +90,7 @@ test "a card says who has doubted a point, from the day that they did" {
 
 test "a report has its rulings from the day of the decision, drawn by their force in her court" {
   tab = open_tab("/?date=1989-03-14&court=fenwick")
-  tab.click(css("[data-case=harlow] h3 button"))
+  open_case(tab, "harlow")
   expect tab.count(css(".history")) == 2
   expect tab.count(css("dialog .symbol.is-persuasive")) == 2
 }

@@ -1,5 +1,5 @@
 import test_tabs { css, open_tab, wait }
-import ../testing/page { pile }
+import ../testing/page { open_case, pile }
 
 with test_tabs
 
@@ -83,7 +83,7 @@ test "opening the memo pauses a replay, and closing it doesn't start it again" {
 test "a replay doesn't change the citation in an open report" {
   tab = open_tab("/")
   for label in ["Suggest cases", "Replay"] { tab.click(label) }
-  tab.click(css("[data-case=harlow] h3 button"))
+  open_case(tab, "harlow")
   wait(1m)
   expect tab.texts(css(".citation")) == ["Harlow v Brandt Estates [1989] NCA"]
 }
