@@ -1,9 +1,7 @@
 import test_tabs { BrowserTab, css, open_tab, wait }
 import ./law/shorthand { day }
 import ./law/topics { Fact }
-import ./testing/page {
-  is_on_screen, needs_of, parties, pile, save_shortlist, ticked, toggle_needs,
-}
+import ./testing/page { is_on_screen, needs_of, parties, pile, save_shortlist, ticked, toggle_needs }
 import ./testing/plain { Judged }
 import ./testing/screen
 import ./testing/trials { judge_reports, possible_needs, risky_cases, turning_days }

@@ -4,7 +4,7 @@ import ./law/courts { Court }
 import ./law/filters { Filters }
 import ./law/search { search }
 import ./law/topics { Issue }
-import ./testing/page { picks }
+import ./testing/page { add_by_hand, listed, memo, picks, toggle_needs }
 import ./testing/plain { Judged, binding_opponents, opponents }
 import ./testing/plain_words
 import ./testing/samples { shortlist_of }
@@ -94,10 +94,134 @@ test "a memo has no word of an overruling on another issue" {
   tab = open_tab("/?issue=deposit&court=fenwick")
   tab.click("Shortlist Pike v Corvane Lettings")
   expect picks(tab) == ["Pike v Corvane Lettings", "Binding on wear"]
-  expect page.memo(tab).cut_text("SHORTLIST\n\n").1?.cut_text("\n\nAGAINST").0 == """
+  expect memo(tab).cut_text("SHORTLIST\n\n").1?.cut_text("\n\nAGAINST").0 == """
     1. Pike v Corvane Lettings [1992] SCA
     Binding on wear.
     “Paint that has faded with the years is no charge on a deposit.”
+    """
+}
+
+test "a memo still quotes a ruling that her court can't follow, and gives each doubt on both sides" {
+  tab = open_tab("/?issue=deposit&facts=cleaning_clause")
+  add_by_hand(tab, ["Ferris v Nakamura", "Kaur v Brightwater"])
+  expect memo(tab) == """
+    MEMO: a deposit that was kept
+    Before the Saltmarket Housing Tribunal, on the law of 31 December 2026
+
+    SHORTLIST
+
+    1. Ferris v Nakamura [2021] THT
+    Persuasive on inventory.
+    “Photographs taken after a tenant moved in are not an inventory.”
+    “Calling a fee “professional cleaning” does not save it.”
+    Crane binds her court the other way on cleaning.
+
+    2. Kaur v Brightwater [2008] SCA
+    Her court can’t follow it.
+    “A fee that is charged whether or not there was any loss is void.”
+    Crane binds her court the other way on cleaning.
+    Doubted on cleaning by Crane Wharf v Ellery, but not overruled.
+
+    AGAINST THE TENANT
+
+    3 binding cases go the other way.
+
+    Strongest: Holloway Estates v Dacosta [2018] SC, binding
+    “A penalty is owed only if the deposit was kept in bad faith.”
+
+    Also: Thackeray Lets v Osei [1993] NCA, binding
+    “A tenant who signs for a fixed cleaning fee must pay it.”
+    Doubted on cleaning by Kaur v Brightwater, but not overruled.
+
+    Also: Crane Wharf v Ellery [2023] NCA, binding
+    “Holding a deposit during an honest dispute is not bad faith.”
+    “In the north, an agreed cleaning fee is still enforced.”
+    """
+}
+
+test "the memo begins with what she needs, and is as it was once the marks are off" {
+  tab = open_tab("/?court=fenwick")
+  tab.click("Children at home")
+  tab.click("Damp or mold")
+  toggle_needs(tab, [:damp, :withholding])
+  tab.click("Suggest cases")
+  expect listed(tab) == "Adeyemi Marsh Yilmaz"
+  expect tab.texts(css(".worth"))[2] == "Persuasive on damp"
+
+  (opening, rest) = memo(tab).cut_text("\n\nSHORTLIST\n\n1. Adeyemi")
+  expect opening == """
+    MEMO: rent withheld over disrepair
+    Before the Fenwick Housing Tribunal, on the law of 31 December 2026
+
+    WHAT SHE NEEDS
+
+    May she withhold rent until the repair is done? No.
+    Withholding: settled against her by Wexcombe
+
+    Is damp the landlord’s to cure? Yes.
+    Damp: Adeyemi (binding), Marsh (persuasive), Yilmaz (persuasive)
+
+    Her facts: Damp or mold, Children at home
+    """
+  expect rest?.cut_text("AGAINST THE TENANT\n\n").1 == """
+    2 binding cases go the other way.
+
+    Strongest: Wexcombe v Tran [2011] SCA, binding
+    “A tenant must go on paying, and sue for the repair separately.”
+    Doubted on withholding by Castellan Rents v Moss, but not overruled.
+
+    Also: Greyfriars Trust v Bell [2009] SC, binding
+    Not on a point that she needs.
+    “Disputed rent must be set aside. A tenant who spends it is in arrears.”
+    """
+
+  toggle_needs(tab, [:damp, :withholding])
+  expect memo(tab) == """
+    MEMO: rent withheld over disrepair
+    Before the Fenwick Housing Tribunal, on the law of 31 December 2026
+
+    SHORTLIST
+
+    1. Adeyemi v Longacre [2020] SCA
+    Binding on damp.
+    “A home must be able to stay dry under ordinary living.”
+
+    2. Marsh v Tolliver [1996] NCA
+    Persuasive on damp.
+    “Damp is a fault in the building unless the landlord proves otherwise.”
+    Don’t cite it on spending, where it has fallen.
+    Overruled on spending by Greyfriars Trust v Bell on 18 June 2009.
+
+    3. Yilmaz v Ashby [2024] KHT
+    Persuasive on notice and damp.
+    “A voice message is notice once it has been heard.”
+    “Mold in a child’s bedroom calls for repair without delay.”
+
+    AGAINST THE TENANT
+
+    2 binding cases go the other way.
+
+    Strongest: Greyfriars Trust v Bell [2009] SC, binding
+    “Disputed rent must be set aside. A tenant who spends it is in arrears.”
+
+    Also: Wexcombe v Tran [2011] SCA, binding
+    “A tenant must go on paying, and sue for the repair separately.”
+    Doubted on withholding by Castellan Rents v Moss, but not overruled.
+    """
+}
+
+test "the memo gives an open point's answer as the page does, and no facts unless she ticked some" {
+  tab = open_tab("/?court=supreme&date=2000-01-01&needs=withholding.notice.damp&facts=pet")
+  add_by_hand(tab, ["Harlow v Brandt Estates"])
+  expect memo(tab).cut_text("WHAT SHE NEEDS\n\n").1?.cut_text("\n\nSHORTLIST").0 == """
+    May she withhold rent until the repair is done? Open, leans yes.
+    Withholding: Harlow (persuasive)
+
+    Is a spoken complaint notice enough? Open, leans no.
+    Notice: no case supports her
+
+    Is damp the landlord’s to cure? Open.
+    Damp: not covered yet
     """
 }
 

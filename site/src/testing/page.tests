@@ -36,6 +36,13 @@ pub fn progress(tab: BrowserTab) -> Text { tab.texts(css(".progress")).join("") 
 
 pub fn cover_lines(tab: BrowserTab) -> List<Text> { tab.texts(css(".needs li")) }
 
+// The strongest case against her, any note on it, the count and the cases that are counted.
+pub fn case_against(tab: BrowserTab) -> List<Text> {
+  [parties(tab, ".against h3")]
+    + tab.texts(css(".against .aside, .against footer b"))
+    + [parties(tab, ".against li")]
+}
+
 pub fn memo(tab: BrowserTab) -> Text {
   tab.click("Write memo")
   tab.click("Copy")

@@ -1,5 +1,5 @@
 import test_tabs { css, open_tab }
-import ../testing/page { needs_of, toggle_needs }
+import ../testing/page { cover_lines, listed, needs_of, progress, toggle_needs }
 
 with test_tabs
 
@@ -49,4 +49,28 @@ test "marking one issue's point leaves another's marks, and so does clearing the
   expect needs_of(tab) == [:notice] and not tab.is_visible("Clear filters")
   tab.type("Issue", "eviction after a complaint")
   expect needs_of(tab) == [:sale]
+}
+
+test "her needs outlast clearing the filters, switching issues and a reload" {
+  tab = open_tab("/?issue=eviction")
+  tab.click("Landlord says it’s for sale")
+  toggle_needs(tab, [:protection, :sale])
+  tab.click("Suggest cases")
+  expect listed(tab) == "Eastlake Redfern" and progress(tab) == "2 of 3 in support"
+  expect cover_lines(tab)[0] == "Protection: not covered yet"
+  expect tab.texts(css(".shortfall")) == ["Clear your filters to find more cases."]
+
+  tab.click("Clear filters")
+  tab.click("Suggest cases")
+  expect needs_of(tab) == [:protection, :sale] and listed(tab) == "Eastlake Redfern Okafor"
+
+  tab.type("Issue", "rent withheld over disrepair")
+  expect needs_of(tab) == [] and cover_lines(tab) == []
+  toggle_needs(tab, [:damp])
+  tab.type("Issue", "eviction after a complaint")
+  expect needs_of(tab) == [:protection, :sale]
+  tab.reload()
+  expect needs_of(tab) == [:protection, :sale]
+  tab.type("Issue", "rent withheld over disrepair")
+  expect needs_of(tab) == [:damp]
 }

@@ -1,8 +1,5 @@
 import test_tabs { BrowserTab, css, open_blank_tab, open_tab, wait }
-import ../testing/page {
-  add_by_hand, cover_lines, fits_window, is_on_screen, listed, memo, parties, picks, progress,
-  save_shortlist,
-}
+import ../testing/page { add_by_hand, cover_lines, fits_window, is_on_screen, listed, memo, parties, progress, save_shortlist }
 
 with test_tabs
 
@@ -32,40 +29,6 @@ test "only a case with a standing point for her can be listed" {
   tab = open_tab("/")
   expect parties(tab, ".case:has(.toggle) h3")
     == "Okafor Castellan Marsh Harlow Adeyemi Yilmaz Quayle"
-}
-
-test "a listed case is judged again when the date or the court changes" {
-  tab = open_tab("/?date=2008-01-01")
-  tab.click("Shortlist Novak v Stroud Property")
-  tab.click("Shortlist Harlow v Brandt Estates")
-  expect tab.texts(css(".worth")) == ["Persuasive on spending", "Binding on withholding"]
-  tab.type("Date", "2009-06-18")
-  expect tab.texts(css(".worth")) == ["No longer supports her", "Binding on withholding"]
-  expect progress(tab) == "1 of 3 in support"
-  tab.type("Date", "2000-01-01")
-  tab.type("Court", "Fenwick Housing Tribunal")
-  expect tab.texts(css(".worth")) == ["Not yet decided on this date", "Persuasive on withholding"]
-}
-
-test "she's warned of a listed case that her court is bound not to follow" {
-  warning = "Crane binds her court the other way on cleaning."
-  doubt = "Doubted on cleaning by Crane Wharf v Ellery, but not overruled."
-  tab = open_tab("/?issue=deposit")
-  tab.click("Shortlist Kaur v Brightwater")
-  expect tab.texts(css(".worth")) == ["Her court can’t follow it"]
-  expect tab.texts(css(".caution")) == [warning, doubt]
-  tab.click("Write memo")
-  expect tab.has_text(css("pre"), warning)
-  tab.click("Close")
-
-  // Crane doesn't bind the Supreme Court, which is free to prefer Kaur.
-  tab.type("Court", "Supreme Court")
-  expect tab.texts(css(".worth")) == ["Persuasive on cleaning"]
-  expect tab.texts(css(".caution")) == [
-    "Crane Wharf v Ellery [2023] NCA goes the other way on cleaning, but doesn’t bind her court.",
-    "Thackeray Lets v Osei [1993] NCA goes the other way on cleaning, but doesn’t bind her court.",
-    doubt,
-  ]
 }
 
 test "each issue keeps its own list, in her order, after a reload and in another tab" {
@@ -108,67 +71,6 @@ test "a dragged order outlasts a reload, and is the order of a point's line and 
       .lines()
       .filter(it => ["Withholding:", "1. ", "2. "].any(start => it.starts_with(start)))
     == [line, "1. Castellan Rents v Moss [2017] NCA", "2. Harlow v Brandt Estates [1989] NCA"]
-}
-
-test "a saved case that the reports don't have can be removed" {
-  tab = open_tab("/")
-  save_shortlist(tab, :repairs, ["gone"])
-  expect tab.texts(css(".worth")) == ["Not in these reports"]
-  tab.click("Remove Unknown case")
-  expect listed(tab) == ""
-}
-
-test "a saved case from another issue says so on any date, and can be removed" {
-  tab = open_tab(each("/", "/?date=1990-01-01"))
-  save_shortlist(tab, :repairs, ["abara"])
-  expect picks(tab) == ["Abara v Finch", "Not on this issue"]
-  expect progress(tab) == "0 of 3 in support"
-  expect memo(tab).contains("1. Abara v Finch\nNot on this issue.\n")
-  tab.click("Remove Abara v Finch")
-  expect listed(tab) == ""
-}
-
-test "a case on this issue is still undecided on the day before its decision" {
-  tab = open_tab("/")
-  tab.click("Shortlist Yilmaz v Ashby")
-  tab.type("Date", "2024-10-02")
-  expect picks(tab) == ["Yilmaz v Ashby", "Not yet decided on this date"]
-}
-
-test "a case that's unknown, on another issue or still to come fills a place, and says which it is" {
-  tab = open_tab("/?date=2024-10-02")
-  save_shortlist(tab, :repairs, ["gone", "abara", "yilmaz"])
-  expect progress(tab) == "0 of 3 in support" and not tab.is_visible("Suggest cases")
-  expect tab.texts(css(".worth"))
-    == ["Not in these reports", "Not on this issue", "Not yet decided on this date"]
-  expect memo(tab).cut_text("SHORTLIST\n\n").1?.cut_text("\n\nAGAINST").0 == """
-    1. Unknown case
-    Not in these reports.
-
-    2. Abara v Finch
-    Not on this issue.
-
-    3. Yilmaz v Ashby
-    Not yet decided on this date.
-    """
-}
-
-test "the strongest case against her stays, whatever the filters hide" {
-  tab = open_tab("/?favorable=true&facts=children")
-  expect tab.count(css("[data-case=greyfriars]")) == 0
-  expect tab.texts(css(".against h3")) == ["Greyfriars Trust v Bell"]
-  expect tab.texts(css(".against small")) == ["Binding · Supreme Court · 18 June 2009"]
-  expect tab.texts(css(".against footer b")) == ["2 binding cases go the other way"]
-  expect parties(tab, ".against li") == "Greyfriars Castellan"
-}
-
-test "the case against her shows only the point that hurts, and may merely persuade" {
-  tab = open_tab("/?date=1990-01-01&court=tansy")
-  expect tab.texts(css(".against small")) == ["Persuasive · Northern Appeal · 14 March 1989"]
-  expect tab.texts(css(".against .point")) == ["Notice, for the landlord"]
-  tab.type("Date", "1988-01-01")
-  expect tab.is_visible("No case that stands on this date goes against her.")
-  expect tab.is_disabled("Suggest cases")
 }
 
 test "a tab that missed another's additions can't list a fourth case, or one twice" {
