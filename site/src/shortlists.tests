@@ -1,5 +1,5 @@
-import test_tabs { open_blank_tab }
-import ./testing/page { listed }
+import test_tabs { css, open_blank_tab, open_tab }
+import ./testing/page { listed, progress, save_shortlist }
 
 // What a saved entry may turn into, by damage or in another version of the page.
 type Damage = repeated_case | fourth_case | wrong_type | unknown_issue | not_a_pair
@@ -67,4 +67,68 @@ test "sound lists outlast a save after any kind of damage, and a copy of the dam
     tab.visit("/?issue={issue}")
     expect listed(tab) == expected
   }
+}
+
+test "each issue keeps its own list, in her order, after a reload and in another tab"
+    with test_tabs {
+  (tab, other) = (open_tab("/"), open_tab("/"))
+  tab.click("Suggest cases")
+  expect listed(tab) == "Okafor Marsh Harlow"
+  tab.type("Issue", "a deposit that was kept")
+  expect listed(tab) == ""
+  other.click("Remove Marsh v Tolliver")
+  tab.click("Suggest cases")
+  tab.reload()
+  expect listed(tab) == "Varga Abara Delacroix"
+  tab.type("Issue", "rent withheld over disrepair")
+  expect listed(tab) == "Okafor Harlow" and listed(other) == "Okafor Harlow"
+}
+
+test "a tab that missed another's additions can't list a fourth case, or one twice" with test_tabs {
+  (unseen, clicked, expected) = each(
+    (["marsh", "harlow", "okafor"], "Yilmaz v Ashby", "Marsh Harlow Okafor"),
+    (["marsh", "harlow"], "Marsh v Tolliver", "Marsh Harlow"),
+    (["marsh", "harlow"], "Yilmaz v Ashby", "Marsh Harlow Yilmaz"),
+  )
+  tab = open_tab("/")
+  save_shortlist(tab, :repairs, unseen.map(id => Text(id)), is_heard: false)
+  expect listed(tab) == ""
+  tab.click("Shortlist {clicked}")
+  expect listed(tab) == expected
+  expect listed(open_tab("/")) == expected
+}
+
+test "a saved list that breaks the rules isn't shown, and she can start another" with test_tabs {
+  tab = open_blank_tab()
+  broken: List<Text> = each(["marsh", "marsh"], ["marsh", "harlow", "okafor", "yilmaz"])
+  save_shortlist(tab, :repairs, broken)
+  tab.visit("/")
+  expect listed(tab) == "" and progress(tab) == "0 of 3 in support"
+  tab.click("Shortlist Quayle v Lindqvist")
+  expect listed(tab) == "Quayle"
+}
+
+test "saved text that's cut short leaves every place empty, and she can start again"
+    with test_tabs {
+  tab = open_blank_tab()
+  tab.store(:local, "shortlists", `{"by_issue":[["repairs",{"ids":["marsh"`)
+  tab.visit("/")
+  expect tab.count(css(".vacancy")) == 3 and progress(tab) == "0 of 3 in support"
+  tab.click("Shortlist Quayle v Lindqvist")
+  tab.reload()
+  expect listed(tab) == "Quayle"
+}
+
+test "a damaged list for one issue doesn't cost her another's" with test_tabs {
+  tab = open_blank_tab()
+  tab.store(
+    :local,
+    "shortlists",
+    `{"by_issue": [["repairs", {"ids": ["marsh", "marsh"]}], ["deposit", {"ids": ["varga"]}]]}`,
+  )
+  tab.visit("/?issue=deposit")
+  expect listed(tab) == "Varga"
+  tab.click("Shortlist Abara v Finch")
+  tab.reload()
+  expect listed(tab) == "Varga Abara"
 }

@@ -222,7 +222,7 @@ test "nothing decided later changes a day's results" (
     == search(library_of(so_far), question, filters)
 }
 
-test "points agree with the model" (drafts: List<DraftCase>, year: Year) {
+test "citations agree with the model" (drafts: List<DraftCase>, year: Year) {
   written = history(drafts)
   library = library_of(written)
   date = day("{year}-06-15")

@@ -3,6 +3,23 @@ import ../testing/page { add_by_hand, fits_window, is_on_screen, save_shortlist 
 
 with test_tabs
 
+test "on a phone everything fits, and the case against her stays on the screen" {
+  tab = open_tab("/?favorable=true&date=2008-01-01")
+  tab.resize(360, 740)
+  tab.click("Shortlist Marsh v Tolliver")
+  tab.click("Shortlist Ibsen v Calloway")
+  tab.click("Skip to latest")
+  expect not tab.overflows_horizontally(css("html"))
+  expect tab.texts(css(".dock span")) == [
+    "Shortlist 1 of 3 in support",
+    "Strongest against: Greyfriars 2 binding cases go the other way",
+  ]
+  expect is_on_screen(tab, ".dock", 360, 740) and tab.bounding_box(css(".dock")).y > 0.0
+  tab.click(css(".dock"))
+  wait(1s)
+  expect 0.0 < tab.bounding_box(css(".against h3")).y < 740.0
+}
+
 test "the dock doesn't cover the slider when she tabs to it" {
   tab = open_tab("/")
   tab.resize(390, 740)

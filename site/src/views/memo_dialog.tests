@@ -1,5 +1,6 @@
-import test_tabs { css, open_tab }
+import test_tabs { css, open_tab, wait }
 import ../copier { Copier, RefusingCopier }
+import ../testing/page { is_on_screen }
 
 with test_tabs
 
@@ -26,4 +27,17 @@ test "a browser that won't copy leaves the memo to download" with Copier = Refus
   tab.click("Download")
   expect tab.downloads().map(file => file.name) == ["memo.txt"]
   expect tab.texts(css(".memo pre")) == [on_one_line(tab.downloads()[0].text())]
+}
+
+test "a long memo's buttons are in view on the screen, and paper has only its text" {
+  (width, height) = each((360, 640), (1280, 720))
+  tab = open_tab("/?needs=withholding.notice.damp.spending")
+  tab.resize(width, height)
+  tab.click("Suggest cases")
+  tab.click("Write memo")
+  wait(1s)
+  expect is_on_screen(tab, ".memo footer", width, height) and tab.is_visible("Copy")
+
+  tab.set_printing(true)
+  expect tab.is_visible(css(".memo pre")) and tab.texts(css("button, h1")) == []
 }

@@ -1,7 +1,7 @@
-// Follows a student who copies citations from the reports.
+// The "Cite as" line of a report, and copying it.
 import test_tabs { BrowserTab, css, open_tab, wait }
-import ./copier { Copier, RefusingCopier }
-import ./testing/page { is_on_screen, open_case, toggle_needs }
+import ../copier { Copier, RefusingCopier }
+import ../testing/page { is_on_screen, open_case, toggle_needs }
 
 with test_tabs
 
