@@ -1,301 +1,287 @@
 # Cases That Still Stand
 
-A case law finder for a law clinic student who needs three cases for a tenant. It has 41 decisions
-from the seven courts of Aldermere, an invented country, and none of it is legal advice.
+This page helps a law clinic student find three cases for a tenant. She picks an issue, a court and
+a date, and it sorts the cases into binding, persuasive and undermined. A decision that was
+overruled on one point may still be sound on another, so it follows each point by itself. The
+strongest case against her stays beside her shortlist, and goes into her memo.
 
-1. Pick an issue, a court and a date. The cases sort into **binding**, **persuasive** and
-   **undermined**, and the map shows who relied on whom. Drag the timeline, or press Replay, to
-   watch points fall.
-2. Mark the points that your tenant needs, and tick the facts that are like hers. Open any case for
-   its citation, its story and its later history.
-3. Shortlist three. The strongest case against her stays beside them, and goes into your memo.
+Its 41 decisions come from the seven courts of Aldermere, an invented country, so none of it is
+legal advice.
 
-The question, the marks and the filters are in the address, so you can share a link. Each issue's
-shortlist is kept in your browser. There's no server.
+## Running it
 
-It's written in Stet, whose pages are experimental, and it has only been tried in Chromium.
+The page is written in Stet and has no server. You need Stet and Node 22.15 or later, and Chromium
+for the tests. Stet's pages are experimental, and this one has only been tried in Chromium.
 
-    stet run --watch      # serves it at http://127.0.0.1:8080, and needs Node 22.15 or later
+    stet run --watch      # serves it at http://127.0.0.1:8080
     stet prove            # proves the claims
-    stet test --scripts   # runs the tests, some of them in Chromium
+    stet test --scripts   # runs the tests, in about five minutes
     stet release          # writes the site to site/dist, to be served at the top of a site
 
-## Support and doubts
+## From a tenant's question to a memo
 
-- **A case supports her just if it has a standing point for the tenant that the page doesn't answer
-  No,** for the chosen court and date. An open point gives support, whichever way it leans. "N of 3
-  in support" counts only such cases, and "Binding on" and "Persuasive on" name only such points.
-  Her marks narrow this, as the next section says.
-- **A listed case whose standing points for her are all answered No reads "Her court can’t follow
-  it".** A warning names the binding case, and the memo still quotes the ruling. She may add such a
-  case by hand, to keep the point for an appeal. No change of court or date takes a case off her
-  list.
-- **A listed case that decides no point of the issue reads "Not on this issue",** on any date. It
-  gives no support, and she can remove it.
-- **Suggest adds only cases that support her,** and leaves a place empty if there's none. The
-  shortlist then tells her to clear her filters if they hide an unlisted case that supports her, and
-  otherwise that there are no more.
-- **The shortlist and the memo tell of each doubt** of a listed case's standing points for the
-  tenant. So does the memo for each ruling that it quotes against her. A doubt appears from its own
-  date, and changes no pile, count or suggestion.
-- **Where a listed case stands for her on a point that's answered Open, the shortlist and the memo
-  warn of each case that stands for the landlord on it,** and of no other: "Kestrel Homes v Doyle
-  [2010] SCA goes the other way on arrears, but doesn’t bind her court." The highest court comes
-  first and then the latest, ahead of that point's doubts. A point that's answered Yes or No gets no
-  such line, and the lines change no support, count or suggestion.
-- **Filters never change whether a listed case counts as support, or the warnings under it.**
-- **On a laptop, the strongest case against her and the count that goes the other way stay in view**
-  beside a full shortlist, however many warnings it has. Each panel scrolls by itself if it must.
-- **In a narrow window, the bar at the foot keeps them in view,** over the shortlist too, with or
-  without marks. At the end of the page it covers nothing. Every message stays clear of it: just
-  above it, or at the top of the window while the memo is open.
+A tenant in Saltmarket told her landlord about the mold in her flat, but never wrote. Nothing was
+done, so she held back her rent. Was she allowed to?
 
-## The points that she needs
+1. Open the page. It begins on "rent withheld over disrepair", in the Saltmarket Housing Tribunal,
+   on 31 December 2026. The map shows who relied on whom, and Replay shows the points falling.
+2. Under the map are the issue's four points, each with her court's answer. Press "She needs this"
+   under the first three, which are about withholding, notice and damp.
+3. Tick "Damp or mold" and "Complaint not in writing". The three piles narrow to cases like hers,
+   and you can press any name to read that case's report.
+4. Press "Suggest cases". The shortlist gets Okafor, Marsh and Harlow, and reads "3 of 3 in
+   support". Wexcombe is the strongest case against her, though the ticked facts hide it from its
+   pile. You can also shortlist cases by hand, and drag them into order.
+5. Press "Write memo". You can copy, download or print what it gives:
 
-Each answer has a toggle, "She needs this". The marks of all three issues are in the address, as
-`needs=notice.damp`, and unknown names are ignored. They aren't filters: they hide no case, and
-"Clear filters" leaves them. These rules apply only while one of the chosen issue's points is
-marked.
+```
+MEMO: rent withheld over disrepair
+Before the Saltmarket Housing Tribunal, on the law of 31 December 2026
 
-- **A case supports her only on needed points.** A listed case with standing points for her, none of
-  them needed, reads "Not on a point that she needs". If some are needed, and all of those are
-  answered No, it reads "Her court can’t follow it". Marks change no warning, and she may add the
-  same cases by hand.
-- **The shortlist has a line for each needed point.** It names the case that settled it against her,
-  or else the listed cases that support her on it, which *cover* it. Failing those, it's "not
-  covered yet" if any case supports her on it, even a hidden one, and otherwise "no case supports
-  her".
-- **Suggest fills as many places as it can, so that the whole list covers the most needed points,**
-  and then the most with binding cases. Among equal choices it takes the one whose first case comes
-  earliest in its usual order, then its second, then its third. No other way of filling the empty
-  places from the shown cases would cover more.
-- **A case with a standing point for the landlord that she needs is the strongest against her,**
-  ahead of any other, even a binding one. If the strongest has no such point, it's shown with "Not
-  on a point that she needs", in its panel and in the bar of a narrow window. So is each such case
-  against her in the memo.
-- **The memo begins with what she needs:** each point's question, answer and line, and then any
-  facts that she has ticked.
-- **Marks never change the piles, the answers, or which binding cases go the other way and their
-  count.**
-- **The strongest case against her and that count stay in view,** on a phone and a laptop, with all
-  four points marked. On a laptop the lines scroll with her cases.
+WHAT SHE NEEDS
 
-## Her facts
+May she withhold rent until the repair is done? Yes.
+Withholding: Harlow (binding)
 
-- **Ticking or unticking a fact changes that fact alone,** and the address keeps the facts of all
-  three issues. A fact that two issues share is ticked on both.
-- **"Clear filters" unticks only the facts that the chosen issue shows.** It also turns off the two
-  switches, which all the issues share.
-- **A fact that the chosen issue doesn't show changes nothing on it.**
+Is a spoken complaint notice enough? Yes.
+Notice: Okafor (binding)
 
-## Citations
+Is damp the landlord’s to cure? Yes.
+Damp: Marsh (binding)
 
-A case's report has a line headed "Cite as" above its story, unless the case hadn't been decided on
-the chosen date.
+Her facts: Damp or mold, Complaint not in writing
 
-- **A citation is the name, the year and the court's letters,** as in "Abara v Finch [1990] SC".
-- **It names each case that had overruled it by the chosen date,** once, and the earliest first:
-  "Fairlie v Drummond [2004] NCA, overruled by Nwosu v Halcyon Living [2021] SC and Eastlake v
-  Brannigan [2025] NCA". Being doubted or followed adds nothing.
-- **Until all of its points have been overruled, it says which were,** on whatever issue. So in 2022
-  Fairlie is "overruled on motive by Nwosu v Halcyon Living [2021] SC".
-- **A case has the same citation whichever issue, court, marks and filters she has chosen.**
-- **"Copy citation" copies exactly the citation that's shown,** as one line of plain text, and says
-  whether the browser let it. The report stays open, and she can always select the text.
+SHORTLIST
 
-## Reading and printing
+1. Okafor v Meridian Homes [2014] SC
+Binding on notice.
+“A landlord who knows of a fault has notice of it, however he was told.”
 
-- **Opening the memo or a report pauses Replay** on the day that's shown. Closing it doesn't start
-  Replay again.
-- **An open memo is printed whole, on as many sheets as it needs,** without buttons, a scroll bar or
-  the page behind it. The paper says all that the screen does.
-- **No memo or report has a blank sheet after it.**
+2. Marsh v Tolliver [1996] NCA
+Binding on damp.
+“Damp is a fault in the building unless the landlord proves otherwise.”
+Don’t cite it on spending, where it has fallen.
+Overruled on spending by Greyfriars Trust v Bell on 18 June 2009.
 
-## Where the brief was silent
+3. Harlow v Brandt Estates [1989] NCA
+Binding on withholding.
+“Rent is the price of a fit home, and may be withheld while the home is unfit.”
+Doubted on withholding by Wexcombe v Tran, but not overruled.
+Don’t cite it on notice, where it has fallen.
+Overruled on notice by Okafor v Meridian Homes on 30 September 2014.
 
-The owner has accepted these readings.
+AGAINST THE TENANT
 
-- **Is a case undermined if only one of its points has fallen?** No. It stays binding or persuasive
-  while any point on the chosen issue stands, and the fallen one is struck through.
-- **Does a case that rests only on overruled law still bind, if no court has named it?** No. It's
-  undermined, whichever side it favored, so it leaves the count of binding cases against her too.
-- **Does it matter which court overruled that support?** No. A ruling falls with its only support,
-  whichever court overruled that. So a lower court could bring down a higher court's ruling in this
-  way, though none of today's cases falls so.
-- **Does overruling an overruling bring the first case back?** No.
-- **What's the strongest case against her?** One on a point that she needs, then one that binds,
-  then the highest court, then the most ticked facts, then the latest. So facts can break a tie, but
-  never rule a case out.
-- **What if a persuasive case is for her, but a binding one goes the other way on that point?** It
-  stays in the persuasive pile, but that point gives her no support. The shortlist and the memo warn
-  her which case binds her court.
-- **What does "Only wins for tenants" keep?** Cases with a standing point for her, even if another
-  is against her, and undermined cases that a tenant once won, since she might cite those by
-  mistake.
-- **How is a case cited if only some of its points were overruled?** The citation names them:
-  "Harlow v Brandt Estates [1989] NCA, overruled on notice by Okafor v Meridian Homes [2014] SC".
-- **Does a citation warn of a case that only rests on overruled law, such as Novak?** No. It keeps a
-  plain citation, and its report flags it.
-- **Does a citation follow the chosen date?** Yes, so it leaves out any later overruling.
-- **Does the memo tell of an overruling on another issue?** No, only of those on its own.
-- **What if the saved text can't be read?** The shortlists start empty.
-- **Does the browser's Back close a report?** No. It leaves the page, even from a report.
-- **Does everything stay in view in a very short window?** No. A laptop's window that's under 560
-  pixels high may need scrolling.
+2 binding cases go the other way.
 
-## The rules, and what's proved
+Strongest: Wexcombe v Tran [2011] SCA, persuasive
+“A tenant must go on paying, and sue for the repair separately.”
+Doubted on withholding by Castellan Rents v Moss, but not overruled.
 
-These are proved for any library of cases and any question. The proofs cover the answers that are
-worked out in site/src/law/. Showing them on the page, and putting them into words, is only tested.
+Also: Greyfriars Trust v Bell [2009] SC, binding
+Not on a point that she needs.
+“Disputed rent must be set aside. A tenant who spends it is in arrears.”
+
+Also: Castellan Rents v Moss [2017] NCA, binding
+Not on a point that she needs.
+“Whatever part of the rent was spent is owed at once.”
+```
+
+## The rules
+
+A rule that's *proved* holds of what site/src/law/ works out, for any library of cases and any
+question. Putting that into words and showing it on the page is always only tested. A dagger (†)
+marks a reading where the brief was silent, and the owner has accepted each of those.
+
+Her *needs* are the points of the issue that she has marked with "She needs this". The points that
+*matter* are her needs, or all four while she has none.
 
 ### The law
 
-- **Courts bind downward.** A court binds those below it in its own line of appeal, and binds itself
-  unless it's a tribunal.
+These are proved.
+
+- **A court binds those below it in its own line of appeal,** and itself unless it's a tribunal.
 - **The library takes every sound case, and no other.** A case is unsound if its id is taken, it
   decides a point twice, it cites a point that wasn't decided on an earlier day, or it overrules a
   court that it doesn't bind.
 - **An overruling affects only the points that it names, and only from its own date.** A point has
-  *fallen* if it has been overruled by the chosen day, or if it rests only on earlier points, with
-  no reasons of its own, and all of those have fallen. It then stays fallen. Any other point is
-  *standing*.
+  *fallen* if it has been overruled. It also falls if it has no reasons of its own and all the
+  points that it rests on have fallen, whichever court overruled them.† It then stays fallen, even
+  if the overruling is overruled.† Any other point *stands*.
 - **Every fallen point has a chain of citations, and no other point does.** A chain follows real
   citations through fallen points, stops at the first that was overruled, and names the earliest
   case to overrule it. If there are several such routes, each has a chain.
-- **A point's later history has only what courts had said by that day,** and names every case that
-  had overruled or doubted it. A standing point has all of its doubts up to that day, and no others.
-  Carrying those doubts to the cards, the shortlist and the memo is only tested.
-- **For a case's citation, every case that had overruled it by that day is found, and no other,**
-  the earliest first, each with the points that it overruled. It counts as wholly overruled just if
-  every one of its points had been overruled. Resting on overruled law doesn't count, so the
-  citation gives no warning of that. That no case is named twice is only tested.
+- **A point's later history has only what courts had said by that day.** It names every case that
+  had overruled or doubted it, and a standing point has all of its doubts and no others.
 
-### The search
+It's only tested that the history names each case that followed a point, that a decision changes
+nothing for an earlier day, and that a doubt changes no pile, count or suggestion.
 
-- **Every case decided on the issue by that day is in the right pile, once, unless a filter hides
-  it.** It's undermined if it has no standing point on the issue. Otherwise it's binding if its
-  court binds hers, and persuasive if not. A pile's total includes the hidden cases.
+### The piles, the answers and the case against her
+
+These are proved.
+
+- **Each case decided on the issue by that day is in one pile, unless a filter hides it.** It's
+  undermined if none of its points on the issue stands, even if no court has named it.† While any
+  of them stands,† it's binding if its court binds hers, and persuasive if not. A pile's total
+  includes the hidden cases.
 - **The filters hide only what she asks them to.** They keep the cases that share any of the ticked
-  facts, or all of them if she chooses. "Only wins for tenants" keeps the cases with a standing
-  point for her, and undermined cases that a tenant once won.
-- **A point is answered Yes or No just if a binding case has a standing ruling on it.** The highest
-  such court's latest case gives the answer, and the cases' ids break a tie on one day. An open
-  point leans only if all of its standing rulings agree.
-- **The binding cases that go the other way are all counted.** They're the cases that bind her court
-  and have a standing point for the landlord on the issue. The number of them that the filters hide
-  is right too.
-- **If any case stands against her, the strongest is put forward,** by the order under "Where the
-  brief was silent". It and the counted cases have the same standing and rulings as in the piles.
-  Each is "Not on a point that she needs" just if she has marked some points, and it stands for the
-  landlord on none of them.
+  facts, or all of them if she chooses. "Only wins for tenants" keeps each case with a standing
+  point for her, even if another is against her, and undermined cases that a tenant once won, since
+  she might cite those by mistake.†
+- **A point is answered Yes or No just if a binding case stands on it.** The highest such court's
+  latest case gives the answer, and the cases' ids break a tie on one day. Any other point is Open,
+  and leans only if all of its standing rulings agree.
+- **Every binding case with a standing point for the landlord is counted as going the other way.**
+  So is the number of them that the filters hide.
+- **If any case stands against her, the strongest is put forward.** One that's against her on a need
+  comes first, then one that binds, then the highest court, then the most ticked facts, and then the
+  latest.† It and the counted cases have the same standing and rulings as in the piles. Each is "Not
+  on a point that she needs" just if she has needs and it's against her on none of them.
 - **Filters never change** which binding cases go the other way, a Yes or No and the case that's
   named for it, or a listed case's support, rulings and doubts. They never rule a case out as the
   strongest against her.
-- **Marks never change** the piles, their order, which binding cases go the other way, or the
-  rulings that the answers are worked out from.
+- **Needs never change** the piles or their order, which binding cases go the other way, or the
+  rulings that the answers come from.
+
+It's only tested that a pile goes by the highest court, then the most ticked facts and then the
+latest, and that a card strikes through its fallen points and names the cases that doubted the rest.
 
 ### The shortlist
 
-Here the *needed* points are those of the issue that she has marked, or all four if she has marked
-none.
+These are proved.
 
-- **A shortlist has at most three cases, and none twice.** A case is only added while it has a
-  standing point for the tenant.
-- **A case supports her on just those needed points where it stands for the tenant and the answer
-  isn't No.** It's counted as support if it has such a point, and as binding support if its court
-  also binds hers.
-- **She's never given support that her court has to reject.** If a binding case is against her on a
-  point where she has support, a binding case that's no weaker is for her on it.
-- **A listed case that stands for the tenant but gives no support is given the right reason.** It's
-  "Not on a point that she needs" if she needs none of the points that it stands for her on, and
-  "Her court can’t follow it" if those that she needs are all answered No.
-- **For a point that's answered Open, every case that stands for the landlord on it is found, once,
-  and no other,** whatever her marks and filters. None of them binds her court, and the highest
-  court comes first, and then the latest. None is found for a point that's answered Yes or No.
-  Putting them under the right listed cases is only tested.
-- **Each marked point is rightly called settled against her, covered, not covered yet or
-  unsupported,** whatever the filters hide. A covered point names the listed cases that support her
-  on it, in her order.
+- **A shortlist has at most three cases, and none twice.** While there's room, she may add any case
+  that has a standing point for the tenant, and no other. Her court needn't be free to follow it,
+  since she may want to keep the point for an appeal.
+- **A case *supports* her on each point that matters, where it stands for the tenant and the answer
+  isn't No.** An open point gives support whichever way it leans. A point that's answered No gives
+  none, though the case stays in its pile.† So if a binding case is against her where she has
+  support, one that's no weaker is for her. "N of 3 in support" counts just the cases with such a
+  point, and "Binding on" and "Persuasive on" name just those points.
+- **A listed case that gives no support has the first of these reasons that's true of it.**
+
+  | It reads | When |
+  |-|-|
+  | Not in these reports | The saved list names a case that the library doesn't have. |
+  | Not on this issue | It decides no point of the issue, on any date. |
+  | Not yet decided on this date | Its decision comes after the chosen day. |
+  | No longer supports her | It has no standing point for the tenant. |
+  | Not on a point that she needs | None of its standing points for the tenant matters. |
+  | Her court can’t follow it | Those that matter are all answered No. |
+
+- **Each need has a line.** It names the case that settled the point against her, or else the listed
+  cases that support her on it, in her order. The list then *covers* it. Failing those, it's "not
+  covered yet" if any case supports her on it, even a hidden one, and otherwise "no case supports
+  her".
 - **Suggest keeps her own choices, and fills every place that it can** with cases that support her
-  and pass the filters. It adds no others. A place that it can't fill is put down to the filters
-  just if they hide an unlisted case that supports her.
-- **Suggest covers as many marked points as the shown cases allow,** given her own choices, and then
-  as many as it can with binding cases. Which of several equal choices it takes is only tested.
-- **A search and Suggest always end, and don't crash,** unless the library is so large that they run
-  out of memory or stack.
+  and pass the filters. No other way of filling those places from the shown cases covers more of her
+  needs, or covers as many and more of them with binding cases.
+- **If a place can't be filled,** she's told to clear her filters just if they hide an unlisted case
+  that supports her, and otherwise that there are no more.
+- **An open point's *rivals* are all the cases that stand for the landlord on it,** whatever her
+  needs and filters. None binds her court. Each comes once, with the highest court first and then
+  the latest. A point that's answered Yes or No has none.
 
-### Where the proofs stop
+These are only tested.
 
-Nothing is proved of the screen, the map, the timeline or saving, or of the wording of the warnings,
-the citations and the memo. It isn't proved that the page passes on the question that she asked. Nor
-is it proved that the 41 cases were typed in as they were meant, though the build stops if the
-library refuses one.
+- **Among equal choices, Suggest takes the one whose first case comes earliest,** then its second,
+  and then its third. It goes by the order of the piles, except that within a pile, a case that also
+  has a point against her comes last.
+- **No change of court or date takes a case off her list,** and she can remove any case.
+- **The shortlist and the memo warn her about a listed case's points.** They say which have fallen
+  and which are against her. Where it stands for her, they name the binding case that makes the
+  answer No,† or else each rival, as in "Kestrel Homes v Doyle [2010] SCA goes the other way on
+  arrears, but doesn’t bind her court." Each doubt of that point follows, from its own date. Her
+  needs and filters change no warning, and a warning changes no support, count or suggestion.
 
-Nothing limits the number of chains. No point in the reports has more than two, but a run of 25
-cases that each rest on the two before would give the last 75,025. With points marked, Suggest
-tries every choice of up to three cases, so its work grows with the cube of their number.
+### Citations
 
-## What's only tested
+A report has a line headed "Cite as" above its story, once the case has been decided. It's the name,
+the year and the court's letters, as in "Abara v Finch [1990] SC". For these two rules, finding the
+cases and the points is proved, and writing them out is only tested.
 
-A plain model of the law, in site/src/testing/plain.tests, shares no logic with the search.
+- **A citation names each case that had overruled it by the chosen date,†** the earliest first, and
+  no other. Being doubted or followed adds nothing. Nor does resting on overruled law, which only
+  the report flags.†
+- **Until all of its points have been overruled, it says which were,†** on whatever issue. So in
+  2022 Fairlie is "overruled on motive by Nwosu v Halcyon Living [2021] SC".
 
-- **What the page says.** The count, the strongest case, the piles, the struck and flagged rulings,
-  the answers and the shortlist's advice are read back and compared with the model. That's done on
-  the day of every decision and the day before, in three courts, with only wins showing. The count
-  and the strongest case are also compared after each step of one random session. All of that and
-  the lines on her points are read back for every way of marking each issue, in one court on one
-  day.
-- **The memo.** Its cases against her, what each listed case is worth, its warnings, its doubts and
-  the rulings that it quotes are compared with the model on those days, in every court. The cases
-  against her and their notes are compared for every way of marking too. Its other wording,
-  including "WHAT SHE NEEDS", is compared with memos written by hand. Whether a case is called
-  undecided, or not on this issue, is tried for every case on every issue's list.
-- **Suggest's order, and the sentence about an empty place,** against the model on those days, in
-  three courts, with no filter and with each fact ticked. With marks, they and the wording of the
-  lines are compared for every way of marking, and Suggest's choice on generated histories too. The
-  owner's examples are followed on the page, in site/src/advice.tests and site/src/needs.tests.
-- **Citations.** Their wording is compared with the model for every case on the day of every
-  decision and the day before, and on generated histories. That the report shows one, copies just
-  that, and gives the same under another question is tried on the owner's examples, in
-  site/src/copying.tests. A browser's refusal to copy is faked there.
-- The wording of the chains, a case's report, the map and the timeline, against answers worked out
-  by hand. The model checks which decisions the timeline tells of, and which cases it says have lost
-  their footing, in the reports and in generated sequels to them.
-- The order of a pile.
-- That the history lists each case that followed a point, and that a card names those that doubted
-  it.
-- That a decision never changes the results for an earlier day, and that a doubt changes no pile,
-  count or suggestion, on generated histories.
-- That no ruling in the reports is brought down by a court that doesn't bind its own.
-- That no standing ruling in the reports ever contradicts another that binds its court, and that a
-  point only falls through a case on its own issue, since the timeline would skip any other.
-- Saving, including beside a damaged list or from a tab that missed another's changes, and the
-  address.
-- That each issue keeps its facts, and ignores the others', on generated links and steps.
-- That the case against her stays in view on a phone, and beside a full shortlist on a laptop, in
-  windows as small as 1120 by 560, with no marks and with all four.
-- That no two names on the map touch at 360 or 390 pixels wide, and that no thread leaves the lanes.
-- That the bar at the foot of a narrow window never covers the control that she has tabbed to, and
-  stays over the shortlist, and that no message covers it or the memo's buttons.
-- That the longest citation and its button fit a window of 360 by 640.
-- That the memo and a report stay as they were opened, at five moments of a replay, and from each
-  part of the page that opens one.
-- Printing. site/test/printing.mjs has Chromium print some memos, every report and the guide to PDF,
-  and reads the sheets back. No real printer has been tried.
+It's also only tested that no case is named twice, and that a citation is the same whichever issue,
+court, needs and filters she has chosen.
 
-## What's checked as it runs
+### The memo and the page
 
-Each issue's saved shortlist is checked as it's read. One that's damaged, or has more than three
-cases or a repeat, starts empty, and the others are kept. If the saved text isn't a list of entries
-at all, they all start empty.
+These are only tested.
+
+- **If she has needs, the memo begins with them,** giving each one's question, answer and line, and
+  then any ticked facts. It quotes each standing ruling that a listed case has for her, even one
+  that her court can't follow. It ends with the strongest case against her and those that are
+  counted, with their rulings and doubts. It tells of overrulings on its own issue only.†
+- **Copying gives exactly the citation or the memo that's shown,** and says whether the browser let
+  it. A citation is one line of plain text. The report or the memo stays open, so she can select the
+  one or download the other.
+- **Opening the memo or a report pauses Replay on the day that's shown,** and closing it doesn't
+  start Replay again. The browser's Back leaves the page, even from a report.†
+- **An open memo is printed whole,** without buttons, a scroll bar or the page behind it. No memo or
+  report has a blank sheet after it.
+- **The strongest case against her and the count stay in view,** however many needs and warnings she
+  has. On a laptop they're beside the shortlist, and each panel scrolls by itself, though a window
+  under 560 pixels high may need scrolling too.† In a narrow window they're in a bar at the foot,
+  with any note that the case isn't on a point that she needs.
+- **That bar stays over the shortlist, but covers nothing at the end of the page,** nor the control
+  that she has tabbed to. Messages go just above it, or to the top while the memo is open.
+- **The address has her question, and the needs and filters of all three issues,** so she can share
+  a link such as `/?needs=notice.damp&facts=mold`. Unknown names are ignored.
+- **Ticking or unticking a fact changes that fact alone.** One that two issues share is ticked on
+  both, and one that the chosen issue doesn't show changes nothing on it. "Clear filters" unticks
+  just the facts that it shows, turns off the two switches that all the issues share, and leaves her
+  needs.
+- **Each issue's shortlist is saved in her browser, and checked whenever it's read.** One that's
+  damaged, too long or has a repeat starts empty, and the others are kept. If the saved text can't
+  be read at all, they all start empty.†
+
+## Where the checks stop
+
+A search and Suggest are proved to end without crashing, unless they run out of memory or stack.
+Their time isn't limited. No point in the reports has more than two chains, but a run of 25 cases
+that each rest on the two before would give the last 75,025. Once she has needs, Suggest's work
+grows with the cube of the number of cases.
+
+Nothing is proved of the screen, the map, the timeline or saving, or that the page passes on the
+question that she asked. Tests check those, and the wording, in these ways.
+
+- **A plain model of the law** is compared with the search and the citations on generated histories.
+  It's also compared with the page, the memo and the timeline's news on the day of each decision
+  and the day before. The page is compared with it for every choice of needs too, though only on one
+  day, and the case against her through one random session.
+- **Answers worked out by hand** check the reports, the chains, the map and whole memos, including
+  the one above.
+- **Chromium** checks the layout on phones and laptops, including that the map's names don't touch,
+  that its threads keep to the lanes, and that the longest citation fits a phone. It also prints to
+  PDF. No real printer has been tried, and a browser's refusal to copy is faked.
+
+Nothing shows that the 41 cases were typed in as they were meant, though the build stops if the
+library refuses one. Tests do show that no standing ruling contradicts one that binds its court,
+that none is brought down by a court that doesn't bind its own, and that a point only falls through
+a case on its own issue, since the timeline would skip any other.
 
 ## The code
 
-site/src/law/ has the rules, site/src/reports/ the cases, and site/src/views/ the views. The files
-between them hold the wording, the map's geometry and the saved shortlists. site/test/ has the script
-that prints.
+| Where | What's there |
+|-|-|
+| site/src/law/ | The rules, a file for each job, with its proofs at the foot. Begin with search.stet. |
+| site/src/reports/ | The cases. |
+| site/src/ | The page itself in app.stet, the wording, the map's geometry and saving. |
+| site/src/views/ | The parts of the page. |
+| site/src/testing/ | The tests' helpers, and the plain model with its wording. |
+| site/test/ | Scripts that read printed sheets and colors from the built page. |
 
-It uses Stet's look, icons, dialogs, toasts, tooltips and sortable list. These parts were left:
+A test is filed beside the code or the view whose rule it checks. The spec functions and the plain
+model repeat the code on purpose, so keep them independent of it.
+
+The page uses Stet's look, icons, dialogs, toasts, tooltips and sortable list. It leaves out these
+parts:
 
 - tree_view, because the court tree heads the map's lanes, so it can't fold or scroll by itself.
 - data_table, because a case is a card of rulings and chains, and not a row of columns.

@@ -1,12 +1,25 @@
 import test_tabs { BrowserTab, css, open_tab }
 import ./law/shorthand { day }
 import ./law/topics { Fact }
-import ./testing/page { needs_of, pile, save_shortlist, ticked, toggle_needs }
+import ./testing/page {
+  listed, memo, needs_of, parties, pile, progress, save_shortlist, ticked, toggle_needs,
+}
 import ./testing/plain { Judged }
 import ./testing/screen
 import ./testing/trials { judge_reports, possible_needs, risky_cases, turning_days }
 
 with test_tabs
+
+const readme: [u8] = embed "../../README.md"
+
+test "the README's example runs as it's shown" {
+  tab = open_tab("/")
+  toggle_needs(tab, [:withholding, :notice, :damp])
+  for label in ["Damp or mold", "Complaint not in writing", "Suggest cases"] { tab.click(label) }
+  expect listed(tab) == "Okafor Marsh Harlow" and progress(tab) == "3 of 3 in support"
+  expect parties(tab, ".against h3") == "Wexcombe" and tab.count(css("[data-case=wexcombe]")) == 0
+  expect readme.contains("```\n{memo(tab)}\n```")
+}
 
 test "the question survives a reload" {
   tab = open_tab("/")
