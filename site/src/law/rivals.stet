@@ -1,4 +1,4 @@
-// The cases that her opponent could cite on a point that's still open.
+// A point's rivals are the cases that could be cited against her on it, while it's still open.
 import ./answers { answer, answers_follow_the_law, is_heard, sides_are_true, stands_on }
 import ./cases { Library }
 import ./courts { binds }
